@@ -1,0 +1,1 @@
+// Estimates an electric rickshaw's remaining charge, and says whether it covers the next fare.
