@@ -1,0 +1,36 @@
+import ./samples { flat_curve, lead_acid }
+
+test "the sample packs are accepted" {
+  expect lead_acid().problem() is none and flat_curve().problem() is none
+}
+
+test "a bad description is refused, with the part that's wrong" {
+  good = lead_acid()
+  expect Pack { ..good, min_capacity_mah: 100 }.problem() == :capacity
+  expect Pack { ..good, max_capacity_mah: 89_999 }.problem() == :capacity
+  expect Pack { ..good, min_charge_efficiency_percent: 101 }.problem() == :charge_efficiency
+  expect Pack { ..good, instant_micro_ohms: 0 }.problem() == :resistance
+  expect Pack { ..good, slow_micro_ohms: -1 }.problem() == :resistance
+  expect Pack { ..good, recovery_seconds: 0 }.problem() == :resistance
+  expect Pack { ..good, max_discharge_milliamps: 500_001 }.problem() == :current_limits
+  expect Pack { ..good, max_charge_milliamps: -20_000 }.problem() == :current_limits
+  expect Pack { ..good, reading_interval_ms: 1 }.problem() == :reading_interval
+  expect Pack { ..good, current_tolerance_milliamps: 0 }.problem() == :tolerances
+  expect Pack { ..good, voltage_tolerance_millivolts: 0 }.problem() == :tolerances
+  expect Pack { ..good, usual_wh_per_km: 0 }.problem() == :usual_driving
+  expect Pack { ..good, usual_km_per_hour: 121 }.problem() == :usual_driving
+}
+
+test "a curve is refused if it dips, never rises or is in volts" {
+  var dipping = lead_acid().rest_millivolts, in_volts = [48; 21]
+  dipping[10] = dipping[9] - 1
+  in_volts[20] = 51
+  for curve in [dipping, [48_000; 21], in_volts] {
+    expect Pack { ..lead_acid(), rest_millivolts: curve }.problem() == :voltage_curve
+  }
+}
+
+test "a load is more than a tenth of the capacity in an hour" {
+  expect lead_acid().is_load(9001)
+  expect not lead_acid().is_load(9000) and not lead_acid().is_load(-20_000)
+}
