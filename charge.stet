@@ -20,16 +20,34 @@ pub const anything = Range { low: 0, high: full }
 pub fn Range.after(self, pack: ValidPack, least: Milliamps, most: Milliamps, ms: u32) -> Range {
   proved require least <= most
 
-  // Charging losses have the same effect as a larger pack.
-  lossy_mah = (pack.max_capacity_mah * 100).ceil_div(pack.min_charge_efficiency_percent)
-  most_used = share_rounded_up(most, ms, if most > 0 { pack.min_capacity_mah } else { lossy_mah })
-  least_used = if least > 0 {
-    -share_rounded_up(-least, ms, pack.max_capacity_mah)
-  } else {
-    -share_rounded_up(-least, ms, pack.min_capacity_mah)
+  prove least_used(pack, least, ms) <= most_used(pack, most, ms) by {
+    least_is_a_bound(pack, least, ms, most, pack.min_capacity_mah, 100)
+    most_is_a_bound(pack, most, ms, most, pack.min_capacity_mah, 100)
   }
 
-  Range { low: within_pack(@low - most_used), high: within_pack(@high - least_used) }
+  Range {
+    low: within_pack(@low - most_used(pack, most, ms)),
+    high: within_pack(@high - least_used(pack, least, ms)),
+  }
+}
+
+// The most that the level can fall. While charging, it's minus the least that it can rise.
+fn most_used(pack: ValidPack, milliamps: Milliamps, ms: u32) -> Int {
+  if milliamps > 0 {
+    return share_rounded_up(milliamps, ms, pack.min_capacity_mah)
+  }
+
+  share_rounded_up(milliamps, ms, lossy_capacity_mah(pack))
+}
+
+// Charging losses have the same effect as a larger pack.
+fn lossy_capacity_mah(pack: ValidPack) -> Int {
+  (pack.max_capacity_mah * 100).ceil_div(pack.min_charge_efficiency_percent)
+}
+
+fn least_used(pack: ValidPack, milliamps: Milliamps, ms: u32) -> Int {
+  capacity_mah = if milliamps > 0 { pack.max_capacity_mah } else { pack.min_capacity_mah }
+  -share_rounded_up(-milliamps, ms, capacity_mah)
 }
 
 // The share of a pack, in levels, that a current moves. An hour has 3,600,000 ms, and `full` over
@@ -46,3 +64,77 @@ pub fn within_pack(level: Int) -> Level { level.clamp(0, full) }
 pub fn Range.width(self) -> Level { @high - @low }
 
 pub fn Range.has(self, level: Int) -> Bool { @low <= level <= @high }
+
+// Counting never loses the truth. Take any level in the range, any current between the bounds and
+// any pack that fits the description. The exact level afterward, stopped at empty or full, is in
+// the new range. Levels are multiplied by `scale` here, so that nothing is rounded.
+pub proof fn counting_keeps_the_truth(
+  range: Range,
+  pack: ValidPack,
+  least: Milliamps,
+  most: Milliamps,
+  ms: u32,
+  level: Level,
+  milliamps: Milliamps,
+  capacity_mah: Int,
+  efficiency: Int,
+) {
+  require range.low <= level <= range.high, least <= milliamps <= most
+  require fits(pack, capacity_mah, efficiency)
+
+  spec exact = level * scale(capacity_mah) - scaled_use(milliamps, ms, efficiency)
+  spec after = range.after(pack, least, most, ms)
+
+  claim after.low == 0 or after.low * scale(capacity_mah) <= exact
+  claim after.high == full or exact <= after.high * scale(capacity_mah)
+
+  most_is_a_bound(pack, most, ms, milliamps, capacity_mah, efficiency)
+  least_is_a_bound(pack, least, ms, milliamps, capacity_mah, efficiency)
+}
+
+spec fn fits(pack: ValidPack, capacity_mah: Int, efficiency: Int) -> Bool {
+  pack.min_capacity_mah <= capacity_mah <= pack.max_capacity_mah
+    and pack.min_charge_efficiency_percent <= efficiency <= 100
+}
+
+// A pack's capacity in hundredths of a milliamp-millisecond.
+spec fn scale(capacity_mah: Int) -> Int { capacity_mah * 3_600_000 * 100 }
+
+spec fn scaled_use(milliamps: Int, ms: Int, efficiency: Int) -> Int {
+  milliamps * ms * (if milliamps < 0 { efficiency } else { 100 }) * full
+}
+
+proof fn most_is_a_bound(
+  pack: ValidPack,
+  most: Milliamps,
+  ms: u32,
+  milliamps: Milliamps,
+  capacity_mah: Int,
+  efficiency: Int,
+) {
+  require milliamps <= most, fits(pack, capacity_mah, efficiency)
+  claim most_used(pack, most, ms) * scale(capacity_mah) >= scaled_use(milliamps, ms, efficiency)
+
+  spec used = most_used(pack, most, ms)
+  if most > 0 {
+    prove used * 9 * capacity_mah >= most * Int(ms) * 2500
+  } else {
+    spec lossy = lossy_capacity_mah(pack)
+    prove used <= 0 and used * 9 * lossy >= milliamps * Int(ms) * 2500
+    prove lossy * efficiency >= capacity_mah * 100
+    prove used * capacity_mah * 100 >= used * lossy * efficiency
+    prove used * 9 * lossy * efficiency >= milliamps * Int(ms) * 2500 * efficiency
+  }
+}
+
+proof fn least_is_a_bound(
+  pack: ValidPack,
+  least: Milliamps,
+  ms: u32,
+  milliamps: Milliamps,
+  capacity_mah: Int,
+  efficiency: Int,
+) {
+  require least <= milliamps, fits(pack, capacity_mah, efficiency)
+  claim least_used(pack, least, ms) * scale(capacity_mah) <= scaled_use(milliamps, ms, efficiency)
+}
