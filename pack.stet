@@ -77,6 +77,11 @@ fn is_voltage_curve(millivolts: [Int; curve_points]) -> Bool {
     and millivolts[0] < millivolts[curve_points - 1]
 }
 
-// Whether a current is more than lights and a horn would draw, which would take ten hours or more
-// to empty the pack.
-pub fn Pack.is_load(self, milliamps: Int) -> Bool { milliamps > @min_capacity_mah / 10 }
+// Whether a current is more than lights and a horn would draw, which would take twenty hours or
+// more to empty the pack.
+pub fn Pack.is_load(self, milliamps: Int) -> Bool { milliamps > @min_capacity_mah / 20 }
+
+// Whether so little flows either way that the voltage says more about the charge than the current.
+pub fn Pack.is_idle(self, milliamps: Int) -> Bool {
+  not @is_load(milliamps) and milliamps >= -(@min_capacity_mah / 20)
+}

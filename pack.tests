@@ -30,7 +30,12 @@ test "a curve is refused if it dips, never rises or is in volts" {
   }
 }
 
-test "a load is more than a tenth of the capacity in an hour" {
-  expect lead_acid().is_load(9001)
-  expect not lead_acid().is_load(9000) and not lead_acid().is_load(-20_000)
+test "a load is more than a twentieth of the capacity in an hour" {
+  expect lead_acid().is_load(4501)
+  expect not lead_acid().is_load(4500) and not lead_acid().is_load(-20_000)
+}
+
+test "a pack is idle when it's neither under load nor on a charger" {
+  expect lead_acid().is_idle(each(-4500, 0, 4500))
+  expect not lead_acid().is_idle(each(-4501, 4501))
 }

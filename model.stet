@@ -1,0 +1,111 @@
+// The battery model:
+//
+//     measured voltage = rest voltage(charge) - current * instant resistance - slow sag
+//
+// No pack matches its description, so every term is worked out as a pair of bounds. The
+// resistances and the recovery time may each be from half to twice what was described.
+
+must not panic
+
+import ./charge { Level, Range, full }
+import ./pack { ValidPack, curve_points }
+
+const leeway = 2.0
+
+pub data Bounds { least: F64, most: F64 }
+
+// Returns what a described resistance has to be multiplied by. It doubles for each 25 C of cooling.
+fn resistance_factor(decicelsius: Int?) -> Bounds {
+  warmest = F64(decicelsius else 500) / 10.0
+  coldest = F64(decicelsius else -200) / 10.0
+
+  Bounds {
+    least: ((25.0 - warmest) / 25.0).exp2() / leeway,
+    most: ((25.0 - coldest) / 25.0).exp2() * leeway,
+  }
+}
+
+// Returns how many millivolts are lost at once to a current.
+pub fn instant_sag(pack: ValidPack, milliamps: F64, decicelsius: Int?) -> Bounds {
+  factor = resistance_factor(decicelsius)
+  described = milliamps * F64(pack.instant_micro_ohms) / 1e6
+  (a, b) = (described * factor.least, described * factor.most)
+  Bounds { least: min(a, b), most: max(a, b) }
+}
+
+// The most current, out and in, that the pack may still be recovering from.
+pub data Strain { out_milliamps: F64, in_milliamps: F64 }
+
+// For a pack whose past is unknown.
+pub fn Strain.worst(pack: ValidPack) -> Strain {
+  Strain {
+    out_milliamps: F64(pack.max_discharge_milliamps),
+    in_milliamps: F64(pack.max_charge_milliamps),
+  }
+}
+
+// Allows for a current between `least` and `most` that has flowed for `ms`.
+pub fn Strain.follow(edit self, pack: ValidPack, least: Int, most: Int, ms: u32) {
+  recoveries = F64(ms) / 1000.0 / F64(pack.recovery_seconds)
+  @out_milliamps = envelope(@out_milliamps, max(F64(most), 0.0), recoveries)
+  @in_milliamps = envelope(@in_milliamps, max(-F64(least), 0.0), recoveries)
+}
+
+// This rises as fast as the quickest pack and fades as slowly as the slowest, so it bounds them
+// all.
+fn envelope(from: F64, toward: F64, recoveries: F64) -> F64 {
+  speed = if toward > from { leeway } else { 1.0 / leeway }
+  toward + (from - toward) * (-recoveries * speed).exp()
+}
+
+// Returns how many millivolts may still be lost to earlier currents.
+pub fn Strain.slow_sag(self, pack: ValidPack, decicelsius: Int?) -> Bounds {
+  ohms = F64(pack.slow_micro_ohms) / 1e6 * resistance_factor(decicelsius).most
+  Bounds { least: -@in_milliamps * ohms, most: @out_milliamps * ohms }
+}
+
+// Returns what the curve's voltage may be at the pack's true charge.
+pub fn rest_voltage(
+  pack: ValidPack,
+  strain: Strain,
+  millivolts: Int,
+  milliamps: Int,
+  decicelsius: Int?,
+) -> Bounds {
+  instant = instant_sag(pack, F64(milliamps), decicelsius)
+  slow = strain.slow_sag(pack, decicelsius)
+
+  // The curve itself shifts a little in heat and cold.
+  tolerance = F64(pack.voltage_tolerance_millivolts) * if decicelsius is none { 2.0 } else { 1.0 }
+
+  Bounds {
+    least: F64(millivolts) + instant.least + slow.least - tolerance,
+    most: F64(millivolts) + instant.most + slow.most + tolerance,
+  }
+}
+
+// Returns the levels at which the curve is within the bounds, or the empty end if they're below
+// it. Above it there's no answer, since a charger can hold a part-full pack there.
+pub fn levels_at(pack: ValidPack, millivolts: Bounds) -> Range? {
+  if millivolts.least > F64(pack.rest_millivolts[curve_points - 1]) { return none }
+
+  // A flat stretch has many levels at one voltage, and half a millivolt takes them all in.
+  low = level_at(pack, millivolts.least - 0.5)
+  Range { low, high: max(low, level_at(pack, millivolts.most + 0.5)) }
+}
+
+// Reads the curve backward, as a straight line between each two points.
+pub fn level_at(pack: ValidPack, millivolts: F64) -> Level {
+  curve = pack.rest_millivolts
+  if millivolts <= F64(curve[0]) { return 0 }
+
+  for point in 1..curve_points {
+    (below, above) = (F64(curve[point - 1]), F64(curve[point]))
+    if millivolts <= above {
+      position = F64(point - 1) + (millivolts - below) / (above - below)
+      return (position * F64(full / (curve_points - 1))).to_int_clamped(0, full)
+    }
+  }
+
+  full
+}
