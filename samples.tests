@@ -1,6 +1,7 @@
-// Made-up packs that the tests share.
+// Made-up packs and readings that the tests share.
 
 import ./pack { Pack, ValidPack }
+import ./sensors { Reading }
 
 // 48 V of lead-acid, whose voltage rises by 50 mV for each percent of charge.
 pub fn lead_acid() -> ValidPack {
@@ -34,4 +35,9 @@ pub fn flat_curve() -> ValidPack {
   }
 
   Pack { ..lead_acid(), rest_millivolts }
+}
+
+// A second's reading at 25 C.
+pub fn reading(milliamps: Int, millivolts: Int) -> Reading {
+  Reading { elapsed_ms: 1000, milliamps, millivolts, decicelsius: 250 }
 }

@@ -1,0 +1,85 @@
+// Sorts the firmware's readings into those that can be believed and those that can't.
+
+must not panic
+
+import ./charge { Milliamps }
+import ./pack { ValidPack, curve_points }
+
+// One reading of the sensors, taken together. Leave out any that didn't answer.
+pub data Reading {
+  // The time since the previous reading.
+  elapsed_ms: u32,
+  // Positive when it flows out of the pack, and negative while charging.
+  milliamps: Int? = none,
+  millivolts: Int? = none,
+  // The pack's temperature, in tenths of a degree.
+  decicelsius: Int? = none,
+}
+
+pub type Health = good | missing | wild
+
+pub data Sensors { current: Health, voltage: Health, temperature: Health }
+
+pub type Decicelsius = Int where -400 <= it <= 850
+
+// What's left of a reading once the unbelievable parts have been taken out.
+pub data Believed {
+  elapsed_ms: u32,
+  milliamps: Milliamps?,
+  millivolts: Int?,
+  decicelsius: Decicelsius?,
+  sensors: Sensors,
+}
+
+pub type Screen { pub readonly last_decicelsius: Decicelsius? = none, temperature_age_ms: u32 = 0 }
+
+pub fn Screen.new() -> Screen { Screen {} }
+
+pub fn Screen.check(edit self, pack: ValidPack, reading: Reading) -> Believed {
+  // One current can't speak for a gap in which readings were skipped.
+  timely_milliamps = if is_late(pack, reading.elapsed_ms) { none } else { reading.milliamps }
+  milliamps = possible_current(pack, timely_milliamps)
+  millivolts = possible_voltage(pack, reading.millivolts)
+  decicelsius = @check_temperature(reading)
+
+  sensors = Sensors {
+    current: health(timely_milliamps is not none, milliamps is not none),
+    voltage: health(reading.millivolts is not none, millivolts is not none),
+    temperature: health(reading.decicelsius is not none, decicelsius is not none),
+  }
+
+  Believed { elapsed_ms: reading.elapsed_ms, milliamps, millivolts, decicelsius, sensors }
+}
+
+table health(has_arrived: Bool, is_believed: Bool) -> Health {
+  _     | true  => :good
+  true  | false => :wild
+  false | false => :missing
+}
+
+fn is_late(pack: ValidPack, elapsed_ms: u32) -> Bool { elapsed_ms > 2 * pack.reading_interval_ms }
+
+fn possible_current(pack: ValidPack, reading: Int?) -> Milliamps? {
+  milliamps = try reading
+  if not -pack.max_charge_milliamps <= milliamps <= pack.max_discharge_milliamps { return none }
+  milliamps
+}
+
+// A cold pack on a hill can sag a long way, and a charger can lift it by a quarter.
+fn possible_voltage(pack: ValidPack, reading: Int?) -> Int? {
+  millivolts = try reading
+  (empty, charged) = (pack.rest_millivolts[0], pack.rest_millivolts[curve_points - 1])
+  if empty / 2 <= millivolts <= charged * 4 / 3 { millivolts } else { none }
+}
+
+// A pack is too heavy to change by more than 3 C and then a tenth of a degree each second.
+fn Screen.check_temperature(edit self, reading: Reading) -> Decicelsius? {
+  @temperature_age_ms = @temperature_age_ms.saturating_add(reading.elapsed_ms)
+  decicelsius = try Decicelsius.of(try reading.decicelsius)
+  max_change = 30 + Int(@temperature_age_ms) / 1000
+  if @last_decicelsius is some(last) and (decicelsius - last).abs() > max_change { return none }
+
+  @last_decicelsius = decicelsius
+  @temperature_age_ms = 0
+  decicelsius
+}
