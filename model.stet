@@ -44,11 +44,13 @@ pub fn Strain.worst(pack: ValidPack) -> Strain {
   }
 }
 
-// Allows for a current between `least` and `most` that has flowed for `ms`.
-pub fn Strain.follow(edit self, pack: ValidPack, least: Int, most: Int, ms: u32) {
+// Allows for a current that has flowed for `ms`. One that's unknown may have been anything.
+pub fn Strain.follow(edit self, pack: ValidPack, milliamps: Int?, ms: u32) {
+  most = F64(milliamps else pack.max_discharge_milliamps)
+  least = F64(milliamps else -pack.max_charge_milliamps)
   recoveries = F64(ms) / 1000.0 / F64(pack.recovery_seconds)
-  @out_milliamps = envelope(@out_milliamps, max(F64(most), 0.0), recoveries)
-  @in_milliamps = envelope(@in_milliamps, max(-F64(least), 0.0), recoveries)
+  @out_milliamps = envelope(@out_milliamps, max(most, 0.0), recoveries)
+  @in_milliamps = envelope(@in_milliamps, max(-least, 0.0), recoveries)
 }
 
 // This rises as fast as the quickest pack and fades as slowly as the slowest, so it bounds them

@@ -40,9 +40,9 @@ test "sag is larger in the cold, and turns around on a charger" {
 test "a low voltage just after a hill doesn't rule out a high charge, but a later one does" {
   pack = lead_acid()
   var strain = rested
-  strain.follow(pack, 80_000, 80_000, 300_000)
+  strain.follow(pack, 80_000, 300_000)
   expect percents_at(pack, rest_voltage(pack, strain, 47_500, 0, 250)) == (27, 81)
-  strain.follow(pack, 0, 0, 1_800_000)
+  strain.follow(pack, 0, 1_800_000)
   expect percents_at(pack, rest_voltage(pack, strain, 47_500, 0, 250)) == (27, 33)
 }
 
@@ -55,7 +55,7 @@ test "the slow sag bounds a real pack's" (steps: List<(Amps, u16)>, recovery: Re
   for (amps, ms) in steps {
     settled = F64(amps) * 30.0  // Twice the described 15 milliohms.
     true_millivolts += (settled - true_millivolts) * (1.0 - (-F64(ms) / F64(recovery * 1000)).exp())
-    strain.follow(pack, amps * 1000, amps * 1000, ms)
+    strain.follow(pack, amps * 1000, ms)
     sag = strain.slow_sag(pack, 250)
     expect sag.least - 1e-6 <= true_millivolts <= sag.most + 1e-6
   }

@@ -1,0 +1,57 @@
+// Turns a few seconds of idle readings into a fix: the charge that the voltage alone points to.
+// Under load the voltage is mostly sag, so it isn't used at all.
+
+must not panic
+
+import ./charge { Level, Range }
+import ./model { Bounds, Strain }
+import ./pack { ValidPack }
+import ./sensors { Believed }
+
+pub type Fix = within(Range, Level) | above_curve
+
+// A fix averages this much, so that one noisy reading can't make it.
+const min_readings = 4
+const min_ms = 3000
+
+pub type Voltmeter { strain: Strain, sums: Sums = Sums {} }
+
+data Sums { readings: u32 = 0, ms: u32 = 0, least: F64 = 0.0, most: F64 = 0.0, measured: F64 = 0.0 }
+
+pub fn Voltmeter.new(pack: ValidPack) -> Voltmeter { Voltmeter { strain: Strain.worst(pack) } }
+
+// Returns a fix if this reading completes one. With its range comes the level that the voltage
+// would mean in a pack that had fully recovered.
+pub fn Voltmeter.add(edit self, pack: ValidPack, reading: Believed) -> Fix? {
+  claim if result is not none {
+    reading.milliamps is some(milliamps)
+      and pack.is_idle(milliamps)
+      and reading.millivolts is not none
+  }
+
+  @strain.follow(pack, reading.milliamps, reading.elapsed_ms)
+
+  // Any reading that can't be used starts the average again.
+  var sums = replace(edit @sums, Sums {})
+  milliamps = try reading.milliamps
+  millivolts = try reading.millivolts
+  if not pack.is_idle(milliamps) { return none }
+
+  rest = model.rest_voltage(pack, @strain, millivolts, milliamps, reading.decicelsius)
+  sums.readings = sums.readings.saturating_add(1)
+  sums.ms = sums.ms.saturating_add(reading.elapsed_ms)
+  sums.least += rest.least
+  sums.most += rest.most
+  sums.measured += F64(millivolts)
+  if sums.readings >= min_readings and sums.ms >= min_ms { return sums.fix(pack) }
+
+  @sums = sums
+  none
+}
+
+fn Sums.fix(self, pack: ValidPack) -> Fix {
+  count = F64(@readings)
+  mean = Bounds { least: @least / count, most: @most / count }
+  range = model.levels_at(pack, mean) else return :above_curve
+  :within(range, model.level_at(pack, @measured / count))
+}

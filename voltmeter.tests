@@ -1,0 +1,55 @@
+import ./charge { percent }
+import ./samples { lead_acid, reading }
+import ./sensors { Reading, Screen }
+
+fn Voltmeter.read(edit self, next: Reading) -> Fix? {
+  var screen = Screen.new()
+  @add(lead_acid(), screen.check(lead_acid(), next))
+}
+
+fn rested() -> Voltmeter {
+  Voltmeter { strain: Strain { out_milliamps: 0.0, in_milliamps: 0.0 } }
+}
+
+// The ends of the range and the likely level, to the nearest percent.
+fn percents(fix: Fix?) -> (Int, Int, Int)? {
+  :within(range, likely) = try fix else return none
+  (nearest_percent(range.low), nearest_percent(likely), nearest_percent(range.high))
+}
+
+fn nearest_percent(level: Level) -> Int { (level + percent / 2) / percent }
+
+test "a fix is the average of four idle readings" {
+  var voltmeter = rested()
+  for millivolts in [48_200, 48_800, 48_600] {
+    expect voltmeter.read(reading(0, millivolts)) is none
+  }
+
+  expect percents(voltmeter.read(reading(0, 48_400))) == (47, 50, 53)
+}
+
+test "a load, a charger or a missing reading starts the average again" {
+  var voltmeter = rested()
+  interruption = each(reading(30_000, 47_000), reading(-9000, 49_000), Reading { elapsed_ms: 1000 })
+  for _ in 0..10 {
+    for _ in 0..3 { expect voltmeter.read(reading(0, 48_500)) is none }
+    expect voltmeter.read(interruption) is none
+  }
+}
+
+test "a fix is vague at first and after a gap, since the pack may have just been worked" {
+  var voltmeter = Voltmeter.new(lead_acid())
+  if each(false, true) {
+    voltmeter = rested()
+    _ = voltmeter.read(Reading { elapsed_ms: 3_600_000 })
+  }
+
+  for _ in 0..3 { _ = voltmeter.read(reading(0, 48_500)) }
+  expect percents(voltmeter.read(reading(0, 48_500))) == (35, 50, 100)
+}
+
+test "a charger's float voltage isn't taken for a charge" {
+  var voltmeter = rested()
+  for _ in 0..3 { _ = voltmeter.read(reading(-1000, 55_000)) }
+  expect voltmeter.read(reading(-1000, 55_000)) == :above_curve
+}
