@@ -1,0 +1,123 @@
+// The filter. Counting the current moves a range and slowly widens it, and each fix from the
+// voltage narrows it again. A fix that's repeated adds nothing, so an error in the curve can't
+// average into false confidence.
+//
+// The needle is the one number that the driver sees. It's always inside the range.
+
+must not panic
+
+import ./charge { Level, Milliamps, Range, percent, share_rounded_up }
+import ./pack { ValidPack }
+import ./voltmeter { Fix }
+
+// The gauge is `lost` until it has a fix, and then `settling` until the rickshaw drives off or has
+// rested. In those phases the needle jumps to each fix.
+pub type Phase = lost | settling | tracking
+
+// How the latest fix compared with the counted range.
+pub type Agreement = agrees | voltage_says_less | voltage_says_more
+
+// The needle isn't corrected upward until there has been no load for this long.
+pub const rest_ms = 300_000
+
+// After this long without a current, the needle isn't worth keeping steady.
+const lost_ms = 1_800_000
+
+// The needle is corrected by 1% a minute, and sinks by a quarter of that while the current is
+// unknown.
+const correction_per_ms = percent / 60_000
+const sinking_per_ms = correction_per_ms / 4
+
+// A fix leaves this much of the range on each side of the needle. The needle tries to keep further
+// from the ends than that, so fixes that disagree with it move it along.
+const fix_margin = 2 * percent
+const needle_clearance = 4 * percent
+
+// The current sensor's error in proportion to what it reads.
+const gain_tolerance_percent = 2
+
+// The sensors share wiring, so while another has failed, the current is trusted this much less.
+const unchecked_factor = 3
+
+pub type Tracker {
+  pub readonly range: Range = charge.anything,
+  pub readonly needle: Level = 0,
+  pub readonly phase: Phase = :lost,
+  pub readonly agreement: Agreement = :agrees,
+  pub readonly ms_since_load: u32 = 0,
+  blind_ms_since_fix: u32 = 0,
+}
+  claim @range.low <= @needle <= @range.high
+
+pub fn Tracker.new() -> Tracker { Tracker {} }
+
+// Allows for a measured current that has flowed for `ms`.
+pub fn Tracker.count(edit self, pack: ValidPack, milliamps: Milliamps, ms: u32, is_checked: Bool) {
+  proved require -pack.max_charge_milliamps <= milliamps <= pack.max_discharge_milliamps
+
+  usual_error = pack.current_tolerance_milliamps + milliamps.abs() * gain_tolerance_percent / 100
+  error = if is_checked { usual_error } else { usual_error * unchecked_factor }
+  @range = @range.after(pack, milliamps - error, milliamps + error, ms)
+
+  used = share_rounded_up(milliamps, ms, (pack.min_capacity_mah + pack.max_capacity_mah) / 2)
+  @needle = (@needle - used).clamp(@range.low, @range.high)
+
+  is_load = pack.is_load(milliamps)
+  @ms_since_load = if is_load { 0 } else { @ms_since_load.saturating_add(ms) }
+  if @phase is :settling and (is_load or @ms_since_load >= rest_ms) { @phase = :tracking }
+}
+
+// Allows for `ms` in which anything within the pack's limits may have flowed.
+pub fn Tracker.count_blind(edit self, pack: ValidPack, ms: u32) {
+  @range = @range.after(pack, -pack.max_charge_milliamps, pack.max_discharge_milliamps, ms)
+  @needle = max(@needle - Int(ms) * sinking_per_ms, @range.low)
+  @ms_since_load = 0
+  @blind_ms_since_fix = @blind_ms_since_fix.saturating_add(ms)
+  if @blind_ms_since_fix >= lost_ms { @phase = :lost }
+}
+
+// When the voltage and the count disagree, either may be wrong. So the range takes in a lower fix
+// at once, and a higher one is reported and never adopted.
+pub fn Tracker.apply(edit self, fix: Fix) {
+  :within(found, likely) = fix else {
+    @agreement = :voltage_says_more
+    return
+  }
+
+  @agreement = compare(found, @range)
+  if @agreement is :voltage_says_more { return }
+
+  if @agreement is :voltage_says_less {
+    @range = Range { low: found.low, high: @range.high }
+  } else if @phase is :tracking {
+    @range = Range {
+      low: max(@range.low, min(found.low, @needle - fix_margin)),
+      high: min(@range.high, max(found.high, @needle + fix_margin)),
+    }
+  } else {
+    @range = Range { low: max(@range.low, found.low), high: min(@range.high, found.high) }
+  }
+
+  @blind_ms_since_fix = 0
+  if @phase is not :tracking {
+    @needle = likely.clamp(@range.low, @range.high)
+    @phase = :settling
+  }
+}
+
+fn compare(found: Range, counted: Range) -> Agreement {
+  if found.high < counted.low { return :voltage_says_less }
+  if found.low > counted.high { :voltage_says_more } else { :agrees }
+}
+
+// Eases the needle away from the ends of the range. Call it only while the pack is idle.
+pub fn Tracker.correct_needle(edit self, ms: u32) {
+  clearance = min(needle_clearance, @range.width() / 3)
+  target = @needle.clamp(@range.low + clearance, @range.high - clearance)
+  step = Int(ms) * correction_per_ms
+  if target < @needle {
+    @needle = max(target, @needle - step)
+  } else if @ms_since_load >= rest_ms {
+    @needle = min(target, @needle + step)
+  }
+}
