@@ -1,1 +1,74 @@
 // Estimates an electric rickshaw's remaining charge, and says whether it covers the next fare.
+
+must not panic
+
+import ./charge { Level, full, percent }
+import ./pack { BadPack, Pack, ValidPack }
+import ./sensors { Reading, Screen, Sensors }
+import ./tracker { Agreement, Phase, Tracker }
+import ./voltmeter { Voltmeter }
+
+// Levels are in billionths of a full pack, so divide by `percent` to show one.
+pub data Estimate {
+  // The number to show the driver.
+  charge: Level,
+  // The true charge is between these. The further apart they are, the less the gauge knows.
+  low: Level,
+  high: Level,
+  phase: Phase,
+  agreement: Agreement,
+  // What became of the latest reading.
+  sensors: Sensors,
+}
+
+// It holds no pointers and allocates nothing, so it can live in a static variable.
+pub type Gauge {
+  pack: ValidPack,
+  screen: Screen,
+  voltmeter: Voltmeter,
+  tracker: Tracker,
+  sensors: Sensors = Sensors { current: :missing, voltage: :missing, temperature: :missing },
+}
+
+// Makes a gauge that knows nothing yet. Make a new one when the pack is swapped.
+export fn Gauge.new(pack: Pack) -> Gauge fails BadPack {
+  claim fails == (pack.problem() is not none)
+
+  if pack.problem() is some(problem) { fail problem }
+  Gauge { pack, screen: Screen.new(), voltmeter: Voltmeter.new(pack), tracker: Tracker.new() }
+}
+
+// Returns the estimate as of the latest reading.
+export fn Gauge.estimate(self) -> Estimate {
+  claim result.low <= result.charge <= result.high
+
+  Estimate {
+    charge: @tracker.needle,
+    low: @tracker.range.low,
+    high: if @tracker.agreement is :voltage_says_more { full } else { @tracker.range.high },
+    phase: @tracker.phase,
+    agreement: @tracker.agreement,
+    sensors: @sensors,
+  }
+}
+
+// Call this at every reading interval, whether the rickshaw is driving, parked or charging, and
+// even if no sensor answered. The gauge has no other way to know that time has passed.
+export fn Gauge.update(edit self, reading: Reading) -> Estimate {
+  claim result == @estimate()
+
+  believed = @screen.check(@pack, reading)
+  @sensors = believed.sensors
+  ms = reading.elapsed_ms
+
+  if believed.milliamps is some(milliamps) {
+    is_checked = believed.millivolts is not none and believed.decicelsius is not none
+    @tracker.count(@pack, milliamps, ms, is_checked)
+    if @pack.is_idle(milliamps) { @tracker.correct_needle(ms) }
+  } else {
+    @tracker.count_blind(@pack, ms)
+  }
+
+  if @voltmeter.add(@pack, believed) is some(fix) { @tracker.apply(fix) }
+  @estimate()
+}

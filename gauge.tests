@@ -1,0 +1,72 @@
+import ./samples { flat_curve, lead_acid, reading }
+
+fn Gauge.hold(edit self, steady: Reading, seconds: Int) -> Estimate {
+  for _ in 0..seconds { _ = @update(steady) }
+  @estimate()
+}
+
+fn parked(pack: Pack, millivolts: Int) -> Gauge {
+  var gauge = Gauge.new(pack)
+  _ = gauge.hold(reading(0, millivolts), 1800)
+  gauge
+}
+
+// The low end, the needle and the high end, to the nearest percent.
+fn Estimate.percents(self) -> (Int, Int, Int) {
+  (nearest_percent(@low), nearest_percent(@charge), nearest_percent(@high))
+}
+
+fn nearest_percent(level: Level) -> Int { (level + percent / 2) / percent }
+
+test "a bad description makes no gauge" {
+  expect Gauge.new(Pack { ..lead_acid(), min_capacity_mah: 0 }) fails :capacity
+}
+
+test "a new gauge knows nothing" {
+  estimate = Gauge.new(lead_acid()).estimate()
+  expect estimate.percents() == (0, 0, 100) and estimate.phase == :lost
+}
+
+test "a parked pack is found in seconds, and pinned down as it rests" {
+  var gauge = Gauge.new(lead_acid())
+  expect gauge.hold(reading(0, 49_000), 4).percents() == (45, 60, 100)
+  expect gauge.hold(reading(0, 49_000), 1800).percents() == (57, 60, 63)
+}
+
+test "a flat curve leaves the gauge unsure, however long it rests" {
+  (low, _, high) = parked(flat_curve(), 52_000).estimate().percents()
+  expect (low, high) == (19, 82)
+}
+
+test "a hill takes only what it used, and the next stop gives nothing back" {
+  var gauge = parked(lead_acid(), 49_000)
+
+  // Two minutes at 80 A is 2.8% of the pack, but the voltage alone would read empty.
+  top = gauge.hold(reading(80_000, 45_500), 120)
+  expect top.percents() == (54, 57, 60)
+  for second in 0..240 {
+    recovering = 48_860 - (900.0 * (-F64(second) / 90.0).exp()).to_int_clamped()
+    expect gauge.update(reading(0, recovering)).charge == top.charge
+  }
+}
+
+test "silent sensors widen the range, and it closes when they return" {
+  var gauge = parked(lead_acid(), 49_000)
+  silent = gauge.hold(Reading { elapsed_ms: 1000 }, 600)
+  expect silent.percents() == (40, 58, 67) and silent.sensors.current == :missing
+  expect gauge.hold(reading(0, 49_000), 1800).percents() == (57, 60, 63)
+}
+
+test "after a night switched off, the gauge starts over" {
+  var gauge = parked(lead_acid(), 47_000)
+  morning = gauge.update(Reading { ..reading(0, 50_900), elapsed_ms: 8 * 3_600_000 })
+  expect morning.percents() == (0, 0, 100) and morning.phase == :lost
+  expect gauge.hold(reading(0, 50_900), 1800).percents() == (95, 98, 100)
+}
+
+test "a voltage that's too high raises only the high end" {
+  var gauge = parked(lead_acid(), 47_000)
+  disputed = gauge.hold(reading(0, 50_000), 3600)
+  expect disputed.low < 17 * percent and disputed.charge < 21 * percent and disputed.high == full
+  expect disputed.agreement == :voltage_says_more
+}
