@@ -20,10 +20,20 @@ pub const anything = Range { low: 0, high: full }
 pub fn Range.after(self, pack: ValidPack, least: Milliamps, most: Milliamps, ms: u32) -> Range {
   proved require least <= most
 
-  prove least_used(pack, least, ms) <= most_used(pack, most, ms) by {
-    least_is_a_bound(pack, least, ms, most, pack.min_capacity_mah, 100)
-    most_is_a_bound(pack, most, ms, most, pack.min_capacity_mah, 100)
+  claim if least > 0 {
+    (@high - result.high) * 9 * pack.min_capacity_mah <= least * Int(ms) * 2500
+  } else {
+    result.high >= @high
   }
+
+  claim if least < most and ms > 0 {
+    result.width() > @width() or result.low == 0 or result.high == full
+  }
+
+  proof least_is_a_bound(pack, least, ms, least, pack.min_capacity_mah, 100)
+  proof most_is_a_bound(pack, most, ms, most, pack.min_capacity_mah, 100)
+  prove least_used(pack, least, ms) <= most_used(pack, most, ms)
+  prove if least < most and ms > 0 { least_used(pack, least, ms) < most_used(pack, most, ms) }
 
   Range {
     low: within_pack(@low - most_used(pack, most, ms)),

@@ -55,7 +55,47 @@ export fn Gauge.estimate(self) -> Estimate {
 // Call this at every reading interval, whether the rickshaw is driving, parked or charging, and
 // even if no sensor answered. The gauge has no other way to know that time has passed.
 export fn Gauge.update(edit self, reading: Reading) -> Estimate {
-  claim result == @estimate()
+  spec before = (old self).estimate()
+  spec elapsed = Int(reading.elapsed_ms)
+  spec is_counted = result.sensors.current is :good
+  spec drawn = reading.milliamps else 0
+
+  claim result == @estimate() and identical(@pack, old @pack)
+
+  // **No plunge.** Under load, the needle falls by no more than the share of the smallest pack that
+  // was drawn, whatever the voltage does. With no current to go by, it falls by 0.25% a minute.
+  claim if is_counted and drawn > @pack.min_capacity_mah / 20 {
+    (before.charge - result.charge - 1) * @pack.min_capacity_mah * 3_600_000
+      <= drawn * elapsed * full
+  }
+
+  claim if not is_counted {
+    (before.charge - result.charge) * 240_000 <= elapsed * percent
+  }
+
+  // **No bounce.** Within five minutes of a load, the needle rises only if current flows in.
+  claim if before.phase is :tracking and drawn >= 0 and @tracker.ms_since_load < 300_000 {
+    result.charge <= before.charge
+  }
+
+  claim @tracker.ms_since_load <= old @tracker.ms_since_load + elapsed
+  claim if drawn > @pack.min_capacity_mah / 20 { @tracker.ms_since_load == 0 }
+  claim if before.phase is :tracking and is_counted { result.phase is :tracking }
+
+  // **Knows less.** A sensor that's silent is reported. Without a current, both ends move outward.
+  // Without a voltage, the range widens unless it has met empty or full.
+  claim if reading.milliamps is none { result.sensors.current is :missing }
+  claim if reading.millivolts is none { result.sensors.voltage is :missing }
+  claim if reading.decicelsius is none { result.sensors.temperature is :missing }
+
+  claim if not is_counted and elapsed > 0 {
+    (result.low < before.low or result.low == 0)
+      and (result.high > before.high or result.high == full)
+  }
+
+  claim if result.sensors.voltage is not :good and elapsed > 0 {
+    result.high - result.low > before.high - before.low or result.low == 0 or result.high == full
+  }
 
   believed = @screen.check(@pack, reading)
   @sensors = believed.sensors

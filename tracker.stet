@@ -55,11 +55,19 @@ pub fn Tracker.new() -> Tracker { Tracker {} }
 pub fn Tracker.count(edit self, pack: ValidPack, milliamps: Milliamps, ms: u32, is_checked: Bool) {
   proved require -pack.max_charge_milliamps <= milliamps <= pack.max_discharge_milliamps
 
+  claim if milliamps > 0 {
+    (old @needle - @needle - 1) * 9 * pack.min_capacity_mah <= milliamps * Int(ms) * 2500
+  }
+
   usual_error = pack.current_tolerance_milliamps + milliamps.abs() * gain_tolerance_percent / 100
   error = if is_checked { usual_error } else { usual_error * unchecked_factor }
   @range = @range.after(pack, milliamps - error, milliamps + error, ms)
 
   used = share_rounded_up(milliamps, ms, (pack.min_capacity_mah + pack.max_capacity_mah) / 2)
+  prove if milliamps > 0 {
+    (used - 1) * 9 * pack.min_capacity_mah <= milliamps * Int(ms) * 2500
+  }
+
   @needle = (@needle - used).clamp(@range.low, @range.high)
 
   is_load = pack.is_load(milliamps)
