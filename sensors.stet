@@ -3,7 +3,7 @@
 must not panic
 
 import ./charge { Milliamps }
-import ./pack { ValidPack, curve_points }
+import ./pack { ValidPack, curve_points, max_km_per_hour }
 
 // One reading of the sensors, taken together. Leave out any that didn't answer.
 pub data Reading {
@@ -14,6 +14,8 @@ pub data Reading {
   millivolts: Int? = none,
   // The pack's temperature, in tenths of a degree.
   decicelsius: Int? = none,
+  // The road speed, if the firmware has it. Otherwise the pack's usual speed stands in.
+  meters_per_hour: Int? = none,
 }
 
 pub type Health = good | missing | wild
@@ -28,6 +30,7 @@ pub data Believed {
   milliamps: Milliamps?,
   millivolts: Int?,
   decicelsius: Decicelsius?,
+  meters_per_hour: Int?,
   sensors: Sensors,
 }
 
@@ -48,7 +51,14 @@ pub fn Screen.check(edit self, pack: ValidPack, reading: Reading) -> Believed {
     temperature: health(reading.decicelsius is not none, decicelsius is not none),
   }
 
-  Believed { elapsed_ms: reading.elapsed_ms, milliamps, millivolts, decicelsius, sensors }
+  Believed {
+    elapsed_ms: reading.elapsed_ms,
+    milliamps,
+    millivolts,
+    decicelsius,
+    meters_per_hour: possible_speed(reading.meters_per_hour),
+    sensors,
+  }
 }
 
 table health(has_arrived: Bool, is_believed: Bool) -> Health {
@@ -70,6 +80,11 @@ fn possible_voltage(pack: ValidPack, reading: Int?) -> Int? {
   millivolts = try reading
   (empty, charged) = (pack.rest_millivolts[0], pack.rest_millivolts[curve_points - 1])
   if empty / 2 <= millivolts <= charged * 4 / 3 { millivolts } else { none }
+}
+
+fn possible_speed(reading: Int?) -> Int? {
+  meters_per_hour = try reading
+  if 0 <= meters_per_hour <= max_km_per_hour * 1000 { meters_per_hour } else { none }
 }
 
 // A pack is too heavy to change by more than 3 C and then a tenth of a degree each second.

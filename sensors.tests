@@ -13,6 +13,7 @@ test "an ordinary reading is believed" {
     milliamps: 30_000,
     millivolts: 48_000,
     decicelsius: 250,
+    meters_per_hour: none,
     sensors: all_good,
   }
 }
@@ -52,4 +53,9 @@ test "a jump in temperature is wild until the pack could have made it" {
     believed = screen.check(lead_acid(), Reading { ..reading(0, 48_000), decicelsius: 350 })
     expect believed.sensors.temperature == if second < 70 { :wild } else { :good }
   }
+}
+
+test "an impossible speed is left out" {
+  believed = first_check(Reading { ..reading(0, 48_000), meters_per_hour: each(-1, 120_001) })
+  expect believed.meters_per_hour is none
 }

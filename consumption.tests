@@ -1,0 +1,49 @@
+import ./samples { lead_acid, reading }
+import ./sensors { Reading, Screen }
+
+// The pack is at 80%, where its rest voltage is 50 V.
+fn Consumption.drive(edit self, amps: Int, km_per_hour: Int?, minutes: Int) -> Int {
+  var screen = Screen.new()
+  steady = Reading {
+    ..reading(amps * 1000, 49_000),
+    meters_per_hour: km_per_hour.map(v => v * 1000),
+  }
+
+  for _ in 0..minutes * 60 {
+    @add(lead_acid(), screen.check(lead_acid(), steady), full * 8 / 10)
+  }
+
+  @wh_per_km(lead_acid())
+}
+
+test "it starts at the usual figure, and learns harder going within a few kilometers" {
+  var consumption = Consumption.new(lead_acid())
+  expect consumption.wh_per_km(lead_acid()) == 50
+  expect consumption.drive(40, 20, 15) == 82
+  expect consumption.drive(40, 20, 120) == 100
+}
+
+test "a long descent barely lowers it" {
+  var consumption = Consumption.new(lead_acid())
+  expect consumption.drive(-10, 30, 4) == 47
+}
+
+test "it never falls below three quarters of the usual figure" {
+  var consumption = Consumption.new(lead_acid())
+  expect consumption.drive(10, 100, 120) == 38
+}
+
+test "parking, charging and wild currents teach it nothing" {
+  var consumption = Consumption.new(lead_acid())
+  expect consumption.drive(each(2, -15, 500), each<Int?>(0, none), 120) == 50
+}
+
+test "without a speed, it supposes the usual one" {
+  var consumption = Consumption.new(lead_acid())
+  expect consumption.drive(40, none, 15) == 82
+}
+
+test "a speedometer that's stuck at zero errs on the safe side" {
+  var consumption = Consumption.new(lead_acid())
+  expect consumption.drive(20, 0, 20) == 117
+}
