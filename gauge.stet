@@ -2,9 +2,11 @@
 
 must not panic
 
+import ./advice { Advice }
 import ./charge { Level, full, percent }
+import ./consumption { Consumption }
 import ./pack { BadPack, Pack, ValidPack }
-import ./sensors { Reading, Screen, Sensors }
+import ./sensors { Decicelsius, Reading, Screen, Sensors }
 import ./tracker { Agreement, Phase, Tracker }
 import ./voltmeter { Voltmeter }
 
@@ -27,6 +29,7 @@ pub type Gauge {
   screen: Screen,
   voltmeter: Voltmeter,
   tracker: Tracker,
+  consumption: Consumption,
   sensors: Sensors = Sensors { current: :missing, voltage: :missing, temperature: :missing },
 }
 
@@ -35,7 +38,14 @@ export fn Gauge.new(pack: Pack) -> Gauge fails BadPack {
   claim fails == (pack.problem() is not none)
 
   if pack.problem() is some(problem) { fail problem }
-  Gauge { pack, screen: Screen.new(), voltmeter: Voltmeter.new(pack), tracker: Tracker.new() }
+
+  Gauge {
+    pack,
+    screen: Screen.new(),
+    voltmeter: Voltmeter.new(pack),
+    tracker: Tracker.new(),
+    consumption: Consumption.new(pack),
+  }
 }
 
 // Returns the estimate as of the latest reading.
@@ -110,5 +120,36 @@ export fn Gauge.update(edit self, reading: Reading) -> Estimate {
   }
 
   if @voltmeter.add(@pack, believed) is some(fix) { @tracker.apply(fix) }
+  @consumption.add(@pack, believed, @tracker.needle)
   @estimate()
+}
+
+// Says whether to take a fare. `home_meters` is from the drop-off to where the driver can charge.
+export fn Gauge.advise(self, trip_meters: u32, home_meters: u32) -> Advice {
+  spec meters = trip_meters + home_meters
+
+  // **Never short.** `go` means that the low end, in the smallest pack that fits the description
+  // and less a 5% reserve, holds 30% more energy than the trip and the ride home would take.
+  claim if result.verdict is :go {
+    meters * result.wh_per_km * 1300 * full
+      <= max(@estimate().low - 5 * percent, 0) * @pack.min_capacity_mah * @pack.rest_millivolts[1]
+  }
+
+  claim result.wh_per_km == @consumption.wh_per_km(@pack)
+  claim result.wh_per_km * 4 >= @pack.usual_wh_per_km * 3
+  claim (result.verdict is :go) == (meters <= result.range_meters)
+
+  // Nobody is sent anywhere on a pack that may be empty.
+  claim if @estimate().low == 0 and meters > 0 { result.verdict is :charge_first }
+
+  wh_per_km = @consumption.wh_per_km(@pack)
+  total_meters = Int(trip_meters) + Int(home_meters)
+  advice.decide(@pack, @estimate().low, @planning_temperature(), wh_per_km, total_meters)
+}
+
+// With no thermometer to go by, it plans for freezing, or for the last temperature if that's
+// colder.
+fn Gauge.planning_temperature(self) -> Decicelsius {
+  last = @screen.last_decicelsius else 0
+  if @sensors.temperature is :good { last } else { min(last, 0) }
 }

@@ -70,3 +70,35 @@ test "a voltage that's too high raises only the high end" {
   expect disputed.low < 17 * percent and disputed.charge < 21 * percent and disputed.high == full
   expect disputed.agreement == :voltage_says_more
 }
+
+test "the ride home counts" {
+  gauge = parked(lead_acid(), 49_000)
+  expect gauge.advise(20_000, 10_000).verdict == :go
+  expect gauge.advise(20_000, 20_000).verdict == :charge_first
+  expect gauge.advise(u32.max_value(), 1).verdict == :charge_first
+}
+
+test "a gauge that knows nothing says to charge" {
+  expect Gauge.new(lead_acid()).advise(1, 0).verdict == :charge_first
+}
+
+test "the same charge goes less far after hard driving" {
+  var easy = parked(lead_acid(), 50_500), hard = parked(lead_acid(), 50_500)
+  _ = easy.hold(Reading { ..reading(30_000, 49_500), meters_per_hour: 30_000 }, 1200)
+  _ = hard.hold(Reading { ..reading(30_000, 49_500), meters_per_hour: 12_000 }, 1200)
+  expect easy.estimate() == hard.estimate()
+  expect easy.advise(30_000, 0).verdict == :go and hard.advise(30_000, 0).verdict == :charge_first
+}
+
+test "silent sensors turn a go into a charge first" {
+  var gauge = parked(lead_acid(), 49_000)
+  _ = gauge.hold(Reading { elapsed_ms: 1000 }, 600)
+  expect gauge.advise(20_000, 10_000).verdict == :charge_first
+}
+
+test "without a temperature it plans for freezing" {
+  var gauge = parked(lead_acid(), 49_000)
+  expect gauge.advise(0, 0).range_meters / 1000 == 33
+  _ = gauge.update(Reading { ..reading(0, 49_000), decicelsius: none })
+  expect gauge.advise(0, 0).range_meters / 1000 == 25
+}
