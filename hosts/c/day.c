@@ -1,0 +1,155 @@
+#include "day.h"
+#include "road.h"
+#include <math.h>
+#include <stdio.h>
+#include <stdlib.h>
+
+enum { HOUR = 3600, START_HOUR = 7, SHIFT_HOURS = 12 };
+
+typedef struct {
+  uint64_t seed;
+  int seconds;
+  Battery battery;
+  double amps_offset, amps_gain, volts_offset;  // The sensors' own errors.
+  gauge_Gauge gauge;
+  gauge_Estimate estimate;
+  Outcome outcome;
+} Day;
+
+static double percent(int64_t level) { return (double)level / gauge_percent; }
+
+static gauge_IntOrNone measured(double value) { return (gauge_IntOrNone){true, llround(value)}; }
+
+static double noise(Day *day, double size) {
+  return uniform(&day->seed, -size, size) + uniform(&day->seed, -size, size);
+}
+
+static gauge_Reading read_sensors(Day *day, double speed) {
+  const Battery *battery = &day->battery;
+  gauge_Reading reading = {.elapsed_ms = 1000};
+  double amps = battery->amps * day->amps_gain + day->amps_offset + noise(day, 0.3);
+  reading.milliamps = measured(1000 * amps);
+  reading.millivolts = measured(1000 * (battery->volts + day->volts_offset + noise(day, 0.04)));
+  reading.decicelsius = measured(10 * (battery->celsius + noise(day, 0.5)));
+  reading.meters_per_hour = measured(3600 * speed);
+  return reading;
+}
+
+// This is what firmware does once a second. Then the estimate is compared with the truth.
+static void tick(Day *day, double speed) {
+  gauge_Reading reading = read_sensors(day, speed);
+  day->estimate = gauge_Gauge_update(&day->gauge, &reading);
+  day->seconds++;
+
+  Outcome *outcome = &day->outcome;
+  double truth = 100 * day->battery.charge;
+  double low = percent(day->estimate.low), high = percent(day->estimate.high);
+  outcome->worst_overclaim = fmax(outcome->worst_overclaim, low - truth);
+  outcome->worst_underclaim = fmax(outcome->worst_underclaim, truth - high);
+  double error = fabs(percent(day->estimate.charge) - truth);
+  outcome->mean_error += (error - outcome->mean_error) / day->seconds;
+  outcome->mean_width += (high - low - outcome->mean_width) / day->seconds;
+}
+
+static void park(Day *day, int seconds) {
+  for (int i = 0; i < seconds; i++) {
+    battery_draw(&day->battery, STANDBY_AMPS);
+    tick(day, 0);
+  }
+}
+
+static void charge(Day *day, int seconds) {
+  for (int i = 0; i < seconds; i++) {
+    double taper = fmin((1 - day->battery.charge) / 0.05, 1);
+    battery_draw(&day->battery, -day->battery.kind->charger_amps * taper);
+    tick(day, 0);
+  }
+}
+
+static void drive(Day *day, Ride ride) {
+  Outcome *outcome = &day->outcome;
+  outcome->km += ride.meters_left / 1000;
+  double excess_fall = 0, rise = 0;
+  while (!ride_is_over(&ride)) {
+    gauge_Estimate before = day->estimate;
+    double truth_before = day->battery.charge;
+    ride_step(&ride, &day->battery);
+    tick(day, ride.speed);
+    if (before.phase != gauge_Phase_tracking) continue;
+
+    double change = percent(day->estimate.charge - before.charge);
+    double true_change = 100 * (day->battery.charge - truth_before);
+    excess_fall = ride.speed > 0 ? excess_fall + true_change - change : 0;
+    rise = ride.speed > 0 ? 0 : rise + change;
+    outcome->worst_plunge = fmax(outcome->worst_plunge, excess_fall);
+    outcome->worst_bounce = fmax(outcome->worst_bounce, rise);
+  }
+}
+
+// Tries a fare and the ride home on a copy of the battery, and returns what's usable afterward.
+static double left_after(Battery battery, Ride fare, Ride home) {
+  while (!ride_is_over(&fare)) ride_step(&fare, &battery);
+  while (!ride_is_over(&home)) ride_step(&home, &battery);
+  return battery.charge == 0 ? -1 : battery_usable(&battery);
+}
+
+static void write_diary(const Day *day, Ride fare, Ride home, gauge_Advice advice) {
+  printf("%02d:%02d %4.0f%% %5.0f%% (%3.0f to %3.0f) %6d %5.1f km %4.1f + %3.1f km  %s\n",
+         START_HOUR + day->seconds / HOUR, day->seconds / 60 % 60, 100 * day->battery.charge,
+         percent(day->estimate.charge), percent(day->estimate.low), percent(day->estimate.high),
+         (int)advice.wh_per_km, advice.range_meters / 1000.0, fare.meters_left / 1000,
+         home.meters_left / 1000, advice.verdict == gauge_Verdict_go ? "go" : "CHARGE FIRST");
+}
+
+static Day begin_day(const Kind *kind, uint64_t seed) {
+  Day day = {.seed = seed};
+  double charge = fmin(uniform(&day.seed, 0.4, 1.4), 1), celsius = uniform(&day.seed, 0, 42);
+  day.battery = battery_new(kind, charge, celsius, &day.seed);
+  day.amps_offset = uniform(&day.seed, -0.15, 0.15);
+  day.amps_gain = uniform(&day.seed, 0.985, 1.015);
+  day.volts_offset = uniform(&day.seed, -0.02, 0.02);
+
+  gauge_GaugeOrBadPack made = gauge_Gauge_new(&kind->description);
+  if (made.kind != gauge_GaugeOrBadPack_ok) {
+    fprintf(stderr, "The %s pack was refused, with problem %d.\n", kind->name, made.failed);
+    exit(1);
+  }
+
+  day.gauge = made.ok;
+  return day;
+}
+
+Outcome simulate_day(const Kind *kind, uint64_t seed, bool has_diary) {
+  Day day = begin_day(kind, seed);
+  if (has_diary) {
+    printf("A %s pack of %.0f Ah, at %.0f C.\n", kind->name, day.battery.capacity_ah, day.battery.celsius);
+    puts("time   true  gauge (low to high) Wh/km    range  fare + home   advice");
+  }
+
+  Ride way_home = ride_new(0, 0, &day.seed);
+  while (day.seconds < SHIFT_HOURS * HOUR) {
+    park(&day, (int)uniform(&day.seed, 60, 1200));
+    double fare_meters = uniform(&day.seed, 1000, 9000), home_meters = uniform(&day.seed, 500, 6000);
+    int passengers = (int)uniform(&day.seed, 1, 5);
+    Ride fare = ride_new(fare_meters, passengers, &day.seed);
+    Ride home = ride_new(home_meters, 0, &day.seed);
+
+    gauge_Advice advice = gauge_Gauge_advise(&day.gauge, ceil(fare_meters), ceil(home_meters));
+    if (has_diary) write_diary(&day, fare, home, advice);
+    double spare = left_after(day.battery, fare, home);
+    if (advice.verdict == gauge_Verdict_go) {
+      day.outcome.fares++;
+      day.outcome.times_short += spare <= 0;
+      drive(&day, fare);
+      way_home = home;
+    } else {
+      day.outcome.charging_stops++;
+      day.outcome.needless_refusals += spare > 0.4;
+      drive(&day, way_home);
+      charge(&day, 2 * HOUR);
+      way_home = ride_new(0, 0, &day.seed);
+    }
+  }
+
+  return day.outcome;
+}

@@ -1,0 +1,22 @@
+// A working day: a driver who takes every fare that the gauge allows, and charges when it says to.
+#ifndef DAY_H
+#define DAY_H
+#include "battery.h"
+
+// Charges are in percent of a full pack.
+typedef struct {
+  int fares, charging_stops;
+  int times_short;         // Fares that were allowed, but wouldn't have left enough to get home.
+  int needless_refusals;   // Fares that were refused with over 40% to spare after the ride home.
+  double km;
+  double worst_overclaim;  // The furthest that the low end was above the truth.
+  double worst_underclaim; // The furthest that the high end was below it.
+  double worst_plunge;     // The most that the needle fell beyond the truth between two stops.
+  double worst_bounce;     // The most that it rose at a stop in traffic.
+  double mean_error, mean_width;
+} Outcome;
+
+// The seed chooses the pack's quirks, the weather and the fares. A diary is printed if asked for.
+Outcome simulate_day(const Kind *kind, uint64_t seed, bool has_diary);
+
+#endif

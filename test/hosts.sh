@@ -1,0 +1,13 @@
+#!/bin/sh
+# Builds the library as firmware would, and runs the C caller. It runs in the package's folder.
+set -e
+
+stet build --lib c --freestanding gauge.stet -o dist/c
+
+build() {
+  cc -O2 -Wall -Wextra -Werror -Idist/c "hosts/c/$1.c" hosts/c/battery.c hosts/c/road.c hosts/c/day.c \
+    dist/c/gauge_rt.c dist/c/libgauge.a -lm -o "dist/$1"
+}
+
+build demo
+dist/demo | grep 'Times left short: 0'
