@@ -10,6 +10,9 @@ import ./sensors { Decicelsius, Reading, Screen, Sensors }
 import ./tracker { Agreement, Phase, Tracker }
 import ./voltmeter { Voltmeter }
 
+// Noise in the current mostly cancels out, but not while the range is stopped at empty or full.
+const noise_allowance = percent / 20
+
 // Levels are in billionths of a full pack, so divide by `percent` to show one.
 pub data Estimate {
   // The number to show the driver.
@@ -52,10 +55,12 @@ export fn Gauge.new(pack: Pack) -> Gauge fails BadPack {
 export fn Gauge.estimate(self) -> Estimate {
   claim result.low <= result.charge <= result.high
 
+  is_capped = @tracker.agreement is not :voltage_says_more
+
   Estimate {
     charge: @tracker.needle,
-    low: @tracker.range.low,
-    high: if @tracker.agreement is :voltage_says_more { full } else { @tracker.range.high },
+    low: max(@tracker.range.low - noise_allowance, 0),
+    high: if is_capped { min(@tracker.range.high + noise_allowance, full) } else { full },
     phase: @tracker.phase,
     agreement: @tracker.agreement,
     sensors: @sensors,
@@ -114,7 +119,8 @@ export fn Gauge.update(edit self, reading: Reading) -> Estimate {
   if believed.milliamps is some(milliamps) {
     is_checked = believed.millivolts is not none and believed.decicelsius is not none
     @tracker.count(@pack, milliamps, ms, is_checked)
-    if @pack.is_idle(milliamps) { @tracker.correct_needle(ms) }
+    is_rolling = believed.meters_per_hour is some(speed) and speed > 0
+    if @pack.is_idle(milliamps) and not is_rolling { @tracker.correct_needle(ms) }
   } else {
     @tracker.count_blind(@pack, ms)
   }

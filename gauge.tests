@@ -50,6 +50,19 @@ test "a hill takes only what it used, and the next stop gives nothing back" {
   }
 }
 
+test "the needle isn't corrected while coasting" {
+  var gauge = parked(lead_acid(), 49_000)
+  before = gauge.estimate().charge
+  expect gauge.hold(Reading { ..reading(0, 48_500), meters_per_hour: 20_000 }, 120).charge == before
+  expect gauge.hold(Reading { ..reading(0, 48_500), meters_per_hour: 0 }, 120).charge < before
+}
+
+test "noise in the current doesn't rule out a full pack" {
+  var gauge = parked(lead_acid(), 51_000)
+  _ = gauge.update(reading(-600, 51_000))
+  expect gauge.update(reading(600, 51_000)).high == full
+}
+
 test "silent sensors widen the range, and it closes when they return" {
   var gauge = parked(lead_acid(), 49_000)
   silent = gauge.hold(Reading { elapsed_ms: 1000 }, 600)

@@ -11,3 +11,6 @@ build() {
 
 build demo
 dist/demo | grep 'Times left short: 0'
+
+build check
+dist/check

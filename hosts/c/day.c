@@ -69,13 +69,14 @@ static void charge(Day *day, int seconds) {
 static void drive(Day *day, Ride ride) {
   Outcome *outcome = &day->outcome;
   outcome->km += ride.meters_left / 1000;
-  double excess_fall = 0, rise = 0;
+  double excess_fall = 0, rise = 0, meters = ride.meters_left;
   while (!ride_is_over(&ride)) {
     gauge_Estimate before = day->estimate;
     double truth_before = day->battery.charge;
     ride_step(&ride, &day->battery);
     tick(day, ride.speed);
-    if (before.phase != gauge_Phase_tracking) continue;
+    bool has_set_off = ride.meters_left < meters;
+    if (!has_set_off || before.phase != gauge_Phase_tracking) continue;
 
     double change = percent(day->estimate.charge - before.charge);
     double true_change = 100 * (day->battery.charge - truth_before);
