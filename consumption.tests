@@ -3,7 +3,7 @@ import ./sensors { Reading, Screen }
 
 // The pack is at 80%, where its rest voltage is 50 V.
 fn Consumption.drive(edit self, amps: Int, km_per_hour: Int?, minutes: Int) -> Int {
-  var screen = Screen.new()
+  var screen = Screen.new(lead_acid())
   steady = Reading {
     ..reading(amps * 1000, 49_000),
     meters_per_hour: km_per_hour.map(v => v * 1000),

@@ -44,7 +44,7 @@ export fn Gauge.new(pack: Pack) -> Gauge fails BadPack {
 
   Gauge {
     pack,
-    screen: Screen.new(),
+    screen: Screen.new(pack),
     voltmeter: Voltmeter.new(pack),
     tracker: Tracker.new(),
     consumption: Consumption.new(pack),

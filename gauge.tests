@@ -5,6 +5,14 @@ fn Gauge.hold(edit self, steady: Reading, seconds: Int) -> Estimate {
   @estimate()
 }
 
+// Moves an idle pack's voltage too slowly for the cross-check to object.
+fn Gauge.drift(edit self, idle: Reading, from: Int, to: Int) {
+  steps = (to - from).abs() / 5
+  for step in 0..=steps {
+    _ = @update(Reading { ..idle, millivolts: from + (to - from) * step / steps })
+  }
+}
+
 fn parked(pack: Pack, millivolts: Int) -> Gauge {
   var gauge = Gauge.new(pack)
   _ = gauge.hold(reading(0, millivolts), 1800)
@@ -53,7 +61,8 @@ test "a hill takes only what it used, and the next stop gives nothing back" {
 test "the needle isn't corrected while coasting" {
   var gauge = parked(lead_acid(), 49_000)
   before = gauge.estimate().charge
-  expect gauge.hold(Reading { ..reading(0, 48_500), meters_per_hour: 20_000 }, 120).charge == before
+  gauge.drift(Reading { ..reading(0, 0), meters_per_hour: 20_000 }, 49_000, 48_500)
+  expect gauge.estimate().charge == before
   expect gauge.hold(Reading { ..reading(0, 48_500), meters_per_hour: 0 }, 120).charge < before
 }
 
@@ -77,10 +86,11 @@ test "after a night switched off, the gauge starts over" {
   expect gauge.hold(reading(0, 50_900), 1800).percents() == (95, 98, 100)
 }
 
-test "a voltage that's too high raises only the high end" {
+test "a voltage that creeps too high leaves the low end under the truth" {
   var gauge = parked(lead_acid(), 47_000)
+  gauge.drift(reading(0, 0), 47_000, 50_000)
   disputed = gauge.hold(reading(0, 50_000), 3600)
-  expect disputed.low < 17 * percent and disputed.charge < 21 * percent and disputed.high == full
+  expect disputed.low < 20 * percent and disputed.charge < 23 * percent and disputed.high == full
   expect disputed.agreement == :voltage_says_more
 }
 
@@ -114,4 +124,11 @@ test "without a temperature it plans for freezing" {
   expect gauge.advise(0, 0).range_meters / 1000 == 33
   _ = gauge.update(Reading { ..reading(0, 49_000), decicelsius: none })
   expect gauge.advise(0, 0).range_meters / 1000 == 25
+}
+
+test "a voltage that jumps with no current is wild, and widens the range" {
+  var gauge = parked(lead_acid(), 49_000)
+  estimate = gauge.hold(reading(0, 50_000), 600)
+  expect estimate.sensors == Sensors { current: :wild, voltage: :wild, temperature: :good }
+  expect estimate.percents() == (40, 58, 67)
 }

@@ -62,8 +62,27 @@ fn envelope(from: F64, toward: F64, recoveries: F64) -> F64 {
 
 // Returns how many millivolts may still be lost to earlier currents.
 pub fn Strain.slow_sag(self, pack: ValidPack, decicelsius: Int?) -> Bounds {
-  ohms = F64(pack.slow_micro_ohms) / 1e6 * resistance_factor(decicelsius).most
+  ohms = most_slow_ohms(pack, decicelsius)
   Bounds { least: -@in_milliamps * ohms, most: @out_milliamps * ohms }
+}
+
+// Returns the most millivolts by which the slow sag can change for each milliamp-second.
+pub fn fastest_sag(pack: ValidPack, decicelsius: Int?) -> F64 {
+  most_slow_ohms(pack, decicelsius) * leeway / F64(pack.recovery_seconds)
+}
+
+fn most_slow_ohms(pack: ValidPack, decicelsius: Int?) -> F64 {
+  F64(pack.slow_micro_ohms) / 1e6 * resistance_factor(decicelsius).most
+}
+
+// Returns the most millivolts by which the rest voltage can change for each milliamp-second.
+pub fn steepest_slope(pack: ValidPack) -> F64 {
+  var most = 0.0
+  for point in 1..curve_points {
+    most = max(most, F64(pack.rest_millivolts[point]) - F64(pack.rest_millivolts[point - 1]))
+  }
+
+  most * F64(curve_points - 1) / (F64(pack.min_capacity_mah) * 3600.0)
 }
 
 // Returns what the curve's voltage may be at the pack's true charge.

@@ -3,6 +3,7 @@
 must not panic
 
 import ./charge { Milliamps }
+import ./crosscheck { CrossCheck }
 import ./pack { ValidPack, curve_points, max_km_per_hour }
 
 // One reading of the sensors, taken together. Leave out any that didn't answer.
@@ -34,16 +35,23 @@ pub data Believed {
   sensors: Sensors,
 }
 
-pub type Screen { pub readonly last_decicelsius: Decicelsius? = none, temperature_age_ms: u32 = 0 }
+pub type Screen {
+  cross_check: CrossCheck,
+  pub readonly last_decicelsius: Decicelsius? = none,
+  temperature_age_ms: u32 = 0,
+}
 
-pub fn Screen.new() -> Screen { Screen {} }
+pub fn Screen.new(pack: ValidPack) -> Screen { Screen { cross_check: CrossCheck.new(pack) } }
 
 pub fn Screen.check(edit self, pack: ValidPack, reading: Reading) -> Believed {
   // One current can't speak for a gap in which readings were skipped.
   timely_milliamps = if is_late(pack, reading.elapsed_ms) { none } else { reading.milliamps }
-  milliamps = possible_current(pack, timely_milliamps)
-  millivolts = possible_voltage(pack, reading.millivolts)
+  var milliamps = possible_current(pack, timely_milliamps)
+  var millivolts = possible_voltage(pack, reading.millivolts)
   decicelsius = @check_temperature(reading)
+
+  @cross_check.add(pack, reading.elapsed_ms, milliamps, millivolts, decicelsius)
+  if @cross_check.is_in_doubt() { (milliamps, millivolts) = (none, none) }
 
   sensors = Sensors {
     current: health(timely_milliamps is not none, milliamps is not none),

@@ -3,7 +3,7 @@ import ./samples { lead_acid, reading }
 const all_good = Sensors { current: :good, voltage: :good, temperature: :good }
 
 fn first_check(first: Reading) -> Believed {
-  var screen = Screen.new()
+  var screen = Screen.new(lead_acid())
   screen.check(lead_acid(), first)
 }
 
@@ -47,7 +47,7 @@ test "a temperature out of range is wild" {
 }
 
 test "a jump in temperature is wild until the pack could have made it" {
-  var screen = Screen.new()
+  var screen = Screen.new(lead_acid())
   _ = screen.check(lead_acid(), reading(0, 48_000))
   for second in 1..=100 {
     believed = screen.check(lead_acid(), Reading { ..reading(0, 48_000), decicelsius: 350 })

@@ -3,7 +3,7 @@ import ./samples { lead_acid, reading }
 import ./sensors { Reading, Screen }
 
 fn Voltmeter.read(edit self, next: Reading) -> Fix? {
-  var screen = Screen.new()
+  var screen = Screen.new(lead_acid())
   @add(lead_acid(), screen.check(lead_acid(), next))
 }
 

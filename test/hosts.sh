@@ -5,7 +5,8 @@ set -e
 stet build --lib c --freestanding gauge.stet -o dist/c
 
 build() {
-  cc -O2 -Wall -Wextra -Werror -Idist/c "hosts/c/$1.c" hosts/c/battery.c hosts/c/road.c hosts/c/day.c \
+  cc -O2 -Wall -Wextra -Werror -Idist/c "hosts/c/$1.c" \
+    hosts/c/battery.c hosts/c/road.c hosts/c/fault.c hosts/c/day.c \
     dist/c/gauge_rt.c dist/c/libgauge.a -lm -o "dist/$1"
 }
 

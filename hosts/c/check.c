@@ -1,54 +1,93 @@
-// Simulates many working days on each pack, and fails if the gauge lets a driver down.
+// Simulates many working days for each pack and fault, and fails if the gauge lets a driver down.
 #include "day.h"
 #include <math.h>
 #include <stdio.h>
-
-#ifndef DAYS
-#define DAYS 100
-#endif
+#include <stdlib.h>
 
 static int failures;
 
 #define EXPECT(condition) \
-  if (!(condition)) failures++, printf("FAILED: %s, on %s day %d\n", #condition, kind->name, seed)
+  if (!(condition)) failures++, printf("FAILED: %s, on %s %d %s\n", #condition, kind->name, seed, fault_names[fault])
 
-static void check_day(const Kind *kind, int seed, Outcome day) {
-  EXPECT(day.times_short == 0);
-  EXPECT(day.worst_overclaim <= 0);
-  EXPECT(day.worst_underclaim <= 0);
-  EXPECT(day.worst_plunge < 0.5);
-  EXPECT(day.worst_bounce < 0.01);
+static bool is_blinding(Fault fault) {
+  return fault == SILENCE || fault == WILD_CURRENT || fault == WILD_VOLTAGE;
 }
 
-static void add(Outcome *total, Outcome day) {
+// A steady false value can look just like a healthy sensor's, until the current changes.
+static bool can_pass_for_healthy(Fault fault) {
+  return fault == STUCK_CURRENT || fault == STUCK_VOLTAGE || fault == HIGH_VOLTAGE;
+}
+
+static void check_day(const Kind *kind, Fault fault, int seed, Outcome day) {
+  EXPECT(day.times_short == 0);
+  if (can_pass_for_healthy(fault)) return;
+
+  EXPECT(day.worst_overclaim <= 0);
+  EXPECT(day.worst_underclaim <= 0);
+  if (fault == HEALTHY || fault == NO_VOLTAGE || fault == NO_TEMPERATURE) {
+    EXPECT(day.worst_plunge < 0.5);
+    EXPECT(day.worst_bounce < 0.01);
+  } else {
+    // The needle sinks while the current is unknown, and with no speed, coasting looks like rest.
+    EXPECT(day.worst_plunge < 3);
+    EXPECT(day.worst_bounce < 1);
+  }
+
+  if (fault == HEALTHY || fault == NO_SPEED) {
+    EXPECT(day.seconds_flagged < 60);
+  } else {
+    EXPECT(day.seconds_flagged >= (fault == SPIKES ? 60 : 3540));
+  }
+
+  if (is_blinding(fault)) EXPECT(day.widest_in_fault > day.width_before_fault + 10);
+}
+
+static void add(Outcome *total, Outcome day, int days) {
   total->fares += day.fares;
   total->charging_stops += day.charging_stops;
   total->times_short += day.times_short;
   total->needless_refusals += day.needless_refusals;
+  total->seconds_flagged += day.seconds_flagged;
   total->worst_overclaim = fmax(total->worst_overclaim, day.worst_overclaim);
   total->worst_plunge = fmax(total->worst_plunge, day.worst_plunge);
-  total->mean_error += day.mean_error / DAYS;
-  total->mean_width += day.mean_width / DAYS;
+  total->mean_error += day.mean_error / days;
+  total->mean_width += day.mean_width / days;
 }
 
-int main(void) {
-  puts("pack       fares refused needless short  error  width overclaim plunge");
+static void check_days(const Kind *kind, Fault fault, int days) {
+  Outcome total = {0};
+  int seed = 0;
+  while (seed < days) {
+    Outcome day = simulate_day(kind, fault, ++seed, false);
+    check_day(kind, fault, seed, day);
+    add(&total, day, days);
+  }
+
+  printf("%-10s %-14s %6d %7d %8d %5d %5.1f%% %5.1f%% %8.1f%% %5.1f%%\n", kind->name,
+         fault_names[fault], total.fares, total.charging_stops, total.needless_refusals,
+         total.times_short, total.mean_error, total.mean_width, total.worst_overclaim,
+         total.worst_plunge);
+
+  // A gauge that always said "0 to 100%, charge first" would pass each day's checks.
+  if (fault == HEALTHY) {
+    EXPECT(total.mean_error <= 2 && total.mean_width <= 12);
+    EXPECT(total.needless_refusals <= total.fares / 200);
+  }
+
+  if (can_pass_for_healthy(fault)) EXPECT(total.seconds_flagged > days * 1800);
+}
+
+int main(int count, char **arguments) {
+  int days = count > 1 ? atoi(arguments[1]) : 25;
+  if (days < 25 || days > 100000) {
+    fputs("usage: check [DAYS], with 25 to 100000 days for each pack and fault\n", stderr);
+    return 2;
+  }
+
+  puts("pack       sensors         fares refused needless short  error  width overclaim plunge");
   for (const Kind *kind = kinds; kind < kinds + KIND_COUNT; kind++) {
-    Outcome total = {0};
-    for (int seed = 1; seed <= DAYS; seed++) {
-      Outcome day = simulate_day(kind, seed, false);
-      check_day(kind, seed, day);
-      add(&total, day);
-    }
-
-    printf("%-10s %5d %7d %8d %5d %5.1f%% %5.1f%% %8.1f%% %5.1f%%\n", kind->name, total.fares,
-           total.charging_stops, total.needless_refusals, total.times_short, total.mean_error,
-           total.mean_width, total.worst_overclaim, total.worst_plunge);
-
-    // A gauge that always said "0 to 100%, charge first" would pass all of the checks above.
-    if (total.mean_error > 2 || total.mean_width > 12 || total.needless_refusals > total.fares / 200) {
-      failures++;
-      printf("FAILED: the gauge is too vague on %s\n", kind->name);
+    for (Fault fault = HEALTHY; fault < FAULT_COUNT; fault++) {
+      check_days(kind, fault, fault == HEALTHY ? 4 * days : days);
     }
   }
 

@@ -11,6 +11,9 @@ typedef struct {
   int seconds;
   Battery battery;
   double amps_offset, amps_gain, volts_offset;  // The sensors' own errors.
+  Fault fault;
+  int fault_start, fault_end;
+  gauge_Reading reading_at_fault_start;
   gauge_Gauge gauge;
   gauge_Estimate estimate;
   Outcome outcome;
@@ -24,6 +27,16 @@ static double noise(Day *day, double size) {
   return uniform(&day->seed, -size, size) + uniform(&day->seed, -size, size);
 }
 
+static bool is_faulty(const Day *day) {
+  return day->fault_start <= day->seconds && day->seconds < day->fault_end;
+}
+
+static bool is_flagged(gauge_Estimate estimate) {
+  gauge_Sensors sensors = estimate.sensors;
+  return sensors.current != gauge_Health_good || sensors.voltage != gauge_Health_good ||
+         sensors.temperature != gauge_Health_good || estimate.agreement != gauge_Agreement_agrees;
+}
+
 static gauge_Reading read_sensors(Day *day, double speed) {
   const Battery *battery = &day->battery;
   gauge_Reading reading = {.elapsed_ms = 1000};
@@ -32,6 +45,9 @@ static gauge_Reading read_sensors(Day *day, double speed) {
   reading.millivolts = measured(1000 * (battery->volts + day->volts_offset + noise(day, 0.04)));
   reading.decicelsius = measured(10 * (battery->celsius + noise(day, 0.5)));
   reading.meters_per_hour = measured(3600 * speed);
+
+  if (day->seconds == day->fault_start) day->reading_at_fault_start = reading;
+  if (is_faulty(day)) spoil(&reading, day->fault, &day->reading_at_fault_start, &day->seed);
   return reading;
 }
 
@@ -49,6 +65,9 @@ static void tick(Day *day, double speed) {
   double error = fabs(percent(day->estimate.charge) - truth);
   outcome->mean_error += (error - outcome->mean_error) / day->seconds;
   outcome->mean_width += (high - low - outcome->mean_width) / day->seconds;
+  outcome->seconds_flagged += is_flagged(day->estimate);
+  if (day->seconds == day->fault_start) outcome->width_before_fault = high - low;
+  if (is_faulty(day)) outcome->widest_in_fault = fmax(outcome->widest_in_fault, high - low);
 }
 
 static void park(Day *day, int seconds) {
@@ -95,20 +114,23 @@ static double left_after(Battery battery, Ride fare, Ride home) {
 }
 
 static void write_diary(const Day *day, Ride fare, Ride home, gauge_Advice advice) {
-  printf("%02d:%02d %4.0f%% %5.0f%% (%3.0f to %3.0f) %6d %5.1f km %4.1f + %3.1f km  %s\n",
+  printf("%02d:%02d %4.0f%% %5.0f%% (%3.0f to %3.0f) %6d %5.1f km %4.1f + %3.1f km  %s%s\n",
          START_HOUR + day->seconds / HOUR, day->seconds / 60 % 60, 100 * day->battery.charge,
          percent(day->estimate.charge), percent(day->estimate.low), percent(day->estimate.high),
          (int)advice.wh_per_km, advice.range_meters / 1000.0, fare.meters_left / 1000,
-         home.meters_left / 1000, advice.verdict == gauge_Verdict_go ? "go" : "CHARGE FIRST");
+         home.meters_left / 1000, advice.verdict == gauge_Verdict_go ? "go" : "CHARGE FIRST",
+         is_flagged(day->estimate) ? " (doubts its sensors)" : "");
 }
 
-static Day begin_day(const Kind *kind, uint64_t seed) {
-  Day day = {.seed = seed};
+static Day begin_day(const Kind *kind, Fault fault, uint64_t seed) {
+  Day day = {.seed = seed, .fault = fault};
   double charge = fmin(uniform(&day.seed, 0.4, 1.4), 1), celsius = uniform(&day.seed, 0, 42);
   day.battery = battery_new(kind, charge, celsius, &day.seed);
   day.amps_offset = uniform(&day.seed, -0.15, 0.15);
   day.amps_gain = uniform(&day.seed, 0.985, 1.015);
   day.volts_offset = uniform(&day.seed, -0.02, 0.02);
+  day.fault_start = fault == NO_SPEED ? 0 : (int)uniform(&day.seed, HOUR, 9 * HOUR);
+  day.fault_end = day.fault_start + (fault == NO_SPEED ? 24 * HOUR : HOUR);
 
   gauge_GaugeOrBadPack made = gauge_Gauge_new(&kind->description);
   if (made.kind != gauge_GaugeOrBadPack_ok) {
@@ -120,8 +142,8 @@ static Day begin_day(const Kind *kind, uint64_t seed) {
   return day;
 }
 
-Outcome simulate_day(const Kind *kind, uint64_t seed, bool has_diary) {
-  Day day = begin_day(kind, seed);
+Outcome simulate_day(const Kind *kind, Fault fault, uint64_t seed, bool has_diary) {
+  Day day = begin_day(kind, fault, seed);
   if (has_diary) {
     printf("A %s pack of %.0f Ah, at %.0f C.\n", kind->name, day.battery.capacity_ah, day.battery.celsius);
     puts("time   true  gauge (low to high) Wh/km    range  fare + home   advice");

@@ -1,7 +1,7 @@
 // A working day: a driver who takes every fare that the gauge allows, and charges when it says to.
 #ifndef DAY_H
 #define DAY_H
-#include "battery.h"
+#include "fault.h"
 
 // Charges are in percent of a full pack.
 typedef struct {
@@ -14,9 +14,12 @@ typedef struct {
   double worst_plunge;     // The most that the needle fell beyond the truth between two stops.
   double worst_bounce;     // The most that it rose at a stop in traffic.
   double mean_error, mean_width;
+  double width_before_fault, widest_in_fault;
+  int seconds_flagged;     // How long the gauge said that something was wrong with its readings.
 } Outcome;
 
-// The seed chooses the pack's quirks, the weather and the fares. A diary is printed if asked for.
-Outcome simulate_day(const Kind *kind, uint64_t seed, bool has_diary);
+// The seed chooses the pack's quirks, the weather, the fares and when the fault strikes. It lasts
+// for an hour, except that a missing speedometer is missing all day.
+Outcome simulate_day(const Kind *kind, Fault fault, uint64_t seed, bool has_diary);
 
 #endif

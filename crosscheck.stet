@@ -1,0 +1,116 @@
+// Catches readings that are possible one by one but can't be true together. Over a few seconds the
+// voltage has to mirror the current, whatever the charge is. If it doesn't, a sensor is spiking,
+// drifting or stuck, and there's no telling which, so both are doubted for a while.
+
+must not panic
+
+import ./model { Strain }
+import ./pack { ValidPack }
+
+// Readings are compared with one from up to this long ago, so that a gradual change shows too.
+const anchor_ms = 10_000
+
+// Each second of mismatch earns ten of doubt, up to five minutes. That's enough to bridge the
+// steady stretches in which a stuck sensor looks right.
+const doubt_per_mismatch = 10
+const max_doubt_ms = 300_000
+
+// This is more than a few spikes would earn, and it doesn't fade while a sensor stays stuck.
+const heavy_doubt_ms = 60_000
+
+data Sample { milliamps: Int, millivolts: Int }
+
+// A sensor that stood still at this value while the other moved.
+type Stuck = current(Int) | voltage(Int)
+
+// An earlier reading, and what has happened since.
+data Anchor {
+  sample: Sample,
+  strain: Strain,
+  age_ms: u32 = 0,
+  out_milliamp_seconds: F64 = 0.0,
+  in_milliamp_seconds: F64 = 0.0,
+}
+
+pub type CrossCheck {
+  strain: Strain,
+  anchor: Anchor? = none,
+  stuck: Stuck? = none,
+  doubt_ms: u32 = 0,
+}
+
+pub fn CrossCheck.new(pack: ValidPack) -> CrossCheck { CrossCheck { strain: Strain.worst(pack) } }
+
+pub fn CrossCheck.is_in_doubt(self) -> Bool { @doubt_ms > 0 }
+
+pub fn CrossCheck.add(
+  edit self,
+  pack: ValidPack,
+  ms: u32,
+  current: Int?,
+  voltage: Int?,
+  decicelsius: Int?,
+) {
+  @strain.follow(pack, current, ms)
+  if not @is_still_stuck(current, voltage) { @stuck = none }
+  if @stuck is none or @doubt_ms < heavy_doubt_ms { @doubt_ms = @doubt_ms.saturating_sub(ms) }
+
+  milliamps = current else {
+    @anchor = none
+    return
+  }
+
+  if edit @anchor is some(anchor) { anchor.age(milliamps, ms) }
+  sample = Sample { milliamps, millivolts: voltage else return }
+
+  if @anchor is some(anchor) {
+    is_match = anchor.explains(pack, sample, decicelsius)
+    if not is_match {
+      @stuck = find_stuck(anchor.sample, sample) else @stuck
+      @doubt_ms = u32(min(Int(@doubt_ms) + max(Int(ms), 1) * doubt_per_mismatch, max_doubt_ms))
+    }
+
+    // A spike mustn't become the anchor, but a bad anchor has to go in the end.
+    if anchor.age_ms < if is_match { anchor_ms } else { 2 * anchor_ms } { return }
+  }
+
+  @anchor = Anchor { sample, strain: @strain }
+}
+
+// A current of zero is suspected like any other, even though healthy sensors often rest there.
+// If it's stuck, a charger's voltage would pass for a fuller pack.
+fn find_stuck(before: Sample, now: Sample) -> Stuck? {
+  if now.millivolts == before.millivolts { return :voltage(now.millivolts) }
+  if now.milliamps == before.milliamps { :current(now.milliamps) } else { none }
+}
+
+fn CrossCheck.is_still_stuck(self, current: Int?, voltage: Int?) -> Bool {
+  stuck = @stuck else return false
+  match stuck {
+    :current(milliamps) => current == milliamps
+    :voltage(millivolts) => voltage == millivolts
+  }
+}
+
+fn Anchor.age(edit self, milliamps: Int, ms: u32) {
+  moved = F64(milliamps) * F64(ms) / 1000.0
+  @age_ms = @age_ms.saturating_add(ms)
+  @out_milliamp_seconds += max(moved, 0.0)
+  @in_milliamp_seconds += max(-moved, 0.0)
+}
+
+// Whether the model allows the voltage to have changed as it has since the anchor.
+fn Anchor.explains(self, pack: ValidPack, sample: Sample, decicelsius: Int?) -> Bool {
+  fall = F64(@sample.millivolts) - F64(sample.millivolts)
+  instant = model.instant_sag(pack, F64(sample.milliamps) - F64(@sample.milliamps), decicelsius)
+
+  // It also creeps, as new current builds up sag and uses charge, and as old strain fades.
+  seconds = F64(@age_ms) / 1000.0
+  sag_rate = model.fastest_sag(pack, decicelsius)
+  new_rate = sag_rate + model.steepest_slope(pack)
+  creep_down = @out_milliamp_seconds * new_rate + @strain.in_milliamps * seconds * sag_rate
+  creep_up = @in_milliamp_seconds * new_rate + @strain.out_milliamps * seconds * sag_rate
+
+  noise = F64(pack.voltage_tolerance_millivolts)
+  instant.least - creep_up - noise <= fall <= instant.most + creep_down + noise
+}

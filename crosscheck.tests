@@ -1,0 +1,52 @@
+import ./samples { lead_acid }
+
+// Returns for how many of the seconds it was in doubt.
+fn CrossCheck.hold(edit self, amps: Int, millivolts: Int, seconds: Int) -> Int {
+  var doubted = 0
+  for _ in 0..seconds {
+    @add(lead_acid(), 1000, amps * 1000, millivolts, 250)
+    if @is_in_doubt() { doubted += 1 }
+  }
+
+  doubted
+}
+
+fn rested() -> CrossCheck {
+  var check = CrossCheck.new(lead_acid())
+  _ = check.hold(0, 49_000, 1805)
+  check
+}
+
+test "a voltage that mirrors the current is trusted, from half to twice the resistance" {
+  var check = rested()
+  expect check.hold(40, 49_000 - 40 * each(15, 30, 60), 60) == 0
+  expect check.hold(0, 49_000, 60) == 0
+}
+
+test "a spike in either sensor costs ten seconds" {
+  var check = rested()
+  (amps, millivolts) = each((40, 49_000), (-15, 49_000), (0, 48_000), (0, 50_000))
+  expect check.hold(amps, millivolts, 1) + check.hold(0, 49_000, 60) == 10
+}
+
+test "a current that stays at zero on a charger or a hill is doubted until it moves" {
+  var check = rested()
+  millivolts = each(48_000, 49_800)
+  expect check.hold(0, millivolts, 3600) == 3600
+  expect check.hold(1, millivolts, 600) < 300 and not check.is_in_doubt()
+}
+
+test "a sensor that's stuck under load is doubted until it moves" {
+  var check = rested()
+  _ = check.hold(40, 47_800, 60)
+  (amps, millivolts) = each((40, 49_000), (0, 47_800))
+  expect check.hold(amps, millivolts, 3600) == 3600
+  _ = check.hold(1, 49_010, 600)
+  expect check.hold(2, 48_980, 600) < 300 and not check.is_in_doubt()
+}
+
+test "nothing is compared across an unknown current" {
+  var check = rested()
+  check.add(lead_acid(), 1000, none, 49_000, 250)
+  expect check.hold(0, 48_000, 60) == 0
+}

@@ -1,0 +1,28 @@
+#include "fault.h"
+
+const char *const fault_names[FAULT_COUNT] = {
+  "healthy", "no-speed", "silence", "no-voltage", "no-temperature", "spikes", "wild-current",
+  "wild-voltage", "stuck-current", "stuck-voltage", "high-voltage",
+};
+
+// The wild values here are mostly ones that a pack could have, which makes them hard to spot.
+void spoil(gauge_Reading *reading, Fault fault, const gauge_Reading *first, uint64_t *seed) {
+  int64_t *milliamps = &reading->milliamps.value, *millivolts = &reading->millivolts.value;
+  switch (fault) {
+    case HEALTHY: case FAULT_COUNT: break;
+    case NO_SPEED: reading->meters_per_hour.is_some = false; break;
+    case SILENCE: *reading = (gauge_Reading){.elapsed_ms = reading->elapsed_ms}; break;
+    case NO_VOLTAGE: reading->millivolts.is_some = false; break;
+    case NO_TEMPERATURE: reading->decicelsius.is_some = false; break;
+    case SPIKES:
+      if (uniform(seed, 0, 1) < 0.005) *milliamps += uniform(seed, -100000, 100000);
+      if (uniform(seed, 0, 1) < 0.005) *millivolts += uniform(seed, -20000, 20000);
+      if (uniform(seed, 0, 1) < 0.005) reading->decicelsius.value += uniform(seed, -600, 600);
+      break;
+    case WILD_CURRENT: *milliamps = uniform(seed, -30000, 30000); break;
+    case WILD_VOLTAGE: *millivolts += uniform(seed, -3000, 3000); break;
+    case STUCK_CURRENT: *milliamps = first->milliamps.value; break;
+    case STUCK_VOLTAGE: *millivolts = first->millivolts.value; break;
+    case HIGH_VOLTAGE: *millivolts += 1500; break;
+  }
+}
