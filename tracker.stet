@@ -95,21 +95,19 @@ pub fn Tracker.apply(edit self, fix: Fix) {
   @agreement = compare(found, @range)
   if @agreement is :voltage_says_more { return }
 
-  if @agreement is :voltage_says_less {
-    @range = Range { low: found.low, high: @range.high }
-  } else if @phase is :tracking {
+  if @agreement is :voltage_says_less { @range = Range { low: found.low, high: @range.high } }
+
+  if @phase is not :tracking {
+    @needle = likely.clamp(found.low, found.high).clamp(@range.low, @range.high)
+    @phase = :settling
+  }
+
+  @blind_ms_since_fix = 0
+  if @agreement is :agrees {
     @range = Range {
       low: max(@range.low, min(found.low, @needle - fix_margin)),
       high: min(@range.high, max(found.high, @needle + fix_margin)),
     }
-  } else {
-    @range = Range { low: max(@range.low, found.low), high: min(@range.high, found.high) }
-  }
-
-  @blind_ms_since_fix = 0
-  if @phase is not :tracking {
-    @needle = likely.clamp(@range.low, @range.high)
-    @phase = :settling
   }
 }
 

@@ -86,3 +86,9 @@ test "a needle that's too low only rises after five minutes' rest" {
     expect (tracker.needle > 30 * percent) == (minutes >= 5)
   }
 }
+
+test "a fix that barely overlaps the range doesn't make the gauge certain" {
+  var tracker = Tracker { ..tracking(0, 30, 90), phase: :lost }
+  tracker.apply(fix(90, 95, 100))
+  expect tracker.range == percents(88, 90)
+}
