@@ -78,7 +78,8 @@ export fn Gauge.update(edit self, reading: Reading) -> Estimate {
   claim result == @estimate() and identical(@pack, old @pack)
 
   // **No plunge.** Under load, the needle falls by no more than the share of the smallest pack that
-  // was drawn, whatever the voltage does. With no current to go by, it falls by 0.25% a minute.
+  // was drawn, whatever the voltage does. With no current to go by, it falls by at most 0.25% a
+  // minute.
   claim if is_counted and drawn > @pack.min_capacity_mah / 20 {
     (before.charge - result.charge - 1) * @pack.min_capacity_mah * 3_600_000
       <= drawn * elapsed * full
@@ -88,13 +89,19 @@ export fn Gauge.update(edit self, reading: Reading) -> Estimate {
     (before.charge - result.charge) * 240_000 <= elapsed * percent
   }
 
+  // At any other time, corrections add at most 1% a minute to that.
+  claim if is_counted and before.phase is :tracking {
+    (before.charge - result.charge - 1 - elapsed * 167) * @pack.min_capacity_mah * 3_600_000
+      <= max(drawn, 0) * elapsed * full
+  }
+
   // **No bounce.** Within five minutes of a load, the needle rises only if current flows in.
-  claim if before.phase is :tracking and drawn >= 0 and @tracker.ms_since_load < 300_000 {
+  claim if before.phase is :tracking and drawn >= 0 and @tracker.ms_at_rest < 300_000 {
     result.charge <= before.charge
   }
 
-  claim @tracker.ms_since_load <= old @tracker.ms_since_load + elapsed
-  claim if drawn > @pack.min_capacity_mah / 20 { @tracker.ms_since_load == 0 }
+  claim @tracker.ms_at_rest <= old @tracker.ms_at_rest + elapsed
+  claim if drawn > @pack.min_capacity_mah / 20 { @tracker.ms_at_rest == 0 }
   claim if before.phase is :tracking and is_counted { result.phase is :tracking }
 
   // **Knows less.** A sensor that's silent is reported. Without a current, both ends move outward.
@@ -119,8 +126,17 @@ export fn Gauge.update(edit self, reading: Reading) -> Estimate {
   if believed.milliamps is some(milliamps) {
     is_checked = believed.millivolts is not none and believed.decicelsius is not none
     @tracker.count(@pack, milliamps, ms, is_checked)
-    is_rolling = believed.meters_per_hour is some(speed) and speed > 0
-    if @pack.is_idle(milliamps) and not is_rolling { @tracker.correct_needle(ms) }
+    spec counted = @tracker.needle
+    prove (before.charge - counted - 1) * 9 * @pack.min_capacity_mah
+      <= max(drawn, 0) * elapsed * 2500
+    if believed.meters_per_hour is some(speed) and speed > 0 {
+      @tracker.end_rest()
+    } else if @pack.is_idle(milliamps) {
+      @tracker.correct_needle(ms)
+    }
+
+    prove (before.charge - @tracker.needle - 1 - elapsed * 167) * @pack.min_capacity_mah
+      <= (before.charge - counted - 1) * @pack.min_capacity_mah
   } else {
     @tracker.count_blind(@pack, ms)
   }

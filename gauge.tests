@@ -66,6 +66,15 @@ test "the needle isn't corrected while coasting" {
   expect gauge.hold(Reading { ..reading(0, 48_500), meters_per_hour: 0 }, 120).charge < before
 }
 
+test "a stop after a long coast isn't a rest" {
+  var gauge = parked(lead_acid(), 49_000)
+  sunk = gauge.hold(Reading { elapsed_ms: 1000 }, 1200).charge
+  _ = gauge.hold(Reading { ..reading(0, 49_000), meters_per_hour: 20_000 }, 900)
+  stopped = Reading { ..reading(0, 49_000), meters_per_hour: 0 }
+  expect gauge.hold(stopped, 299).charge == sunk
+  expect gauge.hold(stopped, 60).charge > sunk
+}
+
 test "noise in the current doesn't rule out a full pack" {
   var gauge = parked(lead_acid(), 51_000)
   _ = gauge.update(reading(-600, 51_000))

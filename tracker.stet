@@ -17,7 +17,7 @@ pub type Phase = lost | settling | tracking
 // How the latest fix compared with the counted range.
 pub type Agreement = agrees | voltage_says_less | voltage_says_more
 
-// The needle isn't corrected upward until there has been no load for this long.
+// The needle isn't corrected upward until there has been no load or movement for this long.
 pub const rest_ms = 300_000
 
 // After this long without a current, the needle isn't worth keeping steady.
@@ -44,7 +44,7 @@ pub type Tracker {
   pub readonly needle: Level = 0,
   pub readonly phase: Phase = :lost,
   pub readonly agreement: Agreement = :agrees,
-  pub readonly ms_since_load: u32 = 0,
+  pub readonly ms_at_rest: u32 = 0,
   blind_ms_since_fix: u32 = 0,
 }
   claim @range.low <= @needle <= @range.high
@@ -57,6 +57,8 @@ pub fn Tracker.count(edit self, pack: ValidPack, milliamps: Milliamps, ms: u32, 
 
   claim if milliamps > 0 {
     (old @needle - @needle - 1) * 9 * pack.min_capacity_mah <= milliamps * Int(ms) * 2500
+  } else {
+    @needle >= old @needle
   }
 
   usual_error = pack.current_tolerance_milliamps + milliamps.abs() * gain_tolerance_percent / 100
@@ -71,15 +73,18 @@ pub fn Tracker.count(edit self, pack: ValidPack, milliamps: Milliamps, ms: u32, 
   @needle = (@needle - used).clamp(@range.low, @range.high)
 
   is_load = pack.is_load(milliamps)
-  @ms_since_load = if is_load { 0 } else { @ms_since_load.saturating_add(ms) }
-  if @phase is :settling and (is_load or @ms_since_load >= rest_ms) { @phase = :tracking }
+  @ms_at_rest = if is_load { 0 } else { @ms_at_rest.saturating_add(ms) }
+  if @phase is :settling and (is_load or @ms_at_rest >= rest_ms) { @phase = :tracking }
 }
+
+// A stop after a long coast is still a stop in traffic, and not a rest.
+pub fn Tracker.end_rest(edit self) { @ms_at_rest = 0 }
 
 // Allows for `ms` in which anything within the pack's limits may have flowed.
 pub fn Tracker.count_blind(edit self, pack: ValidPack, ms: u32) {
   @range = @range.after(pack, -pack.max_charge_milliamps, pack.max_discharge_milliamps, ms)
   @needle = max(@needle - Int(ms) * sinking_per_ms, @range.low)
-  @ms_since_load = 0
+  @ms_at_rest = 0
   @blind_ms_since_fix = @blind_ms_since_fix.saturating_add(ms)
   if @blind_ms_since_fix >= lost_ms { @phase = :lost }
 }
@@ -87,6 +92,8 @@ pub fn Tracker.count_blind(edit self, pack: ValidPack, ms: u32) {
 // When the voltage and the count disagree, either may be wrong. So the range takes in a lower fix
 // at once, and a higher one is reported and never adopted.
 pub fn Tracker.apply(edit self, fix: Fix) {
+  claim if old @phase is :tracking { @needle == old @needle }
+
   :within(found, likely) = fix else {
     @agreement = :voltage_says_more
     return
@@ -118,12 +125,14 @@ fn compare(found: Range, counted: Range) -> Agreement {
 
 // Eases the needle away from the ends of the range. Call it only while the pack is idle.
 pub fn Tracker.correct_needle(edit self, ms: u32) {
+  claim @needle >= old @needle - Int(ms) * correction_per_ms
+
   clearance = min(needle_clearance, @range.width() / 3)
   target = @needle.clamp(@range.low + clearance, @range.high - clearance)
   step = Int(ms) * correction_per_ms
   if target < @needle {
     @needle = max(target, @needle - step)
-  } else if @ms_since_load >= rest_ms {
+  } else if @ms_at_rest >= rest_ms {
     @needle = min(target, @needle + step)
   }
 }
