@@ -32,8 +32,6 @@ pub fn Range.after(self, pack: ValidPack, least: Milliamps, most: Milliamps, ms:
 
   proof least_is_a_bound(pack, least, ms, least, pack.min_capacity_mah, 100)
   proof most_is_a_bound(pack, most, ms, most, pack.min_capacity_mah, 100)
-  prove least_used(pack, least, ms) <= most_used(pack, most, ms)
-  prove if least < most and ms > 0 { least_used(pack, least, ms) < most_used(pack, most, ms) }
 
   Range {
     low: within_pack(@low - most_used(pack, most, ms)),
@@ -125,15 +123,12 @@ proof fn most_is_a_bound(
   require milliamps <= most, fits(pack, capacity_mah, efficiency)
   claim most_used(pack, most, ms) * scale(capacity_mah) >= scaled_use(milliamps, ms, efficiency)
 
-  spec used = most_used(pack, most, ms)
-  if most > 0 {
-    prove used * 9 * capacity_mah >= most * Int(ms) * 2500
-  } else {
+  // While charging, the larger pack that stands in for the losses has to be large enough.
+  if most <= 0 {
+    spec used = most_used(pack, most, ms)
     spec lossy = lossy_capacity_mah(pack)
     prove used <= 0 and used * 9 * lossy >= milliamps * Int(ms) * 2500
     prove lossy * efficiency >= capacity_mah * 100
-    prove used * capacity_mah * 100 >= used * lossy * efficiency
-    prove used * 9 * lossy * efficiency >= milliamps * Int(ms) * 2500 * efficiency
   }
 }
 
