@@ -6,6 +6,9 @@
   rickshaw moves at its described usual speed whenever the motor pulls.
 - **Who knows the way home?** The firmware. It passes the fare's distance and the ride home from the
   drop-off separately, so that neither is forgotten, and the advice covers both.
+- **Does the gauge run while the rickshaw is off?** It supposes so. After a gap or a restart, anything
+  may have flowed, so it starts from the voltage. On a flat curve such as LFP's, that leaves it very
+  unsure until the pack nears either end.
 
 ## Rules that must always hold
 1. I'm never told to go when the low end of the estimate wouldn't cover the trip and the ride home.
@@ -15,3 +18,21 @@
 5. When readings go missing or turn wild, the gauge says so and admits that it knows less.
 6. I'm not sent to charge when there's plainly enough.
 7. Nothing that the firmware passes in crashes the gauge.
+
+## Other rules that a user would notice
+- A load is a current that would empty the smallest pack in under 20 hours. The voltage is only used
+  below that, and never on a charger that gives more.
+- A new gauge shows 0% and refuses every fare until it has had four idle readings over at least three
+  seconds. Its range stays wide for some minutes, as the pack may just have been worked or charged.
+- Until the rickshaw then drives off or has rested for five minutes, the needle jumps with the voltage.
+  It starts over in this way after half an hour without a believable current.
+- After that, the needle is only corrected at a standstill, or whenever the pack is idle if there's no speed.
+- A reading that's more than two intervals late has no current, so the pack's limits are supposed.
+- When voltage and current don't move together, both are wild for ten times as long as that lasted, up to
+  five minutes. After a serious mismatch, that goes on for as long as one of them stays exactly unchanged.
+- A voltage that says less than the count drops the low end at once. One that says more, or is above the
+  curve, only makes the high end 100%. So a swapped pack needs a new gauge.
+- Below 20 C, a further 0.6% is held back for each degree. With no temperature, it plans for 0 C, or for
+  the last one if that was colder.
+- Braking earns no credit in the planned Wh/km, and a new gauge starts from the described usual figure.
+- A distance of zero always gets `go`.

@@ -1,3 +1,91 @@
 # Rickshaw battery gauge
 A library for firmware in C. It estimates an electric rickshaw's remaining charge from noisy sensor
-readings, and tells the driver whether there's enough for the next fare.
+readings, says how unsure it is, and tells the driver whether there's enough for the next fare and the
+ride home. It allocates nothing, and needs no clock or operating system.
+
+## Using it
+This writes gauge.h, which documents every field, and the files to link:
+
+    stet release gauge.stet --lib c --freestanding -o dist/c
+
+```c
+#include "gauge.h"
+#include <stdio.h>
+
+int main(void) {
+  gauge_Pack pack = {
+    .min_capacity_mah = 90000, .max_capacity_mah = 100000, .min_charge_efficiency_percent = 80,
+    .instant_micro_ohms = 30000, .slow_micro_ohms = 15000, .recovery_seconds = 90,
+    .max_discharge_milliamps = 90000, .max_charge_milliamps = 20000, .reading_interval_ms = 1000,
+    .current_tolerance_milliamps = 200, .voltage_tolerance_millivolts = 150,
+    .usual_wh_per_km = 50, .usual_km_per_hour = 20,
+  };
+  for (int i = 0; i < gauge_curve_points; i++) pack.rest_millivolts.data[i] = 46000 + 250 * i;
+
+  gauge_GaugeOrBadPack made = gauge_Gauge_new(&pack);
+  if (made.kind != gauge_GaugeOrBadPack_ok) return 1;  // made.failed says which part is wrong.
+  gauge_Gauge gauge = made.ok;
+
+  // Update at every interval, even when parked or charging. Leave out a sensor that didn't answer.
+  gauge_Reading reading = {
+    .elapsed_ms = 1000, .milliamps = {true, 0}, .millivolts = {true, 49000},
+    .decicelsius = {true, 250}, .meters_per_hour = {true, 0},
+  };
+  for (int second = 0; second < 1200; second++) gauge_Gauge_update(&gauge, &reading);
+
+  gauge_Estimate now = gauge_Gauge_estimate(&gauge);
+  gauge_Advice advice = gauge_Gauge_advise(&gauge, 8000, 5000);  // The fare and the ride home, in m.
+  printf("%.0f%% (%.0f to %.0f): %s\n", (double)now.charge / gauge_percent,
+         (double)now.low / gauge_percent, (double)now.high / gauge_percent,
+         advice.verdict == gauge_Verdict_go ? "go" : "charge first");
+}
+```
+Saved as main.c, that prints `60% (57 to 63): go`:
+
+    cc -O2 -Idist/c main.c dist/c/gauge_rt.c dist/c/libgauge.a -o dist/main && dist/main
+
+Show the driver `charge` (the needle) with the band from `low` to `high`. If `phase` is `lost`, the needle
+means nothing yet. `sensors` and `agreement` say when readings are missing, wild or at odds with the count.
+
+## The simulated days
+hosts/c/ drives made-up lead-acid, LFP and NMC packs, whose true charge is known, through twelve-hour
+days with hills, traffic and charging stops. The script builds the caller and checks 1,050 days.
+
+    test/hosts.sh
+    dist/demo lfp 7            # One day's diary, for a pack and a seed.
+    dist/demo nmc 3 silence    # The same, with an hour of faulty sensors. `dist/demo help` lists faults.
+
+With healthy sensors the needle is about 1% from the truth on average, and the band is 7 to 11% wide.
+
+## How it works
+The filter keeps bounds, and not a mean and a variance, so an error in the voltage curve can't average
+into false confidence. Counting the current moves the range and slowly widens it (charge.stet). While
+the pack is idle, its voltage narrows the range again, allowing for sag and cold (model.stet,
+tracker.stet). Readings that are impossible (sensors.stet) or can't be true together (crosscheck.stet)
+are treated as missing. Advice plans on the low end, less a 5% reserve and more in the cold, at the
+recent consumption plus 30% (consumption.stet, advice.stet).
+
+## What's proved
+- **`go` is never short.** It means that the low end, less 5%, holds 30% more energy than the fare and the
+  ride home take at the planned Wh/km, which is at least three quarters of the usual figure. Learning
+  that figure, and the extra reserve for cold, are only tested.
+- **No plunge.** Under load, the needle falls by no more than the measured current took from the smallest
+  pack described, whatever the voltage does. With no believable current, it falls by at most 0.25% a
+  minute. Once the gauge is `tracking`, corrections add at most 1% a minute to the count.
+- **No bounce.** While the gauge is `tracking`, the needle doesn't rise within five minutes of a load,
+  unless the reading shows current flowing in.
+- **It admits knowing less.** A sensor that's left out is reported as missing. While the current is missing
+  or wild, both ends move outward until they reach empty and full. While the voltage is, the range widens
+  unless an end is at empty or full. Spotting that a reading is wild is only tested.
+- **The step that counts current keeps the true charge in the range,** for any pack that fits the
+  description and any current within the bounds that the step is given.
+- The needle is always between the two ends, and no description, reading or distance causes a panic.
+
+## What's only tested
+That the whole filter keeps the true charge in the range, including what it takes from the voltage. That
+it's accurate, that it refuses few fares needlessly, and that no simulated driver is left short. None of
+it has met a real battery.
+
+The range is only as honest as the description. A pack that has worn below `min_capacity_mah` can leave a
+driver short, so set that low. A sensor that sticks or shifts to a believable value can be believed for
+a while. In simulation that put the low end up to 8% above the truth, though it left nobody short.
