@@ -4,12 +4,10 @@ import ./sensors { Reading, Screen }
 // The pack is at 80%, where its rest voltage is 50 V.
 fn Consumption.drive(edit self, amps: Int, km_per_hour: Int?, minutes: Int) -> Int {
   var screen = Screen.new(lead_acid())
-  steady = Reading {
-    ..reading(amps * 1000, 49_000),
-    meters_per_hour: km_per_hour.map(v => v * 1000),
-  }
-
-  for _ in 0..minutes * 60 {
+  for second in 0..minutes * 60 {
+    // A moving speed flickers by a meter an hour, so that it isn't taken for a stuck one.
+    meters_per_hour = km_per_hour.map(v => v * 1000 + min(v, second % 2))
+    steady = Reading { ..reading(amps * 1000, 49_000), meters_per_hour }
     @add(lead_acid(), screen.check(lead_acid(), steady), full * 8 / 10)
   }
 

@@ -33,7 +33,12 @@ pub type Gauge {
   voltmeter: Voltmeter,
   tracker: Tracker,
   consumption: Consumption,
-  sensors: Sensors = Sensors { current: :missing, voltage: :missing, temperature: :missing },
+  sensors: Sensors = Sensors {
+    current: :missing,
+    voltage: :missing,
+    temperature: :missing,
+    speed: :missing,
+  },
 }
 
 // Makes a gauge that knows nothing yet. Make a new one when the pack is swapped.

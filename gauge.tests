@@ -138,6 +138,28 @@ test "without a temperature it plans for freezing" {
 test "a voltage that jumps with no current is wild, and widens the range" {
   var gauge = parked(lead_acid(), 49_000)
   estimate = gauge.hold(reading(0, 50_000), 600)
-  expect estimate.sensors == Sensors { current: :wild, voltage: :wild, temperature: :good }
+  expect estimate.sensors
+    == Sensors { current: :wild, voltage: :wild, temperature: :good, speed: :missing }
   expect estimate.percents() == (40, 58, 67)
+}
+
+// Rests at 80% and then draws 30 A for forty minutes, with speeds that take turns.
+fn driven(even_speed: Int?, odd_speed: Int?) -> Gauge {
+  var gauge = Gauge.new(lead_acid())
+  _ = gauge.hold(Reading { ..reading(0, 50_000), meters_per_hour: 0 }, 1200)
+  for second in 0..2400 {
+    meters_per_hour = if second % 2 == 0 { even_speed } else { odd_speed }
+    _ = gauge.update(Reading { ..reading(30_000, 49_100 - second * 4 / 9), meters_per_hour })
+  }
+
+  gauge
+}
+
+test "a speed that's wild on every other reading is reported, and adds no range" {
+  (speed, wh_per_km) = each((20_000, 73), (10_000, 123))
+  healthy = driven(speed, speed)
+  expect healthy.estimate().sensors.speed == :good and healthy.advise(0, 0).wh_per_km == wh_per_km
+
+  wild = driven(speed, each(40_000, 100_000, 500_000))
+  expect wild.estimate().sensors.speed == :wild and wild.advise(0, 0) == healthy.advise(0, 0)
 }

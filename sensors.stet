@@ -4,7 +4,8 @@ must not panic
 
 import ./charge { Milliamps }
 import ./crosscheck { CrossCheck }
-import ./pack { ValidPack, curve_points, max_km_per_hour }
+import ./pack { ValidPack, curve_points }
+import ./speedometer { MetersPerHour, Speedometer }
 
 // One reading of the sensors, taken together. Leave out any that didn't answer.
 pub data Reading {
@@ -21,7 +22,8 @@ pub data Reading {
 
 pub type Health = good | missing | wild
 
-pub data Sensors { current: Health, voltage: Health, temperature: Health }
+// In a rickshaw with no speedometer, the speed is always missing.
+pub data Sensors { current: Health, voltage: Health, temperature: Health, speed: Health }
 
 pub type Decicelsius = Int where -400 <= it <= 850
 
@@ -31,17 +33,21 @@ pub data Believed {
   milliamps: Milliamps?,
   millivolts: Int?,
   decicelsius: Decicelsius?,
-  meters_per_hour: Int?,
+  // Unless the speed is good, this is a cautious stand-in for it.
+  meters_per_hour: MetersPerHour?,
   sensors: Sensors,
 }
 
 pub type Screen {
   cross_check: CrossCheck,
+  speedometer: Speedometer,
   pub readonly last_decicelsius: Decicelsius? = none,
   temperature_age_ms: u32 = 0,
 }
 
-pub fn Screen.new(pack: ValidPack) -> Screen { Screen { cross_check: CrossCheck.new(pack) } }
+pub fn Screen.new(pack: ValidPack) -> Screen {
+  Screen { cross_check: CrossCheck.new(pack), speedometer: Speedometer.new() }
+}
 
 pub fn Screen.check(edit self, pack: ValidPack, reading: Reading) -> Believed {
   // One current can't speak for a gap in which readings were skipped.
@@ -53,10 +59,14 @@ pub fn Screen.check(edit self, pack: ValidPack, reading: Reading) -> Believed {
   @cross_check.add(pack, reading.elapsed_ms, milliamps, millivolts, decicelsius)
   if @cross_check.is_in_doubt() { (milliamps, millivolts) = (none, none) }
 
+  meters_per_hour = @speedometer.add(pack, reading.elapsed_ms, reading.meters_per_hour, milliamps)
+  has_speed = reading.meters_per_hour is not none
+
   sensors = Sensors {
     current: health(timely_milliamps is not none, milliamps is not none),
     voltage: health(reading.millivolts is not none, millivolts is not none),
     temperature: health(reading.decicelsius is not none, decicelsius is not none),
+    speed: health(has_speed, has_speed and not @speedometer.is_in_doubt()),
   }
 
   Believed {
@@ -64,7 +74,7 @@ pub fn Screen.check(edit self, pack: ValidPack, reading: Reading) -> Believed {
     milliamps,
     millivolts,
     decicelsius,
-    meters_per_hour: possible_speed(reading.meters_per_hour),
+    meters_per_hour,
     sensors,
   }
 }
@@ -88,11 +98,6 @@ fn possible_voltage(pack: ValidPack, reading: Int?) -> Int? {
   millivolts = try reading
   (empty, charged) = (pack.rest_millivolts[0], pack.rest_millivolts[curve_points - 1])
   if empty / 2 <= millivolts <= charged * 4 / 3 { millivolts } else { none }
-}
-
-fn possible_speed(reading: Int?) -> Int? {
-  meters_per_hour = try reading
-  if 0 <= meters_per_hour <= max_km_per_hour * 1000 { meters_per_hour } else { none }
 }
 
 // A pack is too heavy to change by more than 3 C and then a tenth of a degree each second.

@@ -1,6 +1,7 @@
 import ./samples { lead_acid, reading }
 
-const all_good = Sensors { current: :good, voltage: :good, temperature: :good }
+// The sample reading has no speed.
+const all_good = Sensors { current: :good, voltage: :good, temperature: :good, speed: :missing }
 
 fn first_check(first: Reading) -> Believed {
   var screen = Screen.new(lead_acid())
@@ -20,7 +21,7 @@ test "an ordinary reading is believed" {
 
 test "sensors that don't answer are missing" {
   expect first_check(Reading { elapsed_ms: 1000 }).sensors
-    == Sensors { current: :missing, voltage: :missing, temperature: :missing }
+    == Sensors { current: :missing, voltage: :missing, temperature: :missing, speed: :missing }
 }
 
 test "a current beyond the pack's limits is wild" {
@@ -55,7 +56,8 @@ test "a jump in temperature is wild until the pack could have made it" {
   }
 }
 
-test "an impossible speed is left out" {
+test "an impossible speed is wild" {
   believed = first_check(Reading { ..reading(0, 48_000), meters_per_hour: each(-1, 120_001) })
   expect believed.meters_per_hour is none
+    and believed.sensors == Sensors { ..all_good, speed: :wild }
 }

@@ -1,0 +1,96 @@
+// Catches a speed that the rickshaw can't have had. One that reads high makes the road look easy,
+// so while the speedometer is in doubt, the slowest likely speed stands in for it.
+
+must not panic
+
+import ./pack { ValidPack, max_km_per_hour }
+
+pub type MetersPerHour = Int where 0 <= it <= max_km_per_hour * 1000
+
+// Even downhill, a rickshaw doesn't go more than this many times its usual speed.
+const max_times_usual = 3
+
+// A speed can rise by 6 km/h for a coarse sensor, and by 6 km/h more each second. It can fall at
+// any rate.
+const max_step = 6000
+const max_gain_per_ms = 6
+
+// A speed is stuck if it stays exactly the same for this long while it's at odds with the motor.
+const stuck_ms = 30_000
+
+// A rickshaw that seems to roll for this long without its motor is more likely parked.
+const max_coasting_ms = 300_000
+
+// Doubt lasts for this long after the speed has left the value that caused it.
+const full_doubt_ms = 60_000
+
+// An earlier speed stands in for a missing one for this long.
+const fresh_ms = 20_000
+
+pub type Speedometer {
+  last: MetersPerHour? = none,
+  last_age_ms: u32 = 0,
+  at_odds_ms: u32 = 0,
+  coasting_ms: u32 = 0,
+  suspect: MetersPerHour? = none,
+  doubt_ms: u32 = 0,
+}
+
+pub fn Speedometer.new() -> Speedometer { Speedometer {} }
+
+pub fn Speedometer.is_in_doubt(self) -> Bool { @doubt_ms > 0 }
+
+// Returns the speed to go by, if there is one.
+pub fn Speedometer.add(
+  edit self,
+  pack: ValidPack,
+  ms: u32,
+  reported: Int?,
+  milliamps: Int?,
+) -> MetersPerHour? {
+  usual = pack.usual_km_per_hour * 1000
+  @last_age_ms = @last_age_ms.saturating_add(ms)
+
+  speed = possible_speed(reported) else {
+    if reported is not none { @doubt_ms = full_doubt_ms }
+    if @last_age_ms > fresh_ms { return none }
+    return min(try @last, usual)
+  }
+
+  is_pulling = milliamps.map(current => pack.is_load(current))
+  @compare_with_motor(speed, is_pulling, ms)
+  if speed > @fastest_likely(usual, is_pulling) or @contradicts_motor(speed) {
+    (@doubt_ms, @suspect) = (full_doubt_ms, speed)
+  } else if @suspect != speed {
+    @suspect = none
+    @doubt_ms = @doubt_ms.saturating_sub(ms)
+  }
+
+  previous = replace(edit @last, speed) else speed
+  @last_age_ms = 0
+  if @is_in_doubt() { min(min(speed, previous), usual) } else { speed }
+}
+
+fn possible_speed(reported: Int?) -> MetersPerHour? { MetersPerHour.of(try reported) }
+
+fn Speedometer.fastest_likely(self, usual: MetersPerHour, is_pulling: Bool?) -> Int {
+  top = usual * max_times_usual
+  last = @last else return top
+
+  // Many speedometers read zero until the rickshaw is well under way.
+  from = if last == 0 and is_pulling != false { usual } else { last }
+  min(from + max_step + Int(@last_age_ms) * max_gain_per_ms, top)
+}
+
+fn Speedometer.compare_with_motor(edit self, speed: MetersPerHour, is_pulling: Bool?, ms: u32) {
+  is_coasting = speed > 0 and is_pulling == false
+  is_stalled = speed == 0 and is_pulling == true
+  is_at_odds = @last == speed and (is_coasting or is_stalled)
+  @at_odds_ms = if is_at_odds { @at_odds_ms.saturating_add(ms) } else { 0 }
+  if is_coasting { @coasting_ms = @coasting_ms.saturating_add(ms) }
+  if is_pulling == true { @coasting_ms = 0 }
+}
+
+fn Speedometer.contradicts_motor(self, speed: MetersPerHour) -> Bool {
+  @at_odds_ms >= stuck_ms or (speed > 0 and @coasting_ms >= max_coasting_ms)
+}
