@@ -39,5 +39,8 @@
   curve, only makes the high end 100%. So a swapped pack needs a new gauge.
 - Below 20 C, a further 0.6% is held back for each degree. With no temperature, it plans for 0 C, or for
   the last one if that was colder.
+- While the speed is missing or wild, the planned Wh/km doesn't fall below what was last measured.
+- A coast lowers the planned Wh/km only once the motor pulls again, and counts for at most 2 km. It counts
+  for nothing if the speed turned wild.
 - Braking earns no credit in the planned Wh/km, and a new gauge starts from the described usual figure.
 - A distance of zero always gets `go`.

@@ -1,4 +1,4 @@
-import ./samples { lead_acid, reading }
+import ./samples { flat_curve, lead_acid, reading }
 import ./sensors { Reading, Screen }
 
 // The pack is at 80%, where its rest voltage is 50 V.
@@ -21,9 +21,10 @@ test "it starts at the usual figure, and learns harder going within a few kilome
   expect consumption.drive(40, 20, 120) == 100
 }
 
-test "a long descent barely lowers it" {
+test "a long descent barely lowers it, and only once the motor pulls again" {
   var consumption = Consumption.new(lead_acid())
-  expect consumption.drive(-10, 30, 4) == 47
+  expect consumption.drive(-10, 30, 4) == 50
+  expect consumption.drive(19, 20, 1) == 47
 }
 
 test "it never falls below three quarters of the usual figure" {
@@ -44,4 +45,15 @@ test "without a speed, it supposes the usual one" {
 test "a speedometer that's stuck at zero errs on the safe side" {
   var consumption = Consumption.new(lead_acid())
   expect consumption.drive(20, 0, 20) == 117
+}
+
+test "a needle that's lost at empty doesn't make the going look easier" {
+  pack = flat_curve()
+  var consumption = Consumption.new(pack), screen = Screen.new(pack)
+  for _ in 0..7200 {
+    consumption.add(pack, screen.check(pack, reading(40_000, 51_000)), 0)
+  }
+
+  // That's 40 A at 20 km/h and the reserve's 49 V, and not the empty pack's 48 V.
+  expect consumption.wh_per_km(pack) == 98
 }

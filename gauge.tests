@@ -163,3 +163,25 @@ test "a speed that's wild on every other reading is reported, and adds no range"
   wild = driven(speed, each(40_000, 100_000, 500_000))
   expect wild.estimate().sensors.speed == :wild and wild.advise(0, 0) == healthy.advise(0, 0)
 }
+
+test "a speed that's stuck or wandering while parked adds no range, then or on driving off" {
+  var gauge = driven(20_000, 20_000)
+  wander = each(0, 500)
+  for second in 0..3600 {
+    meters_per_hour = 25_000 + second % 2 * wander
+    _ = gauge.update(Reading { ..reading(0, 48_930), meters_per_hour })
+    expect gauge.advise(0, 0).wh_per_km == 73
+  }
+
+  expect gauge.estimate().sensors.speed == :wild
+  _ = gauge.hold(Reading { ..reading(0, 48_930), meters_per_hour: 0 }, 60)
+  off = gauge.hold(Reading { ..reading(30_000, 48_030), meters_per_hour: 20_000 }, 10)
+  expect off.sensors.speed == :good and gauge.advise(0, 0).wh_per_km == 73
+}
+
+test "losing the speed doesn't make slow going look easier" {
+  var gauge = driven(10_000, 10_000)
+  meters_per_hour = each<Int?>(none, -1, 100_000)
+  _ = gauge.hold(Reading { ..reading(30_000, 48_030), meters_per_hour }, 1800)
+  expect gauge.advise(0, 0).wh_per_km == 123
+}

@@ -36,7 +36,7 @@ pub data Believed {
   // Unless the speed is good, this is a cautious stand-in for it.
   meters_per_hour: MetersPerHour?,
   sensors: Sensors,
-}
+} where milliamps is none or elapsed_ms <= 20_000  // Any longer is late for every pack.
 
 pub type Screen {
   cross_check: CrossCheck,
