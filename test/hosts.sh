@@ -14,4 +14,13 @@ build demo
 dist/demo | grep 'Times left short: 0'
 
 build check
-dist/check
+checks=
+for pack in lead-acid lfp nmc; do
+  dist/check $pack > dist/$pack.txt &
+  checks="$checks $!"
+done
+
+status=0
+for check in $checks; do wait "$check" || status=1; done
+cat dist/lead-acid.txt dist/lfp.txt dist/nmc.txt
+exit $status

@@ -1,5 +1,6 @@
 #include "battery.h"
 #include <math.h>
+#include <string.h>
 
 #define VEHICLE                                                                      \
   .max_discharge_milliamps = 90000, .max_charge_milliamps = 30000,                   \
@@ -27,6 +28,14 @@ const Kind kinds[KIND_COUNT] = {
    0.03, 20},
 };
 
+const Kind *find_kind(const char *name) {
+  for (int i = 0; i < KIND_COUNT; i++) {
+    if (strcmp(name, kinds[i].name) == 0) return &kinds[i];
+  }
+
+  return NULL;
+}
+
 double uniform(uint64_t *seed, double low, double high) {
   uint64_t bits = *seed += 0x9e3779b97f4a7c15;  // SplitMix64, so that a day repeats on any machine.
   bits = (bits ^ bits >> 30) * 0xbf58476d1ce4e5b9;
@@ -46,7 +55,7 @@ Battery battery_new(const Kind *kind, double charge, double celsius, uint64_t *s
   return battery;
 }
 
-static double rest_volts(const Battery *battery) {
+double battery_rest_volts(const Battery *battery) {
   const int64_t *curve = battery->kind->description.rest_millivolts.data;
   double position = battery->charge * (gauge_curve_points - 1);
   int point = (int)fmin(position, gauge_curve_points - 2);
@@ -65,7 +74,7 @@ void battery_draw(Battery *battery, double amps) {
 
   double arrhenius = exp(2200 * (1 / (273.15 + battery->celsius) - 1 / 298.15));
   double sag_per_micro_ohm = amps / 1e6 * battery->resistance_factor * arrhenius;
-  battery->volts = rest_volts(battery) + battery->hysteresis_volts;
+  battery->volts = battery_rest_volts(battery) + battery->hysteresis_volts;
   battery->volts -= sag_per_micro_ohm * pack->instant_micro_ohms;
   for (int i = 0; i < 2; i++) {
     double settled = sag_per_micro_ohm * pack->slow_micro_ohms / 2;

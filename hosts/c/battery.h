@@ -14,6 +14,9 @@ typedef struct {
 enum { KIND_COUNT = 3 };
 extern const Kind kinds[KIND_COUNT];
 
+// Returns the kind with this name, or NULL.
+const Kind *find_kind(const char *name);
+
 typedef struct {
   const Kind *kind;
   double capacity_ah, efficiency, resistance_factor, recovery_seconds, bend_volts;
@@ -30,6 +33,9 @@ Battery battery_new(const Kind *kind, double charge, double celsius, uint64_t *s
 
 // Draws a current for one second. A negative one charges.
 void battery_draw(Battery *battery, double amps);
+
+// Returns the voltage that the battery would have once rested.
+double battery_rest_volts(const Battery *battery);
 
 // Returns the share of a full pack that can still be drawn, which is less in the cold.
 double battery_usable(const Battery *battery);

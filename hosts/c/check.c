@@ -1,4 +1,4 @@
-// Simulates many working days for each pack and fault, and fails if the gauge lets a driver down.
+// Simulates many working days on a pack for each fault, and fails if the gauge lets a driver down.
 #include "day.h"
 #include <math.h>
 #include <stdio.h>
@@ -13,15 +13,34 @@ static bool is_blinding(Fault fault) {
   return fault == SILENCE || fault == WILD_CURRENT || fault == WILD_VOLTAGE;
 }
 
+static bool has_wild_speed(Fault fault) {
+  return fault == SPIKING_SPEED || fault == WILD_SPEED || fault == STUCK_SPEED;
+}
+
+static bool is_speed_fault(Fault fault) {
+  return has_wild_speed(fault) || fault == NO_SPEED || fault == HIGH_SPEED;
+}
+
 // A steady false value can look just like a healthy sensor's, until the current changes.
 static bool can_pass_for_healthy(Fault fault) {
   return fault == STUCK_CURRENT || fault == STUCK_VOLTAGE || fault == HIGH_VOLTAGE;
+}
+
+static void check_speed(const Kind *kind, Fault fault, int seed, Outcome day) {
+  // A stuck speed only shows at a stop that lasts for half a minute.
+  if (has_wild_speed(fault)) EXPECT(day.seconds_speed_wild >= (fault == STUCK_SPEED ? 2700 : 3540));
+  if (!is_speed_fault(fault)) EXPECT(day.seconds_speed_wild == 0);
+
+  // After 5 km of steady going, an average that fades over 5 km has reached 1 / 1.6 of it. Nothing
+  // is learned without a current, and a speed that's always doubled looks like an easy road.
+  if (!is_blinding(fault) && fault != HIGH_SPEED) EXPECT(day.worst_use < 1.6);
 }
 
 static void check_day(const Kind *kind, Fault fault, int seed, Outcome day) {
   EXPECT(day.times_short == 0);
   if (can_pass_for_healthy(fault)) return;
 
+  check_speed(kind, fault, seed, day);
   EXPECT(day.worst_overclaim <= 0);
   EXPECT(day.worst_underclaim <= 0);
   if (fault == HEALTHY || fault == NO_VOLTAGE || fault == NO_TEMPERATURE) {
@@ -33,7 +52,7 @@ static void check_day(const Kind *kind, Fault fault, int seed, Outcome day) {
     EXPECT(day.worst_bounce < 1);
   }
 
-  if (fault == HEALTHY || fault == NO_SPEED) {
+  if (fault == HEALTHY || is_speed_fault(fault)) {
     EXPECT(day.seconds_flagged < 60);
   } else {
     EXPECT(day.seconds_flagged >= (fault == SPIKES ? 60 : 3540));
@@ -50,6 +69,7 @@ static void add(Outcome *total, Outcome day, int days) {
   total->seconds_flagged += day.seconds_flagged;
   total->worst_overclaim = fmax(total->worst_overclaim, day.worst_overclaim);
   total->worst_plunge = fmax(total->worst_plunge, day.worst_plunge);
+  total->mean_use += day.mean_use / days;
   total->mean_error += day.mean_error / days;
   total->mean_width += day.mean_width / days;
 }
@@ -69,26 +89,26 @@ static void check_days(const Kind *kind, Fault fault, int days) {
          total.worst_plunge);
 
   // A gauge that always said "0 to 100%, charge first" would pass each day's checks.
-  if (fault == HEALTHY) {
+  if (fault == HEALTHY || is_speed_fault(fault)) {
     EXPECT(total.mean_error <= 2 && total.mean_width <= 12);
     EXPECT(total.needless_refusals <= total.fares / 200);
   }
 
+  EXPECT(0.8 < total.mean_use && total.mean_use < 1);
   if (can_pass_for_healthy(fault)) EXPECT(total.seconds_flagged > days * 1800);
 }
 
 int main(int count, char **arguments) {
-  int days = count > 1 ? atoi(arguments[1]) : 25;
-  if (days < 25 || days > 100000) {
-    fputs("usage: check [DAYS], with 25 to 100000 days for each pack and fault\n", stderr);
+  const Kind *kind = count > 1 ? find_kind(arguments[1]) : NULL;
+  int days = count > 2 ? atoi(arguments[2]) : 25;
+  if (!kind || days < 25 || days > 100000) {
+    fputs("usage: check lead-acid|lfp|nmc [DAYS], with 25 to 100000 days for each fault\n", stderr);
     return 2;
   }
 
   puts("pack       sensors         fares refused needless short  error  width overclaim plunge");
-  for (const Kind *kind = kinds; kind < kinds + KIND_COUNT; kind++) {
-    for (Fault fault = HEALTHY; fault < FAULT_COUNT; fault++) {
-      check_days(kind, fault, fault == HEALTHY ? 4 * days : days);
-    }
+  for (Fault fault = HEALTHY; fault < FAULT_COUNT; fault++) {
+    check_days(kind, fault, fault == HEALTHY ? 4 * days : days);
   }
 
   return failures > 0;

@@ -6,6 +6,9 @@
 
 enum { HOUR = 3600, START_HOUR = 7, SHIFT_HOURS = 12 };
 
+// The last 5 km are remembered in legs of 100 m.
+enum { LEGS = 50, LEG_METERS = 100 };
+
 typedef struct {
   uint64_t seed;
   int seconds;
@@ -16,6 +19,8 @@ typedef struct {
   gauge_Reading reading_at_fault_start;
   gauge_Gauge gauge;
   gauge_Estimate estimate;
+  double meters, leg_wh[LEGS], last_legs_wh, this_leg_wh;
+  int seconds_judged;
   Outcome outcome;
 } Day;
 
@@ -51,11 +56,30 @@ static gauge_Reading read_sensors(Day *day, double speed) {
   return reading;
 }
 
+// Compares the planned Wh/km with a plain sum of what the last 5 km took.
+static void judge_plan(Day *day, double speed) {
+  if (speed > 0) day->this_leg_wh += day->battery.amps * battery_rest_volts(&day->battery) / HOUR;
+  int leg = (int)(day->meters / LEG_METERS);
+  day->meters += speed;
+  if ((int)(day->meters / LEG_METERS) > leg) {
+    day->last_legs_wh += day->this_leg_wh - day->leg_wh[leg % LEGS];
+    day->leg_wh[leg % LEGS] = day->this_leg_wh;
+    day->this_leg_wh = 0;
+  }
+
+  if (leg < LEGS) return;
+  double wh_per_km = day->last_legs_wh * 1000 / (LEGS * LEG_METERS);
+  double use = wh_per_km / gauge_Gauge_advise(&day->gauge, 0, 0).wh_per_km;
+  day->outcome.worst_use = fmax(day->outcome.worst_use, use);
+  day->outcome.mean_use += (use - day->outcome.mean_use) / ++day->seconds_judged;
+}
+
 // This is what firmware does once a second. Then the estimate is compared with the truth.
 static void tick(Day *day, double speed) {
   gauge_Reading reading = read_sensors(day, speed);
   day->estimate = gauge_Gauge_update(&day->gauge, &reading);
   day->seconds++;
+  judge_plan(day, speed);
 
   Outcome *outcome = &day->outcome;
   double truth = 100 * day->battery.charge;
@@ -66,6 +90,7 @@ static void tick(Day *day, double speed) {
   outcome->mean_error += (error - outcome->mean_error) / day->seconds;
   outcome->mean_width += (high - low - outcome->mean_width) / day->seconds;
   outcome->seconds_flagged += is_flagged(day->estimate);
+  outcome->seconds_speed_wild += day->estimate.sensors.speed == gauge_Health_wild;
   if (day->seconds == day->fault_start) outcome->width_before_fault = high - low;
   if (is_faulty(day)) outcome->widest_in_fault = fmax(outcome->widest_in_fault, high - low);
 }

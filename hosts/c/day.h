@@ -13,9 +13,12 @@ typedef struct {
   double worst_underclaim; // The furthest that the high end was below it.
   double worst_plunge;     // The most that the needle fell beyond the truth between two stops.
   double worst_bounce;     // The most that it rose at a stop in traffic.
+  // What the last 5 km truly took for each kilometer, as a multiple of the planned Wh/km.
+  double worst_use, mean_use;
   double mean_error, mean_width;
   double width_before_fault, widest_in_fault;
-  int seconds_flagged;     // How long the gauge said that something was wrong with its readings.
+  int seconds_flagged;     // How long the gauge said that something was wrong with the pack's readings.
+  int seconds_speed_wild;  // How long it said so of the speed.
 } Outcome;
 
 // The seed chooses the pack's quirks, the weather, the fares and when the fault strikes. It lasts

@@ -12,11 +12,7 @@ static int usage(void) {
 }
 
 int main(int count, char **arguments) {
-  const Kind *kind = count > 1 ? NULL : &kinds[0];
-  for (int i = 0; count > 1 && i < KIND_COUNT; i++) {
-    if (strcmp(arguments[1], kinds[i].name) == 0) kind = &kinds[i];
-  }
-
+  const Kind *kind = count > 1 ? find_kind(arguments[1]) : &kinds[0];
   char *end = "";
   uint64_t seed = count > 2 ? strtoull(arguments[2], &end, 10) : 1;
   Fault fault = HEALTHY;

@@ -2,12 +2,14 @@
 
 const char *const fault_names[FAULT_COUNT] = {
   "healthy", "no-speed", "silence", "no-voltage", "no-temperature", "spikes", "wild-current",
-  "wild-voltage", "stuck-current", "stuck-voltage", "high-voltage",
+  "wild-voltage", "stuck-current", "stuck-voltage", "high-voltage", "spiking-speed", "wild-speed",
+  "stuck-speed", "high-speed",
 };
 
 // The wild values here are mostly ones that a pack could have, which makes them hard to spot.
 void spoil(gauge_Reading *reading, Fault fault, const gauge_Reading *first, uint64_t *seed) {
   int64_t *milliamps = &reading->milliamps.value, *millivolts = &reading->millivolts.value;
+  int64_t *meters_per_hour = &reading->meters_per_hour.value;
   switch (fault) {
     case HEALTHY: case FAULT_COUNT: break;
     case NO_SPEED: reading->meters_per_hour.is_some = false; break;
@@ -24,5 +26,9 @@ void spoil(gauge_Reading *reading, Fault fault, const gauge_Reading *first, uint
     case STUCK_CURRENT: *milliamps = first->milliamps.value; break;
     case STUCK_VOLTAGE: *millivolts = first->millivolts.value; break;
     case HIGH_VOLTAGE: *millivolts += 1500; break;
+    case SPIKING_SPEED: if (uniform(seed, 0, 1) < 0.5) *meters_per_hour = 100000; break;
+    case WILD_SPEED: *meters_per_hour = uniform(seed, 0, 50000); break;
+    case STUCK_SPEED: *meters_per_hour = 25000; break;
+    case HIGH_SPEED: *meters_per_hour *= 2; break;
   }
 }

@@ -5,7 +5,8 @@
 
 typedef enum {
   HEALTHY, NO_SPEED, SILENCE, NO_VOLTAGE, NO_TEMPERATURE, SPIKES, WILD_CURRENT, WILD_VOLTAGE,
-  STUCK_CURRENT, STUCK_VOLTAGE, HIGH_VOLTAGE, FAULT_COUNT
+  STUCK_CURRENT, STUCK_VOLTAGE, HIGH_VOLTAGE, SPIKING_SPEED, WILD_SPEED, STUCK_SPEED, HIGH_SPEED,
+  FAULT_COUNT
 } Fault;
 
 extern const char *const fault_names[FAULT_COUNT];
