@@ -9,6 +9,10 @@
 - **Does the gauge run while the rickshaw is off?** It supposes so. After a gap or a restart, anything
   may have flowed, so it starts from the voltage. On a flat curve such as LFP's, that leaves it very
   unsure until the pack nears either end.
+- **What should a gauge show if it starts on the move?** The voltage at the next stop is still recovering,
+  so a needle that's set from it bounces. Rule 4 wins over rule 6 here: the gauge stays `lost`, and
+  refuses fares, until the rickshaw has stood for five minutes. One whose very first reading is at that
+  stop can't be told from a parked one, so it's `settling`, and its needle climbs as the voltage recovers.
 
 ## Rules that must always hold
 1. I'm never told to go when the low end of the estimate wouldn't cover the trip and the ride home.
@@ -26,6 +30,8 @@
   seconds. Its range stays wide for some minutes, as the pack may just have been worked or charged.
 - Until the rickshaw then drives off or has rested for five minutes, the needle jumps with the voltage.
   It starts over in this way after half an hour without a believable current.
+- It never jumps within five minutes of a load, or of a good speed of 5 km/h or more. Time without a
+  believable current adds to that wait, up to five minutes. One gap of five minutes or more ends the wait.
 - After that, the needle is only corrected at a standstill, or whenever the pack is idle if there's no speed.
 - A reading that's more than two intervals late has no current, so the pack's limits are supposed.
 - When voltage and current don't move together, both are wild for ten times as long as that lasted, up to

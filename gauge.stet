@@ -13,6 +13,9 @@ import ./voltmeter { Voltmeter }
 // Noise in the current mostly cancels out, but not while the range is stopped at empty or full.
 const noise_allowance = percent / 20
 
+// A parked speedometer may flicker below this.
+const walking_meters_per_hour = 5000
+
 // Levels are in billionths of a full pack, so divide by `percent` to show one.
 pub data Estimate {
   // The number to show the driver.
@@ -146,9 +149,16 @@ export fn Gauge.update(edit self, reading: Reading) -> Estimate {
     @tracker.count_blind(@pack, ms)
   }
 
+  if shows_driving(@pack, reading, @sensors) { @tracker.hold_steady() }
   if @voltmeter.add(@pack, believed) is some(fix) { @tracker.apply(fix) }
   @consumption.add(@pack, believed, @tracker.needle)
   @estimate()
+}
+
+// Even a doubted load counts. A doubted speed doesn't, or a stuck one would keep the gauge lost.
+fn shows_driving(pack: ValidPack, reading: Reading, sensors: Sensors) -> Bool {
+  pack.is_load(reading.milliamps else 0)
+    or (sensors.speed is :good and (reading.meters_per_hour else 0) >= walking_meters_per_hour)
 }
 
 // Says whether to take a fare. `home_meters` is from the drop-off to where the driver can charge.

@@ -185,3 +185,48 @@ test "losing the speed doesn't make slow going look easier" {
   _ = gauge.hold(Reading { ..reading(30_000, 48_030), meters_per_hour }, 1800)
   expect gauge.advise(0, 0).wh_per_km == 123
 }
+
+// A stop after a hill at 64%, while the voltage recovers.
+fn stop_after_hill(second: Int) -> Reading {
+  sag = (1200.0 * (-F64(second) / 90.0).exp()).to_int_clamped()
+  Reading { ..reading(0, 49_200 - sag), meters_per_hour: 0 }
+}
+
+test "a gauge that starts on the move stays lost through a stop, and is found after a rest" {
+  var gauge = Gauge.new(lead_acid())
+  coasting = Reading { ..stop_after_hill(0), meters_per_hour: 20_000 }
+  _ = gauge.hold(each(reading(80_000, 45_600), coasting), 20)
+  for second in 1..300 {
+    estimate = gauge.update(stop_after_hill(second))
+    expect estimate.charge == 0 and estimate.phase == :lost
+  }
+
+  rested = gauge.hold(stop_after_hill(300), 10)
+  expect rested.percents().1 == 63 and rested.phase == :tracking
+  expect rested.low < 64 * percent < rested.high
+  expect gauge.advise(20_000, 10_000).verdict == :go
+}
+
+test "sensors that come back at a stop after a long silence don't make the needle jump" {
+  var gauge = parked(lead_acid(), 50_000)
+  before = gauge.hold(Reading { elapsed_ms: 1000 }, 1800)
+  expect before.phase == :lost
+  for second in 1..300 {
+    last = gauge.estimate().charge
+    expect last - percent / 60 <= gauge.update(stop_after_hill(second)).charge <= last
+  }
+
+  expect gauge.hold(stop_after_hill(300), 5).percents().1 == 63
+}
+
+test "a gauge that was switched off straight after a drive is found in seconds the next day" {
+  var gauge = driven(20_000, 20_000)
+  _ = gauge.update(Reading { elapsed_ms: 8 * 3_600_000 })
+  expect gauge.hold(reading(0, 50_500), 4).percents().1 == 90
+}
+
+test "a speed that's stuck doesn't keep a parked gauge lost" {
+  var gauge = Gauge.new(lead_acid())
+  (meters_per_hour, seconds) = each((2000, 4), (25_000, 335))
+  expect gauge.hold(Reading { ..reading(0, 49_000), meters_per_hour }, seconds).percents().1 == 60
+}

@@ -10,8 +10,9 @@ import ./charge { Level, Milliamps, Range, percent, share_rounded_up }
 import ./pack { ValidPack }
 import ./voltmeter { Fix }
 
-// The gauge is `lost` until it has a fix, and then `settling` until the rickshaw drives off or has
-// rested. In those phases the needle jumps to each fix.
+// The gauge is `lost` until a fix has set the needle, and then `settling` until the rickshaw drives
+// off or has rested. In those phases the needle jumps to each fix, but never within five minutes of
+// driving.
 pub type Phase = lost | settling | tracking
 
 // How the latest fix compared with the counted range.
@@ -45,6 +46,8 @@ pub type Tracker {
   pub readonly phase: Phase = :lost,
   pub readonly agreement: Agreement = :agrees,
   pub readonly ms_at_rest: u32 = 0,
+  // For this much longer the voltage may be recovering from a drive, so no fix sets the needle.
+  pub readonly steady_ms: u32 = 0,
   blind_ms_since_fix: u32 = 0,
 }
   claim @range.low <= @needle <= @range.high
@@ -74,11 +77,15 @@ pub fn Tracker.count(edit self, pack: ValidPack, milliamps: Milliamps, ms: u32, 
 
   is_load = pack.is_load(milliamps)
   @ms_at_rest = if is_load { 0 } else { @ms_at_rest.saturating_add(ms) }
+  @steady_ms = @steady_ms.saturating_sub(ms)
   if @phase is :settling and (is_load or @ms_at_rest >= rest_ms) { @phase = :tracking }
 }
 
 // A stop after a long coast is still a stop in traffic, and not a rest.
 pub fn Tracker.end_rest(edit self) { @ms_at_rest = 0 }
+
+// Keeps the needle from jumping until the rickshaw has rested, whatever the phase.
+pub fn Tracker.hold_steady(edit self) { (@ms_at_rest, @steady_ms) = (0, rest_ms) }
 
 // Allows for `ms` in which anything within the pack's limits may have flowed.
 pub fn Tracker.count_blind(edit self, pack: ValidPack, ms: u32) {
@@ -87,12 +94,15 @@ pub fn Tracker.count_blind(edit self, pack: ValidPack, ms: u32) {
   @ms_at_rest = 0
   @blind_ms_since_fix = @blind_ms_since_fix.saturating_add(ms)
   if @blind_ms_since_fix >= lost_ms { @phase = :lost }
+
+  // The rickshaw may have been driven unseen. But one long gap means that it was switched off.
+  @steady_ms = if ms >= rest_ms { 0 } else { min(@steady_ms.saturating_add(ms), rest_ms) }
 }
 
 // When the voltage and the count disagree, either may be wrong. So the range takes in a lower fix
 // at once, and a higher one is reported and never adopted.
 pub fn Tracker.apply(edit self, fix: Fix) {
-  claim if old @phase is :tracking { @needle == old @needle }
+  claim if old @phase is :tracking or @steady_ms > 0 { @needle == old @needle }
 
   :within(found, likely) = fix else {
     @agreement = :voltage_says_more
@@ -104,7 +114,7 @@ pub fn Tracker.apply(edit self, fix: Fix) {
 
   if @agreement is :voltage_says_less { @range = Range { low: found.low, high: @range.high } }
 
-  if @phase is not :tracking {
+  if @phase is not :tracking and @steady_ms == 0 {
     @needle = likely.clamp(found.low, found.high).clamp(@range.low, @range.high)
     @phase = :settling
   }

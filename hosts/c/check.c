@@ -32,8 +32,8 @@ static void check_speed(const Kind *kind, Fault fault, int seed, Outcome day) {
   if (!is_speed_fault(fault)) EXPECT(day.seconds_speed_wild == 0);
 
   // After 5 km of steady going, an average that fades over 5 km has reached 1 / 1.6 of it. Nothing
-  // is learned without a current, and a speed that's always doubled looks like an easy road.
-  if (!is_blinding(fault) && fault != HIGH_SPEED) EXPECT(day.worst_use < 1.6);
+  // is learned without a current or kept by a restart, and a doubled speed looks like an easy road.
+  if (!is_blinding(fault) && fault != RESTART && fault != HIGH_SPEED) EXPECT(day.worst_use < 1.6);
 }
 
 static void check_day(const Kind *kind, Fault fault, int seed, Outcome day) {
@@ -43,7 +43,7 @@ static void check_day(const Kind *kind, Fault fault, int seed, Outcome day) {
   check_speed(kind, fault, seed, day);
   EXPECT(day.worst_overclaim <= 0);
   EXPECT(day.worst_underclaim <= 0);
-  if (fault == HEALTHY || fault == NO_VOLTAGE || fault == NO_TEMPERATURE) {
+  if (fault == HEALTHY || fault == RESTART || fault == NO_VOLTAGE || fault == NO_TEMPERATURE) {
     EXPECT(day.worst_plunge < 0.5);
     EXPECT(day.worst_bounce < 0.01);
   } else {
@@ -52,7 +52,7 @@ static void check_day(const Kind *kind, Fault fault, int seed, Outcome day) {
     EXPECT(day.worst_bounce < 1);
   }
 
-  if (fault == HEALTHY || is_speed_fault(fault)) {
+  if (fault == HEALTHY || fault == RESTART || is_speed_fault(fault)) {
     EXPECT(day.seconds_flagged < 60);
   } else {
     EXPECT(day.seconds_flagged >= (fault == SPIKES ? 60 : 3540));
@@ -93,6 +93,9 @@ static void check_days(const Kind *kind, Fault fault, int days) {
     EXPECT(total.mean_error <= 2 && total.mean_width <= 12);
     EXPECT(total.needless_refusals <= total.fares / 200);
   }
+
+  // A restart on the move costs at most one refusal, if the next wait is under five minutes.
+  if (fault == RESTART) EXPECT(total.needless_refusals <= days / 2);
 
   EXPECT(0.8 < total.mean_use && total.mean_use < 1);
   if (can_pass_for_healthy(fault)) EXPECT(total.seconds_flagged > days * 1800);

@@ -21,6 +21,7 @@ typedef struct {
   gauge_Estimate estimate;
   double meters, leg_wh[LEGS], last_legs_wh, this_leg_wh;
   int seconds_judged;
+  bool has_restarted;
   Outcome outcome;
 } Day;
 
@@ -95,6 +96,18 @@ static void tick(Day *day, double speed) {
   if (is_faulty(day)) outcome->widest_in_fault = fmax(outcome->widest_in_fault, high - low);
 }
 
+static void start_gauge(Day *day) {
+  const Kind *kind = day->battery.kind;
+  gauge_GaugeOrBadPack made = gauge_Gauge_new(&kind->description);
+  if (made.kind != gauge_GaugeOrBadPack_ok) {
+    fprintf(stderr, "The %s pack was refused, with problem %d.\n", kind->name, made.failed);
+    exit(1);
+  }
+
+  day->gauge = made.ok;
+  day->estimate = gauge_Gauge_estimate(&day->gauge);
+}
+
 static void park(Day *day, int seconds) {
   for (int i = 0; i < seconds; i++) {
     battery_draw(&day->battery, STANDBY_AMPS);
@@ -115,12 +128,18 @@ static void drive(Day *day, Ride ride) {
   outcome->km += ride.meters_left / 1000;
   double excess_fall = 0, rise = 0, meters = ride.meters_left;
   while (!ride_is_over(&ride)) {
-    gauge_Estimate before = day->estimate;
     double truth_before = day->battery.charge;
     ride_step(&ride, &day->battery);
+    bool is_restart_due = day->fault == RESTART && day->seconds >= day->fault_start && !day->has_restarted;
+    if (is_restart_due && ride.speed > 2) {
+      start_gauge(day);
+      day->has_restarted = true;
+    }
+
+    gauge_Estimate before = day->estimate;
     tick(day, ride.speed);
     bool has_set_off = ride.meters_left < meters;
-    if (!has_set_off || before.phase != gauge_Phase_tracking) continue;
+    if (!has_set_off) continue;
 
     double change = percent(day->estimate.charge - before.charge);
     double true_change = 100 * (day->battery.charge - truth_before);
@@ -156,14 +175,7 @@ static Day begin_day(const Kind *kind, Fault fault, uint64_t seed) {
   day.volts_offset = uniform(&day.seed, -0.02, 0.02);
   day.fault_start = fault == NO_SPEED ? 0 : (int)uniform(&day.seed, HOUR, 9 * HOUR);
   day.fault_end = day.fault_start + (fault == NO_SPEED ? 24 * HOUR : HOUR);
-
-  gauge_GaugeOrBadPack made = gauge_Gauge_new(&kind->description);
-  if (made.kind != gauge_GaugeOrBadPack_ok) {
-    fprintf(stderr, "The %s pack was refused, with problem %d.\n", kind->name, made.failed);
-    exit(1);
-  }
-
-  day.gauge = made.ok;
+  start_gauge(&day);
   return day;
 }
 

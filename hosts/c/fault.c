@@ -3,7 +3,7 @@
 const char *const fault_names[FAULT_COUNT] = {
   "healthy", "no-speed", "silence", "no-voltage", "no-temperature", "spikes", "wild-current",
   "wild-voltage", "stuck-current", "stuck-voltage", "high-voltage", "spiking-speed", "wild-speed",
-  "stuck-speed", "high-speed",
+  "stuck-speed", "high-speed", "restart",
 };
 
 // The wild values here are mostly ones that a pack could have, which makes them hard to spot.
@@ -11,7 +11,7 @@ void spoil(gauge_Reading *reading, Fault fault, const gauge_Reading *first, uint
   int64_t *milliamps = &reading->milliamps.value, *millivolts = &reading->millivolts.value;
   int64_t *meters_per_hour = &reading->meters_per_hour.value;
   switch (fault) {
-    case HEALTHY: case FAULT_COUNT: break;
+    case HEALTHY: case RESTART: case FAULT_COUNT: break;
     case NO_SPEED: reading->meters_per_hour.is_some = false; break;
     case SILENCE: *reading = (gauge_Reading){.elapsed_ms = reading->elapsed_ms}; break;
     case NO_VOLTAGE: reading->millivolts.is_some = false; break;
