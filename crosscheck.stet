@@ -4,6 +4,7 @@
 
 must not panic
 
+import ./charge { Milliamps }
 import ./model { Strain }
 import ./pack { ValidPack }
 
@@ -47,7 +48,7 @@ pub fn CrossCheck.add(
   edit self,
   pack: ValidPack,
   ms: u32,
-  current: Int?,
+  current: Milliamps?,
   voltage: Int?,
   decicelsius: Int?,
 ) {

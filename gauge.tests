@@ -51,7 +51,7 @@ test "a hill takes only what it used, and the next stop gives nothing back" {
 
   // Two minutes at 80 A is 2.8% of the pack, but the voltage alone would read empty.
   top = gauge.hold(reading(80_000, 45_500), 120)
-  expect top.percents() == (54, 57, 60)
+  expect top.percents() == (54, 57, 61)
   for second in 0..240 {
     recovering = 48_860 - (900.0 * (-F64(second) / 90.0).exp()).to_int_clamped()
     expect gauge.update(reading(0, recovering)).charge == top.charge

@@ -7,8 +7,8 @@
 
 must not panic
 
-import ./charge { Level, Range, full }
-import ./pack { ValidPack, curve_points }
+import ./charge { Level, Milliamps, Range, full }
+import ./pack { ValidPack, current_error, curve_points }
 
 const leeway = 2.0
 
@@ -45,9 +45,10 @@ pub fn Strain.worst(pack: ValidPack) -> Strain {
 }
 
 // Allows for a current that has flowed for `ms`. One that's unknown may have been anything.
-pub fn Strain.follow(edit self, pack: ValidPack, milliamps: Int?, ms: u32) {
-  most = F64(milliamps else pack.max_discharge_milliamps)
-  least = F64(milliamps else -pack.max_charge_milliamps)
+pub fn Strain.follow(edit self, pack: ValidPack, milliamps: Milliamps?, ms: u32) {
+  error = milliamps.map(measured => current_error(pack, measured)) else 0
+  most = F64((milliamps else pack.max_discharge_milliamps) + error)
+  least = F64((milliamps else -pack.max_charge_milliamps) - error)
   recoveries = F64(ms) / 1000.0 / F64(pack.recovery_seconds)
   @out_milliamps = envelope(@out_milliamps, max(most, 0.0), recoveries)
   @in_milliamps = envelope(@in_milliamps, max(-least, 0.0), recoveries)
@@ -90,14 +91,18 @@ pub fn rest_voltage(
   pack: ValidPack,
   strain: Strain,
   millivolts: Int,
-  milliamps: Int,
+  milliamps: Milliamps,
   decicelsius: Int?,
 ) -> Bounds {
   instant = instant_sag(pack, F64(milliamps), decicelsius)
   slow = strain.slow_sag(pack, decicelsius)
 
   // The curve itself shifts a little in heat and cold.
-  tolerance = F64(pack.voltage_tolerance_millivolts) * if decicelsius is none { 2.0 } else { 1.0 }
+  off_curve = F64(pack.voltage_tolerance_millivolts) * if decicelsius is none { 2.0 } else { 1.0 }
+
+  // Current that the sensor misses makes the pack sag too.
+  unseen = instant_sag(pack, F64(current_error(pack, milliamps)), decicelsius)
+  tolerance = off_curve + unseen.most
 
   Bounds {
     least: F64(millivolts) + instant.least + slow.least - tolerance,

@@ -19,7 +19,7 @@ test "a rested voltage gives the charge to within the tolerance" {
 }
 
 test "it gives less without a temperature" {
-  expect percents_at(lead_acid(), rest_voltage(lead_acid(), rested, 48_500, 0, none)) == (44, 56)
+  expect percents_at(lead_acid(), rest_voltage(lead_acid(), rested, 48_500, 0, none)) == (43, 57)
 }
 
 test "a flat stretch of the curve is taken whole" {
@@ -41,7 +41,7 @@ test "a low voltage just after a hill doesn't rule out a high charge, but a late
   pack = lead_acid()
   var strain = rested
   strain.follow(pack, 80_000, 300_000)
-  expect percents_at(pack, rest_voltage(pack, strain, 47_500, 0, 250)) == (27, 81)
+  expect percents_at(pack, rest_voltage(pack, strain, 47_500, 0, 250)) == (27, 82)
   strain.follow(pack, 0, 1_800_000)
   expect percents_at(pack, rest_voltage(pack, strain, 47_500, 0, 250)) == (27, 33)
 }

@@ -85,3 +85,10 @@ pub fn Pack.is_load(self, milliamps: Int) -> Bool { milliamps > @min_capacity_ma
 pub fn Pack.is_idle(self, milliamps: Int) -> Bool {
   not @is_load(milliamps) and milliamps >= -(@min_capacity_mah / 20)
 }
+
+// How far the true current may be from a reading. The sensor's zero may be off, and its gain by 2%.
+pub fn current_error(pack: ValidPack, milliamps: Int) -> Int {
+  proved require -600_000 <= milliamps <= 600_000
+
+  pack.current_tolerance_milliamps + milliamps.abs() * 2 / 100
+}

@@ -7,7 +7,7 @@
 must not panic
 
 import ./charge { Level, Milliamps, Range, percent, share_rounded_up }
-import ./pack { ValidPack }
+import ./pack { ValidPack, current_error }
 import ./voltmeter { Fix }
 
 // The gauge is `lost` until a fix has set the needle, and then `settling` until the rickshaw drives
@@ -33,9 +33,6 @@ const sinking_per_ms = correction_per_ms / 4
 // from the ends than that, so fixes that disagree with it move it along.
 const fix_margin = 2 * percent
 const needle_clearance = 4 * percent
-
-// The current sensor's error in proportion to what it reads.
-const gain_tolerance_percent = 2
 
 // The sensors share wiring, so while another has failed, the current is trusted this much less.
 const unchecked_factor = 3
@@ -64,7 +61,7 @@ pub fn Tracker.count(edit self, pack: ValidPack, milliamps: Milliamps, ms: u32, 
     @needle >= old @needle
   }
 
-  usual_error = pack.current_tolerance_milliamps + milliamps.abs() * gain_tolerance_percent / 100
+  usual_error = current_error(pack, milliamps)
   error = if is_checked { usual_error } else { usual_error * unchecked_factor }
   @range = @range.after(pack, milliamps - error, milliamps + error, ms)
 

@@ -1,13 +1,14 @@
 // Drives a plain pack whose charge is known through generated stretches, at any reading interval.
 
 import ../charge { full }
-import ../gauge { Gauge }
+import ../gauge { Estimate, Gauge }
 import ../pack { Pack }
 import ../samples { flat_curve, lead_acid }
 import ../sensors { Reading }
 
 type Percent = Int where 0 <= it <= 100
 type Amps = Int where -19 <= it <= 89
+type Celsius = Int where -20 <= it <= 50
 type Count = Int where 1 <= it <= 200
 type Outage = nothing | current | voltage | temperature | every_reading
 
@@ -21,7 +22,26 @@ table Interval | ms: u32 {
 }
 
 // Each of these says where the true pack is between the least and the most that's described.
-data Quirks { capacity: Percent, efficiency: Percent, resistance: Percent, offset: Percent }
+data Quirks {
+  capacity: Percent,
+  efficiency: Percent,
+  resistance: Percent,
+  recovery: Percent,
+  voltage_offset: Percent,
+  current_offset: Percent,
+  current_gain: Percent,
+}
+
+data Setup {
+  is_flat: Bool,
+  has_coarse_ammeter: Bool,
+  interval: Interval,
+  celsius: Celsius,
+  start: Percent,
+  // What flowed for five minutes before the gauge was switched on.
+  earlier_amps: Amps?,
+  quirks: Quirks,
+}
 
 fn between(least: F64, most: F64, place: Percent) -> F64 {
   least + (most - least) * F64(place) / 100.0
@@ -33,47 +53,117 @@ fn rest_millivolts(pack: Pack, share: F64) -> F64 {
   below + (above - below) * (share * 20.0 - F64(point))
 }
 
-test "the truth stays in the range" (
-  is_flat: Bool,
-  interval: Interval,
-  start: Percent,
-  quirks: Quirks,
-  stretches: Stretches,
-) {
-  described = if is_flat { flat_curve() } else { lead_acid() }
-  pack = Pack { ..described, reading_interval_ms: Int(interval.ms) }
-  seconds = F64(interval.ms) / 1000.0
-  amp_seconds = between(90.0, 100.0, quirks.capacity) * 3600.0
-  resistance = between(0.5, 2.0, quirks.resistance)
-  offset = between(-1.0, 1.0, quirks.offset)
-  var gauge = Gauge.new(pack), share = F64(start) / 100.0, slow_sag = 0.0
+// A pack and its sensors as they really are.
+data Truth { pack: Pack, quirks: Quirks, celsius: Celsius, share: F64, slow_sag: F64 = 0.0 }
+
+fn Truth.resistance_factor(self) -> F64 {
+  between(0.5, 2.0, @quirks.resistance) * (2.0).pow(F64(25 - @celsius) / 25.0)
+}
+
+fn Truth.draw(edit self, amps: F64, seconds: F64) {
+  stored = if amps < 0.0 { between(0.8, 1.0, @quirks.efficiency) } else { 1.0 }
+  amp_seconds = between(90.0, 100.0, @quirks.capacity) * 3600.0
+  @share = (@share - amps * stored * seconds / amp_seconds).clamp(0.0, 1.0)
+
+  progress = 1.0 - (-seconds / between(45.0, 180.0, @quirks.recovery)).exp()
+  @slow_sag += (amps * 15.0 * @resistance_factor() - @slow_sag) * progress
+}
+
+// Each sensor may be off by all that the description allows, less one for rounding.
+fn Truth.read(self, amps: F64, elapsed_ms: u32) -> Reading {
+  millivolts = rest_millivolts(@pack, @share) - amps * 30.0 * @resistance_factor() - @slow_sag
+  voltage_error = F64(@pack.voltage_tolerance_millivolts - 1)
+  current_error = F64(@pack.current_tolerance_milliamps - 1)
+  milliamps = amps * 1000.0 + between(-current_error, current_error, @quirks.current_offset)
+
+  Reading {
+    elapsed_ms,
+    milliamps: (milliamps / between(0.981, 1.019, @quirks.current_gain)).round().to_int(),
+    millivolts: (
+      millivolts + between(-voltage_error, voltage_error, @quirks.voltage_offset)
+    ).to_int(),
+    decicelsius: @celsius * 10,
+  }
+}
+
+fn Truth.is_within(self, estimate: Estimate) -> Bool {
+  F64(estimate.low) <= @share * F64(full) <= F64(estimate.high)
+}
+
+fn keeps_the_truth(setup: Setup, stretches: [Stretch]) -> Bool {
+  ms = setup.interval.ms
+  pack = Pack {
+    ..if setup.is_flat { flat_curve() } else { lead_acid() },
+    reading_interval_ms: Int(ms),
+    current_tolerance_milliamps: if setup.has_coarse_ammeter { 2000 } else { 200 },
+  }
+
+  var gauge = Gauge.new(pack)
+  var truth = Truth {
+    pack,
+    quirks: setup.quirks,
+    celsius: setup.celsius,
+    share: F64(setup.start) / 100.0,
+  }
+
+  truth.draw(F64(setup.earlier_amps else 0), 300.0)
 
   for stretch in stretches {
     amps = F64(stretch.amps else 0)
-    stored = if amps < 0.0 { between(0.8, 1.0, quirks.efficiency) } else { 1.0 }
     for _ in 0..stretch.readings {
-      share = (share - amps * stored * seconds / amp_seconds).clamp(0.0, 1.0)
-      slow_sag += (amps * 15.0 * resistance - slow_sag) * (1.0 - (-seconds / 90.0).exp())
+      truth.draw(amps, F64(ms) / 1000.0)
       if stretch.outage is :every_reading { continue }
 
-      millivolts = rest_millivolts(pack, share) - amps * 30.0 * resistance - slow_sag
-      var reading = Reading {
-        elapsed_ms: interval.ms,
-        milliamps: (amps * 1000.0 + 190.0 * offset).to_int(),
-        millivolts: (millivolts + 100.0 * offset).to_int(),
-        decicelsius: 250,
-      }
-
+      var reading = truth.read(amps, ms)
       if stretch.outage is :current { reading.milliamps = none }
       if stretch.outage is :voltage { reading.millivolts = none }
       if stretch.outage is :temperature { reading.decicelsius = none }
-      estimate = gauge.update(reading)
-      expect F64(estimate.low) <= share * F64(full) <= F64(estimate.high)
+      if not truth.is_within(gauge.update(reading)) { return false }
     }
 
-    if stretch.outage is :every_reading {
-      estimate = gauge.update(Reading { elapsed_ms: interval.ms * u32(stretch.readings) })
-      expect F64(estimate.low) <= share * F64(full) <= F64(estimate.high)
-    }
+    gap = Reading { elapsed_ms: ms * u32(stretch.readings) }
+    if stretch.outage is :every_reading and not truth.is_within(gauge.update(gap)) { return false }
   }
+
+  true
+}
+
+test "the truth stays in the range" (setup: Setup, stretches: Stretches) {
+  expect keeps_the_truth(setup, stretches)
+}
+
+// Generated packs are seldom at every limit at once, which is where a missing allowance shows.
+test "the truth stays in the range at the limits of the description" {
+  size = each(0, 100)
+  quirks = Quirks {
+    capacity: size,
+    efficiency: 100 - size,
+    resistance: each(0, 100),
+    recovery: each(0, 100),
+    voltage_offset: each(0, 100),
+    current_offset: each(0, 100),
+    current_gain: each(0, 100),
+  }
+
+  setup = Setup {
+    is_flat: false,
+    has_coarse_ammeter: each(false, true),
+    interval: :slow,
+    celsius: each(-10, 45),
+    start: 70,
+    earlier_amps: 89,
+    quirks,
+  }
+
+  drive: List<(Amps, Count)> = [
+    (0, 200),
+    (80, 30),
+    (0, 200),
+    (4, 200),
+    (-15, 100),
+    (-4, 200),
+    (0, 200),
+  ]
+  stretches = drive.map(((amps, readings)) => Stretch { amps, readings, outage: :nothing })
+  expect keeps_the_truth(setup, stretches)
 }
