@@ -62,6 +62,7 @@ export fn Gauge.new(pack: Pack) -> Gauge fails BadPack {
 // Returns the estimate as of the latest reading.
 export fn Gauge.estimate(self) -> Estimate {
   claim result.low <= result.charge <= result.high
+  claim result.low <= @tracker.range.low and @tracker.range.high <= result.high
 
   is_capped = @tracker.agreement is not :voltage_says_more
 

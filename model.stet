@@ -12,6 +12,9 @@ import ./pack { ValidPack, current_error, curve_points }
 
 const leeway = 2.0
 
+// The levels from one of the curve's points to the next.
+const step = full / (curve_points - 1)
+
 pub data Bounds { least: F64, most: F64 }
 
 // Returns what a described resistance has to be multiplied by. It doubles for each 25 C of cooling.
@@ -113,25 +116,53 @@ pub fn rest_voltage(
 // Returns the levels at which the curve is within the bounds, or the empty end if they're below
 // it. Above it there's no answer, since a charger can hold a part-full pack there.
 pub fn levels_at(pack: ValidPack, millivolts: Bounds) -> Range? {
-  if millivolts.least > F64(pack.rest_millivolts[curve_points - 1]) { return none }
+  // No level whose voltage is within the bounds is left out.
+  claim every level: Level {
+    if is_within(pack, level, millivolts) { result is some(range) and range.has(level) }
+  }
 
-  // A flat stretch has many levels at one voltage, and half a millivolt takes them all in.
-  low = level_at(pack, millivolts.least - 0.5)
-  Range { low, high: max(low, level_at(pack, millivolts.most + 0.5)) }
+  // Each limit is beyond any curve.
+  least = millivolts.least.floor().to_int_clamped(0, 2_000_000)
+  most = millivolts.most.ceil().to_int_clamped(0, 2_000_000)
+  if least > pack.rest_millivolts[curve_points - 1] { return none }
+
+  // A flat stretch has many levels at one voltage, and one more millivolt takes them all in.
+  low = level_at(pack, least)
+  Range { low, high: max(low, level_at(pack, most + 1)) }
 }
 
-// Reads the curve backward, as a straight line between each two points.
-pub fn level_at(pack: ValidPack, millivolts: F64) -> Level {
+// Reads the curve backward, and returns the level at which it first reaches a voltage.
+pub fn level_at(pack: ValidPack, millivolts: Int) -> Level {
+  claim every level: Level {
+    if scaled_voltage(pack, level) >= millivolts * step { result <= level } else { level <= result }
+  }
+
   curve = pack.rest_millivolts
-  if millivolts <= F64(curve[0]) { return 0 }
+  if millivolts <= curve[0] { return 0 }
 
   for point in 1..curve_points {
-    (below, above) = (F64(curve[point - 1]), F64(curve[point]))
+    invariant curve[point - 1] < millivolts
+
+    (below, above) = (curve[point - 1], curve[point])
     if millivolts <= above {
-      position = F64(point - 1) + (millivolts - below) / (above - below)
-      return (position * F64(full / (curve_points - 1))).to_int_clamped(0, full)
+      return (point - 1) * step + (millivolts - below) * step / (above - below)
     }
   }
 
   full
+}
+
+// The curve read forward, as a straight line between each two points. It's in millivolts times
+// `step`, so that nothing is rounded.
+pub spec fn scaled_voltage(pack: ValidPack, level: Level) -> Int {
+  point = min(level / step, curve_points - 2)
+  (below, above) = (pack.rest_millivolts[point], pack.rest_millivolts[point + 1])
+  below * step + (above - below) * (level - point * step)
+}
+
+// Whether the curve's voltage at a level is within the bounds, rounded out to whole millivolts.
+pub spec fn is_within(pack: ValidPack, level: Level, millivolts: Bounds) -> Bool {
+  down = (scaled_voltage(pack, level) / step).clamp(0, 1_000_000)
+  up = scaled_voltage(pack, level).ceil_div(step).clamp(0, 1_000_000)
+  millivolts.least.floor() <= F64(down) and F64(up) <= millivolts.most.ceil()
 }

@@ -10,8 +10,8 @@ fn percents_at(pack: ValidPack, millivolts: Bounds) -> (Int, Int)? {
 }
 
 test "the curve is read between its points, and ends at empty and full" {
-  expect level_at(lead_acid(), 48_625.0) == 525 * percent / 10
-  expect level_at(lead_acid(), 40_000.0) == 0 and level_at(lead_acid(), 60_000.0) == full
+  expect level_at(lead_acid(), 48_625) == 525 * percent / 10
+  expect level_at(lead_acid(), 40_000) == 0 and level_at(lead_acid(), 60_000) == full
 }
 
 test "a rested voltage gives the charge to within the tolerance" {

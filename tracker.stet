@@ -101,6 +101,22 @@ pub fn Tracker.count_blind(edit self, pack: ValidPack, ms: u32) {
 pub fn Tracker.apply(edit self, fix: Fix) {
   claim if old @phase is :tracking or @steady_ms > 0 { @needle == old @needle }
 
+  // A fix that holds the true charge never takes it out of the range.
+  claim every truth: Level {
+    if (old @range).has(truth) and fix is :within(found, _) and found.has(truth) {
+      @range.has(truth)
+    }
+  }
+
+  // Whatever the count said, the low end is never left above all of a fix.
+  claim if fix is :within(found, _) { @range.low <= found.high } else { @range == old @range }
+
+  // A fix that agrees is used, up to 2% from the needle.
+  claim if fix is :within(found, _) and @agreement is :agrees {
+    @range.low >= min(found.low, @needle - 2 * percent)
+      and @range.high <= max(found.high, @needle + 2 * percent)
+  }
+
   :within(found, likely) = fix else {
     @agreement = :voltage_says_more
     return

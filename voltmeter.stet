@@ -50,8 +50,15 @@ pub fn Voltmeter.add(edit self, pack: ValidPack, reading: Believed) -> Fix? {
 }
 
 fn Sums.fix(self, pack: ValidPack) -> Fix {
+  // If the readings' bounds hold the curve's voltage on average, the fix holds the true charge.
+  spec average = Bounds { least: @least / F64(@readings), most: @most / F64(@readings) }
+
+  claim every truth: Level {
+    if model.is_within(pack, truth, average) { result is :within(found, _) and found.has(truth) }
+  }
+
   count = F64(@readings)
   mean = Bounds { least: @least / count, most: @most / count }
   range = model.levels_at(pack, mean) else return :above_curve
-  :within(range, model.level_at(pack, @measured / count))
+  :within(range, model.level_at(pack, (@measured / count).round().to_int_clamped()))
 }
