@@ -113,11 +113,12 @@ export fn Gauge.update(edit self, reading: Reading) -> Estimate {
   claim if drawn > @pack.min_capacity_mah / 20 { @tracker.ms_at_rest == 0 }
   claim if before.phase is :tracking and is_counted { result.phase is :tracking }
 
-  // **Knows less.** A sensor that's silent is reported. Without a current, both ends move outward.
-  // Without a voltage, the range widens unless it has met empty or full.
+  // **Knows less.** A reading that's silent, late or impossible is reported. Without a current,
+  // both ends move outward. Without a voltage, the range widens unless it has met empty or full.
   claim if reading.milliamps is none { result.sensors.current is :missing }
   claim if reading.millivolts is none { result.sensors.voltage is :missing }
   claim if reading.decicelsius is none { result.sensors.temperature is :missing }
+  claim sensors.is_fair_report(@pack, reading, result.sensors)
 
   claim if not is_counted and elapsed > 0 {
     (result.low < before.low or result.low == 0)
@@ -126,6 +127,12 @@ export fn Gauge.update(edit self, reading: Reading) -> Estimate {
 
   claim if result.sensors.voltage is not :good and elapsed > 0 {
     result.high - result.low > before.high - before.low or result.low == 0 or result.high == full
+  }
+
+  // In place of a current that isn't believed, it counts anything within the pack's limits.
+  claim if not is_counted {
+    (least, most) = (-@pack.max_charge_milliamps, @pack.max_discharge_milliamps)
+    @tracker.range == (old @tracker.range).after(@pack, least, most, reading.elapsed_ms)
   }
 
   believed = @screen.check(@pack, reading)

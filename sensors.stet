@@ -50,6 +50,26 @@ pub fn Screen.new(pack: ValidPack) -> Screen {
 }
 
 pub fn Screen.check(edit self, pack: ValidPack, reading: Reading) -> Believed {
+  claim is_fair_report(pack, reading, result.sensors)
+
+  // What's reported as good is passed on unchanged, and nothing else is.
+  claim result.elapsed_ms == reading.elapsed_ms
+  claim result.milliamps == if result.sensors.current is :good { reading.milliamps } else { none }
+  claim result.millivolts == if result.sensors.voltage is :good { reading.millivolts } else { none }
+  claim result.decicelsius
+    == if result.sensors.temperature is :good { reading.decicelsius } else { none }
+  claim if result.sensors.speed is :good {
+    result.meters_per_hour == reading.meters_per_hour
+  } else {
+    (result.meters_per_hour else 0) <= pack.usual_km_per_hour * 1000
+  }
+
+  // A possible current or voltage is only refused if the two haven't been moving together.
+  claim if not @cross_check.is_in_doubt() {
+    (result.sensors.current is :good) == has_possible_current(pack, reading)
+      and (result.sensors.voltage is :good) == has_possible_voltage(pack, reading)
+  }
+
   // One current can't speak for a gap in which readings were skipped.
   timely_milliamps = if is_late(pack, reading.elapsed_ms) { none } else { reading.milliamps }
   var milliamps = possible_current(pack, timely_milliamps)
@@ -77,6 +97,44 @@ pub fn Screen.check(edit self, pack: ValidPack, reading: Reading) -> Believed {
     meters_per_hour,
     sensors,
   }
+}
+
+// A sensor that's left out is missing, and one whose reading is impossible is wild. A current
+// that's over two intervals late is missing too.
+pub spec fn is_fair_report(pack: ValidPack, reading: Reading, sensors: Sensors) -> Bool {
+  has_current = reading.milliamps is not none and reading.elapsed_ms <= 2 * pack.reading_interval_ms
+  has_possible_temperature = reading.decicelsius is some(tenths) and -400 <= tenths <= 850
+  has_possible_speed = reading.meters_per_hour is some(speed)
+    and 0 <= speed <= min(3 * pack.usual_km_per_hour, 120) * 1000
+
+  is_fair(sensors.current, has_current, has_possible_current(pack, reading))
+    and is_fair(
+      sensors.voltage,
+      reading.millivolts is not none,
+      has_possible_voltage(pack, reading),
+    )
+    and is_fair(sensors.temperature, reading.decicelsius is not none, has_possible_temperature)
+    and is_fair(sensors.speed, reading.meters_per_hour is not none, has_possible_speed)
+}
+
+spec fn is_fair(reported: Health, has_arrived: Bool, is_possible: Bool) -> Bool {
+  match reported {
+    :good => is_possible
+    :wild => has_arrived
+    :missing => not has_arrived
+  }
+}
+
+spec fn has_possible_current(pack: ValidPack, reading: Reading) -> Bool {
+  reading.milliamps is some(milliamps)
+    and -pack.max_charge_milliamps <= milliamps <= pack.max_discharge_milliamps
+    and reading.elapsed_ms <= 2 * pack.reading_interval_ms
+}
+
+spec fn has_possible_voltage(pack: ValidPack, reading: Reading) -> Bool {
+  reading.millivolts is some(millivolts)
+    and millivolts >= pack.rest_millivolts[0] / 2
+    and millivolts * 3 <= pack.rest_millivolts[20] * 4
 }
 
 table health(has_arrived: Bool, is_believed: Bool) -> Health {

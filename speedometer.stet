@@ -48,6 +48,18 @@ pub fn Speedometer.add(
   reported: Int?,
   milliamps: Int?,
 ) -> MetersPerHour? {
+  // A speed is either believed as it is, or replaced by one that's no more than usual.
+  claim if reported is some(given) and not @is_in_doubt() {
+    result == given and given <= 3000 * pack.usual_km_per_hour
+  } else {
+    (result else 0) <= 1000 * pack.usual_km_per_hour
+  }
+
+  // One that has gained more than 6 km/h, and 6 more for each second, is never believed.
+  claim if reported is some(given) and old @last is some(last) and last > 0 {
+    @is_in_doubt() or given - last <= 6000 + 6 * (old @last_age_ms + ms)
+  }
+
   usual = pack.usual_km_per_hour * 1000
   @last_age_ms = @last_age_ms.saturating_add(ms)
 

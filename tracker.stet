@@ -61,6 +61,12 @@ pub fn Tracker.count(edit self, pack: ValidPack, milliamps: Milliamps, ms: u32, 
     @needle >= old @needle
   }
 
+  // The count allows for the described zero error and 2% of the reading, or three times that.
+  spec allowed = (pack.current_tolerance_milliamps + milliamps.abs() / 50)
+    * if is_checked { 1 } else { 3 }
+
+  claim @range == (old @range).after(pack, milliamps - allowed, milliamps + allowed, ms)
+
   usual_error = current_error(pack, milliamps)
   error = if is_checked { usual_error } else { usual_error * unchecked_factor }
   @range = @range.after(pack, milliamps - error, milliamps + error, ms)
