@@ -1,5 +1,7 @@
 // Estimates an electric rickshaw's remaining charge, and says whether it covers the next fare.
 
+part promises
+
 must not panic
 
 import ./advice { Advice }
@@ -83,6 +85,7 @@ export fn Gauge.update(edit self, reading: Reading) -> Estimate {
   spec elapsed = Int(reading.elapsed_ms)
   spec is_counted = result.sensors.current is :good
   spec drawn = reading.milliamps else 0
+  spec is_moving = result.sensors.speed is :good and (reading.meters_per_hour else 0) >= 5000
 
   claim result == @estimate() and identical(@pack, old @pack)
 
@@ -98,19 +101,27 @@ export fn Gauge.update(edit self, reading: Reading) -> Estimate {
     (before.charge - result.charge) * 240_000 <= elapsed * percent
   }
 
-  // At any other time, corrections add at most 1% a minute to that.
-  claim if is_counted and before.phase is :tracking {
+  // While tracking, and for five minutes after driving, corrections add at most 1% a minute to
+  // that.
+  claim if is_counted and (before.phase is :tracking or @tracker.steady_ms > 0) {
     (before.charge - result.charge - 1 - elapsed * 167) * @pack.min_capacity_mah * 3_600_000
       <= max(drawn, 0) * elapsed * full
   }
 
   // **No bounce.** Within five minutes of a load, the needle rises only if current flows in.
-  claim if before.phase is :tracking and drawn >= 0 and @tracker.ms_at_rest < 300_000 {
+  // `never_bounces` puts these together.
+  claim if (before.phase is :tracking or @tracker.steady_ms > 0)
+      and drawn >= 0
+      and @tracker.ms_at_rest < 300_000 {
     result.charge <= before.charge
   }
 
   claim @tracker.ms_at_rest <= old @tracker.ms_at_rest + elapsed
-  claim if drawn > @pack.min_capacity_mah / 20 { @tracker.ms_at_rest == 0 }
+  claim @tracker.steady_ms >= min(old @tracker.steady_ms, 300_000) - elapsed
+  claim if drawn > @pack.min_capacity_mah / 20 or is_moving {
+    @tracker.ms_at_rest == 0 and @tracker.steady_ms == 300_000
+  }
+
   claim if before.phase is :tracking and is_counted { result.phase is :tracking }
 
   // **Knows less.** A reading that's silent, late or impossible is reported. Without a current,
