@@ -33,14 +33,12 @@ pub fn decide(
 ) -> Advice {
   // Both are in billionths of a microwatt-hour. A meter at 1 Wh/km takes a milliwatt-hour.
   spec needed = meters * wh_per_km * 1300 * full
-  spec held = max(low - 5 * percent, 0) * pack.min_capacity_mah * pack.rest_millivolts[1]
+  spec held = usable_energy(pack, low, decicelsius)
 
   claim if result.verdict is :go { needed <= held }
 
-  // A warm pack is refused only when it falls short, give or take a milliamp-hour.
-  claim if decicelsius >= 200 and needed + full * pack.rest_millivolts[1] <= held {
-    result.verdict is :go
-  }
+  // A pack is refused only when it falls short, give or take a milliamp-hour.
+  claim if needed + full * pack.rest_millivolts[1] <= held { result.verdict is :go }
 
   claim (result.verdict is :go) == (meters <= result.range_meters)
   claim result.wh_per_km == wh_per_km
@@ -56,6 +54,13 @@ pub fn decide(
     range_meters,
     wh_per_km,
   }
+}
+
+// What the smallest pack holds at `low`, less 5% and 0.6% for each degree below 20 C. It's in
+// billionths of a microwatt-hour.
+pub spec fn usable_energy(pack: ValidPack, low: Level, decicelsius: Int) -> Int {
+  held_back = 50_000_000 + 600_000 * max(200 - decicelsius, 0)
+  max(low - held_back, 0) * pack.min_capacity_mah * pack.rest_millivolts[1]
 }
 
 // A cold pack gives out early, by 0.6% of its capacity for each degree below 20 C.

@@ -146,6 +146,14 @@ export fn Gauge.update(edit self, reading: Reading) -> Estimate {
     @tracker.range == (old @tracker.range).after(@pack, least, most, reading.elapsed_ms)
   }
 
+  // Advice goes by the last good temperature.
+  claim @screen.last_decicelsius
+    == if result.sensors.temperature is :good {
+      reading.decicelsius
+    } else {
+      old @screen.last_decicelsius
+    }
+
   believed = @screen.check(@pack, reading)
   @sensors = believed.sensors
   ms = reading.elapsed_ms
@@ -183,13 +191,17 @@ fn shows_driving(pack: ValidPack, reading: Reading, sensors: Sensors) -> Bool {
 // Says whether to take a fare. `home_meters` is from the drop-off to where the driver can charge.
 export fn Gauge.advise(self, trip_meters: u32, home_meters: u32) -> Advice {
   spec meters = trip_meters + home_meters
+  spec needed = meters * result.wh_per_km * 1300 * full
+  spec last = @screen.last_decicelsius else 0
+  spec decicelsius = if @sensors.temperature is not :good and last > 0 { 0 } else { last }
+  spec held = advice.usable_energy(@pack, @estimate().low, decicelsius)
 
   // **Never short.** `go` means that the low end, in the smallest pack that fits the description
-  // and less a 5% reserve, holds 30% more energy than the trip and the ride home would take.
-  claim if result.verdict is :go {
-    meters * result.wh_per_km * 1300 * full
-      <= max(@estimate().low - 5 * percent, 0) * @pack.min_capacity_mah * @pack.rest_millivolts[1]
-  }
+  // and less the reserves, holds 30% more energy than the trip and the ride home would take.
+  claim if result.verdict is :go { needed <= held }
+
+  // **No needless refusal.** If it holds a milliamp-hour more than that, the answer is `go`.
+  claim if needed + full * @pack.rest_millivolts[1] <= held { result.verdict is :go }
 
   claim result.wh_per_km == @consumption.wh_per_km(@pack)
   claim result.wh_per_km * 4 >= @pack.usual_wh_per_km * 3

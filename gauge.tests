@@ -230,3 +230,14 @@ test "a speed that's stuck doesn't keep a parked gauge lost" {
   (meters_per_hour, seconds) = each((2000, 4), (25_000, 335))
   expect gauge.hold(Reading { ..reading(0, 49_000), meters_per_hour }, seconds).percents().1 == 60
 }
+
+test "a pack that's below freezing is still planned for as such when its thermometer fails" {
+  var gauge = Gauge.new(lead_acid())
+  frozen = Reading { ..reading(0, 49_000), decicelsius: -150 }
+  _ = gauge.hold(frozen, 1800)
+
+  // The low end is 56%, and 26% is held back. Each percent goes 640 m.
+  expect gauge.advise(0, 0).range_meters / 1000 == 19
+  _ = gauge.update(Reading { ..frozen, decicelsius: each<Int?>(none, 300, 900) })
+  expect gauge.advise(0, 0).range_meters / 1000 == 19
+}
