@@ -4,7 +4,7 @@ must not panic
 
 import ./charge { Level, full }
 import ./pack { ValidPack, curve_points }
-import ./sensors { Believed }
+import ./sensors { Believed, Health }
 
 // Two averages fade over these distances, and the higher is used. So hard going counts soon, and
 // one long descent doesn't make the road ahead look easy.
@@ -43,6 +43,22 @@ pub fn Consumption.new(pack: ValidPack) -> Consumption {
 
 // Learns from a reading that was taken with the pack at `level`.
 pub fn Consumption.add(edit self, pack: ValidPack, reading: Believed, level: Level) {
+  proved require if reading.sensors.speed is :good {
+    reading.meters_per_hour is not none
+  } else {
+    (reading.meters_per_hour else 0) <= pack.usual_km_per_hour * 1000
+  }
+
+  claim has_learned(
+    pack,
+    old self,
+    self,
+    reading.elapsed_ms,
+    reading.milliamps,
+    reading.meters_per_hour,
+    reading.sensors.speed,
+  )
+
   is_measured = reading.sensors.speed is :good
   if reading.sensors.speed is :wild { @coasted_microns = 0 }
   milliamps = reading.milliamps else return
@@ -55,12 +71,66 @@ pub fn Consumption.add(edit self, pack: ValidPack, reading: Believed, level: Lev
 
   if pack.is_load(milliamps) {
     coasted_microns = replace(edit @coasted_microns, 0)
+    spec furthest = if is_measured {
+      microns
+    } else {
+      pack.usual_km_per_hour * 1000 * Int(reading.elapsed_ms) * 1000 / 3600
+    }
+
+    prove microns <= furthest
+    prove @recent_nano_wh * microns <= @recent_nano_wh * furthest
+    prove @longer_nano_wh * microns <= @longer_nano_wh * furthest
+    prove nano_wh >= milliamps * Int(reading.elapsed_ms) * pack.rest_millivolts[1] / 3600
     @learn(nano_wh, coasted_microns + microns)
     if is_measured { @measured_wh_per_km = @average_wh_per_km() }
   } else if is_measured and microns > 0 {
     @coasted_microns = min(@coasted_microns + microns, max_coasted_microns)
     @learn(nano_wh, 0)
   }
+}
+
+// What one reading may do to the figure, given the current that was believed and the speed's
+// health.
+pub spec fn has_learned(
+  pack: ValidPack,
+  before: Consumption,
+  after: Consumption,
+  ms: Int,
+  milliamps: Int?,
+  meters_per_hour: Int?,
+  speed: Health,
+) -> Bool {
+  drawn = milliamps else 0
+  coasted = if speed is :wild { 0 } else { before.coasted_microns }
+
+  // A speed that isn't good earns no more distance than the usual one would.
+  fastest = if speed is :good { meters_per_hour else 0 } else { pack.usual_km_per_hour * 1000 }
+  most_microns = fastest * ms * 1000 / 3600
+
+  // Without a load neither average falls, and only a good speed adds to the coast.
+  if drawn <= pack.min_capacity_mah / 20 {
+    return after.recent_nano_wh >= before.recent_nano_wh
+      and after.longer_nano_wh >= before.longer_nano_wh
+      and after.measured_wh_per_km == before.measured_wh_per_km
+      and after.coasted_microns <= coasted + if speed is :good { most_microns } else { 0 }
+  }
+
+  // Under load, each gains all that was drawn, and fades by no more than the distance gone.
+  nano_wh = drawn * ms * pack.rest_millivolts[1] / 3600
+  microns = coasted + most_microns
+
+  keeps_up(before.recent_nano_wh, after.recent_nano_wh, nano_wh, microns, 5_000_000_000)
+    and keeps_up(before.longer_nano_wh, after.longer_nano_wh, nano_wh, microns, 25_000_000_000)
+    and after.coasted_microns == 0
+    and if speed is :good {
+      after.measured_wh_per_km == after.average_wh_per_km()
+    } else {
+      after.measured_wh_per_km == before.measured_wh_per_km
+    }
+}
+
+spec fn keeps_up(before: Int, after: Int, used: Int, microns: Int, span: Int) -> Bool {
+  after == max_nano_wh or (after - used) * span >= before * (span - microns)
 }
 
 // The rest voltage includes what's lost inside the pack. Advice values charge at the curve's second
@@ -71,6 +141,9 @@ fn millivolts_at(pack: ValidPack, level: Level) -> Int {
 
 fn Consumption.learn(edit self, nano_wh: Size, microns: Size) {
   proved require microns <= recent_mm * 1000
+
+  claim keeps_up(old @recent_nano_wh, @recent_nano_wh, nano_wh, microns, 5_000_000_000)
+  claim keeps_up(old @longer_nano_wh, @longer_nano_wh, nano_wh, microns, 25_000_000_000)
 
   @recent_nano_wh = min(faded(@recent_nano_wh, microns, recent_mm) + nano_wh, max_nano_wh)
   @longer_nano_wh = min(faded(@longer_nano_wh, microns, longer_mm) + nano_wh, max_nano_wh)
@@ -93,6 +166,9 @@ fn Consumption.average_wh_per_km(self) -> WhPerKm {
 // no passengers or a speedometer that reads high says little about the next fare.
 pub fn Consumption.wh_per_km(self, pack: ValidPack) -> WhPerKm {
   claim result * 4 >= pack.usual_wh_per_km * 3
+
+  // A nanowatt-hour for each micron is a watt-hour for each kilometer.
+  claim result * 5_000_000_000 >= @recent_nano_wh and result * 25_000_000_000 >= @longer_nano_wh
 
   least = (pack.usual_wh_per_km * 3).ceil_div(4)
   max(max(@average_wh_per_km(), @measured_wh_per_km), least)

@@ -154,6 +154,17 @@ export fn Gauge.update(edit self, reading: Reading) -> Estimate {
       old @screen.last_decicelsius
     }
 
+  // **Recent use.** promises.stet shows what this comes to over a drive.
+  claim consumption.has_learned(
+    @pack,
+    old @consumption,
+    @consumption,
+    elapsed,
+    if is_counted { reading.milliamps } else { none },
+    reading.meters_per_hour,
+    result.sensors.speed,
+  )
+
   believed = @screen.check(@pack, reading)
   @sensors = believed.sensors
   ms = reading.elapsed_ms

@@ -26,3 +26,109 @@ pub fn never_bounces(edit gauge: Gauge, load: Reading, later: [Reading]) -> Bool
 
   true
 }
+
+// **Only driving makes the road look easier.** Whatever the speed reads, the planned Wh/km doesn't
+// fall while the rickshaw is parked, charging or coasting, or while its current isn't believed.
+pub fn only_a_load_lowers_the_plan(edit gauge: Gauge, reading: Reading) -> Bool {
+  claim result
+
+  planned = gauge.advise(0, 0).wh_per_km
+  report = gauge.update(reading).sensors
+  is_good_load(gauge.pack, reading, report) or gauge.advise(0, 0).wh_per_km >= planned
+}
+
+// **A bad speed adds no range.** Until the motor next pulls with a good speed, the planned Wh/km is
+// at least what it was when it last did.
+pub fn a_bad_speed_never_lowers_the_plan(
+  edit gauge: Gauge,
+  last_good: Reading,
+  later: [Reading],
+) -> Bool {
+  claim result
+
+  first = gauge.update(last_good).sensors
+  if not (is_good_load(gauge.pack, last_good, first) and first.speed is :good) { return true }
+
+  planned = gauge.advise(0, 0).wh_per_km
+  for reading in later {
+    invariant planned
+      <= max(gauge.consumption.measured_wh_per_km, (gauge.pack.usual_wh_per_km * 3).ceil_div(4))
+
+    report = gauge.update(reading).sensors
+    if is_good_load(gauge.pack, reading, report) and report.speed is :good { return true }
+    if gauge.advise(0, 0).wh_per_km < planned { return false }
+  }
+
+  true
+}
+
+type HardWhPerKm = Int where 1 <= it <= 1_000_000
+
+// **Hard going is learned.** After d km in which every reading shows a load of at least
+// `wh_per_km`, the plan is at least d / (d + 5) of that, whatever came before.
+pub fn hard_going_is_learned(
+  edit gauge: Gauge,
+  wh_per_km: HardWhPerKm,
+  readings: [Reading],
+) -> ProofOnly<Bool> {
+  claim result
+
+  spec span = 5_000_000_000
+  spec var microns = 0
+  for reading in readings {
+    invariant microns >= 0 and (microns == 0 or gauge.consumption.coasted_microns == 0)
+    invariant gauge.consumption.recent_nano_wh * (microns + span) >= wh_per_km * span * microns
+
+    spec before = gauge.consumption
+    report = gauge.update(reading).sensors
+    if not is_good_load(gauge.pack, reading, report) or report.speed is not :good {
+      return proof_only(true)
+    }
+
+    microwatts = (reading.milliamps else 0) * gauge.pack.rest_millivolts[1]
+    meters_per_hour = reading.meters_per_hour else 0
+    if microwatts < wh_per_km * meters_per_hour * 1000 { return proof_only(true) }
+
+    spec step = meters_per_hour * Int(reading.elapsed_ms) * 1000 / 3600
+    spec used =
+      (reading.milliamps else 0) * Int(reading.elapsed_ms) * gauge.pack.rest_millivolts[1] / 3600
+    prove 0 <= step <= 700_000_000
+    prove microwatts * Int(reading.elapsed_ms) >= wh_per_km * step * 3600
+    prove used >= wh_per_km * step
+    proof gap_closes(
+      if microns == 0 { 0 } else { before.recent_nano_wh },
+      gauge.consumption.recent_nano_wh,
+      wh_per_km,
+      microns,
+      step,
+    )
+    spec microns += step
+  }
+
+  planned = gauge.advise(0, 0).wh_per_km
+  proof_only(planned * (microns + span) >= wh_per_km * microns)
+}
+
+// One more step of hard going keeps the recent total at its share of `rate`.
+proof fn gap_closes(before: Int, after: Int, rate: Int, gone: Int, step: Int) {
+  spec span = 5_000_000_000
+
+  require rate >= 0, gone >= 0, 0 <= step <= span
+  require before * (gone + span) >= rate * span * gone
+  require after >= rate * span or (after - rate * step) * span >= before * (span - step)
+
+  claim after * (gone + step + span) >= rate * span * (gone + step)
+
+  if after < rate * span {
+    spec gap = rate * span - before
+    spec new_gap = rate * span - after
+    prove new_gap * span <= gap * (span - step)
+    prove gap > 0
+    prove new_gap <= gap
+    prove new_gap * (gone + step + span) <= gap * (gone + span)
+  }
+}
+
+fn is_good_load(pack: ValidPack, reading: Reading, report: Sensors) -> Bool {
+  report.current is :good and (reading.milliamps else 0) > pack.min_capacity_mah / 20
+}
