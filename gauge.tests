@@ -241,3 +241,10 @@ test "a pack that's below freezing is still planned for as such when its thermom
   _ = gauge.update(Reading { ..frozen, decicelsius: each<Int?>(none, 300, 900) })
   expect gauge.advise(0, 0).range_meters / 1000 == 19
 }
+
+test "creeping off or switching on the lights doesn't drop a needle that's still settling" {
+  var gauge = Gauge.new(lead_acid())
+  before = gauge.hold(reading(0, 49_000), 20)
+  after = gauge.hold(reading(4000, 48_880), 20)
+  expect after.phase == :settling and after.charge == before.charge
+}

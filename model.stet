@@ -36,6 +36,12 @@ pub fn instant_sag(pack: ValidPack, milliamps: F64, decicelsius: Int?) -> Bounds
   Bounds { least: min(a, b), most: max(a, b) }
 }
 
+// Returns how many millivolts a pack that's just as described would lose at once to a current.
+pub fn likely_sag(pack: ValidPack, milliamps: Int, decicelsius: Int?) -> F64 {
+  factor = resistance_factor(decicelsius else 250).most / leeway
+  F64(milliamps) * F64(pack.instant_micro_ohms) / 1e6 * factor
+}
+
 // The most current, out and in, that the pack may still be recovering from.
 pub data Strain { out_milliamps: F64, in_milliamps: F64 }
 

@@ -16,7 +16,7 @@ const min_ms = 3000
 
 pub type Voltmeter { strain: Strain, sums: Sums = Sums {} }
 
-data Sums { readings: u32 = 0, ms: u32 = 0, least: F64 = 0.0, most: F64 = 0.0, measured: F64 = 0.0 }
+data Sums { readings: u32 = 0, ms: u32 = 0, least: F64 = 0.0, most: F64 = 0.0, likely: F64 = 0.0 }
 
 pub fn Voltmeter.new(pack: ValidPack) -> Voltmeter { Voltmeter { strain: Strain.worst(pack) } }
 
@@ -42,7 +42,7 @@ pub fn Voltmeter.add(edit self, pack: ValidPack, reading: Believed) -> Fix? {
   sums.ms = sums.ms.saturating_add(reading.elapsed_ms)
   sums.least += rest.least
   sums.most += rest.most
-  sums.measured += F64(millivolts)
+  sums.likely += F64(millivolts) + model.likely_sag(pack, milliamps, reading.decicelsius)
   if sums.readings >= min_readings and sums.ms >= min_ms { return sums.fix(pack) }
 
   @sums = sums
@@ -60,5 +60,5 @@ fn Sums.fix(self, pack: ValidPack) -> Fix {
   count = F64(@readings)
   mean = Bounds { least: @least / count, most: @most / count }
   range = model.levels_at(pack, mean) else return :above_curve
-  :within(range, model.level_at(pack, (@measured / count).round().to_int_clamped()))
+  :within(range, model.level_at(pack, (@likely / count).round().to_int_clamped()))
 }
