@@ -43,6 +43,9 @@ pub type Screen {
   speedometer: Speedometer,
   pub readonly last_decicelsius: Decicelsius? = none,
   temperature_age_ms: u32 = 0,
+  // The latest temperature in range, even if it wasn't believed.
+  reported_decicelsius: Decicelsius? = none,
+  doubted_temperatures: u8 = 0,
 }
 
 pub fn Screen.new(pack: ValidPack) -> Screen {
@@ -158,14 +161,23 @@ fn possible_voltage(pack: ValidPack, reading: Int?) -> Int? {
   if empty / 2 <= millivolts <= charged * 4 / 3 { millivolts } else { none }
 }
 
-// A pack is too heavy to change by more than 3 C and then a tenth of a degree each second.
+// A pack is too heavy to change by more than 3 C and then a tenth of a degree each second. A
+// thermometer that jumps about will often land within that by chance, so it first has to hold still
+// for five readings.
 fn Screen.check_temperature(edit self, reading: Reading) -> Decicelsius? {
   @temperature_age_ms = @temperature_age_ms.saturating_add(reading.elapsed_ms)
   decicelsius = try Decicelsius.of(try reading.decicelsius)
-  max_change = 30 + Int(@temperature_age_ms) / 1000
-  if @last_decicelsius is some(last) and (decicelsius - last).abs() > max_change { return none }
+  previous = replace(edit @reported_decicelsius, decicelsius)
+  has_jumped = is_jump(previous, decicelsius, reading.elapsed_ms)
+  @doubted_temperatures = if has_jumped { 5 } else { @doubted_temperatures.saturating_sub(1) }
+  if @doubted_temperatures > 0 { return none }
+  if is_jump(@last_decicelsius, decicelsius, @temperature_age_ms) { return none }
 
   @last_decicelsius = decicelsius
   @temperature_age_ms = 0
   decicelsius
+}
+
+fn is_jump(from: Decicelsius?, to: Decicelsius, ms: u32) -> Bool {
+  from is some(earlier) and (to - earlier).abs() > 30 + Int(ms) / 1000
 }

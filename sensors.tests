@@ -61,3 +61,13 @@ test "an impossible speed is wild" {
   expect believed.meters_per_hour is none
     and believed.sensors == Sensors { ..all_good, speed: :wild }
 }
+
+test "a temperature that jumps about stays wild until it has held still" {
+  var screen = Screen.new(lead_acid())
+  _ = screen.check(lead_acid(), reading(0, 48_000))
+  for second in 1..=620 {
+    decicelsius = if second < 600 and second % 2 == 1 { 450 } else { 250 }
+    believed = screen.check(lead_acid(), Reading { ..reading(0, 48_000), decicelsius })
+    expect believed.sensors.temperature == if second < 605 { :wild } else { :good }
+  }
+}
