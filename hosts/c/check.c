@@ -23,13 +23,26 @@ static bool is_speed_fault(Fault fault) {
 
 // A steady false value can look just like a healthy sensor's, until the current changes.
 static bool can_pass_for_healthy(Fault fault) {
-  return fault == STUCK_CURRENT || fault == STUCK_VOLTAGE || fault == HIGH_VOLTAGE;
+  return fault == STUCK_CURRENT || fault == STUCK_VOLTAGE || fault == HIGH_VOLTAGE || fault == LOW_VOLTAGE;
 }
+
+// These look like a healthy sensor's even then.
+static bool is_small_shift(Fault fault) {
+  return fault == LOW_CURRENT || fault == HIGH_CURRENT || fault == HIGH_TEMPERATURE;
+}
+
+// How far the low end may be above the truth, in percent. For any other fault it's zero. README.md
+// gives these figures.
+static const double max_overclaim[FAULT_COUNT] = {
+  [STUCK_CURRENT] = 6, [STUCK_VOLTAGE] = 8, [HIGH_VOLTAGE] = 8, [LOW_CURRENT] = 4,
+};
 
 static void check_speed(const Kind *kind, Fault fault, int seed, Outcome day) {
   // A stuck speed only shows at a stop that lasts for half a minute.
   if (has_wild_speed(fault)) EXPECT(day.seconds_speed_wild >= (fault == STUCK_SPEED ? 2700 : 3540));
-  if (!is_speed_fault(fault)) EXPECT(day.seconds_speed_wild == 0);
+
+  // Five minutes of real coasting is taken for a fault, as NOTES.md says.
+  if (!is_speed_fault(fault) && day.longest_coast < 300) EXPECT(day.seconds_speed_wild == 0);
 
   // After 5 km of steady going, an average that fades over 5 km has reached 1 / 1.6 of it. Nothing
   // is learned without a current or kept by a restart, and a doubled speed looks like an easy road.
@@ -38,11 +51,7 @@ static void check_speed(const Kind *kind, Fault fault, int seed, Outcome day) {
 
 static void check_day(const Kind *kind, Fault fault, int seed, Outcome day) {
   EXPECT(day.times_short == 0);
-  if (can_pass_for_healthy(fault)) return;
-
-  check_speed(kind, fault, seed, day);
-  EXPECT(day.worst_overclaim <= 0);
-  EXPECT(day.worst_underclaim <= 0);
+  EXPECT(day.worst_overclaim <= max_overclaim[fault]);
   if (fault == HEALTHY || fault == RESTART || fault == NO_VOLTAGE || fault == NO_TEMPERATURE) {
     EXPECT(day.worst_plunge < 0.5);
     EXPECT(day.worst_bounce < 0.01);
@@ -52,6 +61,10 @@ static void check_day(const Kind *kind, Fault fault, int seed, Outcome day) {
     EXPECT(day.worst_bounce < 1);
   }
 
+  if (can_pass_for_healthy(fault) || is_small_shift(fault)) return;
+
+  EXPECT(day.worst_underclaim <= 0);
+  check_speed(kind, fault, seed, day);
   if (fault == HEALTHY || fault == RESTART || is_speed_fault(fault)) {
     EXPECT(day.seconds_flagged < 60);
   } else {
@@ -83,7 +96,7 @@ static void check_days(const Kind *kind, Fault fault, int days) {
     add(&total, day, days);
   }
 
-  printf("%-10s %-14s %6d %7d %8d %5d %5.1f%% %5.1f%% %8.1f%% %5.1f%%\n", kind->name,
+  printf("%-10s %-16s %6d %7d %8d %5d %5.1f%% %5.1f%% %8.1f%% %5.1f%%\n", kind->name,
          fault_names[fault], total.fares, total.charging_stops, total.needless_refusals,
          total.times_short, total.mean_error, total.mean_width, total.worst_overclaim,
          total.worst_plunge);
@@ -109,7 +122,7 @@ int main(int count, char **arguments) {
     return 2;
   }
 
-  puts("pack       sensors         fares refused needless short  error  width overclaim plunge");
+  puts("pack       sensors           fares refused needless short  error  width overclaim plunge");
   for (Fault fault = HEALTHY; fault < FAULT_COUNT; fault++) {
     check_days(kind, fault, fault == HEALTHY ? 4 * days : days);
   }

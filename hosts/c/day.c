@@ -20,7 +20,7 @@ typedef struct {
   gauge_Gauge gauge;
   gauge_Estimate estimate;
   double meters, leg_wh[LEGS], last_legs_wh, this_leg_wh;
-  int seconds_judged;
+  int seconds_judged, seconds_coasting;
   bool has_restarted;
   Outcome outcome;
 } Day;
@@ -75,12 +75,19 @@ static void judge_plan(Day *day, double speed) {
   day->outcome.mean_use += (use - day->outcome.mean_use) / ++day->seconds_judged;
 }
 
+static void time_coast(Day *day, double speed) {
+  double clear_load_amps = day->battery.kind->description.min_capacity_mah / 20e3 + 1;
+  day->seconds_coasting = day->battery.amps > clear_load_amps ? 0 : day->seconds_coasting + (speed > 0);
+  if (day->seconds_coasting > day->outcome.longest_coast) day->outcome.longest_coast = day->seconds_coasting;
+}
+
 // This is what firmware does once a second. Then the estimate is compared with the truth.
 static void tick(Day *day, double speed) {
   gauge_Reading reading = read_sensors(day, speed);
   day->estimate = gauge_Gauge_update(&day->gauge, &reading);
   day->seconds++;
   judge_plan(day, speed);
+  time_coast(day, speed);
 
   Outcome *outcome = &day->outcome;
   double truth = 100 * day->battery.charge;

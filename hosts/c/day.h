@@ -19,6 +19,7 @@ typedef struct {
   double width_before_fault, widest_in_fault;
   int seconds_flagged;     // How long the gauge said that something was wrong with the pack's readings.
   int seconds_speed_wild;  // How long it said so of the speed.
+  int longest_coast;       // The most seconds that the rickshaw rolled between two clear loads.
 } Outcome;
 
 // The seed chooses the pack's quirks, the weather, the fares and when the fault strikes. It lasts

@@ -3,7 +3,8 @@
 const char *const fault_names[FAULT_COUNT] = {
   "healthy", "no-speed", "silence", "no-voltage", "no-temperature", "spikes", "wild-current",
   "wild-voltage", "stuck-current", "stuck-voltage", "high-voltage", "spiking-speed", "wild-speed",
-  "stuck-speed", "high-speed", "restart",
+  "stuck-speed", "high-speed", "low-voltage", "low-current", "high-current", "wild-temperature",
+  "high-temperature", "restart",
 };
 
 // The wild values here are mostly ones that a pack could have, which makes them hard to spot.
@@ -30,5 +31,10 @@ void spoil(gauge_Reading *reading, Fault fault, const gauge_Reading *first, uint
     case WILD_SPEED: *meters_per_hour = uniform(seed, 0, 50000); break;
     case STUCK_SPEED: *meters_per_hour = 25000; break;
     case HIGH_SPEED: *meters_per_hour *= 2; break;
+    case LOW_VOLTAGE: *millivolts -= 1500; break;
+    case LOW_CURRENT: *milliamps -= 3000; break;
+    case HIGH_CURRENT: *milliamps += 3000; break;
+    case WILD_TEMPERATURE: reading->decicelsius.value = uniform(seed, -100, 600); break;
+    case HIGH_TEMPERATURE: reading->decicelsius.value += 200; break;
   }
 }
