@@ -27,11 +27,13 @@
 - A load is a current that would empty the smallest pack in under 20 hours. The voltage is only used
   below that, and never on a charger that gives more.
 - A new gauge shows 0% and refuses every fare until it has had four idle readings over at least three
-  seconds. Its range stays wide for some minutes, as the pack may just have been worked or charged.
+  seconds, or five minutes' rest if it started on the move. Its range stays wide for some minutes, as the
+  pack may just have been worked or charged.
 - Until the rickshaw then drives off or has rested for five minutes, the needle jumps with the voltage.
   It starts over in this way after half an hour without a believable current.
-- It never jumps within five minutes of a load, or of a good speed of 5 km/h or more. Time without a
-  believable current adds to that wait, up to five minutes. One gap of five minutes or more ends the wait.
+- It never jumps within five minutes of a load, or of moving with a good speed (at 5 km/h or more, if the
+  gauge is `lost`). Time without a believable current adds to that wait, up to five minutes. One gap of
+  five minutes or more ends the wait.
 - After that, the needle is only corrected at a standstill, or whenever the pack is idle if there's no speed.
 - A reading that's more than two intervals late has no current, so the pack's limits are supposed.
 - When voltage and current don't move together, both are wild for ten times as long as that lasted, up to
@@ -46,7 +48,7 @@
 - A voltage that says less than the count drops the low end at once. One that says more, or is above the
   curve, only makes the high end 100%. So a swapped pack needs a new gauge.
 - Below 20 C, a further 0.6% is held back for each degree. With no temperature, it plans for 0 C, or for
-  the last one if that was colder.
+  the last one if that was colder. The range then supposes that the pack is between -20 and 50 C.
 - While the speed is missing or wild, the planned Wh/km doesn't fall below what was last measured.
 - A coast lowers the planned Wh/km only once the motor pulls again, and counts for at most 2 km. It counts
   for nothing if the speed turned wild.

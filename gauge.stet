@@ -15,7 +15,7 @@ import ./voltmeter { Voltmeter }
 // Noise in the current mostly cancels out, but not while the range is stopped at empty or full.
 const noise_allowance = percent / 20
 
-// A parked speedometer may flicker below this.
+// A parked speedometer may flicker below this, which mustn't keep the gauge lost.
 const walking_meters_per_hour = 5000
 
 // Levels are in billionths of a full pack, so divide by `percent` to show one.
@@ -187,16 +187,18 @@ export fn Gauge.update(edit self, reading: Reading) -> Estimate {
     @tracker.count_blind(@pack, ms)
   }
 
-  if shows_driving(@pack, reading, @sensors) { @tracker.hold_steady() }
+  if @is_driven(reading) { @tracker.hold_steady() }
   if @voltmeter.add(@pack, believed) is some(fix) { @tracker.apply(fix) }
   @consumption.add(@pack, believed, @tracker.needle)
   @estimate()
 }
 
 // Even a doubted load counts. A doubted speed doesn't, or a stuck one would keep the gauge lost.
-fn shows_driving(pack: ValidPack, reading: Reading, sensors: Sensors) -> Bool {
-  pack.is_load(reading.milliamps else 0)
-    or (sensors.speed is :good and (reading.meters_per_hour else 0) >= walking_meters_per_hour)
+fn Gauge.is_driven(self, reading: Reading) -> Bool {
+  slowest = if @tracker.phase is :lost { walking_meters_per_hour } else { 1 }
+
+  @pack.is_load(reading.milliamps else 0)
+    or (@sensors.speed is :good and (reading.meters_per_hour else 0) >= slowest)
 }
 
 // Says whether to take a fare. `home_meters` is from the drop-off to where the driver can charge.

@@ -248,3 +248,10 @@ test "creeping off or switching on the lights doesn't drop a needle that's still
   after = gauge.hold(reading(4000, 48_880), 20)
   expect after.phase == :settling and after.charge == before.charge
 }
+
+test "a settling needle holds still once the rickshaw creeps off, however much the pack sags" {
+  var gauge = Gauge.new(lead_acid())
+  before = gauge.hold(reading(0, 49_000), 20).charge
+  after = gauge.hold(Reading { ..reading(4000, 48_760), meters_per_hour: 2000 }, 20).charge
+  expect before - percent / 40 < after < before
+}
