@@ -45,47 +45,76 @@ Saved as main.c, that prints `60% (57 to 63): go`:
     cc -O2 -Idist/c main.c dist/c/gauge_rt.c dist/c/libgauge.a -o dist/main && dist/main
 
 Show the driver `charge` (the needle) with the band from `low` to `high`. If `phase` is `lost`, the needle
-means nothing yet. `sensors` and `agreement` say when readings are missing, wild or at odds with the count.
+means nothing yet. A gauge that starts on the move stays `lost` until it has stood for five minutes.
+`sensors` and `agreement` say when readings are missing, wild or at odds with the count.
 
 ## The simulated days
 hosts/c/ drives made-up lead-acid, LFP and NMC packs, whose true charge is known, through twelve-hour
-days with hills, traffic and charging stops. The script builds the caller and checks 1,050 days.
+days with hills, traffic and charging stops. The script builds the caller and checks 1,800 days, with
+healthy sensors, with faults in each of the four, and with a restart on the move.
 
     test/hosts.sh
     dist/demo lfp 7            # One day's diary, for a pack and a seed.
     dist/demo nmc 3 silence    # The same, with an hour of faulty sensors. `dist/demo help` lists faults.
+    dist/check lfp 400         # A longer check of one pack, with 400 days for each fault.
 
-With healthy sensors the needle is about 1% from the truth on average, and the band is 7 to 11% wide.
+With healthy sensors the needle is about 1% from the truth on average, and the band is about 7 to 11% wide.
 
 ## How it works
 The filter keeps bounds, and not a mean and a variance, so an error in the voltage curve can't average
 into false confidence. Counting the current moves the range and slowly widens it (charge.stet). While
 the pack is idle, its voltage narrows the range again, allowing for sag and cold (model.stet,
 tracker.stet). Readings that are impossible (sensors.stet) or can't be true together (crosscheck.stet)
-are treated as missing. Advice plans on the low end, less a 5% reserve and more in the cold, at the
-recent consumption plus 30% (consumption.stet, advice.stet).
+are treated as missing, and a cautious speed stands in for one that jumps or sticks (speedometer.stet).
+Advice plans on the low end, less a 5% reserve and more in the cold, at the recent consumption plus 30%
+(consumption.stet, advice.stet).
 
 ## What's proved
-- **`go` is never short.** It means that the low end, less 5%, holds 30% more energy than the fare and the
-  ride home take at the planned Wh/km, which is at least three quarters of the usual figure. Learning
-  that figure, and the extra reserve for cold, are only tested.
+The claims are on `Gauge.update` and `Gauge.advise`, in promises.stet for those that span several
+readings, and on each step of the filter.
+- **`go` is never short.** It means that the low end, less 5% and a further 0.6% for each degree below
+  20 C, holds 30% more energy than the fare and the ride home take at the planned Wh/km. Without a good
+  temperature, that's for 0 C or the last good one if it was colder. A fare that fits with a milliamp-hour
+  to spare always gets `go`.
+- **The planned Wh/km follows what was used.** It's at least three quarters of the usual figure, and at
+  least each of two averages, over 5 and 25 km, that take in every believed load. After d km of good
+  readings that all show a load of some Wh/km or more, it's at least d / (d + 5) of that. That it isn't
+  needlessly high is only tested.
+- **A missing or wild speed can't undercut the plan,** which stays at or above its value when the motor
+  last pulled with a good speed. With no believed load, the plan doesn't fall whatever the speed reads.
 - **No plunge.** Under load, the needle falls by no more than the measured current took from the smallest
   pack described, whatever the voltage does. With no believable current, it falls by at most 0.25% a
-  minute. Once the gauge is `tracking`, corrections add at most 1% a minute to the count.
-- **No bounce.** While the gauge is `tracking`, the needle doesn't rise within five minutes of a load,
-  unless the reading shows current flowing in.
-- **It admits knowing less.** A sensor that's left out is reported as missing. While the current is missing
-  or wild, both ends move outward until they reach empty and full. While the voltage is, the range widens
-  unless an end is at empty or full. Spotting that a reading is wild is only tested.
-- **The step that counts current keeps the true charge in the range,** for any pack that fits the
-  description and any current within the bounds that the step is given.
+  minute. While `tracking`, and for five minutes after a load, corrections add at most 1% a minute.
+- **No bounce.** For five minutes after any reading that shows a load, the needle doesn't rise unless the
+  reading shows current flowing in. That holds in every phase, but not for a load that the gauge never saw.
+- **It admits knowing less.** A sensor that's left out, or a current that's over two intervals late, is
+  reported as missing. A current, voltage, temperature or speed that's out of range is reported as wild,
+  and the filter isn't given it. While the current is missing or wild, both ends move outward until they
+  reach empty and full. While the voltage is, the range widens unless an end is at empty or full.
+  Spotting a wild reading that's within range is only tested.
+- **Counting current keeps the true charge in the range,** for any pack that fits the description and any
+  current within the sensor's tolerance plus 2%, or within the pack's limits if it wasn't believed.
+- **A fix from the voltage keeps it there,** if the model's bounds hold the pack's rested voltage. That
+  they do, for sag, cold and sensor error, is only tested.
 - The needle is always between the two ends, and no description, reading or distance causes a panic.
 
 ## What's only tested
-That the whole filter keeps the true charge in the range, including what it takes from the voltage. That
-it's accurate, that it refuses few fares needlessly, and that no simulated driver is left short. None of
-it has met a real battery.
+That the whole filter keeps the true charge in the range, on generated drives, on packs at the limits of
+their description and on the simulated days. That it's accurate, that it refuses few fares needlessly, and
+that no simulated driver is left short. None of it has met a real battery.
+
+## Known limits
+None of the simulated days leaves a driver short, but they do show most of these.
+- A sensor that sticks or shifts to a believable value can be believed for a while. The simulated days
+  fail if the low end is more than 8% above the truth with a voltage that's stuck or 1.5 V high, 6% with a
+  stuck current, 4% with one that's 3 A low, or at all with any other fault. Those faults last an hour,
+  and a longer or different one could do worse. The high end can also be left below the truth, by as much
+  as 35% with a voltage that's 1.5 V low.
+- A speedometer that always reads high, as with a wrong wheel size, looks like an easy road.
+- The plan is an average, so it lags. The last 5 km can have taken up to 1.6 times the planned Wh/km, and
+  more after a restart or a spell with no current.
+- A gauge that's switched on at a stop just after a hill shows too little at first, and climbs while it's
+  `settling`.
 
 The range is only as honest as the description. A pack that has worn below `min_capacity_mah` can leave a
-driver short, so set that low. A sensor that sticks or shifts to a believable value can be believed for
-a while. In simulation that put the low end up to 8% above the truth, though it left nobody short.
+driver short, so set that low.
