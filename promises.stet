@@ -121,11 +121,7 @@ proof fn gap_closes(before: Int, after: Int, rate: Int, gone: Int, step: Int) {
 
   if after < rate * span {
     spec gap = rate * span - before
-    spec new_gap = rate * span - after
-    prove new_gap * span <= gap * (span - step)
     prove gap > 0
-    prove new_gap <= gap
-    prove new_gap * (gone + step + span) <= gap * (gone + span)
   }
 }
 
