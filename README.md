@@ -92,10 +92,12 @@ readings, and on each step of the filter.
   and the filter isn't given it. While the current is missing or wild, both ends move outward until they
   reach empty and full. While the voltage is, the range widens unless an end is at empty or full.
   Spotting a wild reading that's within range is only tested.
-- **Counting current keeps the true charge in the range,** for any pack that fits the description and any
-  current within the sensor's tolerance plus 2%, or within the pack's limits if it wasn't believed.
-- **A fix from the voltage keeps it there,** if the model's bounds hold the pack's rested voltage. That
-  they do, for sag, cold and sensor error, is only tested.
+- **The step that counts current keeps the true charge in the range,** for any pack that fits the
+  description and any current within the sensor's tolerance plus 2%, or within the pack's limits if it
+  wasn't believed.
+- **The step that applies a fix from the voltage keeps it there,** if the bounds that it's given hold the
+  pack's rested voltage. Working those out from sag, cold and sensor error, and averaging them over a few
+  readings, is only tested.
 - The needle is always between the two ends, and no description, reading or distance causes a panic.
 
 ## What's only tested
