@@ -40,7 +40,7 @@ int main(void) {
          advice.verdict == gauge_Verdict_go ? "go" : "charge first");
 }
 ```
-Saved as main.c, that prints `60% (57 to 63): go`:
+Saved as main.c, that prints `60% (57 to 64): go`:
 
     cc -O2 -Idist/c main.c dist/c/gauge_rt.c dist/c/libgauge.a -o dist/main && dist/main
 

@@ -10,6 +10,11 @@ build() {
     dist/c/gauge_rt.c dist/c/libgauge.a -lm -o "dist/$1"
 }
 
+# README.md's example has to print what README.md says it does.
+sed -n '/^```c$/,/^```$/p' README.md | grep -v '^```' > dist/readme.c
+cc -O2 -Idist/c dist/readme.c dist/c/gauge_rt.c dist/c/libgauge.a -o dist/readme
+grep -F "that prints \`$(dist/readme)\`" README.md
+
 build demo
 dist/demo | grep 'Times left short: 0'
 
