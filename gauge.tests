@@ -255,3 +255,15 @@ test "a settling needle holds still once the rickshaw creeps off, however much t
   after = gauge.hold(Reading { ..reading(4000, 48_760), meters_per_hour: 2000 }, 20).charge
   expect before - percent / 40 < after < before
 }
+
+test "a current and a voltage that freeze together aren't believed through hours of driving" {
+  var gauge = parked(lead_acid(), 49_000)
+  for second in 0..4 * 3600 {
+    // It stops for 20 seconds in every two minutes.
+    meters_per_hour = (second % 120 - 19).clamp(0, 15) * (1400 + second % 3)
+    _ = gauge.update(Reading { ..reading(300, 49_000), meters_per_hour })
+  }
+
+  expect gauge.estimate().sensors.current == :wild and gauge.estimate().sensors.voltage == :wild
+  expect gauge.advise(1000, 0).verdict == :charge_first
+}
