@@ -23,7 +23,8 @@ static bool is_speed_fault(Fault fault) {
 
 // A steady false value can look just like a healthy sensor's, until the current changes.
 static bool can_pass_for_healthy(Fault fault) {
-  return fault == STUCK_CURRENT || fault == STUCK_VOLTAGE || fault == HIGH_VOLTAGE || fault == LOW_VOLTAGE;
+  return fault == STUCK_CURRENT || fault == STUCK_VOLTAGE || fault == FROZEN || fault == HIGH_VOLTAGE ||
+         fault == LOW_VOLTAGE;
 }
 
 // These look like a healthy sensor's even then.
@@ -34,7 +35,7 @@ static bool is_small_shift(Fault fault) {
 // How far the low end may be above the truth, in percent. For any other fault it's zero. README.md
 // gives these figures.
 static const double max_overclaim[FAULT_COUNT] = {
-  [STUCK_CURRENT] = 6, [STUCK_VOLTAGE] = 8, [HIGH_VOLTAGE] = 8, [LOW_CURRENT] = 4,
+  [STUCK_CURRENT] = 6, [STUCK_VOLTAGE] = 8, [HIGH_VOLTAGE] = 8, [LOW_CURRENT] = 4, [FROZEN] = 8,
 };
 
 static void check_speed(const Kind *kind, Fault fault, int seed, Outcome day) {

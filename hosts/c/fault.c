@@ -4,7 +4,7 @@ const char *const fault_names[FAULT_COUNT] = {
   "healthy", "no-speed", "silence", "no-voltage", "no-temperature", "spikes", "wild-current",
   "wild-voltage", "stuck-current", "stuck-voltage", "high-voltage", "spiking-speed", "wild-speed",
   "stuck-speed", "high-speed", "low-voltage", "low-current", "high-current", "wild-temperature",
-  "high-temperature", "restart",
+  "high-temperature", "frozen", "restart",
 };
 
 // The wild values here are mostly ones that a pack could have, which makes them hard to spot.
@@ -36,5 +36,6 @@ void spoil(gauge_Reading *reading, Fault fault, const gauge_Reading *first, uint
     case HIGH_CURRENT: *milliamps += 3000; break;
     case WILD_TEMPERATURE: reading->decicelsius.value = uniform(seed, -100, 600); break;
     case HIGH_TEMPERATURE: reading->decicelsius.value += 200; break;
+    case FROZEN: *milliamps = first->milliamps.value, *millivolts = first->millivolts.value; break;
   }
 }

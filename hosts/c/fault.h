@@ -7,6 +7,7 @@ typedef enum {
   HEALTHY, NO_SPEED, SILENCE, NO_VOLTAGE, NO_TEMPERATURE, SPIKES, WILD_CURRENT, WILD_VOLTAGE,
   STUCK_CURRENT, STUCK_VOLTAGE, HIGH_VOLTAGE, SPIKING_SPEED, WILD_SPEED, STUCK_SPEED, HIGH_SPEED,
   LOW_VOLTAGE, LOW_CURRENT, HIGH_CURRENT, WILD_TEMPERATURE, HIGH_TEMPERATURE,
+  FROZEN,   // The current and the voltage both stick.
   RESTART,  // The sensors are healthy, but the firmware makes a new gauge on the move.
   FAULT_COUNT
 } Fault;

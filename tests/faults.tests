@@ -1,0 +1,41 @@
+// Whatever a sensor does, the gauge mustn't be fooled for long, or doubt for longer than it has to.
+
+import ../gauge { Gauge }
+import ../pack { Pack }
+import ../samples { lead_acid, reading }
+import ../sensors { Reading }
+
+type Milliamps = Int where -20_000 <= it <= 90_000
+type TopSpeed = Int where 10_000 <= it <= 40_000
+type IntervalMs = Int where 100 <= it <= 10_000
+
+fn gauge_for(reading_interval_ms: IntervalMs) -> Gauge {
+  Gauge.new(Pack { ..lead_acid(), reading_interval_ms })
+}
+
+// Traffic that stops for 20 seconds in every two minutes, as a speedometer in whole km/h shows it.
+fn speed_in_traffic(top: TopSpeed, second: Int) -> Int {
+  speed = (second % 120 - 19).clamp(0, 15) * (top + second / 10 % 2 * 1000) / 15
+  speed / 1000 * 1000
+}
+
+test "a current that's stuck at any value is doubted within ten minutes of driving" (
+  milliamps: Milliamps,
+  top: TopSpeed,
+  interval: IntervalMs,
+  has_voltage: Bool,
+) {
+  var gauge = gauge_for(interval)
+  for count in 0..900_000 / interval {
+    second = count * interval / 1000
+    stuck = Reading {
+      ..reading(milliamps, 0),
+      elapsed_ms: u32(interval),
+      millivolts: if has_voltage { 49_000 } else { none },
+      meters_per_hour: speed_in_traffic(top, second),
+    }
+
+    sensors = gauge.update(stuck).sensors
+    if second >= 600 { expect sensors.current == :wild }
+  }
+}
