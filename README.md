@@ -50,7 +50,7 @@ means nothing yet. A gauge that starts on the move stays `lost` until it has sto
 
 ## The simulated days
 hosts/c/ drives made-up lead-acid, LFP and NMC packs, whose true charge is known, through twelve-hour
-days with hills, traffic and charging stops. The script builds the caller and checks 1,800 days, with
+days with hills, traffic and charging stops. The script builds the caller and checks 1,875 days, with
 healthy sensors, with faults in each of the four, and with a restart on the move.
 
     test/hosts.sh
@@ -64,8 +64,8 @@ With healthy sensors the needle is about 1% from the truth on average, and the b
 The filter keeps bounds, and not a mean and a variance, so an error in the voltage curve can't average
 into false confidence. Counting the current moves the range and slowly widens it (charge.stet). While
 the pack is idle, its voltage narrows the range again, allowing for sag and cold (model.stet,
-tracker.stet). Readings that are impossible (sensors.stet) or can't be true together (crosscheck.stet)
-are treated as missing, and a cautious speed stands in for one that jumps or sticks (speedometer.stet).
+tracker.stet). Readings that are impossible (sensors.stet) or can't be true together (crosscheck.stet,
+freeze.stet) are treated as missing, and a cautious speed stands in for one that jumps or sticks (speedometer.stet).
 Advice plans on the low end, less a 5% reserve and more in the cold, at the recent consumption plus 30%
 (consumption.stet, advice.stet).
 
@@ -109,8 +109,9 @@ that no simulated driver is left short. None of it has met a real battery.
 None of the simulated days leaves a driver short, but they do show most of these.
 - A sensor that sticks or shifts to a believable value can be believed for a while. The simulated days
   fail if the low end is more than 8% above the truth with a voltage that's stuck or 1.5 V high, 6% with a
-  stuck current, 4% with one that's 3 A low, or at all with any other fault. Those faults last an hour,
-  and a longer or different one could do worse. The high end can also be left below the truth, by as much
+  stuck current, 4% with one that's 3 A low, or at all with any other fault. With both frozen it's 8%, or
+  20% if they froze on a charger, since a freeze only shows once the rickshaw is driven. Those faults last
+  an hour, and a longer or different one could do worse. The high end can also be left below the truth, by as much
   as 35% with a voltage that's 1.5 V low.
 - A speedometer that always reads high, as with a wrong wheel size, looks like an easy road.
 - The plan is an average, so it lags. The last 5 km can have taken up to 1.6 times the planned Wh/km, and

@@ -5,9 +5,9 @@ import ./sensors { Reading, Screen }
 fn Consumption.drive(edit self, amps: Int, km_per_hour: Int?, minutes: Int) -> Int {
   var screen = Screen.new(lead_acid())
   for second in 0..minutes * 60 {
-    // A moving speed flickers by a meter an hour, so that it isn't taken for a stuck one.
+    // The voltage and a moving speed flicker, so that neither is taken for a stuck one.
     meters_per_hour = km_per_hour.map(v => v * 1000 + min(v, second % 2))
-    steady = Reading { ..reading(amps * 1000, 49_000), meters_per_hour }
+    steady = Reading { ..reading(amps * 1000, 49_000 + second % 2), meters_per_hour }
     @add(lead_acid(), screen.check(lead_acid(), steady), full * 8 / 10)
   }
 

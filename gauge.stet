@@ -9,14 +9,12 @@ import ./charge { Level, full, percent }
 import ./consumption { Consumption }
 import ./pack { BadPack, Pack, ValidPack }
 import ./sensors { Decicelsius, Reading, Screen, Sensors }
+import ./speedometer { walking_meters_per_hour }
 import ./tracker { Agreement, Phase, Tracker }
 import ./voltmeter { Voltmeter }
 
 // Noise in the current mostly cancels out, but not while the range is stopped at empty or full.
 const noise_allowance = percent / 20
-
-// A parked speedometer may flicker below this, which mustn't keep the gauge lost.
-const walking_meters_per_hour = 5000
 
 // Levels are in billionths of a full pack, so divide by `percent` to show one.
 pub data Estimate {

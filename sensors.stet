@@ -4,10 +4,12 @@ must not panic
 
 import ./charge { Milliamps }
 import ./crosscheck { CrossCheck }
+import ./freeze { Freeze }
 import ./pack { ValidPack, curve_points }
 import ./speedometer { MetersPerHour, Speedometer }
 
-// One reading of the sensors, taken together. Leave out any that didn't answer.
+// One reading of the sensors, taken together. Leave out any that didn't answer, and never repeat an
+// old value in its place.
 pub data Reading {
   // The time since the previous reading.
   elapsed_ms: u32,
@@ -40,6 +42,7 @@ pub data Believed {
 
 pub type Screen {
   cross_check: CrossCheck,
+  freeze: Freeze,
   speedometer: Speedometer,
   pub readonly last_decicelsius: Decicelsius? = none,
   temperature_age_ms: u32 = 0,
@@ -49,7 +52,7 @@ pub type Screen {
 }
 
 pub fn Screen.new(pack: ValidPack) -> Screen {
-  Screen { cross_check: CrossCheck.new(pack), speedometer: Speedometer.new() }
+  Screen { cross_check: CrossCheck.new(pack), freeze: Freeze.new(), speedometer: Speedometer.new() }
 }
 
 pub fn Screen.check(edit self, pack: ValidPack, reading: Reading) -> Believed {
@@ -67,8 +70,9 @@ pub fn Screen.check(edit self, pack: ValidPack, reading: Reading) -> Believed {
     (result.meters_per_hour else 0) <= pack.usual_km_per_hour * 1000
   }
 
-  // A possible current or voltage is only refused if the two haven't been moving together.
-  claim if not @cross_check.is_in_doubt() {
+  // A possible current or voltage is only refused if the two haven't been moving together, or have
+  // frozen.
+  claim if not @doubts_pack() {
     (result.sensors.current is :good) == has_possible_current(pack, reading)
       and (result.sensors.voltage is :good) == has_possible_voltage(pack, reading)
   }
@@ -80,7 +84,8 @@ pub fn Screen.check(edit self, pack: ValidPack, reading: Reading) -> Believed {
   decicelsius = @check_temperature(reading)
 
   @cross_check.add(pack, reading.elapsed_ms, milliamps, millivolts, decicelsius)
-  if @cross_check.is_in_doubt() { (milliamps, millivolts) = (none, none) }
+  @freeze.add(pack, reading.elapsed_ms, milliamps, millivolts, reading.meters_per_hour)
+  if @doubts_pack() { (milliamps, millivolts) = (none, none) }
 
   meters_per_hour = @speedometer.add(pack, reading.elapsed_ms, reading.meters_per_hour, milliamps)
   has_speed = reading.meters_per_hour is not none
@@ -101,6 +106,8 @@ pub fn Screen.check(edit self, pack: ValidPack, reading: Reading) -> Believed {
     sensors,
   }
 }
+
+fn Screen.doubts_pack(self) -> Bool { @cross_check.is_in_doubt() or @freeze.is_frozen() }
 
 // A sensor that's left out is missing, and one whose reading is impossible is wild. A current
 // that's over two intervals late is missing too.

@@ -7,6 +7,9 @@ import ./pack { ValidPack, max_km_per_hour }
 
 pub type MetersPerHour = Int where 0 <= it <= max_km_per_hour * 1000
 
+// A parked speedometer may flicker below this.
+pub const walking_meters_per_hour = 5000
+
 // Even downhill, a rickshaw doesn't go more than this many times its usual speed.
 const max_times_usual = 3
 

@@ -38,6 +38,10 @@ static const double max_overclaim[FAULT_COUNT] = {
   [STUCK_CURRENT] = 6, [STUCK_VOLTAGE] = 8, [HIGH_VOLTAGE] = 8, [LOW_CURRENT] = 4, [FROZEN] = 8,
 };
 
+// Sensors that freeze on a charger go on charging through a wait of up to 20 minutes, and then five
+// minutes of driving.
+static const double max_frozen_charging = 20;
+
 static void check_speed(const Kind *kind, Fault fault, int seed, Outcome day) {
   // A stuck speed only shows at a stop that lasts for half a minute.
   if (has_wild_speed(fault)) EXPECT(day.seconds_speed_wild >= (fault == STUCK_SPEED ? 2700 : 3540));
@@ -52,7 +56,8 @@ static void check_speed(const Kind *kind, Fault fault, int seed, Outcome day) {
 
 static void check_day(const Kind *kind, Fault fault, int seed, Outcome day) {
   EXPECT(day.times_short == 0);
-  EXPECT(day.worst_overclaim <= max_overclaim[fault]);
+  bool is_frozen_charging = fault == FROZEN && day.fault_began_on_charger;
+  EXPECT(day.worst_overclaim <= (is_frozen_charging ? max_frozen_charging : max_overclaim[fault]));
   if (fault == HEALTHY || fault == RESTART || fault == NO_VOLTAGE || fault == NO_TEMPERATURE) {
     EXPECT(day.worst_plunge < 0.5);
     EXPECT(day.worst_bounce < 0.01);

@@ -100,6 +100,7 @@ static void tick(Day *day, double speed) {
   outcome->seconds_flagged += is_flagged(day->estimate);
   outcome->seconds_speed_wild += day->estimate.sensors.speed == gauge_Health_wild;
   if (day->seconds == day->fault_start) outcome->width_before_fault = high - low;
+  if (day->seconds == day->fault_start + 1) outcome->fault_began_on_charger = day->battery.amps < 0;
   if (is_faulty(day)) outcome->widest_in_fault = fmax(outcome->widest_in_fault, high - low);
 }
 

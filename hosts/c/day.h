@@ -17,6 +17,7 @@ typedef struct {
   double worst_use, mean_use;
   double mean_error, mean_width;
   double width_before_fault, widest_in_fault;
+  bool fault_began_on_charger;
   int seconds_flagged;     // How long the gauge said that something was wrong with the pack's readings.
   int seconds_speed_wild;  // How long it said so of the speed.
   int longest_coast;       // The most seconds that the rickshaw rolled between two clear loads.

@@ -1,0 +1,54 @@
+// Catches a current and a voltage that have frozen together, which the cross-check takes for a
+// steady pack. A rickshaw can't go on changing its speed while neither of them moves at all.
+
+must not panic
+
+import ./pack { ValidPack }
+import ./speedometer { walking_meters_per_hour }
+
+// The pack's sensors are frozen if they stay exactly the same through this much driving. A long
+// coast can be that steady, but a load can't, so it counts for more.
+const frozen_ms = 300_000
+const load_weight = 5
+
+// A speed that has stood still for longer than this may be stuck itself, and is no evidence.
+const max_steady_ms = 30_000
+
+pub type Freeze {
+  // The latest value that each sensor gave.
+  milliamps: Int? = none,
+  millivolts: Int? = none,
+  meters_per_hour: Int? = none,
+  steady_speed_ms: u32 = 0,
+  driven_ms: u32 = 0,
+}
+
+pub fn Freeze.new() -> Freeze { Freeze {} }
+
+pub fn Freeze.is_frozen(self) -> Bool { @driven_ms >= frozen_ms }
+
+pub fn Freeze.add(
+  edit self,
+  pack: ValidPack,
+  ms: u32,
+  milliamps: Int?,
+  millivolts: Int?,
+  meters_per_hour: Int?,
+) {
+  @steady_speed_ms = @steady_speed_ms.saturating_add(ms)
+  if note_change(edit @meters_per_hour, meters_per_hour) {
+    steady_ms = replace(edit @steady_speed_ms, 0)
+    if (meters_per_hour else 0) >= walking_meters_per_hour {
+      weight: u32 = if pack.is_load(@milliamps else 0) { load_weight } else { 1 }
+      @driven_ms = @driven_ms.saturating_add(min(steady_ms, max_steady_ms) * weight)
+    }
+  }
+
+  if note_change(edit @milliamps, milliamps) { @driven_ms = 0 }
+  if note_change(edit @millivolts, millivolts) { @driven_ms = 0 }
+}
+
+// Remembers a value, and returns whether it's new. One that's missing shows no sign of life.
+fn note_change(edit last: Int?, now: Int?) -> Bool {
+  now is not none and replace(edit last, now) != now
+}
