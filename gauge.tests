@@ -267,3 +267,10 @@ test "a current and a voltage that freeze together aren't believed through hours
   expect gauge.estimate().sensors.current == :wild and gauge.estimate().sensors.voltage == :wild
   expect gauge.advise(1000, 0).verdict == :charge_first
 }
+
+test "slow going still looks hard when a lost speed comes back" {
+  var gauge = driven(10_000, 10_000)
+  _ = gauge.hold(reading(30_000, 48_030), 1800)
+  _ = gauge.update(Reading { ..reading(30_000, 48_030), meters_per_hour: 10_000 })
+  expect gauge.advise(0, 0).wh_per_km == 123
+}
