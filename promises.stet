@@ -64,8 +64,9 @@ pub fn a_bad_speed_never_lowers_the_plan(
 
 type HardWhPerKm = Int where 1 <= it <= 1_000_000
 
-// **Hard going is learned.** After d km in which every reading shows a load of at least
-// `wh_per_km`, the plan is at least d / (d + 5) of that, whatever came before.
+// **Hard going is learned.** After d km in which every reading with a good current and speed shows
+// a load of at least `wh_per_km`, the plan is at least d / (d + 5) of that. It doesn't matter what
+// came before, or what other readings came between or since.
 pub fn hard_going_is_learned(
   edit gauge: Gauge,
   wh_per_km: HardWhPerKm,
@@ -81,9 +82,8 @@ pub fn hard_going_is_learned(
 
     spec before = gauge.consumption
     report = gauge.update(reading).sensors
-    if not is_good_load(gauge.pack, reading, report) or report.speed is not :good {
-      return proof_only(true)
-    }
+    if report.current is not :good or report.speed is not :good { continue }
+    if not is_good_load(gauge.pack, reading, report) { return proof_only(true) }
 
     microwatts = (reading.milliamps else 0) * gauge.pack.rest_millivolts[1]
     meters_per_hour = reading.meters_per_hour else 0
