@@ -52,6 +52,7 @@
 - Below 20 C, a further 0.6% is held back for each degree. With no temperature, it plans for 0 C, or for
   the last one if that was colder. The range then supposes that the pack is between -20 and 50 C.
 - While the speed is missing or wild, the planned Wh/km doesn't fall below what was last measured.
+  When the speed comes back, the plan goes on from what was measured, unless the guesses came to more.
 - A coast lowers the planned Wh/km only once the motor pulls again, and counts for at most 2 km. It counts
   for nothing if the speed turned wild.
 - Braking earns no credit in the planned Wh/km, and a new gauge starts from the described usual figure.

@@ -78,8 +78,8 @@ readings, and on each step of the filter.
   to spare always gets `go`.
 - **The planned Wh/km follows what was used.** It's at least three quarters of the usual figure, and at
   least each of two averages, over 5 and 25 km, that take in every believed load. After d km of good
-  readings that all show a load of some Wh/km or more, it's at least d / (d + 5) of that. That it isn't
-  needlessly high is only tested.
+  readings that all show a load of some Wh/km or more, it's at least d / (d + 5) of that, whatever bad
+  readings came between. That it isn't needlessly high is only tested.
 - **A missing or wild speed can't undercut the plan,** which stays at or above its value when the motor
   last pulled with a good speed. With no believed load, the plan doesn't fall whatever the speed reads.
 - **No plunge.** Under load, the needle falls by no more than the measured current took from the smallest

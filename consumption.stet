@@ -21,10 +21,14 @@ pub type WhPerKm = Int where 1 <= it <= 1 << 32
 type NanoWh = Int where 0 <= it <= max_nano_wh
 type CoastedMicrons = Int where 0 <= it <= max_coasted_microns
 
+// The energy that was used over each distance. These are integers so that proofs can follow them.
+pub data Averages { recent_nano_wh: NanoWh, longer_nano_wh: NanoWh }
+
 pub type Consumption {
-  // The energy that was used over each distance. These are integers so that proofs can follow them.
-  pub readonly recent_nano_wh: NanoWh,
-  pub readonly longer_nano_wh: NanoWh,
+  // One pair learns from every reading, with a guessed speed if need be. The other only learns when
+  // the speed is good, so that a guess can't wear down what was measured.
+  pub readonly overall: Averages,
+  pub readonly measured: Averages,
   // A coast only counts once the motor pulls again, since until then it may be a speedometer that
   // has stuck in a parked rickshaw.
   pub readonly coasted_microns: CoastedMicrons = 0,
@@ -34,11 +38,12 @@ pub type Consumption {
 
 pub fn Consumption.new(pack: ValidPack) -> Consumption {
   nano_wh_per_mm = pack.usual_wh_per_km * 1000
-
-  Consumption {
+  usual = Averages {
     recent_nano_wh: nano_wh_per_mm * recent_mm,
     longer_nano_wh: nano_wh_per_mm * longer_mm,
   }
+
+  Consumption { overall: usual, measured: usual }
 }
 
 // Learns from a reading that was taken with the pack at `level`.
@@ -78,14 +83,18 @@ pub fn Consumption.add(edit self, pack: ValidPack, reading: Believed, level: Lev
     }
 
     prove microns <= furthest
-    prove @recent_nano_wh * microns <= @recent_nano_wh * furthest
-    prove @longer_nano_wh * microns <= @longer_nano_wh * furthest
+    prove @overall.recent_nano_wh * microns <= @overall.recent_nano_wh * furthest
+    prove @overall.longer_nano_wh * microns <= @overall.longer_nano_wh * furthest
     prove nano_wh >= milliamps * Int(reading.elapsed_ms) * pack.rest_millivolts[1] / 3600
-    @learn(nano_wh, coasted_microns + microns)
-    if is_measured { @measured_wh_per_km = @average_wh_per_km() }
+    @overall.learn(nano_wh, coasted_microns + microns)
+    if is_measured {
+      @measured.learn(nano_wh, coasted_microns + microns)
+      @measured_wh_per_km = max(@overall.wh_per_km(), @measured.wh_per_km())
+    }
   } else if is_measured and microns > 0 {
     @coasted_microns = min(@coasted_microns + microns, max_coasted_microns)
-    @learn(nano_wh, 0)
+    @overall.learn(nano_wh, 0)
+    @measured.learn(nano_wh, 0)
   }
 }
 
@@ -107,26 +116,37 @@ pub spec fn has_learned(
   fastest = if speed is :good { meters_per_hour else 0 } else { pack.usual_km_per_hour * 1000 }
   most_microns = fastest * ms * 1000 / 3600
 
-  // Without a load neither average falls, and only a good speed adds to the coast.
+  // Without a load no average falls, and only a good speed and current add to the coast.
   if drawn <= pack.min_capacity_mah / 20 {
-    return after.recent_nano_wh >= before.recent_nano_wh
-      and after.longer_nano_wh >= before.longer_nano_wh
+    is_coast = speed is :good and milliamps is not none
+
+    return has_not_fallen(before.overall, after.overall)
+      and has_not_fallen(before.measured, after.measured)
       and after.measured_wh_per_km == before.measured_wh_per_km
-      and after.coasted_microns <= coasted + if speed is :good { most_microns } else { 0 }
+      and after.coasted_microns <= coasted + if is_coast { most_microns } else { 0 }
   }
 
   // Under load, each gains all that was drawn, and fades by no more than the distance gone.
   nano_wh = drawn * ms * pack.rest_millivolts[1] / 3600
   microns = coasted + most_microns
 
-  keeps_up(before.recent_nano_wh, after.recent_nano_wh, nano_wh, microns, 5_000_000_000)
-    and keeps_up(before.longer_nano_wh, after.longer_nano_wh, nano_wh, microns, 25_000_000_000)
+  both_keep_up(before.overall, after.overall, nano_wh, microns)
     and after.coasted_microns == 0
     and if speed is :good {
-      after.measured_wh_per_km == after.average_wh_per_km()
+      both_keep_up(before.measured, after.measured, nano_wh, microns)
+        and after.measured_wh_per_km == max(after.overall.wh_per_km(), after.measured.wh_per_km())
     } else {
-      after.measured_wh_per_km == before.measured_wh_per_km
+      after.measured == before.measured and after.measured_wh_per_km == before.measured_wh_per_km
     }
+}
+
+spec fn has_not_fallen(before: Averages, after: Averages) -> Bool {
+  after.recent_nano_wh >= before.recent_nano_wh and after.longer_nano_wh >= before.longer_nano_wh
+}
+
+spec fn both_keep_up(before: Averages, after: Averages, used: Int, microns: Int) -> Bool {
+  keeps_up(before.recent_nano_wh, after.recent_nano_wh, used, microns, 5_000_000_000)
+    and keeps_up(before.longer_nano_wh, after.longer_nano_wh, used, microns, 25_000_000_000)
 }
 
 spec fn keeps_up(before: Int, after: Int, used: Int, microns: Int, span: Int) -> Bool {
@@ -139,7 +159,7 @@ fn millivolts_at(pack: ValidPack, level: Level) -> Int {
   pack.rest_millivolts[max((level * (curve_points - 1)).ceil_div(full), 1)]
 }
 
-fn Consumption.learn(edit self, nano_wh: Size, microns: Size) {
+fn Averages.learn(edit self, nano_wh: Size, microns: Size) {
   proved require microns <= recent_mm * 1000
 
   claim keeps_up(old @recent_nano_wh, @recent_nano_wh, nano_wh, microns, 5_000_000_000)
@@ -156,7 +176,10 @@ fn faded(total: NanoWh, microns: Size, span_mm: Size) -> NanoWh {
   total - total / span_mm * microns / 1000
 }
 
-fn Consumption.average_wh_per_km(self) -> WhPerKm {
+fn Averages.wh_per_km(self) -> WhPerKm {
+  // A nanowatt-hour for each micron is a watt-hour for each kilometer.
+  claim result * 5_000_000_000 >= @recent_nano_wh and result * 25_000_000_000 >= @longer_nano_wh
+
   recent = @recent_nano_wh.ceil_div(recent_mm * 1000)
   longer = @longer_nano_wh.ceil_div(longer_mm * 1000)
   max(max(recent, longer), 1)
@@ -166,10 +189,9 @@ fn Consumption.average_wh_per_km(self) -> WhPerKm {
 // no passengers or a speedometer that reads high says little about the next fare.
 pub fn Consumption.wh_per_km(self, pack: ValidPack) -> WhPerKm {
   claim result * 4 >= pack.usual_wh_per_km * 3
-
-  // A nanowatt-hour for each micron is a watt-hour for each kilometer.
-  claim result * 5_000_000_000 >= @recent_nano_wh and result * 25_000_000_000 >= @longer_nano_wh
+  claim result * 5_000_000_000 >= @overall.recent_nano_wh
+  claim result * 25_000_000_000 >= @overall.longer_nano_wh
 
   least = (pack.usual_wh_per_km * 3).ceil_div(4)
-  max(max(@average_wh_per_km(), @measured_wh_per_km), least)
+  max(max(@overall.wh_per_km(), @measured_wh_per_km), least)
 }

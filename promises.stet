@@ -78,9 +78,11 @@ pub fn hard_going_is_learned(
   spec var microns = 0
   for reading in readings {
     invariant microns >= 0 and (microns == 0 or gauge.consumption.coasted_microns == 0)
-    invariant gauge.consumption.recent_nano_wh * (microns + span) >= wh_per_km * span * microns
+    invariant gauge.consumption.measured.recent_nano_wh * (microns + span)
+      >= wh_per_km * span * microns
+    invariant gauge.consumption.measured_wh_per_km * (microns + span) >= wh_per_km * microns
 
-    spec before = gauge.consumption
+    spec before = gauge.consumption.measured
     report = gauge.update(reading).sensors
     if report.current is not :good or report.speed is not :good { continue }
     if not is_good_load(gauge.pack, reading, report) { return proof_only(true) }
@@ -97,12 +99,15 @@ pub fn hard_going_is_learned(
     prove used >= wh_per_km * step
     proof gap_closes(
       if microns == 0 { 0 } else { before.recent_nano_wh },
-      gauge.consumption.recent_nano_wh,
+      gauge.consumption.measured.recent_nano_wh,
       wh_per_km,
       microns,
       step,
     )
     spec microns += step
+    spec after = gauge.consumption
+    prove after.measured_wh_per_km * span >= after.measured.recent_nano_wh
+    prove after.measured_wh_per_km * span * (microns + span) >= wh_per_km * span * microns
   }
 
   planned = gauge.advise(0, 0).wh_per_km
