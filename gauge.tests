@@ -274,3 +274,9 @@ test "slow going still looks hard when a lost speed comes back" {
   _ = gauge.update(Reading { ..reading(30_000, 48_030), meters_per_hour: 10_000 })
   expect gauge.advise(0, 0).wh_per_km == 123
 }
+
+test "a speedometer that has died at zero doesn't make the gauge refuse every fare" {
+  gauge = driven(0, 0)
+  expect gauge.estimate().sensors.speed == :wild
+  expect gauge.advise(0, 0).wh_per_km == 73 and gauge.advise(15_000, 5000).verdict == :go
+}
