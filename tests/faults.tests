@@ -39,3 +39,20 @@ test "a current that's stuck at any value is doubted within ten minutes of drivi
     if second >= 600 { expect sensors.current == :wild }
   }
 }
+
+type Speed = Int where 0 <= it <= 120_000
+
+// Returns the plan after some minutes of drawing 20 A, with a 40-second stop in every two minutes.
+fn plan_after(minutes: Int, meters_per_hour: Speed?) -> Int {
+  var gauge = gauge_for(1000)
+  for second in 0..minutes * 60 {
+    milliamps = if second % 120 < 80 { 20_000 + second % 2 } else { 300 }
+    _ = gauge.update(Reading { elapsed_ms: 1000, milliamps, meters_per_hour })
+  }
+
+  gauge.advise(0, 0).wh_per_km
+}
+
+test "once a speed is found to be stuck, it's no worse than having none" (stuck: Speed) {
+  expect plan_after(120, stuck) <= max(plan_after(120, none), plan_after(2, stuck))
+}
