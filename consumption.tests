@@ -42,9 +42,10 @@ test "without a speed, it supposes the usual one" {
   expect consumption.drive(40, none, 15) == 82
 }
 
-test "a speedometer that's stuck at zero errs on the safe side" {
+test "a speedometer that's stuck at zero errs on the safe side, but only until it's found out" {
   var consumption = Consumption.new(lead_acid())
-  expect consumption.drive(20, 0, 20) == 117
+  expect consumption.drive(20, 0, 20) == 52
+  expect consumption.drive(40, 0, 120) == 100
 }
 
 test "a needle that's lost at empty doesn't make the going look easier" {

@@ -1,5 +1,6 @@
 // Catches a speed that the rickshaw can't have had. One that reads high makes the road look easy,
-// so while the speedometer is in doubt, the slowest likely speed stands in for it.
+// so while the speedometer is in doubt, the slowest likely speed stands in for it. One that's
+// stuck is given up on, or a dead sensor's zero would make the road look harder without end.
 
 must not panic
 
@@ -83,7 +84,11 @@ pub fn Speedometer.add(
 
   previous = replace(edit @last, speed) else speed
   @last_age_ms = 0
-  if @is_in_doubt() { min(min(speed, previous), usual) } else { speed }
+  if not @is_in_doubt() { return speed }
+  if speed != previous or @suspect != speed { return min(min(speed, previous), usual) }
+
+  // A stuck speed says nothing about how fast the rickshaw goes, only that it may be moving.
+  if speed >= walking_meters_per_hour { usual } else { none }
 }
 
 fn possible_speed(reported: Int?) -> MetersPerHour? { MetersPerHour.of(try reported) }
