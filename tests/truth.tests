@@ -35,6 +35,8 @@ data Quirks {
 data Setup {
   is_flat: Bool,
   has_coarse_ammeter: Bool,
+  // Whether the sensors' errors change sides at each reading.
+  is_noisy: Bool,
   interval: Interval,
   celsius: Celsius,
   start: Percent,
@@ -90,6 +92,16 @@ fn Truth.is_within(self, estimate: Estimate) -> Bool {
   F64(estimate.low) <= @share * F64(full) <= F64(estimate.high)
 }
 
+fn Quirks.flip_offsets(edit self) {
+  (@voltage_offset, @current_offset) = (100 - @voltage_offset, 100 - @current_offset)
+}
+
+// A gauge that doubted everything would keep the truth too. These sensors are healthy, so only a
+// sag to under half of the empty pack's voltage may be called wild.
+fn is_needless_doubt(pack: Pack, reading: Reading, estimate: Estimate) -> Bool {
+  estimate.sensors.voltage is :wild and (reading.millivolts else 0) >= pack.rest_millivolts[0] / 2
+}
+
 fn keeps_the_truth(setup: Setup, stretches: [Stretch]) -> Bool {
   ms = setup.interval.ms
   pack = Pack {
@@ -114,11 +126,15 @@ fn keeps_the_truth(setup: Setup, stretches: [Stretch]) -> Bool {
       truth.draw(amps, F64(ms) / 1000.0)
       if stretch.outage is :every_reading { continue }
 
+      if setup.is_noisy { truth.quirks.flip_offsets() }
       var reading = truth.read(amps, ms)
       if stretch.outage is :current { reading.milliamps = none }
       if stretch.outage is :voltage { reading.millivolts = none }
       if stretch.outage is :temperature { reading.decicelsius = none }
-      if not truth.is_within(gauge.update(reading)) { return false }
+      estimate = gauge.update(reading)
+      if not truth.is_within(estimate) or is_needless_doubt(pack, reading, estimate) {
+        return false
+      }
     }
 
     gap = Reading { elapsed_ms: ms * u32(stretch.readings) }
@@ -128,12 +144,15 @@ fn keeps_the_truth(setup: Setup, stretches: [Stretch]) -> Bool {
   true
 }
 
-test "the truth stays in the range" (setup: Setup, stretches: Stretches) {
+test "the truth stays in the range, and healthy sensors are believed" (
+  setup: Setup,
+  stretches: Stretches,
+) {
   expect keeps_the_truth(setup, stretches)
 }
 
 // Generated packs are seldom at every limit at once, which is where a missing allowance shows.
-test "the truth stays in the range at the limits of the description" {
+test "the same holds at the limits of the description" {
   size = each(0, 100)
   quirks = Quirks {
     capacity: size,
@@ -148,6 +167,7 @@ test "the truth stays in the range at the limits of the description" {
   setup = Setup {
     is_flat: false,
     has_coarse_ammeter: each(false, true),
+    is_noisy: each(false, true),
     interval: :slow,
     celsius: each(-10, 45),
     start: 70,
