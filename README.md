@@ -18,7 +18,7 @@ int main(void) {
     .instant_micro_ohms = 30000, .slow_micro_ohms = 15000, .recovery_seconds = 90,
     .max_discharge_milliamps = 90000, .max_charge_milliamps = 20000, .reading_interval_ms = 1000,
     .current_tolerance_milliamps = 200, .voltage_tolerance_millivolts = 150,
-    .usual_wh_per_km = 50, .usual_km_per_hour = 20,
+    .voltage_noise_millivolts = 50, .usual_wh_per_km = 50, .usual_km_per_hour = 20,
   };
   for (int i = 0; i < gauge_curve_points; i++) pack.rest_millivolts.data[i] = 46000 + 250 * i;
 
@@ -113,6 +113,8 @@ None of the simulated days leaves a driver short, but they do show most of these
   20% if they froze on a charger, since a freeze only shows once the rickshaw is driven. Those faults last
   an hour, and a longer or different one could do worse. The high end can also be left below the truth, by as much
   as 35% with a voltage that's 1.5 V low.
+- Those figures are for a voltage with 60 mV of noise. The more that's described, the harder it is to spot
+  a stuck or wild sensor.
 - A speedometer that always reads high, as with a wrong wheel size, looks like an easy road.
 - The plan is an average, so it lags. The last 5 km can have taken up to 1.6 times the planned Wh/km, and
   more after a restart or a spell with no current.

@@ -5,8 +5,8 @@
 must not panic
 
 import ./charge { Milliamps }
-import ./model { Strain }
-import ./pack { ValidPack }
+import ./model { Bounds, Strain }
+import ./pack { ValidPack, current_error }
 
 // Readings are compared with one from up to this long ago, so that a gradual change shows too.
 const anchor_ms = 10_000
@@ -19,7 +19,7 @@ const max_doubt_ms = 300_000
 // This is more than a few spikes would earn, and it doesn't fade while a sensor stays stuck.
 const heavy_doubt_ms = 60_000
 
-data Sample { milliamps: Int, millivolts: Int }
+data Sample { milliamps: Milliamps, millivolts: Int }
 
 // A sensor that stood still at this value while the other moved.
 type Stuck = current(Int) | voltage(Int)
@@ -61,7 +61,7 @@ pub fn CrossCheck.add(
     return
   }
 
-  if edit @anchor is some(anchor) { anchor.age(milliamps, ms) }
+  if edit @anchor is some(anchor) { anchor.age(pack, milliamps, ms) }
   sample = Sample { milliamps, millivolts: voltage else return }
 
   if @anchor is some(anchor) {
@@ -93,17 +93,17 @@ fn CrossCheck.is_still_stuck(self, current: Int?, voltage: Int?) -> Bool {
   }
 }
 
-fn Anchor.age(edit self, milliamps: Int, ms: u32) {
-  moved = F64(milliamps) * F64(ms) / 1000.0
+fn Anchor.age(edit self, pack: ValidPack, milliamps: Milliamps, ms: u32) {
+  (error, seconds) = (current_error(pack, milliamps), F64(ms) / 1000.0)
   @age_ms = @age_ms.saturating_add(ms)
-  @out_milliamp_seconds += max(moved, 0.0)
-  @in_milliamp_seconds += max(-moved, 0.0)
+  @out_milliamp_seconds += F64(max(milliamps + error, 0)) * seconds
+  @in_milliamp_seconds += F64(max(error - milliamps, 0)) * seconds
 }
 
 // Whether the model allows the voltage to have changed as it has since the anchor.
 fn Anchor.explains(self, pack: ValidPack, sample: Sample, decicelsius: Int?) -> Bool {
   fall = F64(@sample.millivolts) - F64(sample.millivolts)
-  instant = model.instant_sag(pack, F64(sample.milliamps) - F64(@sample.milliamps), decicelsius)
+  instant = instant_fall(pack, sample.milliamps - @sample.milliamps, decicelsius)
 
   // It also creeps, as new current builds up sag and uses charge, and as old strain fades.
   seconds = F64(@age_ms) / 1000.0
@@ -111,7 +111,20 @@ fn Anchor.explains(self, pack: ValidPack, sample: Sample, decicelsius: Int?) -> 
   new_rate = sag_rate + model.steepest_slope(pack)
   creep_down = @out_milliamp_seconds * new_rate + @strain.in_milliamps * seconds * sag_rate
   creep_up = @in_milliamp_seconds * new_rate + @strain.out_milliamps * seconds * sag_rate
+  instant.least - creep_up <= fall <= instant.most + creep_down
+}
 
-  noise = F64(pack.voltage_tolerance_millivolts)
-  instant.least - creep_up - noise <= fall <= instant.most + creep_down + noise
+// Returns how far the measured voltage may fall at once when the measured current rises.
+fn instant_fall(pack: ValidPack, milliamps: Int, decicelsius: Int?) -> Bounds {
+  // Two samples' noise can be in opposite directions.
+  error = F64(2 * pack.current_tolerance_milliamps) + F64(milliamps).abs() * 0.02
+  noise = F64(2 * pack.voltage_noise_millivolts)
+  least = model.instant_sag(pack, F64(milliamps) - error, decicelsius).least - noise
+  most = model.instant_sag(pack, F64(milliamps) + error, decicelsius).most + noise
+
+  // Even quiet sensors are allowed the tolerance, for hysteresis. It isn't added to the noise,
+  // since each further millivolt lets a stuck sensor pass more often.
+  sag = model.instant_sag(pack, F64(milliamps), decicelsius)
+  tolerance = F64(pack.voltage_tolerance_millivolts)
+  Bounds { least: min(least, sag.least - tolerance), most: max(most, sag.most + tolerance) }
 }

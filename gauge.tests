@@ -282,7 +282,12 @@ test "a speedometer that has died at zero doesn't make the gauge refuse every fa
 }
 
 test "a voltage that flickers by one step of a coarse converter is believed" {
-  var gauge = Gauge.new(Pack { ..lead_acid(), voltage_tolerance_millivolts: 60 })
+  var gauge = Gauge.new(Pack {
+    ..lead_acid(),
+    voltage_tolerance_millivolts: 60,
+    voltage_noise_millivolts: 50,
+  })
+
   for second in 0..3600 { _ = gauge.update(reading(0, 48_950 + second % 2 * 100)) }
   expect gauge.estimate().sensors.voltage == :good and gauge.advise(20_000, 10_000).verdict == :go
 }

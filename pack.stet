@@ -30,6 +30,9 @@ pub data Pack {
   current_tolerance_milliamps: Int,
   // How far a rested reading may be from the curve, for sensor error and hysteresis. Up to 10 V.
   voltage_tolerance_millivolts: Int,
+  // How much of that may be noise, which puts one reading high and the next low. It's at least half
+  // a step of the converter, and only a rare reading should be further off. 1 mV to the tolerance.
+  voltage_noise_millivolts: Int,
   // What the loaded rickshaw usually takes from its pack. Up to 1,000.
   usual_wh_per_km: Int,
   // Its usual speed while the motor pulls, for readings that have no speed. Up to 120.
@@ -66,6 +69,7 @@ pub fn Pack.problem(self) -> BadPack? {
   if not 10 <= @reading_interval_ms <= 10_000 { return :reading_interval }
   if not 1 <= @current_tolerance_milliamps <= 10_000 { return :tolerances }
   if not 1 <= @voltage_tolerance_millivolts <= 10_000 { return :tolerances }
+  if not 1 <= @voltage_noise_millivolts <= @voltage_tolerance_millivolts { return :tolerances }
   if not 1 <= @usual_wh_per_km <= 1000 { return :usual_driving }
   if not 1 <= @usual_km_per_hour <= max_km_per_hour { return :usual_driving }
   none

@@ -17,6 +17,7 @@ test "a bad description is refused, with the part that's wrong" {
   expect Pack { ..good, reading_interval_ms: 1 }.problem() == :reading_interval
   expect Pack { ..good, current_tolerance_milliamps: 0 }.problem() == :tolerances
   expect Pack { ..good, voltage_tolerance_millivolts: 0 }.problem() == :tolerances
+  expect Pack { ..good, voltage_noise_millivolts: each(0, 151) }.problem() == :tolerances
   expect Pack { ..good, usual_wh_per_km: 0 }.problem() == :usual_driving
   expect Pack { ..good, usual_km_per_hour: 121 }.problem() == :usual_driving
 }

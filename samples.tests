@@ -21,6 +21,7 @@ pub fn lead_acid() -> ValidPack {
     reading_interval_ms: 1000,
     current_tolerance_milliamps: 200,
     voltage_tolerance_millivolts: 150,
+    voltage_noise_millivolts: 50,
     usual_wh_per_km: 50,
     usual_km_per_hour: 20,
   }

@@ -108,6 +108,7 @@ fn keeps_the_truth(setup: Setup, stretches: [Stretch]) -> Bool {
     ..if setup.is_flat { flat_curve() } else { lead_acid() },
     reading_interval_ms: Int(ms),
     current_tolerance_milliamps: if setup.has_coarse_ammeter { 2000 } else { 200 },
+    voltage_noise_millivolts: if setup.is_noisy { 150 } else { 1 },
   }
 
   var gauge = Gauge.new(pack)

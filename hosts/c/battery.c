@@ -5,7 +5,8 @@
 #define VEHICLE                                                                      \
   .max_discharge_milliamps = 90000, .max_charge_milliamps = 30000,                   \
   .reading_interval_ms = 1000, .current_tolerance_milliamps = 200,                   \
-  .voltage_tolerance_millivolts = 160, .usual_wh_per_km = 45, .usual_km_per_hour = 18
+  .voltage_tolerance_millivolts = 160, .voltage_noise_millivolts = 60,               \
+  .usual_wh_per_km = 45, .usual_km_per_hour = 18
 
 const Kind kinds[KIND_COUNT] = {
   {"lead-acid",
