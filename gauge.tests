@@ -291,3 +291,9 @@ test "a voltage that flickers by one step of a coarse converter is believed" {
   for second in 0..3600 { _ = gauge.update(reading(0, 48_950 + second % 2 * 100)) }
   expect gauge.estimate().sensors.voltage == :good and gauge.advise(20_000, 10_000).verdict == :go
 }
+
+test "one spike in a new gauge's first reading doesn't cost it the night" {
+  var gauge = Gauge.new(lead_acid())
+  _ = gauge.update(reading(0, 47_000))
+  expect gauge.hold(reading(0, 49_000), 1800).percents() == (57, 60, 63)
+}
