@@ -56,3 +56,28 @@ fn plan_after(minutes: Int, meters_per_hour: Speed?) -> Int {
 test "once a speed is found to be stuck, it's no worse than having none" (stuck: Speed) {
   expect plan_after(120, stuck) <= max(plan_after(120, none), plan_after(2, stuck))
 }
+
+type Millivolts = Int where 20_000 <= it <= 70_000
+type Count = Int where 0 <= it <= 40
+
+data Spike { milliamps: Milliamps?, millivolts: Millivolts?, is_after_gap: Bool }
+
+test "one bad reading is forgotten within five minutes, whatever it is and whenever it comes" (
+  spike: Spike,
+  earlier: Count,
+  interval: IntervalMs,
+) {
+  var gauge = gauge_for(interval)
+  steady = Reading { ..reading(0, 49_000), elapsed_ms: u32(interval) }
+  for _ in 0..earlier { _ = gauge.update(steady) }
+  if spike.is_after_gap { _ = gauge.update(Reading { elapsed_ms: u32(interval) }) }
+
+  _ = gauge.update(Reading {
+    ..steady,
+    milliamps: spike.milliamps else 0,
+    millivolts: spike.millivolts else 49_000,
+  })
+
+  for _ in 0..300_000 / interval { _ = gauge.update(steady) }
+  expect gauge.estimate().sensors.voltage == :good
+}
