@@ -38,6 +38,7 @@
 - A reading that's more than two intervals late has no current, so the pack's limits are supposed.
 - When voltage and current don't move together, both are wild for ten times as long as that lasted, up to
   five minutes. After a serious mismatch, that goes on for as long as one of them stays exactly unchanged.
+  One bad reading is never serious.
 - Both are wild too once they've stayed exactly the same through five minutes of driving at a changing
   speed of 5 km/h or more, or one minute if the current shows a load. That ends when either changes.
 - A temperature is wild if it has changed by more than 3 C plus 0.1 for each second since the last good

@@ -16,7 +16,7 @@ const anchor_ms = 10_000
 const doubt_per_mismatch = 10
 const max_doubt_ms = 300_000
 
-// This is more than a few spikes would earn, and it doesn't fade while a sensor stays stuck.
+// This much doubt doesn't fade while a sensor stays stuck.
 const heavy_doubt_ms = 60_000
 
 data Sample { milliamps: Milliamps, millivolts: Int }
@@ -36,6 +36,8 @@ data Anchor {
 pub type CrossCheck {
   strain: Strain,
   anchor: Anchor? = none,
+  previous: Anchor? = none,
+  was_mismatch: Bool = false,
   stuck: Stuck? = none,
   doubt_ms: u32 = 0,
 }
@@ -57,25 +59,35 @@ pub fn CrossCheck.add(
   if @stuck is none or @doubt_ms < heavy_doubt_ms { @doubt_ms = @doubt_ms.saturating_sub(ms) }
 
   milliamps = current else {
-    @anchor = none
+    (@anchor, @previous) = (none, none)
     return
   }
 
   if edit @anchor is some(anchor) { anchor.age(pack, milliamps, ms) }
+  if edit @previous is some(previous) { previous.age(pack, milliamps, ms) }
   sample = Sample { milliamps, millivolts: voltage else return }
+  previous = replace(edit @previous, Anchor { sample, strain: @strain }) else return
 
-  if @anchor is some(anchor) {
-    is_match = anchor.explains(pack, sample, decicelsius)
-    if not is_match {
-      @stuck = find_stuck(anchor.sample, sample) else @stuck
-      @doubt_ms = u32(min(Int(@doubt_ms) + max(Int(ms), 1) * doubt_per_mismatch, max_doubt_ms))
-    }
+  // A lone spike doesn't follow from the reading before it, and the next doesn't follow from it. So
+  // it never becomes the anchor, and never makes a sensor seem stuck.
+  follows = previous.explains(pack, sample, decicelsius)
+  is_match = @anchor?.explains(pack, sample, decicelsius) else follows
 
-    // A spike mustn't become the anchor, but a bad anchor has to go in the end.
-    if anchor.age_ms < if is_match { anchor_ms } else { 2 * anchor_ms } { return }
+  // The way back from a spike isn't held against it a second time.
+  @was_mismatch = not is_match or not (follows or @was_mismatch)
+  if @was_mismatch {
+    @doubt_ms = u32(min(Int(@doubt_ms) + max(Int(ms), 1) * doubt_per_mismatch, max_doubt_ms))
   }
 
-  @anchor = Anchor { sample, strain: @strain }
+  if @anchor is some(anchor) {
+    if follows and not is_match { @stuck = find_stuck(anchor.sample, sample) else @stuck }
+
+    // A disputed anchor has to go in the end, but not before two readings could dispute it.
+    disputed_ms = max(2 * anchor_ms, 3 * pack.reading_interval_ms)
+    if anchor.age_ms < if is_match and follows { anchor_ms } else { disputed_ms } { return }
+  }
+
+  @anchor = if follows { previous } else { none }
 }
 
 // A current of zero is suspected like any other, even though healthy sensors often rest there.

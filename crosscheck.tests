@@ -1,3 +1,4 @@
+import ./pack { Pack }
 import ./samples { lead_acid }
 
 // Returns for how many of the seconds it was in doubt.
@@ -34,6 +35,16 @@ test "a current that stays at zero on a charger or a hill is doubted until it mo
   millivolts = each(48_000, 49_800)
   expect check.hold(0, millivolts, 3600) == 3600
   expect check.hold(1, millivolts, 600) < 300 and not check.is_in_doubt()
+}
+
+test "so is one whose readings are ten seconds apart" {
+  pack = Pack { ..lead_acid(), reading_interval_ms: 10_000 }
+  var check = CrossCheck.new(pack)
+  for _ in 0..180 { check.add(pack, 10_000, 0, 49_000, 250) }
+  for _ in 0..360 {
+    check.add(pack, 10_000, 0, 49_800, 250)
+    expect check.is_in_doubt()
+  }
 }
 
 test "a sensor that's stuck under load is doubted until it moves" {
