@@ -40,3 +40,14 @@ test "a pack is idle when it's neither under load nor on a charger" {
   expect lead_acid().is_idle(each(-4500, 0, 4500))
   expect not lead_acid().is_idle(each(-4501, 4501))
 }
+
+test "a current sensor that can't tell a parked rickshaw from a load is refused" {
+  small = Pack { ..lead_acid(), min_capacity_mah: 36_000, max_capacity_mah: 40_000 }
+  expect Pack { ..small, current_tolerance_milliamps: 1800 }.problem() is none
+  expect Pack { ..small, current_tolerance_milliamps: 2000 }.problem() == :tolerances
+}
+
+test "limits that leave no room for the current sensor's zero are refused" {
+  expect Pack { ..lead_acid(), max_charge_milliamps: 199 }.problem() == :current_limits
+  expect Pack { ..lead_acid(), max_discharge_milliamps: 199 }.problem() == :current_limits
+}
