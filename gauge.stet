@@ -48,6 +48,14 @@ pub type Gauge {
 export fn Gauge.new(pack: Pack) -> Gauge fails BadPack {
   claim fails == (pack.problem() is not none)
 
+  // The gauge can only find a pack at rest, so it has to know one however far off the sensor's zero
+  // is.
+  claim every zero: Int {
+    if succeeds and -pack.current_tolerance_milliamps <= zero <= pack.current_tolerance_milliamps {
+      pack.is_idle(zero) and -pack.max_charge_milliamps <= zero <= pack.max_discharge_milliamps
+    }
+  }
+
   if pack.problem() is some(problem) { fail problem }
 
   Gauge {
