@@ -26,7 +26,9 @@ pub data Pack {
   max_charge_milliamps: Int,
   // The usual time between readings. 10 ms to 10 s.
   reading_interval_ms: Int,
-  // How far the current sensor's zero may be off. Up to 10 A.
+  // How far the current sensor's zero may be off. Up to 10 A, and no more than either limit above.
+  // With what the parked rickshaw draws, it has to be within a twentieth of the least capacity an
+  // hour, or the gauge never sees the pack at rest.
   current_tolerance_milliamps: Int,
   // How far a rested reading may be from the curve, for sensor error and hysteresis. Up to 10 V.
   voltage_tolerance_millivolts: Int,
@@ -72,6 +74,11 @@ pub fn Pack.problem(self) -> BadPack? {
   if not 1 <= @voltage_noise_millivolts <= @voltage_tolerance_millivolts { return :tolerances }
   if not 1 <= @usual_wh_per_km <= 1000 { return :usual_driving }
   if not 1 <= @usual_km_per_hour <= max_km_per_hour { return :usual_driving }
+
+  // A parked rickshaw's reading mustn't look like a load, or be wild.
+  zero = @current_tolerance_milliamps
+  if @is_load(zero) { return :tolerances }
+  if zero > min(@max_discharge_milliamps, @max_charge_milliamps) { return :current_limits }
   none
 }
 
