@@ -297,3 +297,13 @@ test "one spike in a new gauge's first reading doesn't cost it the night" {
   _ = gauge.update(reading(0, 47_000))
   expect gauge.hold(reading(0, 49_000), 1800).percents() == (57, 60, 63)
 }
+
+test "a voltage that's read once for every ten currents still finds the pack" {
+  var gauge = Gauge.new(Pack { ..lead_acid(), reading_interval_ms: 100 })
+  for count in 0..18_000 {
+    millivolts: Int? = if count % 10 == 0 { 49_000 } else { none }
+    _ = gauge.update(Reading { ..reading(0, 0), elapsed_ms: 100, millivolts })
+  }
+
+  expect gauge.estimate().percents() == (57, 60, 63)
+}
