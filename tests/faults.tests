@@ -1,5 +1,6 @@
 // Whatever a sensor does, the gauge mustn't be fooled for long, or doubt for longer than it has to.
 
+import ../charge { percent }
 import ../gauge { Gauge }
 import ../pack { Pack }
 import ../samples { lead_acid, reading }
@@ -80,4 +81,26 @@ test "one bad reading is forgotten within five minutes, whatever it is and whene
 
   for _ in 0..300_000 / interval { _ = gauge.update(steady) }
   expect gauge.estimate().sensors.voltage == :good
+}
+
+type Seconds = Int where 1 <= it <= 10
+
+// Sensors that are healthy, but don't answer every time.
+data Gaps { seconds_between_voltages: Seconds, drops_one_in_25: Bool }
+
+fn Gaps.parked_reading(self, interval: IntervalMs, count: Int) -> Reading {
+  elapsed_ms = u32(interval)
+  if @drops_one_in_25 and count % 25 == 24 { return Reading { elapsed_ms } }
+
+  has_voltage = count % max(@seconds_between_voltages * 1000 / interval, 1) == 0
+  Reading { ..reading(300, 0), elapsed_ms, millivolts: if has_voltage { 48_980 } else { none } }
+}
+
+test "a parked pack is found within two minutes, though its sensors skip readings" (
+  gaps: Gaps,
+  interval: IntervalMs,
+) {
+  var gauge = gauge_for(interval)
+  for count in 0..120_000 / interval { _ = gauge.update(gaps.parked_reading(interval, count)) }
+  expect 59 * percent <= gauge.estimate().charge <= 61 * percent
 }
