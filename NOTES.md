@@ -29,6 +29,8 @@
 - A new gauge shows 0% and refuses every fare until it has had four idle readings over at least three
   seconds, or five minutes' rest if it started on the move. Its range stays wide for some minutes, as the
   pack may just have been worked or charged.
+- Those readings needn't be in a row. A load or a wild reading starts them again, and so do gaps in which
+  the charge may have moved by 0.5%.
 - Until the rickshaw then drives off or has rested for five minutes, the needle jumps with the voltage.
   It starts over in this way after half an hour without a believable current.
 - It never jumps within five minutes of a load, or of moving with a good speed (at 5 km/h or more, if the

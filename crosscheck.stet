@@ -76,7 +76,9 @@ pub fn CrossCheck.add(
   // The way back from a spike isn't held against it a second time.
   @was_mismatch = not is_match or not (follows or @was_mismatch)
   if @was_mismatch {
-    @doubt_ms = u32(min(Int(@doubt_ms) + max(Int(ms), 1) * doubt_per_mismatch, max_doubt_ms))
+    // It stands for the time since the last voltage, which may be several readings.
+    earned_ms = Int(previous.age_ms).clamp(1, 2 * anchor_ms) * doubt_per_mismatch
+    @doubt_ms = u32(min(Int(@doubt_ms) + earned_ms, max_doubt_ms))
   }
 
   if @anchor is some(anchor) {

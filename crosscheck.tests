@@ -61,3 +61,10 @@ test "nothing is compared across an unknown current" {
   check.add(lead_acid(), 1000, none, 49_000, 250)
   expect check.hold(0, 48_000, 60) == 0
 }
+
+test "a spike costs ten seconds too if the voltage is only read in every tenth reading" {
+  var check = rested()
+  for _ in 0..9 { check.add(lead_acid(), 100, 0, none, 250) }
+  check.add(lead_acid(), 100, 0, 48_000, 250)
+  expect check.is_in_doubt() and check.hold(0, 49_000, 60) == 9
+}

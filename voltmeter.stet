@@ -3,9 +3,9 @@
 
 must not panic
 
-import ./charge { Level, Range }
+import ./charge { Level, Range, percent, share_rounded_up, within_pack }
 import ./model { Bounds, Strain }
-import ./pack { ValidPack }
+import ./pack { ValidPack, current_error }
 import ./sensors { Believed }
 
 pub type Fix = within(Range, Level) | above_curve
@@ -14,9 +14,19 @@ pub type Fix = within(Range, Level) | above_curve
 const min_readings = 4
 const min_ms = 3000
 
+// Readings may be missing from it, until the charge could have moved this far in the gaps.
+const max_drift = percent / 2
+
 pub type Voltmeter { strain: Strain, sums: Sums = Sums {} }
 
-data Sums { readings: u32 = 0, ms: u32 = 0, least: F64 = 0.0, most: F64 = 0.0, likely: F64 = 0.0 }
+data Sums {
+  readings: u32 = 0,
+  ms: u32 = 0,
+  least: F64 = 0.0,
+  most: F64 = 0.0,
+  likely: F64 = 0.0,
+  drift: Level = 0,
+}
 
 pub fn Voltmeter.new(pack: ValidPack) -> Voltmeter { Voltmeter { strain: Strain.worst(pack) } }
 
@@ -31,7 +41,12 @@ pub fn Voltmeter.add(edit self, pack: ValidPack, reading: Believed) -> Fix? {
 
   @strain.follow(pack, reading.milliamps, reading.elapsed_ms)
 
-  // Any reading that can't be used starts the average again.
+  if is_gap(pack, reading) {
+    @sums.skip(pack, reading)
+    return none
+  }
+
+  // Any other reading that can't be used starts the average again.
   var sums = replace(edit @sums, Sums {})
   milliamps = try reading.milliamps
   millivolts = try reading.millivolts
@@ -49,6 +64,29 @@ pub fn Voltmeter.add(edit self, pack: ValidPack, reading: Believed) -> Fix? {
   none
 }
 
+// Whether a sensor didn't answer, and nothing else is amiss.
+fn is_gap(pack: ValidPack, reading: Believed) -> Bool {
+  (current, voltage) = (reading.sensors.current, reading.sensors.voltage)
+
+  (current is :missing or voltage is :missing)
+    and current is not :wild
+    and voltage is not :wild
+    and pack.is_idle(reading.milliamps else 0)
+}
+
+fn Sums.skip(edit self, pack: ValidPack, reading: Believed) {
+  proved require pack.is_idle(reading.milliamps else 0)
+
+  if @readings == 0 { return }
+
+  most = reading.milliamps.map(idle => idle.abs() + current_error(pack, idle))
+    else max(pack.max_discharge_milliamps, pack.max_charge_milliamps)
+
+  @drift = within_pack(@drift + share_rounded_up(most, reading.elapsed_ms, pack.min_capacity_mah))
+  @ms = @ms.saturating_add(reading.elapsed_ms)
+  if @drift > max_drift { self = Sums {} }
+}
+
 fn Sums.fix(self, pack: ValidPack) -> Fix {
   // If the readings' bounds hold the curve's voltage on average, the fix holds the true charge.
   spec average = Bounds { least: @least / F64(@readings), most: @most / F64(@readings) }
@@ -60,5 +98,6 @@ fn Sums.fix(self, pack: ValidPack) -> Fix {
   count = F64(@readings)
   mean = Bounds { least: @least / count, most: @most / count }
   range = model.levels_at(pack, mean) else return :above_curve
-  :within(range, model.level_at(pack, (@likely / count).round().to_int_clamped()))
+  widened = Range { low: within_pack(range.low - @drift), high: within_pack(range.high + @drift) }
+  :within(widened, model.level_at(pack, (@likely / count).round().to_int_clamped()))
 }

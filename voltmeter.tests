@@ -1,4 +1,4 @@
-import ./charge { percent }
+import ./pack { Pack }
 import ./samples { lead_acid, reading }
 import ./sensors { Reading, Screen }
 
@@ -28,13 +28,36 @@ test "a fix is the average of four idle readings" {
   expect percents(voltmeter.read(reading(0, 48_400))) == (47, 50, 53)
 }
 
-test "a load, a charger or a missing reading starts the average again" {
+test "a load, a charger, a wild reading or a long gap starts the average again" {
   var voltmeter = rested()
-  interruption = each(reading(30_000, 47_000), reading(-9000, 49_000), Reading { elapsed_ms: 1000 })
+  interruption = each(
+    reading(30_000, 47_000),
+    Reading { elapsed_ms: 1000, milliamps: 30_000 },
+    reading(-9000, 49_000),
+    reading(0, 0),
+    Reading { elapsed_ms: 20_000 },
+  )
   for _ in 0..10 {
     for _ in 0..3 { expect voltmeter.read(reading(0, 48_500)) is none }
     expect voltmeter.read(interruption) is none
   }
+}
+
+test "a short gap widens the fix by what may have flowed in it" {
+  // With no slow sag, the gap leaves nothing else to allow for.
+  pack = Pack { ..lead_acid(), slow_micro_ohms: 0 }
+  var screen = Screen.new(pack), whole = rested(), broken = rested()
+  idle = screen.check(pack, reading(0, 48_500))
+  for _ in 0..3 {
+    expect whole.add(pack, idle) is none and broken.add(pack, idle) is none
+  }
+
+  expect broken.add(pack, screen.check(pack, Reading { elapsed_ms: 9000 })) is none
+
+  // Nine seconds at 90 A is a quarter of a percent.
+  some(:within(range, likely)) = whole.add(pack, idle) else panic("four readings make a fix")
+  widened = Range { low: range.low - percent / 4, high: range.high + percent / 4 }
+  expect broken.add(pack, idle) == :within(widened, likely)
 }
 
 test "a fix is vague at first and after a gap, since the pack may have just been worked" {
