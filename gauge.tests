@@ -307,3 +307,19 @@ test "a voltage that's read once for every ten currents still finds the pack" {
 
   expect gauge.estimate().percents() == (57, 60, 63)
 }
+
+test "a sunken needle comes back at rest, though the speed flickers or a reading is dropped" {
+  var gauge = parked(lead_acid(), 49_000)
+  expect gauge.hold(Reading { elapsed_ms: 1000 }, 1200).percents().1 == 55
+
+  has_flicker = each(true, false)
+  for second in 1..=3600 {
+    _ = gauge.update(Reading {
+      ..reading(0, 49_000),
+      milliamps: if has_flicker or second % 200 != 0 { 0 } else { none },
+      meters_per_hour: if has_flicker { 100 + second % 7 * 100 } else { 0 },
+    })
+  }
+
+  expect gauge.estimate().percents().1 == 59
+}
