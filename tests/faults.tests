@@ -104,3 +104,33 @@ test "a parked pack is found within two minutes, though its sensors skip reading
   for count in 0..120_000 / interval { _ = gauge.update(gaps.parked_reading(interval, count)) }
   expect 59 * percent <= gauge.estimate().charge <= 61 * percent
 }
+
+type Flicker = Int where 0 <= it < 5000
+type Period = Int where 1 <= it <= 300
+type ParkedSpeed = absent | stuck_at(Speed) | flickers(Flicker, Period)
+
+fn ParkedSpeed.at(self, count: Int) -> Int? {
+  match self {
+    :absent => none
+    :stuck_at(speed) => speed
+    :flickers(speed, period) => if count % period == 0 { speed } else { 0 }
+  }
+}
+
+test "a parked pack's needle recovers from a silence, whatever else its sensors do" (
+  speed: ParkedSpeed,
+  gaps: Gaps,
+) {
+  var gauge = gauge_for(1000)
+  for _ in 0..1200 { _ = gauge.update(reading(300, 48_980)) }
+  expect gauge.update(Reading { elapsed_ms: 1_500_000 }).charge < 54 * percent
+
+  for count in 0..3600 {
+    _ = gauge.update(Reading {
+      ..gaps.parked_reading(1000, count),
+      meters_per_hour: speed.at(count),
+    })
+  }
+
+  expect 57 * percent <= gauge.estimate().charge <= 61 * percent
+}
