@@ -33,10 +33,12 @@
   the charge may have moved by 0.5%.
 - Until the rickshaw then drives off or has rested for five minutes, the needle jumps with the voltage.
   It starts over in this way after half an hour without a believable current.
-- It never jumps within five minutes of a load, or of moving with a good speed (at 5 km/h or more, if the
-  gauge is `lost`). Time without a believable current adds to that wait, up to five minutes. One gap of
+- It never jumps within five minutes of a load, or of moving with a good speed of 5 km/h or more.
+  Time without a believable current adds to that wait, up to five minutes. One gap of
   five minutes or more ends the wait.
-- After that, the needle is only corrected at a standstill, or whenever the pack is idle if there's no speed.
+- After that, the needle is only corrected while the pack is idle and the speed is under 5 km/h, or missing,
+  or has shown half an hour of rolling with no load. It's only corrected upward after five minutes of
+  that, and each second without a believable current takes back ten.
 - A reading that's more than two intervals late has no current, so the pack's limits are supposed.
 - When voltage and current don't move together, both are wild for ten times as long as that lasted, up to
   five minutes. After a serious mismatch, that goes on for as long as one of them stays exactly unchanged.

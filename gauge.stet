@@ -181,7 +181,7 @@ export fn Gauge.update(edit self, reading: Reading) -> Estimate {
     spec counted = @tracker.needle
     prove (before.charge - counted - 1) * 9 * @pack.min_capacity_mah
       <= max(drawn, 0) * elapsed * 2500
-    if believed.meters_per_hour is some(speed) and speed > 0 {
+    if believed.meters_per_hour is some(speed) and speed >= walking_meters_per_hour {
       @tracker.end_rest()
     } else if @pack.is_idle(milliamps) {
       @tracker.correct_needle(ms)
@@ -193,18 +193,16 @@ export fn Gauge.update(edit self, reading: Reading) -> Estimate {
     @tracker.count_blind(@pack, ms)
   }
 
-  if @is_driven(reading) { @tracker.hold_steady() }
+  // Even a doubted load counts. A doubted speed doesn't, or a stuck one would keep the gauge lost.
+  good_speed = if @sensors.speed is :good { reading.meters_per_hour else 0 } else { 0 }
+  if @pack.is_load(reading.milliamps else 0) or good_speed >= walking_meters_per_hour {
+    @tracker.hold_steady()
+  }
+
+  if good_speed > 0 { @tracker.finish_settling() }
   if @voltmeter.add(@pack, believed) is some(fix) { @tracker.apply(fix) }
   @consumption.add(@pack, believed, @tracker.needle)
   @estimate()
-}
-
-// Even a doubted load counts. A doubted speed doesn't, or a stuck one would keep the gauge lost.
-fn Gauge.is_driven(self, reading: Reading) -> Bool {
-  slowest = if @tracker.phase is :lost { walking_meters_per_hour } else { 1 }
-
-  @pack.is_load(reading.milliamps else 0)
-    or (@sensors.speed is :good and (reading.meters_per_hour else 0) >= slowest)
 }
 
 // Says whether to take a fare. `home_meters` is from the drop-off to where the driver can charge.

@@ -25,6 +25,9 @@ const stuck_ms = 30_000
 // A rickshaw that seems to roll for this long without its motor is more likely parked.
 const max_coasting_ms = 300_000
 
+// After this long it's surely parked, since no descent lasts so long.
+const parked_ms = 1_800_000
+
 // Doubt lasts for this long after the speed has left the value that caused it.
 const full_doubt_ms = 60_000
 
@@ -85,6 +88,7 @@ pub fn Speedometer.add(
   previous = replace(edit @last, speed) else speed
   @last_age_ms = 0
   if not @is_in_doubt() { return speed }
+  if @coasting_ms >= parked_ms { return none }
   if speed != previous or @suspect != speed { return min(min(speed, previous), usual) }
 
   // A stuck speed says nothing about how fast the rickshaw goes, only that it may be moving.

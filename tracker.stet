@@ -21,6 +21,10 @@ pub type Agreement = agrees | voltage_says_less | voltage_says_more
 // The needle isn't corrected upward until there has been no load or movement for this long.
 pub const rest_ms = 300_000
 
+// Half a minute without a current could hide a hill, and undoes a whole rest. One dropped reading
+// doesn't.
+const rest_lost_per_blind_ms = 10
+
 // After this long without a current, the needle isn't worth keeping steady.
 const lost_ms = 1_800_000
 
@@ -81,7 +85,11 @@ pub fn Tracker.count(edit self, pack: ValidPack, milliamps: Milliamps, ms: u32, 
   is_load = pack.is_load(milliamps)
   @ms_at_rest = if is_load { 0 } else { @ms_at_rest.saturating_add(ms) }
   @steady_ms = @steady_ms.saturating_sub(ms)
-  if @phase is :settling and (is_load or @ms_at_rest >= rest_ms) { @phase = :tracking }
+  if is_load or @ms_at_rest >= rest_ms { @finish_settling() }
+}
+
+pub fn Tracker.finish_settling(edit self) {
+  if @phase is :settling { @phase = :tracking }
 }
 
 // A stop after a long coast is still a stop in traffic, and not a rest.
@@ -94,7 +102,7 @@ pub fn Tracker.hold_steady(edit self) { (@ms_at_rest, @steady_ms) = (0, rest_ms)
 pub fn Tracker.count_blind(edit self, pack: ValidPack, ms: u32) {
   @range = @range.after(pack, -pack.max_charge_milliamps, pack.max_discharge_milliamps, ms)
   @needle = max(@needle - Int(ms) * sinking_per_ms, @range.low)
-  @ms_at_rest = 0
+  @ms_at_rest = u32(max(min(Int(@ms_at_rest), rest_ms) - Int(ms) * rest_lost_per_blind_ms, 0))
   @blind_ms_since_fix = @blind_ms_since_fix.saturating_add(ms)
   if @blind_ms_since_fix >= lost_ms { @phase = :lost }
 
