@@ -85,8 +85,9 @@ readings, and on each step of the filter.
 - **No plunge.** Under load, the needle falls by no more than the measured current took from the smallest
   pack described, whatever the voltage does. With no believable current, it falls by at most 0.25% a
   minute. While `tracking`, and for five minutes after a load, corrections add at most 1% a minute.
-- **No bounce.** For five minutes after any reading that shows a load, the needle doesn't rise unless the
-  reading shows current flowing in. That holds in every phase, but not for a load that the gauge never saw.
+- **No bounce.** For five minutes after any reading that shows a load, the needle rises by no more than the
+  measured current put into the smallest pack. That holds in every phase, but not for a load that the gauge
+  never saw.
 - **It admits knowing less.** A sensor that's left out, or a current that's over two intervals late, is
   reported as missing. A current, voltage, temperature or speed that's out of range is reported as wild,
   and the filter isn't given it. While the current is missing or wild, both ends move outward until they
@@ -94,7 +95,7 @@ readings, and on each step of the filter.
   Spotting a wild reading that's within range is only tested.
 - **The step that counts current keeps the true charge in the range,** for any pack that fits the
   description and any current within the sensor's tolerance plus 2%, or within the pack's limits if it
-  wasn't believed.
+  wasn't believed. Every reading is counted so, and only an idle pack's good voltage moves the range further.
 - **The step that applies a fix from the voltage keeps it there,** if the bounds that it's given hold the
   pack's rested voltage. Working those out from sag, cold and sensor error, and averaging them over a few
   readings, is only tested.

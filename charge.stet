@@ -26,6 +26,8 @@ pub fn Range.after(self, pack: ValidPack, least: Milliamps, most: Milliamps, ms:
     result.high >= @high
   }
 
+  claim (result.low - @low) * 9 * pack.min_capacity_mah <= max(-most, 0) * Int(ms) * 2500
+
   claim if least < most and ms > 0 {
     result.width() > @width() or result.low == 0 or result.high == full
   }

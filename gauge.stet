@@ -114,12 +114,11 @@ export fn Gauge.update(edit self, reading: Reading) -> Estimate {
       <= max(drawn, 0) * elapsed * full
   }
 
-  // **No bounce.** Within five minutes of a load, the needle rises only if current flows in.
-  // `never_bounces` puts these together.
-  claim if (before.phase is :tracking or @tracker.steady_ms > 0)
-      and drawn >= 0
-      and @tracker.ms_at_rest < 300_000 {
-    result.charge <= before.charge
+  // **No bounce.** Within five minutes of a load, the needle rises by no more than the share of the
+  // smallest pack that flowed in. `never_bounces` puts these together.
+  claim if (before.phase is :tracking or @tracker.steady_ms > 0) and @tracker.ms_at_rest < 300_000 {
+    (result.charge - before.charge) * @pack.min_capacity_mah * 3_600_000
+      <= max(-drawn, 0) * elapsed * full
   }
 
   claim @tracker.ms_at_rest <= old @tracker.ms_at_rest + elapsed
@@ -152,6 +151,18 @@ export fn Gauge.update(edit self, reading: Reading) -> Estimate {
     @tracker.range == (old @tracker.range).after(@pack, least, most, reading.elapsed_ms)
   }
 
+  // A believed current is counted with its error, or three times that if another sensor has failed.
+  // Only an idle pack's good voltage can move the range further.
+  spec is_checked = result.sensors.voltage is :good and result.sensors.temperature is :good
+  spec error = ((old @pack).current_tolerance_milliamps + drawn.abs() / 50)
+    * if is_checked { 1 } else { 3 }
+
+  claim if is_counted
+      and (drawn.abs() > @pack.min_capacity_mah / 20 or result.sensors.voltage is not :good) {
+    @tracker.range
+      == (old @tracker.range).after(@pack, drawn - error, drawn + error, reading.elapsed_ms)
+  }
+
   // Advice goes by the last good temperature.
   claim @screen.last_decicelsius
     == if result.sensors.temperature is :good {
@@ -176,11 +187,12 @@ export fn Gauge.update(edit self, reading: Reading) -> Estimate {
   ms = reading.elapsed_ms
 
   if believed.milliamps is some(milliamps) {
-    is_checked = believed.millivolts is not none and believed.decicelsius is not none
-    @tracker.count(@pack, milliamps, ms, is_checked)
+    has_others = believed.millivolts is not none and believed.decicelsius is not none
+    @tracker.count(@pack, milliamps, ms, has_others)
     spec counted = @tracker.needle
     prove (before.charge - counted - 1) * 9 * @pack.min_capacity_mah
       <= max(drawn, 0) * elapsed * 2500
+    prove (counted - before.charge) * 9 * @pack.min_capacity_mah <= max(-drawn, 0) * elapsed * 2500
     if believed.meters_per_hour is some(speed) and speed >= walking_meters_per_hour {
       @tracker.end_rest()
     } else if @pack.is_idle(milliamps) {
@@ -189,6 +201,10 @@ export fn Gauge.update(edit self, reading: Reading) -> Estimate {
 
     prove (before.charge - @tracker.needle - 1 - elapsed * 167) * @pack.min_capacity_mah
       <= (before.charge - counted - 1) * @pack.min_capacity_mah
+    prove if @tracker.ms_at_rest < 300_000 {
+      (@tracker.needle - before.charge) * @pack.min_capacity_mah
+        <= (counted - before.charge) * @pack.min_capacity_mah
+    }
   } else {
     @tracker.count_blind(@pack, ms)
   }

@@ -1,30 +1,33 @@
 // Rules that span several readings. Each function gives a real gauge any readings, and is proved to
-// return true. Nothing calls them, and the firmware can't.
+// return proof_only(true). Nothing calls them, and the firmware can't.
 
 part of gauge
 
-// **No bounce.** For five minutes after any reading that shows a load, the needle rises only if
-// current flows in. The gauge may be new, lost or anything else.
-pub fn never_bounces(edit gauge: Gauge, load: Reading, later: [Reading]) -> Bool {
+// **No bounce.** For five minutes after any reading that shows a load, the needle rises by no more
+// than the current shows flowing in. The gauge may be new, lost or anything else.
+pub fn never_bounces(edit gauge: Gauge, load: Reading, later: [Reading]) -> ProofOnly<Bool> {
   claim result
 
-  if (load.milliamps else 0) <= gauge.pack.min_capacity_mah / 20 { return true }
+  if (load.milliamps else 0) <= gauge.pack.min_capacity_mah / 20 { return proof_only(true) }
   _ = gauge.update(load)
 
   var ms_left = 300_000
+  spec var is_steady = true
   for reading in later {
+    invariant is_steady
     invariant 0 < ms_left <= gauge.tracker.steady_ms
     invariant gauge.tracker.ms_at_rest + ms_left <= 300_000
 
     ms_left -= Int(reading.elapsed_ms)
-    if ms_left <= 0 { return true }
+    if ms_left <= 0 { break }
 
     before = gauge.estimate().charge
-    has_risen = gauge.update(reading).charge > before
-    if has_risen and (reading.milliamps else 0) >= 0 { return false }
+    rise = gauge.update(reading).charge - before
+    spec inflow = max(-(reading.milliamps else 0), 0) * Int(reading.elapsed_ms)
+    spec is_steady = is_steady and rise * gauge.pack.min_capacity_mah * 3_600_000 <= inflow * full
   }
 
-  true
+  proof_only(is_steady)
 }
 
 // **Only driving makes the road look easier.** Whatever the speed reads, the planned Wh/km doesn't
