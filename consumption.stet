@@ -84,7 +84,6 @@ pub fn Consumption.add(edit self, pack: ValidPack, reading: Believed, level: Lev
 
     prove microns <= furthest
     prove @overall.recent_nano_wh * microns <= @overall.recent_nano_wh * furthest
-    prove @overall.longer_nano_wh * microns <= @overall.longer_nano_wh * furthest
     prove nano_wh >= milliamps * Int(reading.elapsed_ms) * pack.rest_millivolts[1] / 3600
     @overall.learn(nano_wh, coasted_microns + microns)
     if is_measured {

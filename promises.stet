@@ -14,6 +14,7 @@ pub fn never_bounces(edit gauge: Gauge, load: Reading, later: [Reading]) -> Proo
   var ms_left = 300_000
   spec var is_steady = true
   for reading in later {
+    // Every reading so far has kept the rule, and the five minutes are still running.
     invariant is_steady
     invariant 0 < ms_left <= gauge.tracker.steady_ms
     invariant gauge.tracker.ms_at_rest + ms_left <= 300_000
@@ -126,11 +127,6 @@ proof fn gap_closes(before: Int, after: Int, rate: Int, gone: Int, step: Int) {
   require after >= rate * span or (after - rate * step) * span >= before * (span - step)
 
   claim after * (gone + step + span) >= rate * span * (gone + step)
-
-  if after < rate * span {
-    spec gap = rate * span - before
-    prove gap > 0
-  }
 }
 
 fn is_good_load(pack: ValidPack, reading: Reading, report: Sensors) -> Bool {

@@ -83,12 +83,9 @@ pub fn Tracker.count(edit self, pack: ValidPack, milliamps: Milliamps, ms: u32, 
   }
 
   prove -used * 9 * pack.min_capacity_mah <= max(-milliamps, 0) * Int(ms) * 2500
-  prove (@range.low - old @range.low) * 9 * pack.min_capacity_mah
-    <= max(-milliamps, 0) * Int(ms) * 2500
 
   @needle = (@needle - used).clamp(@range.low, @range.high)
 
-  prove @needle - old @needle <= max(-used, @range.low - old @range.low)
   is_load = pack.is_load(milliamps)
   @ms_at_rest = if is_load { 0 } else { @ms_at_rest.saturating_add(ms) }
   @steady_ms = @steady_ms.saturating_sub(ms)
