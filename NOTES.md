@@ -13,6 +13,28 @@
   so a needle that's set from it bounces. Rule 4 wins over rule 6 here: the gauge stays `lost`, and
   refuses fares, until the rickshaw has stood for five minutes. One whose very first reading is at that
   stop can't be told from a parked one, so it's `settling`, and its needle climbs as the voltage recovers.
+- **Can the firmware tell when a reading is stale?** The gauge supposes so. If the current and the voltage
+  freeze and there's no live speed, it sees a parked rickshaw and goes on saying `go`. With all three frozen,
+  62 of 120 simulated days left a driver short. It could doubt any reading that stays exactly the same for
+  long, but a parked rickshaw with coarse sensors would then be refused every morning.
+- **How far should a voltage that says more than the count be believed?** It's ignored while it lies above
+  the range, and used once the range has widened to meet it. That can go wrong both ways. One that's 1.5 V
+  high all day ends up believed, and left a driver short on 6 days in 120. A true one is ignored for days if
+  a low fault came first: a pack at 60% whose first four readings were low showed 4% a day later. Never
+  using a disputed voltage again would stop the first and make the second permanent. The firmware could
+  instead report a finished charge, or show a warning on `voltage_says_more`.
+- **Should a small current count toward the Wh/km?** At a standstill it doesn't, so that waiting for a fare
+  costs nothing. But in a long jam with 4 A of lights and fans, the plan was 63 Wh/km where the truth was
+  133, and offered 30 km where the low end held 21. Counting stops of under five minutes would mend that, and
+  shorten every range a little. With a 300 Ah pack even a 13 A cruise is a small current, so the speed is
+  called wild and the plan stayed at 46 where the truth was 65. The description could say what a load is.
+- **Should a passing glitch in the voltage be forgiven?** If it lasts for over six seconds while the current
+  reads exactly the same, it looks like a stuck current. The gauge then doubts both until the current changes,
+  so it can be `lost` by morning. Forgiving it when the voltage comes back would let a stuck current pass
+  after each hill.
+- **Is the planned Wh/km safe enough?** It lags hard going, goes back to the usual figure in a new gauge, and
+  is fooled by a speedometer that always reads high. The 30% margin and the reserve covered the first two on
+  the simulated days, and a doubled speed too. A larger margin would cost fares.
 
 ## Rules that must always hold
 1. I'm never told to go when the low end of the estimate wouldn't cover the trip and the ride home.
@@ -21,7 +43,7 @@
 4. The gauge doesn't bounce back at the next stop.
 5. When readings go missing or turn wild, the gauge says so and admits that it knows less.
 6. I'm not sent to charge when there's plainly enough.
-7. Nothing that the firmware passes in crashes the gauge.
+7. No description, reading or distance that the firmware passes in crashes the gauge.
 
 ## Other rules that a user would notice
 - A load is a current that would empty the smallest pack in under 20 hours. The voltage is only used

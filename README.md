@@ -48,6 +48,9 @@ Show the driver `charge` (the needle) with the band from `low` to `high`. If `ph
 means nothing yet. A gauge that starts on the move stays `lost` until it has stood for five minutes.
 `sensors` and `agreement` say when readings are missing, wild or at odds with the count.
 
+Never pass an old value again in place of one that didn't arrive. A whole reading that repeats itself,
+speed and all, can look just like a parked rickshaw.
+
 ## The simulated days
 hosts/c/ drives made-up lead-acid, LFP and NMC packs, whose true charge is known, through twelve-hour
 days with hills, traffic and charging stops. The script builds the caller and checks 1,875 days, with
@@ -65,13 +68,13 @@ The filter keeps bounds, and not a mean and a variance, so an error in the volta
 into false confidence. Counting the current moves the range and slowly widens it (charge.stet). While
 the pack is idle, its voltage narrows the range again, allowing for sag and cold (model.stet,
 tracker.stet). Readings that are impossible (sensors.stet) or can't be true together (crosscheck.stet,
-freeze.stet) are treated as missing, and a cautious speed stands in for one that jumps or sticks (speedometer.stet).
-Advice plans on the low end, less a 5% reserve and more in the cold, at the recent consumption plus 30%
-(consumption.stet, advice.stet).
+freeze.stet) are treated as missing, and a guessed speed stands in for one that jumps or sticks
+(speedometer.stet). Advice plans on the low end, less a 5% reserve and more in the cold, at the recent
+consumption plus 30% (consumption.stet, advice.stet).
 
 ## What's proved
 The claims are on `Gauge.update` and `Gauge.advise`, in promises.stet for those that span several
-readings, and on each step of the filter.
+readings, and on each step of the filter. A load is a current that would empty the pack in under 20 hours.
 - **`go` is never short.** It means that the low end, less 5% and a further 0.6% for each degree below
   20 C, holds 30% more energy than the fare and the ride home take at the planned Wh/km. Without a good
   temperature, that's for 0 C or the last good one if it was colder. A fare that fits with a milliamp-hour
@@ -95,30 +98,39 @@ readings, and on each step of the filter.
   Spotting a wild reading that's within range is only tested.
 - **The step that counts current keeps the true charge in the range,** for any pack that fits the
   description and any current within the sensor's tolerance plus 2%, or within the pack's limits if it
-  wasn't believed. Every reading is counted so, and only an idle pack's good voltage moves the range further.
+  wasn't believed. Under load, on a charger or with no good voltage, that's all that moves the range.
 - **The step that applies a fix from the voltage keeps it there,** if the bounds that it's given hold the
   pack's rested voltage. Working those out from sag, cold and sensor error, and averaging them over a few
   readings, is only tested.
+- A description is refused if its current sensor's zero could make a resting pack look loaded or wild.
 - The needle is always between the two ends, and no description, reading or distance causes a panic.
 
 ## What's only tested
 That the whole filter keeps the true charge in the range, on generated drives, on packs at the limits of
 their description and on the simulated days. That it's accurate, that it refuses few fares needlessly, and
-that no simulated driver is left short. None of it has met a real battery.
+that no simulated driver is left short. That sensors within their described error and noise are believed,
+that a frozen current is found out, and that the gauge recovers from a spike, a silence or skipped
+readings. None of it has met a real battery.
 
 ## Known limits
-None of the simulated days leaves a driver short, but they do show most of these.
+None of the days that the script simulates leaves a driver short, but they do show most of these.
 - A sensor that sticks or shifts to a believable value can be believed for a while. The simulated days
   fail if the low end is more than 8% above the truth with a voltage that's stuck or 1.5 V high, 6% with a
   stuck current, 4% with one that's 3 A low, or at all with any other fault. With both frozen it's 8%, or
-  20% if they froze on a charger, since a freeze only shows once the rickshaw is driven. Those faults last
-  an hour, and a longer or different one could do worse. The high end can also be left below the truth, by as much
-  as 35% with a voltage that's 1.5 V low.
-- Those figures are for a voltage with 60 mV of noise. The more that's described, the harder it is to spot
-  a stuck or wild sensor.
+  20% if they froze on a charger. The high end can also be left below the truth, by as much as 35% with a
+  voltage that's 1.5 V low.
+- Those figures are for faults that last an hour, and a voltage with 60 mV of noise. The more noise that's
+  described, the harder it is to spot a fault. **A voltage that stays 1.5 V high all day can leave a driver
+  short,** as it did on 6 days in 120.
+- A freeze only shows once the rickshaw is driven, and only with a working speedometer. **Without one, a
+  frozen current and voltage can leave a driver short.** If they froze on a charger, the range goes on
+  rising for as long as the rickshaw stands.
 - A speedometer that always reads high, as with a wrong wheel size, looks like an easy road.
+- What's drawn at a standstill isn't in the plan, unless it's a load. Nor is most of the driving of a pack
+  so large that cruising isn't a load.
 - The plan is an average, so it lags. The last 5 km can have taken up to 1.6 times the planned Wh/km, and
-  more after a restart or a spell with no current.
+  more after a restart or a spell with no believed current. `dist/check lead-acid 400` fails on one such
+  day, where spikes put the current in doubt over a hill and it came to 1.67 times. No driver was short.
 - A gauge that's switched on at a stop just after a hill shows too little at first, and climbs while it's
   `settling`.
 

@@ -29,7 +29,8 @@ pub data Estimate {
   sensors: Sensors,
 }
 
-// It holds no pointers and allocates nothing, so it can live in a static variable.
+// It holds no pointers and allocates nothing, so it can live in a static variable. Only use one
+// that `new` has made, and never one that's just zeroed.
 pub type Gauge {
   pack: ValidPack,
   screen: Screen,

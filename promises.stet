@@ -1,5 +1,5 @@
 // Rules that span several readings. Each function gives a real gauge any readings, and is proved to
-// return proof_only(true). Nothing calls them, and the firmware can't.
+// return true. Nothing calls them, and the firmware can't.
 
 part of gauge
 
