@@ -1,5 +1,6 @@
 #!/bin/sh
 # Builds the library as firmware would, and runs the C caller. It runs in the package's folder.
+# An argument says how many days to simulate for each fault.
 set -e
 
 stet build --lib c --freestanding gauge.stet -o dist/c
@@ -21,7 +22,7 @@ dist/demo | grep 'Times left short: 0'
 build check
 checks=
 for pack in lead-acid lfp nmc; do
-  dist/check $pack > dist/$pack.txt &
+  dist/check $pack "$@" > dist/$pack.txt &
   checks="$checks $!"
 done
 

@@ -133,5 +133,7 @@ int main(int count, char **arguments) {
     check_days(kind, fault, fault == HEALTHY ? 4 * days : days);
   }
 
+  // On lead-acid, this day's spikes put the current in doubt for the whole of a hill.
+  check_day(kind, SPIKES, 54, simulate_day(kind, SPIKES, 54, false));
   return failures > 0;
 }
