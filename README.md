@@ -60,6 +60,7 @@ healthy sensors, with faults in each of the four, and with a restart on the move
     dist/demo lfp 7            # One day's diary, for a pack and a seed.
     dist/demo nmc 3 silence    # The same, with an hour of faulty sensors. `dist/demo help` lists faults.
     dist/check lfp 400         # A longer check of one pack, with 400 days for each fault.
+    slow/days.sh               # The same for all three, which takes about ten minutes.
 
 With healthy sensors the needle is about 1% from the truth on average, and the band is about 7 to 11% wide.
 
@@ -129,8 +130,7 @@ None of the days that the script simulates leaves a driver short, but they do sh
 - What's drawn at a standstill isn't in the plan, unless it's a load. Nor is most of the driving of a pack
   so large that cruising isn't a load.
 - The plan is an average, so it lags. The last 5 km can have taken up to 1.6 times the planned Wh/km, and
-  more after a restart or a spell with no believed current. `dist/check lead-acid 400` fails on one such
-  day, where spikes put the current in doubt over a hill and it came to 1.67 times. No driver was short.
+  more after a restart or a spell with no believed current.
 - A gauge that's switched on at a stop just after a hill shows too little at first, and climbs while it's
   `settling`.
 

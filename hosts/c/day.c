@@ -20,6 +20,8 @@ typedef struct {
   gauge_Gauge gauge;
   gauge_Estimate estimate;
   double meters, leg_wh[LEGS], last_legs_wh, this_leg_wh;
+  bool is_leg_doubted;  // Whether the current has been in doubt on the move in this leg.
+  int first_clean_leg;  // The one after the last finished leg in which it was.
   int seconds_judged, seconds_coasting;
   bool has_restarted;
   Outcome outcome;
@@ -60,18 +62,22 @@ static gauge_Reading read_sensors(Day *day, double speed) {
 // Compares the planned Wh/km with a plain sum of what the last 5 km took.
 static void judge_plan(Day *day, double speed) {
   if (speed > 0) day->this_leg_wh += day->battery.amps * battery_rest_volts(&day->battery) / HOUR;
+  if (speed > 0 && day->estimate.sensors.current == gauge_Health_wild) day->is_leg_doubted = true;
   int leg = (int)(day->meters / LEG_METERS);
   day->meters += speed;
   if ((int)(day->meters / LEG_METERS) > leg) {
     day->last_legs_wh += day->this_leg_wh - day->leg_wh[leg % LEGS];
     day->leg_wh[leg % LEGS] = day->this_leg_wh;
     day->this_leg_wh = 0;
+    if (day->is_leg_doubted) day->first_clean_leg = leg + 1;
+    day->is_leg_doubted = false;
   }
 
   if (leg < LEGS) return;
   double wh_per_km = day->last_legs_wh * 1000 / (LEGS * LEG_METERS);
   double use = wh_per_km / gauge_Gauge_advise(&day->gauge, 0, 0).wh_per_km;
-  day->outcome.worst_use = fmax(day->outcome.worst_use, use);
+  bool is_clean = (int)(day->meters / LEG_METERS) - LEGS >= day->first_clean_leg;
+  if (is_clean) day->outcome.worst_use = fmax(day->outcome.worst_use, use);
   day->outcome.mean_use += (use - day->outcome.mean_use) / ++day->seconds_judged;
 }
 

@@ -13,7 +13,8 @@ typedef struct {
   double worst_underclaim; // The furthest that the high end was below it.
   double worst_plunge;     // The most that the needle fell beyond the truth between two stops.
   double worst_bounce;     // The most that it rose at a stop in traffic.
-  // What the last 5 km truly took for each kilometer, as a multiple of the planned Wh/km.
+  // What the last 5 km truly took for each kilometer, as a multiple of the planned Wh/km. The worst
+  // leaves out any 5 km in which the current was in doubt, since the gauge learns nothing then.
   double worst_use, mean_use;
   double mean_error, mean_width;
   double width_before_fault, widest_in_fault;
