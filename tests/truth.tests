@@ -5,6 +5,7 @@ import ../gauge { Estimate, Gauge }
 import ../pack { Pack }
 import ../samples { flat_curve, lead_acid }
 import ../sensors { Reading }
+import ./rickshaw { rest_millivolts }
 
 type Percent = Int where 0 <= it <= 100
 type Amps = Int where -19 <= it <= 89
@@ -47,12 +48,6 @@ data Setup {
 
 fn between(least: F64, most: F64, place: Percent) -> F64 {
   least + (most - least) * F64(place) / 100.0
-}
-
-fn rest_millivolts(pack: Pack, share: F64) -> F64 {
-  point = (share * 20.0).floor().to_int_clamped(0, 19)
-  (below, above) = (F64(pack.rest_millivolts[point]), F64(pack.rest_millivolts[point + 1]))
-  below + (above - below) * (share * 20.0 - F64(point))
 }
 
 // A pack and its sensors as they really are.

@@ -1,0 +1,64 @@
+// A rickshaw that's just as described, with a gauge that reads it each second at 25 C.
+
+import ../charge { full }
+import ../gauge { Estimate, Gauge }
+import ../pack { Pack }
+import ../samples { reading }
+import ../sensors { Reading }
+
+pub data Rickshaw {
+  pack: Pack,
+  gauge: Gauge,
+  // The true charge, from 0 to 1, in the smallest pack that fits the description.
+  share: F64,
+  has_speedometer: Bool = true,
+  slow_sag: F64 = 0.0,
+  seconds: Int = 0,
+}
+
+pub fn Rickshaw.new(pack: Pack, percent: Int) -> Rickshaw {
+  Rickshaw { pack, gauge: Gauge.new(pack), share: F64(percent) / 100.0 }
+}
+
+// One whose gauge has had twenty minutes to settle.
+pub fn parked(pack: Pack, percent: Int) -> Rickshaw {
+  var rickshaw = Rickshaw.new(pack, percent)
+  rickshaw.run(1200, 0, 0)
+  rickshaw
+}
+
+// The readings are true, except that the voltage flickers by 1 mV and a moving speed by 0.1 km/h.
+// `off_millivolts` is added to the voltage, as a fault.
+pub fn Rickshaw.run(
+  edit self,
+  seconds: Int,
+  milliamps: Int,
+  meters_per_hour: Int,
+  off_millivolts: Int = 0,
+) {
+  amps = F64(milliamps) / 1000.0
+  for _ in 0..seconds {
+    @share -= F64(milliamps) / 3600.0 / F64(@pack.min_capacity_mah)
+    @slow_sag += (amps * F64(@pack.slow_micro_ohms) / 1000.0 - @slow_sag)
+      / F64(@pack.recovery_seconds)
+
+    sag = amps * F64(@pack.instant_micro_ohms) / 1000.0 + @slow_sag
+    millivolts = (rest_millivolts(@pack, @share) - sag).round().to_int_clamped()
+    flicker = @seconds % 2
+    speed = meters_per_hour + if meters_per_hour > 0 { flicker * 100 } else { 0 }
+    _ = @gauge.update(Reading {
+      ..reading(milliamps, millivolts + flicker + off_millivolts),
+      meters_per_hour: if @has_speedometer { speed } else { none },
+    })
+
+    @seconds += 1
+  }
+}
+
+pub fn Rickshaw.plan(self) -> Int { @gauge.advise(0, 0).wh_per_km }
+
+pub fn rest_millivolts(pack: Pack, share: F64) -> F64 {
+  point = (share * 20.0).floor().to_int_clamped(0, 19)
+  (below, above) = (F64(pack.rest_millivolts[point]), F64(pack.rest_millivolts[point + 1]))
+  below + (above - below) * (share * 20.0 - F64(point))
+}
