@@ -1,7 +1,8 @@
 // The planned Wh/km has to follow what the road really takes, in any traffic.
 
+import ../pack { Pack }
 import ../samples { lead_acid }
-import ./rickshaw { Rickshaw, parked }
+import ./rickshaw { Rickshaw, parked, rest_millivolts }
 
 // Crawls for 8 km, with lights and fans that stay on.
 fn Rickshaw.jam(edit self, standing_milliamps: Int) {
@@ -30,4 +31,63 @@ test "what an hour's wait draws isn't" {
   rickshaw.run(3600, 4000, 0)
   rickshaw.run(60, 20_000, 20_000)
   expect rickshaw.plan() <= 53
+}
+
+type DrivingSeconds = Int where 1 <= it <= 120
+type DrivingMilliamps = Int where 4501 <= it <= 40_000
+type Speed = Int where 1000 <= it <= 30_000
+type StandingSeconds = Int where 1 <= it <= 600
+type SmallMilliamps = Int where 0 <= it <= 4500
+
+// A stop, and the driving that follows it.
+data Spell {
+  standing_seconds: StandingSeconds,
+  standing_milliamps: SmallMilliamps,
+  seconds: DrivingSeconds,
+  milliamps: DrivingMilliamps,
+  meters_per_hour: Speed,
+}
+
+type Spells = List<Spell> where it.size <= 12
+
+// The rule in plain words: the higher of two averages that fade over 5 and 25 km.
+data Road { recent: F64, longer: F64 }
+
+fn Road.add(edit self, wh: F64, km: F64) {
+  @recent += (wh - @recent * km) / 5.0
+  @longer += (wh - @longer * km) / 25.0
+}
+
+fn Rickshaw.wh(self, seconds: Int, milliamps: Int) -> F64 {
+  F64(seconds * milliamps) * rest_millivolts(@pack, @share) / 3.6e9
+}
+
+// Drives the spells, and returns how far the plan ends up from the rule's, as a share of that.
+fn plan_error(pack: Pack, has_speedometer: Bool, spells: [Spell]) -> F64 {
+  usual = F64(pack.usual_wh_per_km)
+  var rickshaw = Rickshaw { ..Rickshaw.new(pack, 90), has_speedometer }
+  var road = Road { recent: usual, longer: usual }
+  for at, spell in spells {
+    rickshaw.run(spell.standing_seconds, spell.standing_milliamps, 0)
+    if at > 0 and spell.standing_seconds < 300 {
+      road.add(rickshaw.wh(spell.standing_seconds, spell.standing_milliamps), 0.0)
+    }
+
+    speed = if has_speedometer { spell.meters_per_hour + 50 } else { pack.usual_km_per_hour * 1000 }
+    for _ in 0..spell.seconds {
+      rickshaw.run(1, spell.milliamps, spell.meters_per_hour)
+      road.add(rickshaw.wh(1, spell.milliamps), F64(speed) / 3.6e6)
+    }
+  }
+
+  // The plan is rounded up to a whole number.
+  expected = max(max(road.recent, road.longer), usual * 0.75)
+  ((F64(rickshaw.plan()) - 0.5 - expected).abs() - 0.5) / expected
+}
+
+test "the plan is what any traffic took, with its short stops and without its waits" (
+  spells: Spells,
+  has_speedometer: Bool,
+) {
+  expect plan_error(lead_acid(), has_speedometer, spells) < 0.01
 }
