@@ -23,11 +23,6 @@
   a low fault came first: a pack at 60% whose first four readings were low showed 4% a day later. Never
   using a disputed voltage again would stop the first and make the second permanent. The firmware could
   instead report a finished charge, or show a warning on `voltage_says_more`.
-- **Should a small current count toward the Wh/km?** At a standstill it doesn't, so that waiting for a fare
-  costs nothing. But in a long jam with 4 A of lights and fans, the plan was 63 Wh/km where the truth was
-  133, and offered 30 km where the low end held 21. Counting stops of under five minutes would mend that, and
-  shorten every range a little. With a 300 Ah pack even a 13 A cruise is a small current, so the speed is
-  called wild and the plan stayed at 46 where the truth was 65. The description could say what a load is.
 - **Should a passing glitch in the voltage be forgiven?** If it lasts for over six seconds while the current
   reads exactly the same, it looks like a stuck current. The gauge then doubts both until the current changes,
   so it can be `lost` by morning. Forgiving it when the voltage comes back would let a stuck current pass
@@ -82,5 +77,9 @@
   When the speed comes back, the plan goes on from what was measured, unless the guesses came to more.
 - A coast lowers the planned Wh/km only once the motor pulls again, and counts for at most 2 km. It counts
   for nothing if the speed turned wild.
+- What's drawn at a stop of under five minutes counts toward the Wh/km once the rickshaw drives on. A longer
+  stop is a wait, and none of its small current counts. Nor does any before a new gauge's first drive.
+- Driving on is a load at any speed but zero, or rolling at a good 5 km/h or more. So creeping with no load
+  is part of the stop, and in a wait its distance doesn't count either.
 - Braking earns no credit in the planned Wh/km, and a new gauge starts from the described usual figure.
 - A distance of zero always gets `go`.

@@ -71,7 +71,8 @@ the pack is idle, its voltage narrows the range again, allowing for sag and cold
 tracker.stet). Readings that are impossible (sensors.stet) or can't be true together (crosscheck.stet,
 freeze.stet) are treated as missing, and a guessed speed stands in for one that jumps or sticks
 (speedometer.stet). Advice plans on the low end, less a 5% reserve and more in the cold, at the recent
-consumption plus 30% (consumption.stet, advice.stet).
+consumption plus 30% (consumption.stet, advice.stet). That includes what's drawn at stops of under five
+minutes (stop.stet).
 
 ## What's proved
 The claims are on `Gauge.update` and `Gauge.advise`, in promises.stet for those that span several
@@ -127,8 +128,7 @@ None of the days that the script simulates leaves a driver short, but they do sh
   frozen current and voltage can leave a driver short.** If they froze on a charger, the range goes on
   rising for as long as the rickshaw stands.
 - A speedometer that always reads high, as with a wrong wheel size, looks like an easy road.
-- What's drawn at a standstill isn't in the plan, unless it's a load. Nor is most of the driving of a pack
-  so large that cruising isn't a load.
+- The plan leaves out most of the driving of a pack so large that cruising isn't a load.
 - The plan is an average, so it lags. The last 5 km can have taken up to 1.6 times the planned Wh/km, and
   more after a restart or a spell with no believed current.
 - A gauge that's switched on at a stop just after a hill shows too little at first, and climbs while it's

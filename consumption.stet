@@ -5,6 +5,8 @@ must not panic
 import ./charge { Level, full }
 import ./pack { ValidPack, curve_points }
 import ./sensors { Believed, Health }
+import ./speedometer { walking_meters_per_hour }
+import ./stop { Stop }
 
 // Two averages fade over these distances, and the higher is used. So hard going counts soon, and
 // one long descent doesn't make the road ahead look easy.
@@ -29,9 +31,13 @@ pub type Consumption {
   // the speed is good, so that a guess can't wear down what was measured.
   pub readonly overall: Averages,
   pub readonly measured: Averages,
+  overall_stop: Stop,
+  measured_stop: Stop,
   // A coast only counts once the motor pulls again, since until then it may be a speedometer that
   // has stuck in a parked rickshaw.
   pub readonly coasted_microns: CoastedMicrons = 0,
+  // A wait takes the coast back to this. What crept by in it goes with what that drew.
+  coasted_before_stop: CoastedMicrons = 0,
   // The figure when the motor last pulled with a good speed. A guessed speed can't undercut it.
   pub readonly measured_wh_per_km: WhPerKm = 1,
 }
@@ -43,7 +49,12 @@ pub fn Consumption.new(pack: ValidPack) -> Consumption {
     longer_nano_wh: nano_wh_per_mm * longer_mm,
   }
 
-  Consumption { overall: usual, measured: usual }
+  Consumption {
+    overall: usual,
+    measured: usual,
+    overall_stop: Stop.new(),
+    measured_stop: Stop.new(),
+  }
 }
 
 // Learns from a reading that was taken with the pack at `level`.
@@ -66,7 +77,7 @@ pub fn Consumption.add(edit self, pack: ValidPack, reading: Believed, level: Lev
 
   is_measured = reading.sensors.speed is :good
   if reading.sensors.speed is :wild { @coasted_microns = 0 }
-  milliamps = reading.milliamps else return
+  milliamps = reading.milliamps else 0
   meters_per_hour = reading.meters_per_hour else (pack.usual_km_per_hour * 1000)
   microns = meters_per_hour * Int(reading.elapsed_ms) * 1000 / 3600
 
@@ -74,7 +85,23 @@ pub fn Consumption.add(edit self, pack: ValidPack, reading: Believed, level: Lev
   nano_wh =
     (max(milliamps, 0) * Int(reading.elapsed_ms) * millivolts_at(pack, level)).ceil_div(3600)
 
-  if pack.is_load(milliamps) {
+  is_load = pack.is_load(milliamps)
+  is_driving = if is_load {
+    meters_per_hour > 0
+  } else {
+    is_measured and meters_per_hour >= walking_meters_per_hour
+  }
+
+  // A load counts at once, and a small current once it's known not to be part of a wait.
+  small_nano_wh = if is_load { 0 } else { nano_wh }
+  overall_small = @overall_stop.add(reading.elapsed_ms, small_nano_wh, is_driving)
+  measured_small = if is_measured {
+    @measured_stop.add(reading.elapsed_ms, small_nano_wh, is_driving)
+  } else {
+    @measured_stop.add(reading.elapsed_ms, 0, is_driving: false)
+  }
+
+  if is_load {
     coasted_microns = replace(edit @coasted_microns, 0)
     spec furthest = if is_measured {
       microns
@@ -85,15 +112,23 @@ pub fn Consumption.add(edit self, pack: ValidPack, reading: Believed, level: Lev
     prove microns <= furthest
     prove @overall.recent_nano_wh * microns <= @overall.recent_nano_wh * furthest
     prove nano_wh >= milliamps * Int(reading.elapsed_ms) * pack.rest_millivolts[1] / 3600
-    @overall.learn(nano_wh, coasted_microns + microns)
+    @overall.learn(nano_wh + overall_small, coasted_microns + microns)
     if is_measured {
-      @measured.learn(nano_wh, coasted_microns + microns)
+      @measured.learn(nano_wh + measured_small, coasted_microns + microns)
       @measured_wh_per_km = max(@overall.wh_per_km(), @measured.wh_per_km())
     }
-  } else if is_measured and microns > 0 {
-    @coasted_microns = min(@coasted_microns + microns, max_coasted_microns)
-    @overall.learn(nano_wh, 0)
-    @measured.learn(nano_wh, 0)
+  } else {
+    @overall.learn(overall_small, 0)
+    @measured.learn(measured_small, 0)
+    if is_measured and reading.milliamps is not none {
+      @coasted_microns = min(@coasted_microns + microns, max_coasted_microns)
+    }
+  }
+
+  if is_load or is_driving {
+    @coasted_before_stop = @coasted_microns
+  } else if @overall_stop.is_wait() {
+    @coasted_microns = min(@coasted_microns, @coasted_before_stop)
   }
 }
 

@@ -2,6 +2,7 @@
 
 import ../pack { Pack }
 import ../samples { lead_acid }
+import ../sensors { Reading }
 import ./rickshaw { Rickshaw, parked, rest_millivolts }
 
 // Crawls for 8 km, with lights and fans that stay on.
@@ -31,6 +32,57 @@ test "what an hour's wait draws isn't" {
   rickshaw.run(3600, 4000, 0)
   rickshaw.run(60, 20_000, 20_000)
   expect rickshaw.plan() <= 53
+}
+
+// Returns the plan after a minute's drive, whatever `stop` does, and a second more of driving.
+fn plan_around(stop: fn(edit Rickshaw)) -> Int {
+  var rickshaw = parked(lead_acid(), 90)
+  rickshaw.run(60, 20_000, 20_000)
+  stop(edit rickshaw)
+  rickshaw.run(1, 20_000, 12_000)
+  rickshaw.plan()
+}
+
+test "a stop becomes a wait at five minutes" {
+  expect plan_around(rickshaw => rickshaw.run(299, 4000, 0)) == 54
+  expect plan_around(rickshaw => rickshaw.run(300, 4000, 0)) == 51
+}
+
+test "rolling on with no load ends a stop" {
+  plan = plan_around(rickshaw => {
+    rickshaw.run(290, 4000, 0)
+    rickshaw.run(10, 4000, 6000)
+    rickshaw.run(290, 4000, 0)
+  })
+
+  expect plan == 57
+}
+
+test "a horn, a flickering speed or a gap doesn't cut a wait into stops" {
+  between = each("horn", "flicker", "gap")
+  plan = plan_around(
+    rickshaw => for _ in 0..10 {
+      rickshaw.run(200, 4000, 0)
+      match between {
+        "horn" => rickshaw.run(1, 6000, 0)
+        "flicker" => rickshaw.run(20, 4000, 3000)
+        else => _ = rickshaw.gauge.update(Reading { elapsed_ms: 100_000 })
+      }
+    }
+  )
+
+  expect plan == 51
+}
+
+test "a jam is still planned for when a lost speed comes back" {
+  var rickshaw = parked(lead_acid(), 90)
+  rickshaw.jam(4000)
+  planned = rickshaw.plan()
+  rickshaw.has_speedometer = false
+  rickshaw.run(1200, 20_000, 20_000)
+  rickshaw.has_speedometer = true
+  rickshaw.run(1, 20_000, 12_000)
+  expect rickshaw.plan() == planned
 }
 
 type DrivingSeconds = Int where 1 <= it <= 120
@@ -67,6 +119,9 @@ fn plan_error(pack: Pack, has_speedometer: Bool, spells: [Spell]) -> F64 {
   usual = F64(pack.usual_wh_per_km)
   var rickshaw = Rickshaw { ..Rickshaw.new(pack, 90), has_speedometer }
   var road = Road { recent: usual, longer: usual }
+
+  // Until it has found the pack, the gauge values charge at the reserve's voltage.
+  rickshaw.run(4, 0, 0)
   for at, spell in spells {
     rickshaw.run(spell.standing_seconds, spell.standing_milliamps, 0)
     if at > 0 and spell.standing_seconds < 300 {

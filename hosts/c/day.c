@@ -19,10 +19,10 @@ typedef struct {
   gauge_Reading reading_at_fault_start;
   gauge_Gauge gauge;
   gauge_Estimate estimate;
-  double meters, leg_wh[LEGS], last_legs_wh, this_leg_wh;
+  double meters, leg_wh[LEGS], last_legs_wh, this_leg_wh, stop_wh;
   bool is_leg_doubted;  // Whether the current has been in doubt on the move in this leg.
   int first_clean_leg;  // The one after the last finished leg in which it was.
-  int seconds_judged, seconds_coasting;
+  int seconds_judged, seconds_stopped, seconds_coasting;
   bool has_restarted;
   Outcome outcome;
 } Day;
@@ -59,9 +59,21 @@ static gauge_Reading read_sensors(Day *day, double speed) {
   return reading;
 }
 
+// Adds up what's drawn on the move, and at any stop of under five minutes once it has ended.
+static void sum_energy(Day *day, double speed) {
+  double wh = fmax(day->battery.amps, 0) * battery_rest_volts(&day->battery) / HOUR;
+  if (speed == 0) {
+    day->stop_wh += wh, day->seconds_stopped++;
+    return;
+  }
+
+  day->this_leg_wh += wh + (day->meters > 0 && day->seconds_stopped < 300 ? day->stop_wh : 0);
+  day->stop_wh = 0, day->seconds_stopped = 0;
+}
+
 // Compares the planned Wh/km with a plain sum of what the last 5 km took.
 static void judge_plan(Day *day, double speed) {
-  if (speed > 0) day->this_leg_wh += day->battery.amps * battery_rest_volts(&day->battery) / HOUR;
+  sum_energy(day, speed);
   if (speed > 0 && day->estimate.sensors.current == gauge_Health_wild) day->is_leg_doubted = true;
   int leg = (int)(day->meters / LEG_METERS);
   day->meters += speed;
