@@ -26,6 +26,12 @@ test "so it is with no speedometer" {
   expect rickshaw.plan() >= 90
 }
 
+test "so it is when the lights and fans come to a load" {
+  var rickshaw = parked(Pack { ..lead_acid(), min_capacity_mah: 70_000 }, 90)
+  rickshaw.jam(4000)
+  expect rickshaw.plan() >= 135 and rickshaw.gauge.advise(10_000, 5000).verdict == :charge_first
+}
+
 test "what an hour's wait draws isn't" {
   var rickshaw = parked(lead_acid(), 90)
   rickshaw.run(600, 20_000, 20_000)
