@@ -121,7 +121,8 @@ fn Rickshaw.wh(self, seconds: Int, milliamps: Int) -> F64 {
 }
 
 // Drives the spells, and returns how far the plan ends up from the rule's, as a share of that.
-fn plan_error(pack: Pack, has_speedometer: Bool, spells: [Spell]) -> F64 {
+// Each short stop draws `more_milliamps` too.
+fn plan_error(pack: Pack, has_speedometer: Bool, spells: [Spell], more_milliamps: Int = 0) -> F64 {
   usual = F64(pack.usual_wh_per_km)
   var rickshaw = Rickshaw { ..Rickshaw.new(pack, 90), has_speedometer }
   var road = Road { recent: usual, longer: usual }
@@ -129,9 +130,11 @@ fn plan_error(pack: Pack, has_speedometer: Bool, spells: [Spell]) -> F64 {
   // Until it has found the pack, the gauge values charge at the reserve's voltage.
   rickshaw.run(4, 0, 0)
   for at, spell in spells {
-    rickshaw.run(spell.standing_seconds, spell.standing_milliamps, 0)
-    if at > 0 and spell.standing_seconds < 300 {
-      road.add(rickshaw.wh(spell.standing_seconds, spell.standing_milliamps), 0.0)
+    is_short = at > 0 and spell.standing_seconds < 300
+    standing_milliamps = spell.standing_milliamps + if is_short { more_milliamps } else { 0 }
+    rickshaw.run(spell.standing_seconds, standing_milliamps, 0)
+    if is_short {
+      road.add(rickshaw.wh(spell.standing_seconds, standing_milliamps), 0.0)
     }
 
     speed = if has_speedometer { spell.meters_per_hour + 50 } else { pack.usual_km_per_hour * 1000 }
@@ -143,12 +146,24 @@ fn plan_error(pack: Pack, has_speedometer: Bool, spells: [Spell]) -> F64 {
 
   // The plan is rounded up to a whole number.
   expected = max(max(road.recent, road.longer), usual * 0.75)
-  ((F64(rickshaw.plan()) - 0.5 - expected).abs() - 0.5) / expected
+  plan = F64(rickshaw.plan())
+  (expected.clamp(plan - 1.0, plan) - expected) / expected
 }
 
 test "the plan is what any traffic took, with its short stops and without its waits" (
   spells: Spells,
   has_speedometer: Bool,
 ) {
-  expect plan_error(lead_acid(), has_speedometer, spells) < 0.01
+  expect plan_error(lead_acid(), has_speedometer, spells).abs() < 0.01
+}
+
+// A stop then draws up to half of the 20.6 A that usual driving does. More than that with a speed
+// of zero has to be taken for a dead speedometer.
+type FanMilliamps = Int where 0 <= it <= 5800
+
+test "with a speedometer, the plan is never under that, though its stops draw a load" (
+  spells: Spells,
+  more_milliamps: FanMilliamps,
+) {
+  expect plan_error(lead_acid(), true, spells, more_milliamps) > -0.01
 }
