@@ -67,6 +67,8 @@
 - A speed is wild if it's over three times the usual one, or rises by more than 6 km/h plus 6 for each
   second. So is one that stays exactly the same for 30 seconds while at odds with the motor, or that shows
   five minutes of rolling with no load. It stays wild until a minute after it has changed.
+- For five minutes after moving, a zero isn't at odds with a load of up to half the usual driving current,
+  which may be lights and fans.
 - The slowest of the last two speeds and the usual one stands in for a wild speed, and the usual one for
   a speed that's stuck. The slower of the last and the usual one stands in for a missing speed, for 20 seconds.
 - A voltage that says less than the count drops the low end at once. One that says more, or is above the

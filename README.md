@@ -128,6 +128,8 @@ None of the days that the script simulates leaves a driver short, but they do sh
   frozen current and voltage can leave a driver short.** If they froze on a charger, the range goes on
   rising for as long as the rickshaw stands.
 - A speedometer that always reads high, as with a wrong wheel size, looks like an easy road.
+- Lights and fans that come to a load look like driving if there's no speedometer, or if they draw over half
+  of what usual driving does. **The plan is then too low in a jam.**
 - The plan leaves out most of the driving of a pack so large that cruising isn't a load.
 - The plan is an average, so it lags. The last 5 km can have taken up to 1.6 times the planned Wh/km, and
   more after a restart or a spell with no believed current.

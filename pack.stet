@@ -97,6 +97,11 @@ pub fn Pack.is_idle(self, milliamps: Int) -> Bool {
   not @is_load(milliamps) and milliamps >= -(@min_capacity_mah / 20)
 }
 
+// What usual driving draws from the half-full pack.
+pub fn usual_milliamps(pack: ValidPack) -> Int {
+  pack.usual_wh_per_km * pack.usual_km_per_hour * 1_000_000 / pack.rest_millivolts[curve_points / 2]
+}
+
 // How far the true current may be from a reading. The sensor's zero may be off, and its gain by 2%.
 pub fn current_error(pack: ValidPack, milliamps: Int) -> Int {
   proved require -600_000 <= milliamps <= 600_000

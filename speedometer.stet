@@ -4,7 +4,8 @@
 
 must not panic
 
-import ./pack { ValidPack, max_km_per_hour }
+import ./pack { ValidPack, max_km_per_hour, usual_milliamps }
+import ./stop { wait_ms }
 
 pub type MetersPerHour = Int where 0 <= it <= max_km_per_hour * 1000
 
@@ -37,6 +38,8 @@ const fresh_ms = 20_000
 pub type Speedometer {
   last: MetersPerHour? = none,
   last_age_ms: u32 = 0,
+  // The time since it last showed any movement.
+  standing_ms: u32 = wait_ms,
   at_odds_ms: u32 = 0,
   coasting_ms: u32 = 0,
   suspect: MetersPerHour? = none,
@@ -69,6 +72,7 @@ pub fn Speedometer.add(
 
   usual = pack.usual_km_per_hour * 1000
   @last_age_ms = @last_age_ms.saturating_add(ms)
+  @standing_ms = @standing_ms.saturating_add(ms)
 
   speed = possible_speed(reported) else {
     if reported is not none { @doubt_ms = full_doubt_ms }
@@ -77,7 +81,13 @@ pub fn Speedometer.add(
   }
 
   is_pulling = milliamps.map(current => pack.is_load(current))
-  @compare_with_motor(speed, is_pulling, ms)
+  if speed > 0 { @standing_ms = 0 }
+
+  // At a stop in traffic, a light load is more likely fans than a motor, and says nothing of the
+  // speed.
+  is_light = (milliamps else 0) <= usual_milliamps(pack) / 2
+  may_be_fans = is_pulling == true and is_light and speed == 0 and @standing_ms < wait_ms
+  @compare_with_motor(speed, is_pulling, if may_be_fans { 0 } else { ms })
   if speed > @fastest_likely(usual, is_pulling) or @contradicts_motor(speed) {
     (@doubt_ms, @suspect) = (full_doubt_ms, speed)
   } else if @suspect != speed {

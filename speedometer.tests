@@ -50,6 +50,12 @@ test "a speed that's stuck at odds with the motor is doubted until it moves" {
   expect speedometer.hold(30, [20], 600) == 59
 }
 
+test "a zero with only a light load is believed for five minutes after moving" {
+  var light = cruising(20), heavy = cruising(20)
+  expect light.hold(10, [0], 328) == 0 and light.hold(10, [0], 1) == 1
+  expect heavy.hold(11, [0], 30) == 0 and heavy.hold(11, [0], 1) == 1
+}
+
 test "a speed that wanders while parked is doubted after five minutes" {
   var speedometer = cruising(20)
   expect speedometer.hold(0, [20, 21], 299) == 0

@@ -4,7 +4,7 @@
 must not panic
 
 // A stop of this long is a wait.
-const wait_ms = 300_000
+pub const wait_ms = 300_000
 
 // No believed current takes more, at any pack's voltage.
 pub const max_nano_wh_per_ms = 200_000_000

@@ -30,6 +30,10 @@ test "so it is when the lights and fans come to a load" {
   var rickshaw = parked(Pack { ..lead_acid(), min_capacity_mah: 70_000 }, 90)
   rickshaw.jam(4000)
   expect rickshaw.plan() >= 135 and rickshaw.gauge.advise(10_000, 5000).verdict == :charge_first
+
+  // A wait with them still on doesn't wear that down.
+  rickshaw.run(3600, 4000, 0)
+  expect 135 <= rickshaw.plan() <= 150
 }
 
 test "what an hour's wait draws isn't" {
