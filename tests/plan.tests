@@ -44,6 +44,20 @@ test "what an hour's wait draws isn't" {
   expect rickshaw.plan() <= 53
 }
 
+test "a large pack's cruise is driving" {
+  pack = Pack {
+    ..lead_acid(),
+    min_capacity_mah: 300_000,
+    max_capacity_mah: 330_000,
+    usual_wh_per_km: 25,
+  }
+
+  var rickshaw = parked(pack, 90)
+  rickshaw.run(7200, 14_500, 10_000)
+  expect rickshaw.plan() >= 70 and rickshaw.gauge.estimate().sensors.speed == :good
+  expect rickshaw.gauge.advise(180_000, 0).verdict == :charge_first
+}
+
 // Returns the plan after a minute's drive, whatever `stop` does, and a second more of driving.
 fn plan_around(stop: fn(edit Rickshaw)) -> Int {
   var rickshaw = parked(lead_acid(), 90)
