@@ -57,6 +57,12 @@ export fn Gauge.new(pack: Pack) -> Gauge fails BadPack {
     }
   }
 
+  // Usual driving is a load however large the pack, if the sensor can tell it from being parked.
+  claim every drawn: Int {
+    is_usual = drawn * pack.rest_millivolts[10] >= pack.usual_wh_per_km * pack.usual_km_per_hour * 1_000_000
+    if succeeds and is_usual and pack.current_tolerance_milliamps + 1000 < drawn <= 500_000 { pack.is_load(drawn) }
+  }
+
   if pack.problem() is some(problem) { fail problem }
 
   Gauge {

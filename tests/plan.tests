@@ -124,6 +124,12 @@ data Spell {
   meters_per_hour: Speed,
 }
 
+type AmpHours = Int where 90 <= it <= 2000
+
+fn pack_of(amp_hours: AmpHours) -> Pack {
+  Pack { ..lead_acid(), min_capacity_mah: amp_hours * 1000, max_capacity_mah: amp_hours * 1000 }
+}
+
 type Spells = List<Spell> where it.size <= 12
 
 // The rule in plain words: the higher of two averages that fade over 5 and 25 km.
@@ -171,8 +177,10 @@ fn plan_error(pack: Pack, has_speedometer: Bool, spells: [Spell], more_milliamps
 test "the plan is what any traffic took, with its short stops and without its waits" (
   spells: Spells,
   has_speedometer: Bool,
+  amp_hours: AmpHours,
 ) {
   expect plan_error(lead_acid(), has_speedometer, spells).abs() < 0.01
+  expect plan_error(pack_of(amp_hours), has_speedometer, spells).abs() < 0.01
 }
 
 // A stop then draws up to half of the 20.6 A that usual driving does. More than that with a speed
