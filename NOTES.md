@@ -41,8 +41,8 @@
 7. No description, reading or distance that the firmware passes in crashes the gauge.
 
 ## Other rules that a user would notice
-- A load is a current that would empty the smallest pack in under 20 hours. The voltage is only used
-  below that, and never on a charger that gives more.
+- The voltage is only used with no load, and never on a charger that would fill the smallest pack in under
+  20 hours.
 - A new gauge shows 0% and refuses every fare until it has had four idle readings over at least three
   seconds, or five minutes' rest if it started on the move. Its range stays wide for some minutes, as the
   pack may just have been worked or charged.

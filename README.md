@@ -74,9 +74,13 @@ freeze.stet) are treated as missing, and a guessed speed stands in for one that 
 consumption plus 30% (consumption.stet, advice.stet). That includes what's drawn at stops of under five
 minutes (stop.stet).
 
+**A load** is a current that's taken for the motor's, in every rule. It's one above the least of 4.5 A, half
+of what usual driving draws, and what would empty the smallest pack in 20 hours. The first two are never
+taken as less than the current sensor's tolerance plus 1 A, so that a parked rickshaw isn't under load.
+
 ## What's proved
 The claims are on `Gauge.update` and `Gauge.advise`, in promises.stet for those that span several
-readings, and on each step of the filter. A load is a current that would empty the pack in under 20 hours.
+readings, and on each step of the filter.
 - **`go` is never short.** It means that the low end, less 5% and a further 0.6% for each degree below
   20 C, holds 30% more energy than the fare and the ride home take at the planned Wh/km. Without a good
   temperature, that's for 0 C or the last good one if it was colder. A fare that fits with a milliamp-hour
@@ -104,7 +108,8 @@ readings, and on each step of the filter. A load is a current that would empty t
 - **The step that applies a fix from the voltage keeps it there,** if the bounds that it's given hold the
   pack's rested voltage. Working those out from sag, cold and sensor error, and averaging them over a few
   readings, is only tested.
-- A description is refused if its current sensor's zero could make a resting pack look loaded or wild.
+- A description is refused if its current sensor's zero could make a resting pack look loaded or wild. In any
+  that's accepted, usual driving is a load, if it draws over 1 A more than that sensor's tolerance.
 - The needle is always between the two ends, and no description, reading or distance causes a panic.
 
 ## What's only tested
@@ -130,7 +135,8 @@ None of the days that the script simulates leaves a driver short, but they do sh
 - A speedometer that always reads high, as with a wrong wheel size, looks like an easy road.
 - Lights and fans that come to a load look like driving if there's no speedometer, or if they draw over half
   of what usual driving does. **The plan is then too low in a jam.**
-- The plan leaves out most of the driving of a pack so large that cruising isn't a load.
+- Driving that draws less than a load looks like coasting. After five minutes of it the speed is called wild,
+  and it's left out of the plan. That matters most with a coarse current sensor.
 - The plan is an average, so it lags. The last 5 km can have taken up to 1.6 times the planned Wh/km, and
   more after a restart or a spell with no believed current.
 - A gauge that's switched on at a stop just after a hill shows too little at first, and climbs while it's

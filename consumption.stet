@@ -151,7 +151,7 @@ pub spec fn has_learned(
   most_microns = fastest * ms * 1000 / 3600
 
   // Without a load no average falls, and only a good speed and current add to the coast.
-  if drawn <= pack.min_capacity_mah / 20 {
+  if not pack.is_load(drawn) {
     is_coast = speed is :good and milliamps is not none
 
     return has_not_fallen(before.overall, after.overall)

@@ -59,8 +59,11 @@ export fn Gauge.new(pack: Pack) -> Gauge fails BadPack {
 
   // Usual driving is a load however large the pack, if the sensor can tell it from being parked.
   claim every drawn: Int {
-    is_usual = drawn * pack.rest_millivolts[10] >= pack.usual_wh_per_km * pack.usual_km_per_hour * 1_000_000
-    if succeeds and is_usual and pack.current_tolerance_milliamps + 1000 < drawn <= 500_000 { pack.is_load(drawn) }
+    is_usual =
+      drawn * pack.rest_millivolts[10] >= pack.usual_wh_per_km * pack.usual_km_per_hour * 1_000_000
+    if succeeds and is_usual and pack.current_tolerance_milliamps + 1000 < drawn <= 500_000 {
+      pack.is_load(drawn)
+    }
   }
 
   if pack.problem() is some(problem) { fail problem }
@@ -98,6 +101,7 @@ export fn Gauge.update(edit self, reading: Reading) -> Estimate {
   spec elapsed = Int(reading.elapsed_ms)
   spec is_counted = result.sensors.current is :good
   spec drawn = reading.milliamps else 0
+  spec is_load = (old @pack).is_load(drawn)
   spec is_moving = result.sensors.speed is :good and (reading.meters_per_hour else 0) >= 5000
 
   claim result == @estimate() and identical(@pack, old @pack)
@@ -105,7 +109,7 @@ export fn Gauge.update(edit self, reading: Reading) -> Estimate {
   // **No plunge.** Under load, the needle falls by no more than the share of the smallest pack that
   // was drawn, whatever the voltage does. With no current to go by, it falls by at most 0.25% a
   // minute.
-  claim if is_counted and drawn > @pack.min_capacity_mah / 20 {
+  claim if is_counted and is_load {
     (before.charge - result.charge - 1) * @pack.min_capacity_mah * 3_600_000
       <= drawn * elapsed * full
   }
@@ -130,9 +134,7 @@ export fn Gauge.update(edit self, reading: Reading) -> Estimate {
 
   claim @tracker.ms_at_rest <= old @tracker.ms_at_rest + elapsed
   claim @tracker.steady_ms >= min(old @tracker.steady_ms, 300_000) - elapsed
-  claim if drawn > @pack.min_capacity_mah / 20 or is_moving {
-    @tracker.ms_at_rest == 0 and @tracker.steady_ms == 300_000
-  }
+  claim if is_load or is_moving { @tracker.ms_at_rest == 0 and @tracker.steady_ms == 300_000 }
 
   claim if before.phase is :tracking and is_counted { result.phase is :tracking }
 
@@ -165,7 +167,9 @@ export fn Gauge.update(edit self, reading: Reading) -> Estimate {
     * if is_checked { 1 } else { 3 }
 
   claim if is_counted
-      and (drawn.abs() > @pack.min_capacity_mah / 20 or result.sensors.voltage is not :good) {
+      and (is_load
+        or drawn < -(@pack.min_capacity_mah / 20)
+        or result.sensors.voltage is not :good) {
     @tracker.range
       == (old @tracker.range).after(@pack, drawn - error, drawn + error, reading.elapsed_ms)
   }

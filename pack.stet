@@ -27,8 +27,8 @@ pub data Pack {
   // The usual time between readings. 10 ms to 10 s.
   reading_interval_ms: Int,
   // How far the current sensor's zero may be off. Up to 10 A, and no more than either limit above.
-  // With what the parked rickshaw draws, it has to be within a twentieth of the least capacity an
-  // hour, or the gauge never sees the pack at rest.
+  // With what the parked rickshaw draws, it has to be under a load, which README.md defines, or the
+  // gauge never sees the pack at rest.
   current_tolerance_milliamps: Int,
   // How far a rested reading may be from the curve, for sensor error and hysteresis. Up to 10 V.
   voltage_tolerance_millivolts: Int,
@@ -77,7 +77,7 @@ pub fn Pack.problem(self) -> BadPack? {
 
   // A parked rickshaw's reading mustn't look like a load, or be wild.
   zero = @current_tolerance_milliamps
-  if @is_load(zero) { return :tolerances }
+  if zero > @min_capacity_mah / 20 { return :tolerances }
   if zero > min(@max_discharge_milliamps, @max_charge_milliamps) { return :current_limits }
   none
 }
@@ -88,18 +88,41 @@ fn is_voltage_curve(millivolts: [Int; curve_points]) -> Bool {
     and millivolts[0] < millivolts[curve_points - 1]
 }
 
-// Whether a current is more than lights and a horn would draw, which would take twenty hours or
-// more to empty the pack.
-pub fn Pack.is_load(self, milliamps: Int) -> Bool { milliamps > @min_capacity_mah / 20 }
+// Lights and fans draw no more than this, whatever pack they run from.
+const max_small_milliamps = 4500
+
+// A parked rickshaw may draw this much, on top of its sensor's error.
+const standby_milliamps = 1000
+
+// Whether a current is taken for the motor's.
+pub fn Pack.is_load(self, milliamps: Int) -> Bool {
+  proved require @problem() is none
+
+  // It is if it would empty the pack in under twenty hours. So is one that's over 4.5 A or half of
+  // what usual driving draws, and more than 1 A clear of the sensor's tolerance.
+  claim result
+    == (milliamps * 20 > @min_capacity_mah
+      or (milliamps > @current_tolerance_milliamps + 1000
+        and (milliamps > 4500
+          or milliamps * @rest_millivolts[10] > @usual_wh_per_km * @usual_km_per_hour * 500_000)))
+
+  if milliamps > @min_capacity_mah / 20 { return true }
+  milliamps > @current_tolerance_milliamps + standby_milliamps
+    and milliamps > min(max_small_milliamps, @usual_milliamps() / 2)
+}
 
 // Whether so little flows either way that the voltage says more about the charge than the current.
 pub fn Pack.is_idle(self, milliamps: Int) -> Bool {
+  proved require @problem() is none
+
   not @is_load(milliamps) and milliamps >= -(@min_capacity_mah / 20)
 }
 
 // What usual driving draws from the half-full pack.
-pub fn usual_milliamps(pack: ValidPack) -> Int {
-  pack.usual_wh_per_km * pack.usual_km_per_hour * 1_000_000 / pack.rest_millivolts[curve_points / 2]
+pub fn Pack.usual_milliamps(self) -> Int {
+  proved require @problem() is none
+
+  @usual_wh_per_km * @usual_km_per_hour * 1_000_000 / @rest_millivolts[curve_points / 2]
 }
 
 // How far the true current may be from a reading. The sensor's zero may be off, and its gain by 2%.

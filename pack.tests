@@ -36,6 +36,18 @@ test "a load is more than a twentieth of the capacity in an hour" {
   expect not lead_acid().is_load(4500) and not lead_acid().is_load(-20_000)
 }
 
+test "on a large pack, it's more than 4.5 A or half of usual driving, clear of the sensor's zero" {
+  large = Pack { ..lead_acid(), min_capacity_mah: 300_000, max_capacity_mah: 330_000 }
+  (pack, most) = each(
+    (large, 4500),
+    (Pack { ..large, min_capacity_mah: 91_000 }, 4500),
+    (Pack { ..large, usual_wh_per_km: 20, usual_km_per_hour: 10 }, 2061),
+    (Pack { ..large, current_tolerance_milliamps: 10_000 }, 11_000),
+  )
+
+  expect pack.problem() is none and pack.is_idle(most) and pack.is_load(most + 1)
+}
+
 test "a pack is idle when it's neither under load nor on a charger" {
   expect lead_acid().is_idle(each(-4500, 0, 4500))
   expect not lead_acid().is_idle(each(-4501, 4501))

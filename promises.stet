@@ -8,7 +8,7 @@ part of gauge
 pub fn never_bounces(edit gauge: Gauge, load: Reading, later: [Reading]) -> ProofOnly<Bool> {
   claim result
 
-  if (load.milliamps else 0) <= gauge.pack.min_capacity_mah / 20 { return proof_only(true) }
+  if not gauge.pack.is_load(load.milliamps else 0) { return proof_only(true) }
   _ = gauge.update(load)
 
   var ms_left = 300_000
@@ -130,5 +130,5 @@ proof fn gap_closes(before: Int, after: Int, rate: Int, gone: Int, step: Int) {
 }
 
 fn is_good_load(pack: ValidPack, reading: Reading, report: Sensors) -> Bool {
-  report.current is :good and (reading.milliamps else 0) > pack.min_capacity_mah / 20
+  report.current is :good and pack.is_load(reading.milliamps else 0)
 }

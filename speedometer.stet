@@ -4,7 +4,7 @@
 
 must not panic
 
-import ./pack { ValidPack, max_km_per_hour, usual_milliamps }
+import ./pack { ValidPack, max_km_per_hour }
 import ./stop { wait_ms }
 
 pub type MetersPerHour = Int where 0 <= it <= max_km_per_hour * 1000
@@ -85,7 +85,7 @@ pub fn Speedometer.add(
 
   // At a stop in traffic, a light load is more likely fans than a motor, and says nothing of the
   // speed.
-  is_light = (milliamps else 0) <= usual_milliamps(pack) / 2
+  is_light = (milliamps else 0) <= pack.usual_milliamps() / 2
   may_be_fans = is_pulling == true and is_light and speed == 0 and @standing_ms < wait_ms
   @compare_with_motor(speed, is_pulling, if may_be_fans { 0 } else { ms })
   if speed > @fastest_likely(usual, is_pulling) or @contradicts_motor(speed) {

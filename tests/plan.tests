@@ -58,6 +58,17 @@ test "a large pack's cruise is driving" {
   expect rickshaw.gauge.advise(180_000, 0).verdict == :charge_first
 }
 
+test "a large pack's jam and wait are like any other's" {
+  var large = parked(Pack { ..pack_of(300), usual_wh_per_km: 25 }, 90)
+  large.jam(4000)
+  planned = large.plan()
+  large.run(3600, 4000, 0)
+  large.run(1, 20_000, 12_000)
+  expect planned >= 135
+    and large.plan() == planned
+    and large.gauge.estimate().sensors.speed == :good
+}
+
 // Returns the plan after a minute's drive, whatever `stop` does, and a second more of driving.
 fn plan_around(stop: fn(edit Rickshaw)) -> Int {
   var rickshaw = parked(lead_acid(), 90)
