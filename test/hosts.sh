@@ -16,6 +16,9 @@ sed -n '/^```c$/,/^```$/p' README.md | grep -v '^```' > dist/readme.c
 cc -O2 -Idist/c dist/readme.c dist/c/gauge_rt.c dist/c/libgauge.a -o dist/readme
 grep -F "that prints \`$(dist/readme)\`" README.md
 
+build zeroed
+dist/zeroed
+
 build demo
 dist/demo | grep 'Times left short: 0'
 
