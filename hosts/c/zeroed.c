@@ -1,6 +1,7 @@
 // A static gauge stays zeroed if its description is refused. Only C can make such a one.
-#include "gauge.h"
+#include "battery.h"
 #include <stdio.h>
+#include <string.h>
 
 static gauge_Gauge gauge;
 static int failures;
@@ -27,6 +28,36 @@ static void check_update(gauge_Reading reading) {
   check_knows_nothing();
 }
 
+// Returns nothing, an extreme or a value that a healthy sensor might give.
+static gauge_IntOrNone any_value(uint64_t *seed, double low, double high) {
+  const gauge_IntOrNone values[] = {
+    {false, 0}, {true, 0}, {true, INT64_MIN}, {true, INT64_MAX}, {true, (int64_t)uniform(seed, low, high)},
+  };
+  int pick = (int)uniform(seed, 0, 10);
+  return values[pick < 4 ? pick : 4];
+}
+
+static void check_any_calls(void) {
+  static const gauge_Gauge zeroed;
+  const uint32_t extremes[] = {0, 1, 1000, UINT32_MAX};
+  uint64_t seed = 1;
+  for (int i = 0; i < 100000 && failures == 0; i++) {
+    gauge_Reading reading = {.elapsed_ms = extremes[i % 4]};
+    reading.milliamps = any_value(&seed, -30000, 90000);
+    reading.millivolts = any_value(&seed, 0, 60000);
+    reading.decicelsius = any_value(&seed, -400, 850);
+    reading.meters_per_hour = any_value(&seed, 0, 60000);
+    check_update(reading);
+
+    uint32_t trip = extremes[i / 4 % 4], home = extremes[i / 16 % 4];
+    gauge_Advice advice = gauge_Gauge_advise(&gauge, trip, home);
+    EXPECT(advice.range_meters == 0 && (advice.verdict == gauge_Verdict_go) == (trip == 0 && home == 0));
+    EXPECT(memcmp(&gauge, &zeroed, sizeof gauge) == 0);
+  }
+
+  gauge_drop_Gauge(&gauge);
+}
+
 int main(void) {
   setbuf(stdout, NULL);
   check_knows_nothing();
@@ -34,5 +65,6 @@ int main(void) {
     .elapsed_ms = 1000, .milliamps = {true, 20000}, .millivolts = {true, 48000},
     .decicelsius = {true, 250}, .meters_per_hour = {true, 20000},
   });
+  check_any_calls();
   return failures > 0;
 }
