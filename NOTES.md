@@ -38,7 +38,7 @@
 4. The gauge doesn't bounce back at the next stop.
 5. When readings go missing or turn wild, the gauge says so and admits that it knows less.
 6. I'm not sent to charge when there's plainly enough.
-7. No description, reading or distance that the firmware passes in crashes the gauge.
+7. No description, reading or distance that the firmware passes in crashes the gauge, even one that's only zeroed.
 
 ## Other rules that a user would notice
 - The voltage is only used with no load, and never on a charger that would fill the smallest pack in under
@@ -84,4 +84,4 @@
 - Driving on is a load at any speed but zero, or rolling at a good 5 km/h or more. So creeping with no load
   is part of the stop, and in a wait its distance doesn't count either.
 - Braking earns no credit in the planned Wh/km, and a new gauge starts from the described usual figure.
-- A distance of zero always gets `go`.
+- A distance of zero always gets `go`, even from a zeroed gauge, whose planned Wh/km reads 1.

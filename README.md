@@ -48,6 +48,9 @@ Show the driver `charge` (the needle) with the band from `low` to `high`. If `ph
 means nothing yet. A gauge that starts on the move stays `lost` until it has stood for five minutes.
 `sensors` and `agreement` say when readings are missing, wild or at odds with the count.
 
+A static gauge stays zeroed if its description was refused. It's then `lost` at 0%, with a band of 0 to 100%,
+every sensor missing and no range, whatever it's given.
+
 Never pass an old value again in place of one that didn't arrive. A whole reading that repeats itself,
 speed and all, can look just like a parked rickshaw.
 
@@ -79,7 +82,7 @@ of what usual driving draws, and what would empty the smallest pack in 20 hours.
 taken as less than the current sensor's tolerance plus 1 A, so that a parked rickshaw isn't under load.
 
 ## What's proved
-The claims are on `Gauge.update` and `Gauge.advise`, in promises.stet for those that span several
+The claims are on `update` and `advise` in gauge.stet, in promises.stet for those that span several
 readings, and on each step of the filter.
 - **`go` is never short.** It means that the low end, less 5% and a further 0.6% for each degree below
   20 C, holds 30% more energy than the fare and the ride home take at the planned Wh/km. Without a good
@@ -110,7 +113,8 @@ readings, and on each step of the filter.
   readings, is only tested.
 - A description is refused if its current sensor's zero could make a resting pack look loaded or wild. In any
   that's accepted, usual driving is a load, if it draws over 1 A more than that sensor's tolerance.
-- The needle is always between the two ends, and no description, reading or distance causes a panic.
+- The needle is always between the two ends, and no description, reading or distance causes a panic. That
+  goes for a gauge with no description too. That zeroed memory reads as one is only tested, from C.
 
 ## What's only tested
 That the whole filter keeps the true charge in the range, on generated drives, on packs at the limits of

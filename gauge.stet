@@ -4,7 +4,7 @@ part promises
 
 must not panic
 
-import ./advice { Advice }
+import ./advice { Advice, Verdict }
 import ./charge { Level, full, percent }
 import ./consumption { Consumption }
 import ./pack { BadPack, Pack, ValidPack }
@@ -29,25 +29,40 @@ pub data Estimate {
   sensors: Sensors,
 }
 
-// It holds no pointers and allocates nothing, so it can live in a static variable. Only use one
-// that `new` has made, and never one that's just zeroed.
-pub type Gauge {
+// It holds no pointers and allocates nothing, so it can live in a static variable. One that's just
+// zeroed, and that `new` hasn't made, stays lost and offers no range, whatever it's given.
+pub type Gauge { estimator: Estimator? }
+
+// All that a gauge with a description keeps. Zeroed memory reads as none of this.
+type Estimator {
   pack: ValidPack,
   screen: Screen,
   voltmeter: Voltmeter,
   tracker: Tracker,
   consumption: Consumption,
-  sensors: Sensors = Sensors {
-    current: :missing,
-    voltage: :missing,
-    temperature: :missing,
-    speed: :missing,
-  },
+  sensors: Sensors = no_sensors,
+}
+
+const no_sensors = Sensors {
+  current: :missing,
+  voltage: :missing,
+  temperature: :missing,
+  speed: :missing,
+}
+
+const unknown = Estimate {
+  charge: 0,
+  low: 0,
+  high: full,
+  phase: :lost,
+  agreement: :agrees,
+  sensors: no_sensors,
 }
 
 // Makes a gauge that knows nothing yet. Make a new one when the pack is swapped.
 export fn Gauge.new(pack: Pack) -> Gauge fails BadPack {
   claim fails == (pack.problem() is not none)
+  claim if succeeds { result.estimator is not none }
 
   // The gauge can only find a pack at rest, so it has to know one however far off the sensor's zero
   // is.
@@ -68,17 +83,57 @@ export fn Gauge.new(pack: Pack) -> Gauge fails BadPack {
 
   if pack.problem() is some(problem) { fail problem }
 
-  Gauge {
+  estimator = Estimator {
     pack,
     screen: Screen.new(pack),
     voltmeter: Voltmeter.new(pack),
     tracker: Tracker.new(),
     consumption: Consumption.new(pack),
   }
+
+  Gauge { estimator }
 }
 
 // Returns the estimate as of the latest reading.
 export fn Gauge.estimate(self) -> Estimate {
+  claim result.low <= result.charge <= result.high
+  claim if @estimator is some(estimator) {
+    result == estimator.estimate()
+  } else {
+    result.phase is :lost and (result.low, result.charge, result.high) == (0, 0, full)
+  }
+
+  @estimator?.estimate() else unknown
+}
+
+// Call this at every reading interval, whether the rickshaw is driving, parked or charging, and
+// even if no sensor answered. The gauge has no other way to know that time has passed.
+export fn Gauge.update(edit self, reading: Reading) -> Estimate {
+  claim result == @estimate() and (@estimator is none) == (old @estimator is none)
+  claim if @estimator is not none {
+    Estimator.update.calls.size == 1 and Estimator.update(_, reading) returned result
+  }
+
+  if edit @estimator is some(estimator) { estimator.update(reading) } else { unknown }
+}
+
+// Says whether to take a fare. `home_meters` is from the drop-off to where the driver can charge.
+export fn Gauge.advise(self, trip_meters: u32, home_meters: u32) -> Advice {
+  claim (result.verdict is :go) == (trip_meters + home_meters <= result.range_meters)
+  claim if @estimator is some(estimator) {
+    result == estimator.advise(trip_meters, home_meters)
+  } else {
+    result.range_meters == 0
+  }
+
+  if @estimator is some(estimator) { return estimator.advise(trip_meters, home_meters) }
+
+  // The firmware may divide by the Wh/km, so that's never zero.
+  verdict: Verdict = if trip_meters == 0 and home_meters == 0 { :go } else { :charge_first }
+  Advice { verdict, range_meters: 0, wh_per_km: 1 }
+}
+
+fn Estimator.estimate(self) -> Estimate {
   claim result.low <= result.charge <= result.high
   claim result.low <= @tracker.range.low and @tracker.range.high <= result.high
 
@@ -94,9 +149,7 @@ export fn Gauge.estimate(self) -> Estimate {
   }
 }
 
-// Call this at every reading interval, whether the rickshaw is driving, parked or charging, and
-// even if no sensor answered. The gauge has no other way to know that time has passed.
-export fn Gauge.update(edit self, reading: Reading) -> Estimate {
+fn Estimator.update(edit self, reading: Reading) -> Estimate {
   spec before = (old self).estimate()
   spec elapsed = Int(reading.elapsed_ms)
   spec is_counted = result.sensors.current is :good
@@ -232,8 +285,7 @@ export fn Gauge.update(edit self, reading: Reading) -> Estimate {
   @estimate()
 }
 
-// Says whether to take a fare. `home_meters` is from the drop-off to where the driver can charge.
-export fn Gauge.advise(self, trip_meters: u32, home_meters: u32) -> Advice {
+fn Estimator.advise(self, trip_meters: u32, home_meters: u32) -> Advice {
   spec meters = trip_meters + home_meters
   spec needed = meters * result.wh_per_km * 1300 * full
   spec last = @screen.last_decicelsius else 0
@@ -261,7 +313,7 @@ export fn Gauge.advise(self, trip_meters: u32, home_meters: u32) -> Advice {
 
 // With no thermometer to go by, it plans for freezing, or for the last temperature if that's
 // colder.
-fn Gauge.planning_temperature(self) -> Decicelsius {
+fn Estimator.planning_temperature(self) -> Decicelsius {
   last = @screen.last_decicelsius else 0
   if @sensors.temperature is :good { last } else { min(last, 0) }
 }

@@ -5,7 +5,7 @@ part of gauge
 
 // **No bounce.** For five minutes after any reading that shows a load, the needle rises by no more
 // than the current shows flowing in. The gauge may be new, lost or anything else.
-pub fn never_bounces(edit gauge: Gauge, load: Reading, later: [Reading]) -> ProofOnly<Bool> {
+pub fn never_bounces(edit gauge: Estimator, load: Reading, later: [Reading]) -> ProofOnly<Bool> {
   claim result
 
   if not gauge.pack.is_load(load.milliamps else 0) { return proof_only(true) }
@@ -33,7 +33,7 @@ pub fn never_bounces(edit gauge: Gauge, load: Reading, later: [Reading]) -> Proo
 
 // **Only driving makes the road look easier.** Whatever the speed reads, the planned Wh/km doesn't
 // fall while the rickshaw is parked, charging or coasting, or while its current isn't believed.
-pub fn only_a_load_lowers_the_plan(edit gauge: Gauge, reading: Reading) -> Bool {
+pub fn only_a_load_lowers_the_plan(edit gauge: Estimator, reading: Reading) -> Bool {
   claim result
 
   planned = gauge.advise(0, 0).wh_per_km
@@ -44,7 +44,7 @@ pub fn only_a_load_lowers_the_plan(edit gauge: Gauge, reading: Reading) -> Bool 
 // **A bad speed adds no range.** Until the motor next pulls with a good speed, the planned Wh/km is
 // at least what it was when it last did.
 pub fn a_bad_speed_never_lowers_the_plan(
-  edit gauge: Gauge,
+  edit gauge: Estimator,
   last_good: Reading,
   later: [Reading],
 ) -> Bool {
@@ -72,7 +72,7 @@ type HardWhPerKm = Int where 1 <= it <= 1_000_000
 // a load of at least `wh_per_km`, the plan is at least d / (d + 5) of that. It doesn't matter what
 // came before, or what other readings came between or since.
 pub fn hard_going_is_learned(
-  edit gauge: Gauge,
+  edit gauge: Estimator,
   wh_per_km: HardWhPerKm,
   readings: [Reading],
 ) -> ProofOnly<Bool> {
