@@ -18,3 +18,58 @@ test "a ten-second dip is forgiven within an hour, though the current never chan
   rickshaw.run(3600, 0, 0)
   expect rickshaw.has_recovered()
 }
+
+type SteadyMilliamps = Int where -1000 <= it <= 4000
+type OffMillivolts = Int where -5000 <= it <= 5000
+type Seconds = Int where 1 <= it <= 1800
+type RampSeconds = Int where 1 <= it <= 120
+
+// The voltage slides off, stays there, and snaps back.
+data Glitch { off_millivolts: OffMillivolts, ramp_seconds: RampSeconds?, seconds: Seconds }
+
+test "any glitch in a parked pack's voltage is forgiven within an hour of its end" (
+  glitch: Glitch,
+  milliamps: SteadyMilliamps,
+  parked_seconds: Seconds,
+  has_speedometer: Bool,
+) {
+  var rickshaw = Rickshaw { ..parked(lead_acid(), 70), has_speedometer }
+  rickshaw.run(60, 20_000, 20_000)
+
+  // A small or gradual glitch passes for the recovery from a drive. Its end then looks like a
+  // charger with a stuck current, and has to be doubted. So those come after a rest.
+  is_plain = glitch.ramp_seconds is none and glitch.off_millivolts.abs() > 500
+  rickshaw.run(parked_seconds + if is_plain { 0 } else { 300 }, milliamps, 0)
+  ramp_seconds = glitch.ramp_seconds else 0
+  for second in 0..ramp_seconds {
+    rickshaw.run(1, milliamps, 0, glitch.off_millivolts * second / ramp_seconds)
+  }
+
+  rickshaw.run(glitch.seconds, milliamps, 0, glitch.off_millivolts)
+  rickshaw.run(3600, milliamps, 0)
+  sensors = rickshaw.gauge.estimate().sensors
+  expect sensors.current == :good and sensors.voltage == :good
+}
+
+type StuckStretch = waits(Seconds) | drives(Seconds) | charges(Seconds)
+type StuckStretches = List<StuckStretch> where it.size <= 6
+
+// Forgiving too much is the worse fault.
+test "a current that's stuck at zero never lifts the low end above the truth" (
+  stretches: StuckStretches,
+) {
+  var rickshaw = parked(lead_acid(), 60)
+  rickshaw.stuck_milliamps = 0
+  for stretch in stretches {
+    (seconds, milliamps, meters_per_hour) = match stretch {
+      :waits(seconds) => (2 * seconds, 0, 0)
+      :drives(seconds) => (20 + seconds / 4, 30_000, 20_000)
+      :charges(seconds) => (20 + seconds, -10_000, 0)
+    }
+
+    for _ in 0..seconds {
+      rickshaw.run(1, milliamps, meters_per_hour)
+      expect F64(rickshaw.gauge.estimate().low) <= rickshaw.share * F64(100 * percent)
+    }
+  }
+}

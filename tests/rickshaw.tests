@@ -12,6 +12,8 @@ pub data Rickshaw {
   // The true charge, from 0 to 1, in the smallest pack that fits the description.
   share: F64,
   has_speedometer: Bool = true,
+  // What the current sensor reads, if it's stuck.
+  stuck_milliamps: Int? = none,
   slow_sag: F64 = 0.0,
   seconds: Int = 0,
 }
@@ -47,7 +49,7 @@ pub fn Rickshaw.run(
     flicker = @seconds % 2
     speed = meters_per_hour + if meters_per_hour > 0 { flicker * 100 } else { 0 }
     _ = @gauge.update(Reading {
-      ..reading(milliamps, millivolts + flicker + off_millivolts),
+      ..reading(@stuck_milliamps else milliamps, millivolts + flicker + off_millivolts),
       meters_per_hour: if @has_speedometer { speed } else { none },
     })
 
