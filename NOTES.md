@@ -23,10 +23,6 @@
   a low fault came first: a pack at 60% whose first four readings were low showed 4% a day later. Never
   using a disputed voltage again would stop the first and make the second permanent. The firmware could
   instead report a finished charge, or show a warning on `voltage_says_more`.
-- **Should a passing glitch in the voltage be forgiven?** If it lasts for over six seconds while the current
-  reads exactly the same, it looks like a stuck current. The gauge then doubts both until the current changes,
-  so it can be `lost` by morning. Forgiving it when the voltage comes back would let a stuck current pass
-  after each hill.
 - **Is the planned Wh/km safe enough?** It lags hard going, goes back to the usual figure in a new gauge, and
   is fooled by a speedometer that always reads high. The 30% margin and the reserve covered the first two on
   the simulated days, and a doubled speed too. A larger margin would cost fares.
@@ -60,6 +56,8 @@
 - When voltage and current don't move together, both are wild for ten times as long as that lasted, up to
   five minutes. After a serious mismatch, that goes on for as long as one of them stays exactly unchanged.
   One bad reading is never serious.
+- If it's an idle current that stays unchanged, the doubt also fades once the voltage has been back where it
+  was, and calm, for half an hour. That allows for recovery from a drive, and for what the current has used.
 - Both are wild too once they've stayed exactly the same through five minutes of driving at a changing
   speed of 5 km/h or more, or one minute if the current shows a load. That ends when either changes.
 - A temperature is wild if it has changed by more than 3 C plus 0.1 for each second since the last good

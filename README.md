@@ -72,7 +72,7 @@ The filter keeps bounds, and not a mean and a variance, so an error in the volta
 into false confidence. Counting the current moves the range and slowly widens it (charge.stet). While
 the pack is idle, its voltage narrows the range again, allowing for sag and cold (model.stet,
 tracker.stet). Readings that are impossible (sensors.stet) or can't be true together (crosscheck.stet,
-freeze.stet) are treated as missing, and a guessed speed stands in for one that jumps or sticks
+freeze.stet) are treated as missing until that has passed (glitch.stet), and a guessed speed stands in for one that jumps or sticks
 (speedometer.stet). Advice plans on the low end, less a 5% reserve and more in the cold, at the recent
 consumption plus 30% (consumption.stet, advice.stet). That includes what's drawn at stops of under five
 minutes (stop.stet).
@@ -120,7 +120,7 @@ readings, and on each step of the filter.
 That the whole filter keeps the true charge in the range, on generated drives, on packs at the limits of
 their description and on the simulated days. That it's accurate, that it refuses few fares needlessly, and
 that no simulated driver is left short. That sensors within their described error and noise are believed,
-that a frozen current is found out, and that the gauge recovers from a spike, a silence or skipped
+that a frozen current is found out, and that the gauge recovers from a spike, a glitch, a silence or skipped
 readings. None of it has met a real battery.
 
 ## Known limits
@@ -136,6 +136,9 @@ None of the days that the script simulates leaves a driver short, but they do sh
 - A freeze only shows once the rickshaw is driven, and only with a working speedometer. **Without one, a
   frozen current and voltage can leave a driver short.** If they froze on a charger, the range goes on
   rising for as long as the rickshaw stands.
+- A glitch is only forgiven if the voltage comes back to where it was seen at that stop. Otherwise, with a
+  current that reads exactly the same, both are doubted until it changes. A glitch of over six seconds in the
+  current, with a voltage that reads exactly the same, is doubted until the voltage changes.
 - A speedometer that always reads high, as with a wrong wheel size, looks like an easy road.
 - Lights and fans that come to a load look like driving if there's no speedometer, or if they draw over half
   of what usual driving does. **The plan is then too low in a jam.**

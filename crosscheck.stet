@@ -2,9 +2,11 @@
 // voltage has to mirror the current, whatever the charge is. If it doesn't, a sensor is spiking,
 // drifting or stuck, and there's no telling which, so both are doubted for a while.
 
+part glitch
+
 must not panic
 
-import ./charge { Milliamps }
+import ./charge { Milliamps, share_rounded_up }
 import ./model { Bounds, Strain }
 import ./pack { ValidPack, current_error }
 
@@ -39,6 +41,7 @@ pub type CrossCheck {
   previous: Anchor? = none,
   was_mismatch: Bool = false,
   stuck: Stuck? = none,
+  glitch: Glitch = Glitch {},
   doubt_ms: u32 = 0,
 }
 
@@ -60,6 +63,7 @@ pub fn CrossCheck.add(
 
   milliamps = current else {
     (@anchor, @previous) = (none, none)
+    if not @is_in_doubt() { @glitch.rest = none }
     return
   }
 
@@ -80,6 +84,15 @@ pub fn CrossCheck.add(
     earned_ms = Int(previous.age_ms).clamp(1, 2 * anchor_ms) * doubt_per_mismatch
     @doubt_ms = u32(min(Int(@doubt_ms) + earned_ms, max_doubt_ms))
   }
+
+  if not @is_in_doubt() {
+    @glitch.believe(pack, previous.age_ms, sample, @strain)
+  } else if follows {
+    @glitch.doubt(pack, previous.age_ms, sample, is_match, decicelsius)
+  }
+
+  // A voltage that's stuck is always calm, so only a current can be cleared in this way.
+  if @stuck is some(:current(_)) and @glitch.is_over() { @stuck = none }
 
   if @anchor is some(anchor) {
     if follows and not is_match { @stuck = find_stuck(anchor.sample, sample) else @stuck }

@@ -56,6 +56,22 @@ test "a sensor that's stuck under load is doubted until it moves" {
   expect check.hold(2, 48_980, 600) < 300 and not check.is_in_doubt()
 }
 
+test "a glitch is forgiven once the voltage has been back for half an hour, spikes or not" {
+  var check = rested()
+  _ = check.hold(0, each(48_000, 50_000), 60)
+  expect check.hold(0, 49_000, 900) + check.hold(0, 47_000, 1) + check.hold(0, 49_000, 900) == 1801
+  expect check.hold(0, 49_000, 330) < 330 and check.hold(0, 49_000, 3600) == 0
+}
+
+test "a stuck current isn't forgiven for coming back between hills, nor a stuck voltage at all" {
+  var current = rested(), voltage = rested()
+  for _ in 0..10 {
+    expect current.hold(0, 48_000, 20) + current.hold(0, 49_000, 1700) == 1720
+  }
+
+  expect voltage.hold(40, 49_000, 20) + voltage.hold(0, 49_000, 7200) == 7220
+}
+
 test "nothing is compared across an unknown current" {
   var check = rested()
   check.add(lead_acid(), 1000, none, 49_000, 250)
