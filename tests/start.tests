@@ -1,7 +1,7 @@
 // A new gauge has only the voltage to go by, and its first readings may be wrong.
 
 import ../charge { percent }
-import ../samples { lead_acid }
+import ../samples { flat_curve, lead_acid }
 import ./rickshaw { Rickshaw }
 
 // Stands with a current that goes from `flicker` to minus that and back.
@@ -21,4 +21,53 @@ test "four low voltages at the start are replaced by the true one" {
   expect 58 * percent <= estimate.charge <= 62 * percent
   expect estimate.low <= 60 * percent <= estimate.high
   expect rickshaw.gauge.advise(20_000, 0).verdict == :go
+}
+
+type Percent = Int where 5 <= it <= 100
+type LowMillivolts = Int where 1 <= it <= 8000
+type Seconds = Int where 1 <= it <= 3600
+
+// The voltage reads low for a while, and either creeps or jumps to the truth.
+data BadStart { millivolts: LowMillivolts, seconds: Seconds, creeps: Bool }
+
+test "an hour after any low start, the gauge shows what one with a good start does" (
+  start: BadStart,
+  charge: Percent,
+  is_flat: Bool,
+  has_steady_current: Bool,
+) {
+  pack = if is_flat { flat_curve() } else { lead_acid() }
+  var good = Rickshaw.new(pack, charge), bad = Rickshaw.new(pack, charge)
+
+  // Later than this, a jump with a steady current has to be taken for a stuck one on a charger.
+  flicker = if has_steady_current and start.seconds < 600 { 0 } else { 10 }
+  for second in 0..start.seconds {
+    left = if start.creeps { start.seconds - second } else { start.seconds }
+    bad.stand(1, flicker, -start.millivolts * left / start.seconds)
+  }
+
+  bad.stand(3600, flicker)
+  good.stand(bad.seconds, flicker)
+  (shown, expected) = (bad.gauge.estimate(), good.gauge.estimate())
+  expect shown.low <= charge * percent <= shown.high
+  expect shown.low >= expected.low - 2 * percent and shown.high >= expected.high - 2 * percent
+
+  // A flat curve says nothing of where in the range the needle should be.
+  if not is_flat { expect (shown.charge - expected.charge).abs() <= 2 * percent }
+}
+
+type Working = Int where -20_000 <= it <= 90_000 and not -1200 <= it <= 4500
+type HighMillivolts = Int where 1000 <= it <= 3000
+
+test "after any load or charger, a higher voltage is only reported" (
+  milliamps: Working,
+  off_millivolts: HighMillivolts,
+) {
+  var rickshaw = Rickshaw.new(lead_acid(), 30)
+  rickshaw.stand(1200, 10)
+  rickshaw.run(1, milliamps, 0)
+  rickshaw.stand(3600, 10, off_millivolts)
+
+  estimate = rickshaw.gauge.estimate()
+  expect estimate.low <= 30 * percent and estimate.agreement == :voltage_says_more
 }
