@@ -17,12 +17,6 @@
   freeze and there's no live speed, it sees a parked rickshaw and goes on saying `go`. With all three frozen,
   62 of 120 simulated days left a driver short. It could doubt any reading that stays exactly the same for
   long, but a parked rickshaw with coarse sensors would then be refused every morning.
-- **How far should a voltage that says more than the count be believed?** It's ignored while it lies above
-  the range, and used once the range has widened to meet it. That can go wrong both ways. One that's 1.5 V
-  high all day ends up believed, and left a driver short on 6 days in 120. A true one is ignored for days if
-  a low fault came first: a pack at 60% whose first four readings were low showed 4% a day later. Never
-  using a disputed voltage again would stop the first and make the second permanent. The firmware could
-  instead report a finished charge, or show a warning on `voltage_says_more`.
 - **Is the planned Wh/km safe enough?** It lags hard going, goes back to the usual figure in a new gauge, and
   is fooled by a speedometer that always reads high. The 30% margin and the reserve covered the first two on
   the simulated days, and a doubled speed too. A larger margin would cost fares.
@@ -58,6 +52,7 @@
   One bad reading is never serious.
 - If it's an idle current that stays unchanged, the doubt also fades once the voltage has been back where it
   was, and calm, for half an hour. That allows for recovery from a drive, and for what the current has used.
+  In an unused gauge's first ten minutes of believed readings, a jump to a higher voltage counts as coming back.
 - Both are wild too once they've stayed exactly the same through five minutes of driving at a changing
   speed of 5 km/h or more, or one minute if the current shows a load. That ends when either changes.
 - A temperature is wild if it has changed by more than 3 C plus 0.1 for each second since the last good
@@ -71,6 +66,10 @@
   a speed that's stuck. The slower of the last and the usual one stands in for a missing speed, for 20 seconds.
 - A voltage that says less than the count drops the low end at once. One that says more, or is above the
   curve, only makes the high end 100%. So a swapped pack needs a new gauge.
+- But until a gauge has seen a load or a charger, a voltage that has been higher than an earlier one for five
+  minutes at rest, by more than the described noise, replaces it. The needle jumps up to it.
+- A doubted load or charger ends that too, unless it's beyond the pack's limits. A charger here is any inflow
+  of over 1 A more than the current's tolerance, or enough to fill the smallest pack in under 20 hours.
 - Below 20 C, a further 0.6% is held back for each degree. With no temperature, it plans for 0 C, or for
   the last one if that was colder. The range then supposes that the pack is between -20 and 50 C.
 - While the speed is missing or wild, the planned Wh/km doesn't fall below what was last measured.

@@ -111,6 +111,8 @@ readings, and on each step of the filter.
 - **The step that applies a fix from the voltage keeps it there,** if the bounds that it's given hold the
   pack's rested voltage. Working those out from sag, cold and sensor error, and averaging them over a few
   readings, is only tested.
+- Once it has believed a load or a charger, no voltage lifts the high end of the counted range. That a higher
+  voltage replaces a low start before then is only tested.
 - A description is refused if its current sensor's zero could make a resting pack look loaded or wild. In any
   that's accepted, usual driving is a load, if it draws over 1 A more than that sensor's tolerance.
 - The needle is always between the two ends, and no description, reading or distance causes a panic. That
@@ -136,6 +138,8 @@ None of the days that the script simulates leaves a driver short, but they do sh
 - A freeze only shows once the rickshaw is driven, and only with a working speedometer. **Without one, a
   frozen current and voltage can leave a driver short.** If they froze on a charger, the range goes on
   rising for as long as the rickshaw stands.
+- A new gauge believes any higher voltage that lasts, until it has seen a load or a charger. After that, a true
+  voltage above the count is only reported, so a low fault at the start stays if the rickshaw drives off on it.
 - A glitch is only forgiven if the voltage comes back to where it was seen at that stop. Otherwise, with a
   current that reads exactly the same, both are doubted until it changes. A glitch of over six seconds in the
   current, with a voltage that reads exactly the same, is doubted until the voltage changes.

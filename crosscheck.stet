@@ -56,8 +56,10 @@ pub fn CrossCheck.add(
   current: Milliamps?,
   voltage: Int?,
   decicelsius: Int?,
+  is_unused: Bool = false,
 ) {
   @strain.follow(pack, current, ms)
+  if not is_unused { @glitch.warming_ms = 0 }
   if not @is_still_stuck(current, voltage) { @stuck = none }
   if @stuck is none or @doubt_ms < heavy_doubt_ms { @doubt_ms = @doubt_ms.saturating_sub(ms) }
 

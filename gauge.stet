@@ -10,7 +10,7 @@ import ./consumption { Consumption }
 import ./pack { BadPack, Pack, ValidPack }
 import ./sensors { Decicelsius, Reading, Screen, Sensors }
 import ./speedometer { walking_meters_per_hour }
-import ./tracker { Agreement, Phase, Tracker }
+import ./tracker { Agreement, Phase, Tracker, rest_ms }
 import ./voltmeter { Voltmeter }
 
 // Noise in the current mostly cancels out, but not while the range is stopped at empty or full.
@@ -227,6 +227,17 @@ fn Estimator.update(edit self, reading: Reading) -> Estimate {
       == (old @tracker.range).after(@pack, drawn - error, drawn + error, reading.elapsed_ms)
   }
 
+  // Once it has believed a load or a charger, no voltage lifts the high end of the count.
+  claim if (is_counted and (is_load or drawn < -@pack.current_tolerance_milliamps - 1000))
+      or not old @screen.is_unused {
+    not @screen.is_unused
+  }
+
+  claim if is_counted and not @screen.is_unused {
+    @tracker.range.high
+      <= (old @tracker.range).after(@pack, drawn - error, drawn + error, reading.elapsed_ms).high
+  }
+
   // Advice goes by the last good temperature.
   claim @screen.last_decicelsius
     == if result.sensors.temperature is :good {
@@ -280,7 +291,16 @@ fn Estimator.update(edit self, reading: Reading) -> Estimate {
   }
 
   if good_speed > 0 { @tracker.finish_settling() }
-  if @voltmeter.add(@pack, believed) is some(fix) { @tracker.apply(fix) }
+  if @voltmeter.add(@pack, believed) is some(fix) {
+    // Until the pack has been used, the range comes from earlier voltages alone.
+    if @screen.is_unused and @voltmeter.has_risen() and @tracker.ms_at_rest >= rest_ms {
+      @tracker.make_room(fix)
+      @voltmeter.forget_lower()
+    }
+
+    @tracker.apply(fix)
+  }
+
   @consumption.add(@pack, believed, @tracker.needle)
   @estimate()
 }

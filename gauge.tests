@@ -97,6 +97,7 @@ test "after a night switched off, the gauge starts over" {
 
 test "a voltage that creeps too high leaves the low end under the truth" {
   var gauge = parked(lead_acid(), 47_000)
+  _ = gauge.update(reading(10_000, 46_700))
   gauge.drift(reading(0, 0), 47_000, 50_000)
   disputed = gauge.hold(reading(0, 50_000), 3600)
   expect disputed.low < 20 * percent and disputed.charge < 23 * percent and disputed.high == full

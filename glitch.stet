@@ -6,10 +6,19 @@ part of crosscheck
 // No stop in a working day's driving is this long.
 const forgiving_ms = 1_800_000
 
+// A sensor may read low for this long while it warms up. A rise that comes later, with a current
+// that never changes, has to be taken for a charger that the current sensor has missed.
+const max_warming_ms = 600_000
+
 // The voltages that were believed while an idle current read exactly the same.
 data Rest { milliamps: Milliamps, lowest: Int, highest: Int, strain: Strain, age_ms: u32 = 0 }
 
-data Glitch { rest: Rest? = none, calm_ms: u32 = 0 }
+data Glitch {
+  rest: Rest? = none,
+  calm_ms: u32 = 0,
+  // While there's any of this left, a higher voltage is as good as one that has come back.
+  warming_ms: u32 = max_warming_ms,
+}
 
 fn Glitch.is_over(self) -> Bool { @calm_ms >= forgiving_ms }
 
@@ -17,6 +26,7 @@ fn Glitch.is_over(self) -> Bool { @calm_ms >= forgiving_ms }
 fn Glitch.believe(edit self, pack: ValidPack, ms: u32, sample: Sample, strain: Strain) {
   (milliamps, millivolts) = (sample.milliamps, sample.millivolts)
   @calm_ms = 0
+  @warming_ms = @warming_ms.saturating_sub(ms)
 
   if edit @rest is some(rest) and rest.milliamps == milliamps {
     rest.lowest = min(rest.lowest, millivolts)
@@ -39,9 +49,10 @@ fn Glitch.doubt(
   is_match: Bool,
   decicelsius: Int?,
 ) {
-  edit rest = @rest else return
-  rest.age_ms = rest.age_ms.saturating_add(ms)
-  is_calm = is_match and pack.is_idle(sample.milliamps) and rest.has(pack, sample, decicelsius)
+  if edit @rest is some(rest) { rest.age_ms = rest.age_ms.saturating_add(ms) }
+  has_warmed = @warming_ms > 0 and sample.millivolts >= (@rest?.lowest else 0)
+  is_back = has_warmed or (@rest?.has(pack, sample, decicelsius) else false)
+  is_calm = is_match and is_back and pack.is_idle(sample.milliamps)
   @calm_ms = if is_calm { @calm_ms.saturating_add(ms) } else { 0 }
 }
 

@@ -118,6 +118,13 @@ pub fn Pack.is_idle(self, milliamps: Int) -> Bool {
   not @is_load(milliamps) and milliamps >= -(@min_capacity_mah / 20)
 }
 
+// Whether more flows in than the sensor's error would explain, however gentle the charger.
+pub fn Pack.is_charging(self, milliamps: Int) -> Bool {
+  proved require @problem() is none
+
+  milliamps < -min(@current_tolerance_milliamps + standby_milliamps, @min_capacity_mah / 20)
+}
+
 // What usual driving draws from the half-full pack.
 pub fn Pack.usual_milliamps(self) -> Int {
   proved require @problem() is none

@@ -44,6 +44,8 @@ pub type Screen {
   cross_check: CrossCheck,
   freeze: Freeze,
   speedometer: Speedometer,
+  // No reading has shown a load or a charger yet, not even a doubted one.
+  pub readonly is_unused: Bool = true,
   pub readonly last_decicelsius: Decicelsius? = none,
   temperature_age_ms: u32 = 0,
   // The latest temperature in range, even if it wasn't believed.
@@ -77,13 +79,17 @@ pub fn Screen.check(edit self, pack: ValidPack, reading: Reading) -> Believed {
       and (result.sensors.voltage is :good) == has_possible_voltage(pack, reading)
   }
 
+  claim @is_unused == (old @is_unused and not shows_use(pack, reading))
+
+  if shows_use(pack, reading) { @is_unused = false }
+
   // One current can't speak for a gap in which readings were skipped.
   timely_milliamps = if is_late(pack, reading.elapsed_ms) { none } else { reading.milliamps }
   var milliamps = possible_current(pack, timely_milliamps)
   var millivolts = possible_voltage(pack, reading.millivolts)
   decicelsius = @check_temperature(reading)
 
-  @cross_check.add(pack, reading.elapsed_ms, milliamps, millivolts, decicelsius)
+  @cross_check.add(pack, reading.elapsed_ms, milliamps, millivolts, decicelsius, @is_unused)
   @freeze.add(pack, reading.elapsed_ms, milliamps, millivolts, reading.meters_per_hour)
   if @doubts_pack() { (milliamps, millivolts) = (none, none) }
 
@@ -151,6 +157,11 @@ table health(has_arrived: Bool, is_believed: Bool) -> Health {
   _     | true  => :good
   true  | false => :wild
   false | false => :missing
+}
+
+fn shows_use(pack: ValidPack, reading: Reading) -> Bool {
+  possible_current(pack, reading.milliamps) is some(milliamps)
+    and (pack.is_load(milliamps) or pack.is_charging(milliamps))
 }
 
 fn is_late(pack: ValidPack, elapsed_ms: u32) -> Bool { elapsed_ms > 2 * pack.reading_interval_ms }

@@ -114,6 +114,15 @@ pub fn Tracker.count_blind(edit self, pack: ValidPack, ms: u32) {
   @steady_ms = if ms >= rest_ms { 0 } else { min(@steady_ms.saturating_add(ms), rest_ms) }
 }
 
+// Gives up the high end and the needle that lower fixes set, so that `apply` adopts this one.
+pub fn Tracker.make_room(edit self, fix: Fix) {
+  claim @range.low == old @range.low and @needle >= old @needle
+
+  :within(found, likely) = fix else return
+  @range = Range { low: @range.low, high: max(@range.high, found.high) }
+  @needle = max(@needle, likely.clamp(found.low, found.high))
+}
+
 // When the voltage and the count disagree, either may be wrong. So the range takes in a lower fix
 // at once, and a higher one is reported and never adopted.
 pub fn Tracker.apply(edit self, fix: Fix) {
@@ -125,6 +134,8 @@ pub fn Tracker.apply(edit self, fix: Fix) {
       @range.has(truth)
     }
   }
+
+  claim @range.high <= old @range.high
 
   // Whatever the count said, the low end is never left above all of a fix.
   claim if fix is :within(found, _) { @range.low <= found.high } else { @range == old @range }

@@ -17,7 +17,16 @@ const min_ms = 3000
 // Readings may be missing from it, until the charge could have moved this far in the gaps.
 const max_drift = percent / 2
 
-pub type Voltmeter { strain: Strain, sums: Sums = Sums {} }
+// A higher voltage has lasted once every fix has shown it for this long.
+const lasting_ms = 300_000
+
+pub type Voltmeter {
+  strain: Strain,
+  sums: Sums = Sums {},
+  // The lowest voltage of any fix, and how long they've all been higher than its noise explains.
+  lowest_millivolts: F64? = none,
+  higher_ms: u32 = 0,
+}
 
 data Sums {
   readings: u32 = 0,
@@ -58,11 +67,24 @@ pub fn Voltmeter.add(edit self, pack: ValidPack, reading: Believed) -> Fix? {
   sums.least += rest.least
   sums.most += rest.most
   sums.likely += F64(millivolts) + model.likely_sag(pack, milliamps, reading.decicelsius)
-  if sums.readings >= min_readings and sums.ms >= min_ms { return sums.fix(pack) }
+  if sums.readings < min_readings or sums.ms < min_ms {
+    @sums = sums
+    return none
+  }
 
-  @sums = sums
-  none
+  fix = sums.fix(pack)
+  mean = sums.likely / F64(sums.readings)
+  lowest = min(@lowest_millivolts else mean, mean)
+  is_higher = fix is :within(_, _) and mean > lowest + F64(pack.voltage_noise_millivolts)
+  @lowest_millivolts = lowest
+  @higher_ms = if is_higher { @higher_ms.saturating_add(sums.ms) } else { 0 }
+  fix
 }
+
+// Whether a higher voltage has lasted, since the gauge was new or `forget_lower` was called.
+pub fn Voltmeter.has_risen(self) -> Bool { @higher_ms >= lasting_ms }
+
+pub fn Voltmeter.forget_lower(edit self) { (@lowest_millivolts, @higher_ms) = (none, 0) }
 
 // Whether a sensor didn't answer, and nothing else is amiss.
 fn is_gap(pack: ValidPack, reading: Believed) -> Bool {

@@ -23,6 +23,23 @@ test "four low voltages at the start are replaced by the true one" {
   expect rickshaw.gauge.advise(20_000, 0).verdict == :go
 }
 
+test "a higher voltage that doesn't last is only reported" {
+  var rickshaw = Rickshaw.new(lead_acid(), 30)
+  rickshaw.stand(1200, 10)
+  for step in 0..100 { rickshaw.stand(1, 10, step * 10) }
+  rickshaw.stand(200, 10, 1000)
+
+  estimate = rickshaw.gauge.estimate()
+  expect estimate.low <= 30 * percent and estimate.agreement == :voltage_says_more
+}
+
+test "a late jump with a current that never changes is still taken for a stuck current" {
+  var rickshaw = Rickshaw.new(lead_acid(), 30)
+  rickshaw.stand(610, 0)
+  rickshaw.stand(7200, 0, 1000)
+  expect rickshaw.gauge.estimate().sensors.current == :wild
+}
+
 type Percent = Int where 5 <= it <= 100
 type LowMillivolts = Int where 1 <= it <= 8000
 type Seconds = Int where 1 <= it <= 3600
@@ -50,7 +67,7 @@ test "an hour after any low start, the gauge shows what one with a good start do
   good.stand(bad.seconds, flicker)
   (shown, expected) = (bad.gauge.estimate(), good.gauge.estimate())
   expect shown.low <= charge * percent <= shown.high
-  expect shown.low >= expected.low - 2 * percent and shown.high >= expected.high - 2 * percent
+  expect shown.low >= expected.low - 2 * percent
 
   // A flat curve says nothing of where in the range the needle should be.
   if not is_flat { expect (shown.charge - expected.charge).abs() <= 2 * percent }
