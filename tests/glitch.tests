@@ -2,6 +2,7 @@
 
 import ../charge { percent }
 import ../samples { lead_acid }
+import ../sensors { Reading }
 import ./rickshaw { Rickshaw, parked }
 
 // Whether the gauge believes its sensors, holds the truth and will take a fare of 20 km.
@@ -17,6 +18,24 @@ test "a ten-second dip is forgiven within an hour, though the current never chan
   rickshaw.run(10, 0, 0, off_millivolts: -1000)
   rickshaw.run(3600, 0, 0)
   expect rickshaw.has_recovered()
+}
+
+test "so is one that begins with a dropped reading, as from a loose plug" {
+  var rickshaw = parked(lead_acid(), 60)
+  _ = rickshaw.gauge.update(Reading { elapsed_ms: 1000 })
+  rickshaw.run(10, 0, 0, off_millivolts: -1000)
+  rickshaw.run(3600, 0, 0)
+  expect rickshaw.has_recovered()
+}
+
+test "a charger isn't taken for a sensor warming up, when the current was stuck from the start" {
+  var rickshaw = Rickshaw { ..Rickshaw.new(lead_acid(), 40), stuck_milliamps: 0 }
+  rickshaw.run(480, 0, 0)
+  rickshaw.run(each(0, 300), 30_000, 20_000)
+  for _ in 0..7200 {
+    rickshaw.run(1, -15_000, 0)
+    expect F64(rickshaw.gauge.estimate().low) <= rickshaw.share * F64(100 * percent)
+  }
 }
 
 type SteadyMilliamps = Int where -1000 <= it <= 4000
