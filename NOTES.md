@@ -52,7 +52,7 @@
   One bad reading is never serious.
 - If it's an idle current that stays unchanged, the doubt also fades once the voltage has been back where it
   was, and calm, for half an hour. That allows for recovery from a drive, and for what the current has used.
-  In an unused gauge's first ten minutes of believed readings, a jump to a higher voltage counts as coming back.
+  A higher voltage that an unused gauge saw in its first ten minutes counts as where it was.
 - Both are wild too once they've stayed exactly the same through five minutes of driving at a changing
   speed of 5 km/h or more, or one minute if the current shows a load. That ends when either changes.
 - A temperature is wild if it has changed by more than 3 C plus 0.1 for each second since the last good

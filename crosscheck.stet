@@ -65,7 +65,7 @@ pub fn CrossCheck.add(
 
   milliamps = current else {
     (@anchor, @previous) = (none, none)
-    if not @is_in_doubt() { @glitch.rest = none }
+    @glitch.skip(ms)
     return
   }
 
@@ -87,7 +87,7 @@ pub fn CrossCheck.add(
     @doubt_ms = u32(min(Int(@doubt_ms) + earned_ms, max_doubt_ms))
   }
 
-  if not @is_in_doubt() {
+  if not @is_in_doubt() or (follows and @glitch.may_be_warming(sample)) {
     @glitch.believe(pack, previous.age_ms, sample, @strain)
   } else if follows {
     @glitch.doubt(pack, previous.age_ms, sample, is_match, decicelsius)

@@ -6,6 +6,9 @@ part of crosscheck
 // No stop in a working day's driving is this long.
 const forgiving_ms = 1_800_000
 
+// After this long without a current, the pack may be anywhere.
+const max_blind_ms = 300_000
+
 // A sensor may read low for this long while it warms up. A rise that comes later, with a current
 // that never changes, has to be taken for a charger that the current sensor has missed.
 const max_warming_ms = 600_000
@@ -16,16 +19,27 @@ data Rest { milliamps: Milliamps, lowest: Int, highest: Int, strain: Strain, age
 data Glitch {
   rest: Rest? = none,
   calm_ms: u32 = 0,
-  // While there's any of this left, a higher voltage is as good as one that has come back.
+  blind_ms: u32 = 0,
+  // While there's any of this left, a higher voltage joins those that were believed.
   warming_ms: u32 = max_warming_ms,
 }
 
 fn Glitch.is_over(self) -> Bool { @calm_ms >= forgiving_ms }
 
+// Takes a reading that has no current.
+fn Glitch.skip(edit self, ms: u32) {
+  @blind_ms = @blind_ms.saturating_add(ms)
+  if @blind_ms >= max_blind_ms { @rest = none }
+}
+
+fn Glitch.may_be_warming(self, sample: Sample) -> Bool {
+  @warming_ms > 0 and sample.millivolts >= (@rest?.lowest else 0)
+}
+
 // Takes a reading that's believed, `ms` after the last one with a voltage.
 fn Glitch.believe(edit self, pack: ValidPack, ms: u32, sample: Sample, strain: Strain) {
   (milliamps, millivolts) = (sample.milliamps, sample.millivolts)
-  @calm_ms = 0
+  (@calm_ms, @blind_ms) = (0, 0)
   @warming_ms = @warming_ms.saturating_sub(ms)
 
   if edit @rest is some(rest) and rest.milliamps == milliamps {
@@ -49,10 +63,10 @@ fn Glitch.doubt(
   is_match: Bool,
   decicelsius: Int?,
 ) {
-  if edit @rest is some(rest) { rest.age_ms = rest.age_ms.saturating_add(ms) }
-  has_warmed = @warming_ms > 0 and sample.millivolts >= (@rest?.lowest else 0)
-  is_back = has_warmed or (@rest?.has(pack, sample, decicelsius) else false)
-  is_calm = is_match and is_back and pack.is_idle(sample.milliamps)
+  @warming_ms = @warming_ms.saturating_sub(ms)
+  edit rest = @rest else return
+  rest.age_ms = rest.age_ms.saturating_add(ms)
+  is_calm = is_match and pack.is_idle(sample.milliamps) and rest.has(pack, sample, decicelsius)
   @calm_ms = if is_calm { @calm_ms.saturating_add(ms) } else { 0 }
 }
 
