@@ -1,25 +1,12 @@
 # Notes
 
 ## Open questions
-- **Where does distance come from?** SPEC.md lists current, voltage and temperature, but energy per
-  kilometer needs distance too. A reading may carry a speed. Without one, the gauge supposes that the
-  rickshaw moves at its described usual speed whenever the motor pulls.
-- **Who knows the way home?** The firmware. It passes the fare's distance and the ride home from the
-  drop-off separately, so that neither is forgotten, and the advice covers both.
-- **Does the gauge run while the rickshaw is off?** It supposes so. After a gap or a restart, anything
-  may have flowed, so it starts from the voltage. On a flat curve such as LFP's, that leaves it very
-  unsure until the pack nears either end.
-- **What should a gauge show if it starts on the move?** The voltage at the next stop is still recovering,
-  so a needle that's set from it bounces. Rule 4 wins over rule 6 here: the gauge stays `lost`, and
-  refuses fares, until the rickshaw has stood for five minutes. One whose very first reading is at that
-  stop can't be told from a parked one, so it's `settling`, and its needle climbs as the voltage recovers.
-- **Can the firmware tell when a reading is stale?** The gauge supposes so. If the current and the voltage
-  freeze and there's no live speed, it sees a parked rickshaw and goes on saying `go`. With all three frozen,
-  62 of 120 simulated days left a driver short. It could doubt any reading that stays exactly the same for
-  long, but a parked rickshaw with coarse sensors would then be refused every morning.
-- **Is the planned Wh/km safe enough?** It lags hard going, goes back to the usual figure in a new gauge, and
-  is fooled by a speedometer that always reads high. The 30% margin and the reserve covered the first two on
-  the simulated days, and a doubled speed too. A larger margin would cost fares.
+- **Should the description say what the lights and fans draw?** The gauge goes by the size of the current.
+  With no speedometer, any that come to a load look like driving, so a jam is planned too low. On a pack of
+  under 80 Ah, 4 A is enough. A new field would mend that.
+- **Is a late jump in a new gauge's voltage a sensor or a charger?** If the current reads exactly the same,
+  either may be at fault. In the first ten minutes the voltage is believed in the end. After that both stay in
+  doubt until the current changes, because stuck sensors have to be caught.
 
 ## Rules that must always hold
 1. I'm never told to go when the low end of the estimate wouldn't cover the trip and the ride home.
@@ -81,4 +68,5 @@
 - Driving on is a load at any speed but zero, or rolling at a good 5 km/h or more. So creeping with no load
   is part of the stop, and in a wait its distance doesn't count either.
 - Braking earns no credit in the planned Wh/km, and a new gauge starts from the described usual figure.
+- Without a speed, the rickshaw is supposed to move at its usual one whenever there's a load.
 - A distance of zero always gets `go`, even from a zeroed gauge, whose planned Wh/km reads 1.

@@ -44,6 +44,8 @@ Saved as main.c, that prints `60% (57 to 64): go`:
 
     cc -O2 -Idist/c main.c dist/c/gauge_rt.c dist/c/libgauge.a -o dist/main && dist/main
 
+The speed is optional. The firmware gives the ride home, from the drop-off to where the driver can charge.
+
 Show the driver `charge` (the needle) with the band from `low` to `high`. If `phase` is `lost`, the needle
 means nothing yet. A gauge that starts on the move stays `lost` until it has stood for five minutes.
 `sensors` and `agreement` say when readings are missing, wild or at odds with the count.
@@ -72,10 +74,10 @@ The filter keeps bounds, and not a mean and a variance, so an error in the volta
 into false confidence. Counting the current moves the range and slowly widens it (charge.stet). While
 the pack is idle, its voltage narrows the range again, allowing for sag and cold (model.stet,
 tracker.stet). Readings that are impossible (sensors.stet) or can't be true together (crosscheck.stet,
-freeze.stet) are treated as missing until that has passed (glitch.stet), and a guessed speed stands in for one that jumps or sticks
-(speedometer.stet). Advice plans on the low end, less a 5% reserve and more in the cold, at the recent
-consumption plus 30% (consumption.stet, advice.stet). That includes what's drawn at stops of under five
-minutes (stop.stet).
+freeze.stet) are treated as missing until that has passed (glitch.stet), and a guessed speed stands in for
+one that jumps or sticks (speedometer.stet). Advice plans on the low end, less a 5% reserve and more in the
+cold, at the recent consumption plus 30% (consumption.stet, advice.stet). That includes what's drawn at
+stops of under five minutes (stop.stet).
 
 **A load** is a current that's taken for the motor's, in every rule. It's one above the least of 4.5 A, half
 of what usual driving draws, and what would empty the smallest pack in 20 hours. The first two are never
@@ -91,7 +93,8 @@ readings, and on each step of the filter.
 - **The planned Wh/km follows what was used.** It's at least three quarters of the usual figure, and at
   least each of two averages, over 5 and 25 km, that take in every believed load. After d km of good
   readings that all show a load of some Wh/km or more, it's at least d / (d + 5) of that, whatever bad
-  readings came between. That it isn't needlessly high is only tested.
+  readings came between. That it isn't needlessly high, and that it takes in the small current of a short
+  stop and not of a wait, are only tested.
 - **A missing or wild speed can't undercut the plan,** which stays at or above its value when the motor
   last pulled with a good speed. With no believed load, the plan doesn't fall whatever the speed reads.
 - **No plunge.** Under load, the needle falls by no more than the measured current took from the smallest
@@ -107,12 +110,13 @@ readings, and on each step of the filter.
   Spotting a wild reading that's within range is only tested.
 - **The step that counts current keeps the true charge in the range,** for any pack that fits the
   description and any current within the sensor's tolerance plus 2%, or within the pack's limits if it
-  wasn't believed. Under load, on a charger or with no good voltage, that's all that moves the range.
+  wasn't believed. Under load, with no good voltage, or on a charger that would fill the smallest pack in
+  under 20 hours, that's all that moves the range.
 - **The step that applies a fix from the voltage keeps it there,** if the bounds that it's given hold the
   pack's rested voltage. Working those out from sag, cold and sensor error, and averaging them over a few
   readings, is only tested.
-- Once it has believed a load or a charger, no voltage lifts the high end of the counted range. That a higher
-  voltage replaces a low start before then is only tested.
+- Once it has believed a load, or an inflow of over 1 A more than the sensor's tolerance, no voltage lifts the
+  high end of the counted range. That a higher voltage replaces a low start before then is only tested.
 - A description is refused if its current sensor's zero could make a resting pack look loaded or wild. In any
   that's accepted, usual driving is a load, if it draws over 1 A more than that sensor's tolerance.
 - The needle is always between the two ends, and no description, reading or distance causes a panic. That
@@ -136,20 +140,27 @@ None of the days that the script simulates leaves a driver short, but they do sh
   described, the harder it is to spot a fault. **A voltage that stays 1.5 V high all day can leave a driver
   short,** as it did on 6 days in 120.
 - A freeze only shows once the rickshaw is driven, and only with a working speedometer. **Without one, a
-  frozen current and voltage can leave a driver short.** If they froze on a charger, the range goes on
-  rising for as long as the rickshaw stands.
+  frozen current and voltage can leave a driver short,** as they did on 62 days in 120. If they froze on a
+  charger, the range goes on rising for as long as the rickshaw stands.
 - A new gauge believes any higher voltage that lasts, until it has seen a load or a charger. After that, a true
   voltage above the count is only reported, so a low fault at the start stays if the rickshaw drives off on it.
+- A current that's stuck from the start can let a charger pass for a fuller pack, if that's plugged in within
+  ten minutes and the curve is flat.
 - A glitch is only forgiven if the voltage comes back to where it was seen at that stop. Otherwise, with a
   current that reads exactly the same, both are doubted until it changes. A glitch of over six seconds in the
   current, with a voltage that reads exactly the same, is doubted until the voltage changes.
+- The gauge supposes that it runs while the rickshaw is off. After a gap or a restart, anything may have
+  flowed, so it starts from the voltage. On a flat curve such as LFP's, that leaves it very unsure until the
+  pack nears either end. A restart also takes the plan back to the usual figure.
 - A speedometer that always reads high, as with a wrong wheel size, looks like an easy road.
 - Lights and fans that come to a load look like driving if there's no speedometer, or if they draw over half
   of what usual driving does. **The plan is then too low in a jam.**
 - Driving that draws less than a load looks like coasting. After five minutes of it the speed is called wild,
   and it's left out of the plan. That matters most with a coarse current sensor.
 - The plan is an average, so it lags. The last 5 km can have taken up to 1.6 times the planned Wh/km, and
-  more after a restart or a spell with no believed current.
+  more after a restart or a spell with no believed current. The 30% margin and the reserves covered that on
+  the simulated days.
+- A new gauge that starts on the move refuses fares until it has stood for five minutes.
 - A gauge that's switched on at a stop just after a hill shows too little at first, and climbs while it's
   `settling`.
 
