@@ -1,12 +1,9 @@
 # Notes
 
 ## Open questions
-- **Should the description say what the lights and fans draw?** The gauge goes by the size of the current.
-  With no speedometer, any that come to a load look like driving, so a jam is planned too low. On a pack of
-  under 80 Ah, 4 A is enough. A new field would mend that.
-- **Is a late jump in a new gauge's voltage a sensor or a charger?** If the current reads exactly the same,
-  either may be at fault. In the first ten minutes the voltage is believed in the end. After that both stay in
-  doubt until the current changes, because stuck sensors have to be caught.
+- **Can a higher voltage still replace a low start after a break?** The ticket says that one outside the range
+  is "treated as today", and also "only reported". Those differ for a gauge that has never seen a load or a
+  charger. It keeps its rule below, or a bad start would outlast every turn of the key.
 
 ## Rules that must always hold
 1. I'm never told to go when the low end of the estimate wouldn't cover the trip and the ride home.
@@ -16,6 +13,10 @@
 5. When readings go missing or turn wild, the gauge says so and admits that it knows less.
 6. I'm not sent to charge when there's plainly enough.
 7. No description, reading or distance that the firmware passes in crashes the gauge, even one that's only zeroed.
+8. If a break was as the firmware said, a true charge that was in the range still is.
+9. Switching off and on never gains me range. Until the first reading, the low end is no higher than at the
+   save, and the plan is no lower.
+10. No bytes, time or current that the firmware passes in can crash the gauge.
 
 ## Other rules that a user would notice
 - The voltage is only used with no load, and never on a charger that would fill the smallest pack in under
@@ -70,3 +71,22 @@
 - Braking earns no credit in the planned Wh/km, and a new gauge starts from the described usual figure.
 - Without a speed, the rickshaw is supposed to move at its usual one whenever there's a load.
 - A distance of zero always gets `go`, even from a zeroed gauge, whose planned Wh/km reads 1.
+
+### After a break
+- The plan and the phase carry over, and every sensor is missing until the first reading. But an unknown break
+  is a gap, so half an hour of it leaves the gauge lost.
+- A parked or maybe charged break counts toward the five minutes after a load, the pack's recovery, and the
+  five minutes that make a stop a wait. What's drawn while off isn't in the plan.
+- After those two kinds the needle stays where it was. If the break lasted five minutes, the needle jumps to
+  any voltage that rules it out, within the range. One that's above the whole range is only reported.
+- That lasts, through further such breaks of any length, until a believed load, a good speed of 5 km/h or an
+  unknown break.
+- A voltage or temperature that changed over a break isn't wild for that. A thermometer that had jumped, and
+  still reads about the same, is doubted for as long as if the gauge had stayed on.
+- A stuck or frozen sensor stays wild while it reads the same, even if it's slow to answer after the break.
+  A break isn't part of the calm half hour that forgives a glitch. Lesser doubt of the current and voltage
+  fades over it.
+- With no seconds, the kind of break and the current make no difference. The new gauge doesn't keep a coast or
+  a stop that hadn't yet counted toward the plan.
+- A bad description is reported before a damaged record, and that before another description's, with or
+  without the seconds.

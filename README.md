@@ -144,6 +144,8 @@ None of the days that the script simulates leaves a driver short, but they do sh
   charger, the range goes on rising for as long as the rickshaw stands.
 - A new gauge believes any higher voltage that lasts, until it has seen a load or a charger. After that, a true
   voltage above the count is only reported, so a low fault at the start stays if the rickshaw drives off on it.
+- A jump in a new gauge's voltage after its first ten minutes, with a current that reads exactly the same, may
+  be a charger that a stuck sensor has missed. Both stay in doubt until the current changes.
 - A current that's stuck from the start can let a charger pass for a fuller pack, if that's plugged in within
   ten minutes and the curve is flat.
 - A glitch is only forgiven if the voltage comes back to where it was seen at that stop. Otherwise, with a
@@ -154,7 +156,7 @@ None of the days that the script simulates leaves a driver short, but they do sh
   pack nears either end. A restart also takes the plan back to the usual figure.
 - A speedometer that always reads high, as with a wrong wheel size, looks like an easy road.
 - Lights and fans that come to a load look like driving if there's no speedometer, or if they draw over half
-  of what usual driving does. **The plan is then too low in a jam.**
+  of what usual driving does. **The plan is then too low in a jam.** The description has no field for them.
 - Driving that draws less than a load looks like coasting. After five minutes of it the speed is called wild,
   and it's left out of the plan. That matters most with a coarse current sensor.
 - The plan is an average, so it lags. The last 5 km can have taken up to 1.6 times the planned Wh/km, and
