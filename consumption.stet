@@ -4,6 +4,7 @@ must not panic
 
 import ./charge { Level, full }
 import ./pack { ValidPack, curve_points }
+import ./saved { Saved }
 import ./sensors { Believed, Health }
 import ./speedometer { walking_meters_per_hour }
 import ./stop { Stop }
@@ -42,6 +43,8 @@ pub type Consumption {
   pub readonly measured_wh_per_km: WhPerKm = 1,
 }
 
+pub Consumption is Saved
+
 pub fn Consumption.new(pack: ValidPack) -> Consumption {
   nano_wh_per_mm = pack.usual_wh_per_km * 1000
   usual = Averages {
@@ -54,6 +57,17 @@ pub fn Consumption.new(pack: ValidPack) -> Consumption {
     measured: usual,
     overall_stop: Stop.new(),
     measured_stop: Stop.new(),
+  }
+}
+
+// Returns what has been learned, without the stop or the coast that was under way.
+pub fn Consumption.plan_only(self) -> Consumption {
+  Consumption {
+    overall: @overall,
+    measured: @measured,
+    overall_stop: Stop.new(),
+    measured_stop: Stop.new(),
+    measured_wh_per_km: @measured_wh_per_km,
   }
 }
 

@@ -9,6 +9,7 @@ must not panic
 import ./charge { Milliamps, share_rounded_up }
 import ./model { Bounds, Strain }
 import ./pack { ValidPack, current_error }
+import ./saved { Saved }
 
 // Readings are compared with one from up to this long ago, so that a gradual change shows too.
 const anchor_ms = 10_000
@@ -44,6 +45,9 @@ pub type CrossCheck {
   glitch: Glitch = Glitch {},
   doubt_ms: u32 = 0,
 }
+
+// No reading is compared with one from before a break.
+pub CrossCheck is Saved { skip anchor, previous }
 
 pub fn CrossCheck.new(pack: ValidPack) -> CrossCheck { CrossCheck { strain: Strain.worst(pack) } }
 

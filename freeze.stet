@@ -4,6 +4,7 @@
 must not panic
 
 import ./pack { ValidPack }
+import ./saved { Saved }
 import ./speedometer { walking_meters_per_hour }
 
 // The pack's sensors are frozen if they stay exactly the same through this much driving. A long
@@ -22,6 +23,8 @@ pub type Freeze {
   steady_speed_ms: u32 = 0,
   driven_ms: u32 = 0,
 }
+
+pub Freeze is Saved
 
 pub fn Freeze.new() -> Freeze { Freeze {} }
 

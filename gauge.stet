@@ -1,6 +1,6 @@
 // Estimates an electric rickshaw's remaining charge, and says whether it covers the next fare.
 
-part promises
+part promises, resume
 
 must not panic
 
@@ -83,15 +83,7 @@ export fn Gauge.new(pack: Pack) -> Gauge fails BadPack {
 
   if pack.problem() is some(problem) { fail problem }
 
-  estimator = Estimator {
-    pack,
-    screen: Screen.new(pack),
-    voltmeter: Voltmeter.new(pack),
-    tracker: Tracker.new(),
-    consumption: Consumption.new(pack),
-  }
-
-  Gauge { estimator }
+  Gauge { estimator: Estimator.new(pack) }
 }
 
 // Returns the estimate as of the latest reading.
@@ -131,6 +123,16 @@ export fn Gauge.advise(self, trip_meters: u32, home_meters: u32) -> Advice {
   // The firmware may divide by the Wh/km, so that's never zero.
   verdict: Verdict = if trip_meters == 0 and home_meters == 0 { :go } else { :charge_first }
   Advice { verdict, range_meters: 0, wh_per_km: 1 }
+}
+
+fn Estimator.new(pack: ValidPack) -> Estimator {
+  Estimator {
+    pack,
+    screen: Screen.new(pack),
+    voltmeter: Voltmeter.new(pack),
+    tracker: Tracker.new(),
+    consumption: Consumption.new(pack),
+  }
 }
 
 fn Estimator.estimate(self) -> Estimate {

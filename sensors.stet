@@ -6,6 +6,7 @@ import ./charge { Milliamps }
 import ./crosscheck { CrossCheck }
 import ./freeze { Freeze }
 import ./pack { ValidPack, curve_points }
+import ./saved { Saved }
 import ./speedometer { MetersPerHour, Speedometer }
 
 // One reading of the sensors, taken together. Leave out any that didn't answer, and never repeat an
@@ -52,6 +53,8 @@ pub type Screen {
   reported_decicelsius: Decicelsius? = none,
   doubted_temperatures: u8 = 0,
 }
+
+pub Screen is Saved
 
 pub fn Screen.new(pack: ValidPack) -> Screen {
   Screen { cross_check: CrossCheck.new(pack), freeze: Freeze.new(), speedometer: Speedometer.new() }

@@ -5,6 +5,7 @@
 must not panic
 
 import ./pack { ValidPack, max_km_per_hour }
+import ./saved { Saved }
 import ./stop { wait_ms }
 
 pub type MetersPerHour = Int where 0 <= it <= max_km_per_hour * 1000
@@ -45,6 +46,8 @@ pub type Speedometer {
   suspect: MetersPerHour? = none,
   doubt_ms: u32 = 0,
 }
+
+pub Speedometer is Saved
 
 pub fn Speedometer.new() -> Speedometer { Speedometer {} }
 

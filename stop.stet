@@ -3,6 +3,8 @@
 
 must not panic
 
+import ./saved { Saved }
+
 // A stop of this long is a wait.
 pub const wait_ms = 300_000
 
@@ -12,6 +14,8 @@ pub const max_nano_wh_per_ms = 200_000_000
 // A new one is a wait, since no driving came before it.
 pub type Stop { ms: Int = wait_ms, held_nano_wh: Int = 0 }
   claim 0 <= @ms <= wait_ms and 0 <= @held_nano_wh <= @ms * max_nano_wh_per_ms
+
+pub Stop is Saved
 
 pub fn Stop.new() -> Stop { Stop {} }
 

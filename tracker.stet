@@ -8,6 +8,7 @@ must not panic
 
 import ./charge { Level, Milliamps, Range, percent, share_rounded_up }
 import ./pack { ValidPack, current_error }
+import ./saved { Saved }
 import ./voltmeter { Fix }
 
 // The gauge is `lost` until a fix has set the needle, and then `settling` until the rickshaw drives
@@ -52,6 +53,8 @@ pub type Tracker {
   blind_ms_since_fix: u32 = 0,
 }
   claim @range.low <= @needle <= @range.high
+
+pub Tracker is Saved
 
 pub fn Tracker.new() -> Tracker { Tracker {} }
 

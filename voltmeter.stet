@@ -6,6 +6,7 @@ must not panic
 import ./charge { Level, Range, percent, share_rounded_up, within_pack }
 import ./model { Bounds, Strain }
 import ./pack { ValidPack, current_error }
+import ./saved { Saved }
 import ./sensors { Believed }
 
 pub type Fix = within(Range, Level) | above_curve
@@ -27,6 +28,8 @@ pub type Voltmeter {
   lowest_millivolts: F64? = none,
   higher_ms: u32 = 0,
 }
+
+pub Voltmeter is Saved
 
 data Sums {
   readings: u32 = 0,

@@ -3,7 +3,7 @@
 import ../charge { full }
 import ../gauge { Estimate, Gauge }
 import ../pack { Pack }
-import ../samples { reading }
+import ../samples { lead_acid, reading }
 import ../sensors { Reading }
 
 pub data Rickshaw {
@@ -26,6 +26,22 @@ pub fn Rickshaw.new(pack: Pack, percent: Int) -> Rickshaw {
 pub fn parked(pack: Pack, percent: Int) -> Rickshaw {
   var rickshaw = Rickshaw.new(pack, percent)
   rickshaw.run(1200, 0, 0)
+  rickshaw
+}
+
+// One that has just stopped after an hour's drive. It holds 56.7%, and plans on 74 Wh/km.
+pub fn after_a_fare() -> Rickshaw {
+  var rickshaw = parked(lead_acid(), 90)
+  rickshaw.run(3600, 30_000, 20_000)
+  rickshaw.run(10, 0, 0)
+  rickshaw
+}
+
+// The same, two seconds after a further climb.
+pub fn after_a_hill() -> Rickshaw {
+  var rickshaw = after_a_fare()
+  rickshaw.run(120, 70_000, 10_000)
+  rickshaw.run(2, 0, 0)
   rickshaw
 }
 
