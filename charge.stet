@@ -2,6 +2,7 @@
 
 must not panic
 
+import ./breaks { Break }
 import ./pack { ValidPack }
 
 // A level is in billionths of a full pack, which is fine enough to count each reading.
@@ -39,6 +40,20 @@ pub fn Range.after(self, pack: ValidPack, least: Milliamps, most: Milliamps, ms:
     low: within_pack(@low - most_used(pack, most, ms)),
     high: within_pack(@high - least_used(pack, least, ms)),
   }
+}
+
+// Returns where the charge may be after a break.
+pub fn Range.after_break(self, pack: ValidPack, off: Break) -> Range {
+  Range {
+    low: within_pack(@low - most_moved(pack, off.most_out_milliamps(pack), off.seconds)),
+    high: within_pack(@high + most_moved(pack, off.most_in_milliamps(pack), off.seconds)),
+  }
+}
+
+// The share of the smallest pack that a current can move, which is at most all of it.
+fn most_moved(pack: ValidPack, milliamps: u32, seconds: u32) -> Level {
+  whole = pack.min_capacity_mah * 3600
+  (min(Int(milliamps).saturating_mul(seconds), whole) * full).ceil_div(whole)
 }
 
 // The most that the level can fall. While charging, it's minus the least that it can rise.

@@ -141,7 +141,20 @@ pub fn Consumption.add(edit self, pack: ValidPack, reading: Believed, level: Lev
 
   if is_load or is_driving {
     @coasted_before_stop = @coasted_microns
-  } else if @overall_stop.is_wait() {
+  } else {
+    @forget_creep_in_wait()
+  }
+}
+
+// A break is part of a stop, but what's drawn in it isn't.
+pub fn Consumption.resume(edit self, ms: u32) {
+  _ = @overall_stop.add(ms, 0, is_driving: false)
+  _ = @measured_stop.add(ms, 0, is_driving: false)
+  @forget_creep_in_wait()
+}
+
+fn Consumption.forget_creep_in_wait(edit self) {
+  if @overall_stop.is_wait() {
     @coasted_microns = min(@coasted_microns, @coasted_before_stop)
   }
 }

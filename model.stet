@@ -7,6 +7,7 @@
 
 must not panic
 
+import ./breaks { Break }
 import ./charge { Level, Milliamps, Range, full }
 import ./pack { ValidPack, current_error, curve_points }
 
@@ -58,9 +59,18 @@ pub fn Strain.follow(edit self, pack: ValidPack, milliamps: Milliamps?, ms: u32)
   error = milliamps.map(measured => current_error(pack, measured)) else 0
   most = F64((milliamps else pack.max_discharge_milliamps) + error)
   least = F64((milliamps else -pack.max_charge_milliamps) - error)
+  @approach(pack, max(most, 0.0), max(-least, 0.0), ms)
+}
+
+// A charger may have been unplugged only as the break ended.
+pub fn Strain.resume(edit self, pack: ValidPack, off: Break) {
+  @approach(pack, F64(off.most_out_milliamps(pack)), F64(off.most_in_milliamps(pack)), off.ms())
+}
+
+fn Strain.approach(edit self, pack: ValidPack, out_milliamps: F64, in_milliamps: F64, ms: u32) {
   recoveries = F64(ms) / 1000.0 / F64(pack.recovery_seconds)
-  @out_milliamps = envelope(@out_milliamps, max(most, 0.0), recoveries)
-  @in_milliamps = envelope(@in_milliamps, max(-least, 0.0), recoveries)
+  @out_milliamps = envelope(@out_milliamps, out_milliamps, recoveries)
+  @in_milliamps = envelope(@in_milliamps, in_milliamps, recoveries)
 }
 
 // This rises as fast as the quickest pack and fades as slowly as the slowest, so it bounds them

@@ -2,6 +2,7 @@
 
 must not panic
 
+import ./breaks { Break }
 import ./charge { Milliamps }
 import ./crosscheck { CrossCheck }
 import ./freeze { Freeze }
@@ -114,6 +115,10 @@ pub fn Screen.check(edit self, pack: ValidPack, reading: Reading) -> Believed {
     meters_per_hour,
     sensors,
   }
+}
+
+pub fn Screen.resume(edit self, pack: ValidPack, off: Break) {
+  _ = @check(pack, Reading { elapsed_ms: off.ms() })
 }
 
 fn Screen.doubts_pack(self) -> Bool { @cross_check.is_in_doubt() or @freeze.is_frozen() }

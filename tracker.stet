@@ -6,6 +6,7 @@
 
 must not panic
 
+import ./breaks { Break }
 import ./charge { Level, Milliamps, Range, percent, share_rounded_up }
 import ./pack { ValidPack, current_error }
 import ./saved { Saved }
@@ -108,6 +109,21 @@ pub fn Tracker.hold_steady(edit self) { (@ms_at_rest, @steady_ms) = (0, rest_ms)
 // Allows for `ms` in which anything within the pack's limits may have flowed.
 pub fn Tracker.count_blind(edit self, pack: ValidPack, ms: u32) {
   @range = @range.after(pack, -pack.max_charge_milliamps, pack.max_discharge_milliamps, ms)
+  @lose_track(ms)
+}
+
+pub fn Tracker.resume(edit self, pack: ValidPack, off: Break) {
+  @range = @range.after_break(pack, off)
+  if off.kind is :unknown {
+    @lose_track(off.ms())
+  } else {
+    @ms_at_rest = @ms_at_rest.saturating_add(off.ms())
+    @steady_ms = @steady_ms.saturating_sub(off.ms())
+  }
+}
+
+// What time without a current does, apart from widening the range.
+fn Tracker.lose_track(edit self, ms: u32) {
   @needle = max(@needle - Int(ms) * sinking_per_ms, @range.low)
   @ms_at_rest = u32(max(min(Int(@ms_at_rest), rest_ms) - Int(ms) * rest_lost_per_blind_ms, 0))
   @blind_ms_since_fix = @blind_ms_since_fix.saturating_add(ms)

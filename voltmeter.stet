@@ -3,7 +3,8 @@
 
 must not panic
 
-import ./charge { Level, Range, percent, share_rounded_up, within_pack }
+import ./breaks { Break }
+import ./charge { Level, Milliamps, Range, percent, share_rounded_up, within_pack }
 import ./model { Bounds, Strain }
 import ./pack { ValidPack, current_error }
 import ./saved { Saved }
@@ -54,7 +55,7 @@ pub fn Voltmeter.add(edit self, pack: ValidPack, reading: Believed) -> Fix? {
   @strain.follow(pack, reading.milliamps, reading.elapsed_ms)
 
   if is_gap(pack, reading) {
-    @sums.skip(pack, reading)
+    @sums.skip(pack, reading.milliamps, reading.elapsed_ms)
     return none
   }
 
@@ -84,6 +85,11 @@ pub fn Voltmeter.add(edit self, pack: ValidPack, reading: Believed) -> Fix? {
   fix
 }
 
+pub fn Voltmeter.resume(edit self, pack: ValidPack, off: Break) {
+  @strain.resume(pack, off)
+  if off.kind is :unknown { @sums.skip(pack, none, off.ms()) } else { @sums = Sums {} }
+}
+
 // Whether a higher voltage has lasted, since the gauge was new or `forget_lower` was called.
 pub fn Voltmeter.has_risen(self) -> Bool { @higher_ms >= lasting_ms }
 
@@ -99,16 +105,16 @@ fn is_gap(pack: ValidPack, reading: Believed) -> Bool {
     and pack.is_idle(reading.milliamps else 0)
 }
 
-fn Sums.skip(edit self, pack: ValidPack, reading: Believed) {
-  proved require pack.is_idle(reading.milliamps else 0)
+fn Sums.skip(edit self, pack: ValidPack, milliamps: Milliamps?, ms: u32) {
+  proved require pack.is_idle(milliamps else 0)
 
   if @readings == 0 { return }
 
-  most = reading.milliamps.map(idle => idle.abs() + current_error(pack, idle))
+  most = milliamps.map(idle => idle.abs() + current_error(pack, idle))
     else max(pack.max_discharge_milliamps, pack.max_charge_milliamps)
 
-  @drift = within_pack(@drift + share_rounded_up(most, reading.elapsed_ms, pack.min_capacity_mah))
-  @ms = @ms.saturating_add(reading.elapsed_ms)
+  @drift = within_pack(@drift + share_rounded_up(most, ms, pack.min_capacity_mah))
+  @ms = @ms.saturating_add(ms)
   if @drift > max_drift { self = Sums {} }
 }
 

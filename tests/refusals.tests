@@ -7,7 +7,7 @@ import ../samples { lead_acid }
 import ./rickshaw { after_a_fare, after_a_hill }
 
 fn refusal(record: Record, pack: Pack = lead_acid()) -> Refusal? {
-  _ = Gauge.resume(pack, record) catch why { return why }
+  _ = Gauge.resume(pack, record, 600, 90, :parked) catch why { return why }
   none
 }
 
@@ -42,4 +42,9 @@ test "a record that was saved under another description is refused as that" {
 test "a bad description is refused as it is for a new gauge" {
   bad = Pack { ..lead_acid(), min_capacity_mah: 0 }
   expect refusal(after_a_fare().gauge.save(), bad) == :bad_pack(:capacity)
+}
+
+test "records are refused with no clock too" {
+  blank = Record { bytes: [0; record_size] }
+  expect Gauge.resume(lead_acid(), blank, none, 90, :parked) fails :damaged
 }

@@ -1,5 +1,6 @@
-// A rickshaw that's just as described, with a gauge that reads it each second at 25 C.
+// A rickshaw that's just as described, with a gauge that reads it each second.
 
+import ../breaks { BreakKind }
 import ../charge { full }
 import ../gauge { Estimate, Gauge }
 import ../pack { Pack }
@@ -11,6 +12,7 @@ pub data Rickshaw {
   gauge: Gauge,
   // The true charge, from 0 to 1, in the smallest pack that fits the description.
   share: F64,
+  decicelsius: Int = 250,
   has_speedometer: Bool = true,
   // What the current sensor reads, if it's stuck.
   stuck_milliamps: Int? = none,
@@ -66,12 +68,25 @@ pub fn Rickshaw.run(
     speed = meters_per_hour + if meters_per_hour > 0 { flicker * 100 } else { 0 }
     _ = @gauge.update(Reading {
       ..reading(@stuck_milliamps else milliamps, millivolts + flicker + off_millivolts),
+      decicelsius: @decicelsius,
       meters_per_hour: if @has_speedometer { speed } else { none },
     })
 
     @seconds += 1
   }
 }
+
+// Saves the gauge, lets the pack rest, and resumes it with at most 90 mA drawn.
+pub fn Rickshaw.switch_off(edit self, seconds: u32, kind: BreakKind) {
+  @slow_sag *= (-F64(seconds) / F64(@pack.recovery_seconds)).exp()
+  @gauge = Gauge.resume(@pack, @gauge.save(), seconds, 90, kind)
+}
+
+pub fn Rickshaw.holds_the_truth(self) -> Bool {
+  F64(@gauge.estimate().low) <= @share * F64(full) <= F64(@gauge.estimate().high)
+}
+
+pub fn Rickshaw.may_go(self, km: u32) -> Bool { @gauge.advise(km * 1000, 0).verdict is :go }
 
 pub fn Rickshaw.plan(self) -> Int { @gauge.advise(0, 0).wh_per_km }
 
