@@ -158,6 +158,7 @@ fn Estimator.update(edit self, reading: Reading) -> Estimate {
   spec drawn = reading.milliamps else 0
   spec is_load = (old @pack).is_load(drawn)
   spec is_moving = result.sensors.speed is :good and (reading.meters_per_hour else 0) >= 5000
+  spec was_steady = before.phase is :tracking and not old @tracker.is_stale
 
   claim result == @estimate() and identical(@pack, old @pack)
 
@@ -174,15 +175,19 @@ fn Estimator.update(edit self, reading: Reading) -> Estimate {
   }
 
   // While tracking, and for five minutes after driving, corrections add at most 1% a minute to
-  // that.
-  claim if is_counted and (before.phase is :tracking or @tracker.steady_ms > 0) {
+  // that. Only a break makes an exception, and that ends when the rickshaw drives off.
+  claim if not old @tracker.is_stale or (is_counted and is_load) or is_moving {
+    not @tracker.is_stale
+  }
+
+  claim if is_counted and (was_steady or @tracker.steady_ms > 0) {
     (before.charge - result.charge - 1 - elapsed * 167) * @pack.min_capacity_mah * 3_600_000
       <= max(drawn, 0) * elapsed * full
   }
 
   // **No bounce.** Within five minutes of a load, the needle rises by no more than the share of the
   // smallest pack that flowed in. `never_bounces` puts these together.
-  claim if (before.phase is :tracking or @tracker.steady_ms > 0) and @tracker.ms_at_rest < 300_000 {
+  claim if (was_steady or @tracker.steady_ms > 0) and @tracker.ms_at_rest < 300_000 {
     (result.charge - before.charge) * @pack.min_capacity_mah * 3_600_000
       <= max(-drawn, 0) * elapsed * full
   }
@@ -292,6 +297,7 @@ fn Estimator.update(edit self, reading: Reading) -> Estimate {
     @tracker.hold_steady()
   }
 
+  if good_speed >= walking_meters_per_hour { @tracker.drive_off() }
   if good_speed > 0 { @tracker.finish_settling() }
   if @voltmeter.add(@pack, believed) is some(fix) {
     // Until the pack has been used, the range comes from earlier voltages alone.

@@ -51,6 +51,8 @@ pub type Tracker {
   pub readonly ms_at_rest: u32 = 0,
   // For this much longer the voltage may be recovering from a drive, so no fix sets the needle.
   pub readonly steady_ms: u32 = 0,
+  // It has had a break of five minutes and not driven off since, so the needle may be out of date.
+  pub readonly is_stale: Bool = false,
   blind_ms_since_fix: u32 = 0,
 }
   claim @range.low <= @needle <= @range.high
@@ -94,7 +96,10 @@ pub fn Tracker.count(edit self, pack: ValidPack, milliamps: Milliamps, ms: u32, 
   @ms_at_rest = if is_load { 0 } else { @ms_at_rest.saturating_add(ms) }
   @steady_ms = @steady_ms.saturating_sub(ms)
   if is_load or @ms_at_rest >= rest_ms { @finish_settling() }
+  if is_load { @drive_off() }
 }
+
+pub fn Tracker.drive_off(edit self) { @is_stale = false }
 
 pub fn Tracker.finish_settling(edit self) {
   if @phase is :settling { @phase = :tracking }
@@ -115,10 +120,12 @@ pub fn Tracker.count_blind(edit self, pack: ValidPack, ms: u32) {
 pub fn Tracker.resume(edit self, pack: ValidPack, off: Break) {
   @range = @range.after_break(pack, off)
   if off.kind is :unknown {
+    @drive_off()
     @lose_track(off.ms())
   } else {
     @ms_at_rest = @ms_at_rest.saturating_add(off.ms())
     @steady_ms = @steady_ms.saturating_sub(off.ms())
+    if off.ms() >= rest_ms { @is_stale = true }
   }
 }
 
@@ -145,7 +152,12 @@ pub fn Tracker.make_room(edit self, fix: Fix) {
 // When the voltage and the count disagree, either may be wrong. So the range takes in a lower fix
 // at once, and a higher one is reported and never adopted.
 pub fn Tracker.apply(edit self, fix: Fix) {
-  claim if old @phase is :tracking or @steady_ms > 0 { @needle == old @needle }
+  claim if @steady_ms > 0 { @needle == old @needle }
+
+  // While tracking, a fix only moves a needle that it rules out after a break.
+  claim if old @phase is :tracking and @needle != old @needle {
+    @is_stale and fix is :within(found, _) and not found.has(old @needle)
+  }
 
   // A fix that holds the true charge never takes it out of the range.
   claim every truth: Level {
@@ -175,9 +187,10 @@ pub fn Tracker.apply(edit self, fix: Fix) {
 
   if @agreement is :voltage_says_less { @range = Range { low: found.low, high: @range.high } }
 
-  if @phase is not :tracking and @steady_ms == 0 {
+  is_ruled_out = @is_stale and not found.has(@needle)
+  if (@phase is not :tracking or is_ruled_out) and @steady_ms == 0 {
     @needle = likely.clamp(found.low, found.high).clamp(@range.low, @range.high)
-    @phase = :settling
+    if @phase is :lost { @phase = :settling }
   }
 
   @blind_ms_since_fix = 0

@@ -1,0 +1,106 @@
+// After a long break, the voltage may show that the needle is out of date.
+
+import ../breaks { BreakKind }
+import ../charge { full, percent }
+import ../sensors { Reading }
+import ./rickshaw { Rickshaw, after_a_fare }
+
+// The gauge was saved at 58.4%, and the pack now holds `charge` percent.
+fn after_break(seconds: u32, kind: BreakKind, charge: F64) -> Rickshaw {
+  var rickshaw = after_a_fare()
+  rickshaw.switch_off(seconds, kind)
+  Rickshaw { ..rickshaw, share: charge / 100.0, slow_sag: 0.0 }
+}
+
+fn Rickshaw.shows(self, charge: F64) -> Bool {
+  (F64(@gauge.estimate().charge) / F64(percent) - charge).abs() <= 0.3
+}
+
+test "a week's drain shows within ten seconds" {
+  var rickshaw = Rickshaw { ..after_break(604_800, :parked, 39.9), decicelsius: 100 }
+  rickshaw.run(10, 0, 0)
+  sensors = rickshaw.gauge.estimate().sensors
+  expect [sensors.current, sensors.voltage, sensors.temperature, sensors.speed].all(
+    health => health is :good
+  )
+  expect rickshaw.shows(39.9) and rickshaw.holds_the_truth()
+}
+
+test "so does a night's charge" {
+  var rickshaw = after_break(28_800, :maybe_charged, 95.0)
+  (saved, now) = (after_a_fare().gauge.estimate(), rickshaw.gauge.estimate())
+  expect (saved.low - now.low, now.charge, now.high) == (percent * 8 / 10, saved.charge, full)
+
+  rickshaw.run(10, 0, 0)
+  expect rickshaw.shows(95.0) and rickshaw.gauge.estimate().low >= 75 * percent
+  expect rickshaw.gauge.estimate().phase == :tracking
+  expect rickshaw.plan() == 74 and rickshaw.may_go(30)
+}
+
+test "a voltage below the range drops the low end" {
+  var rickshaw = after_break(600, :parked, 20.0)
+  rickshaw.run(10, 0, 0)
+  expect rickshaw.gauge.estimate().low <= 20 * percent and not rickshaw.may_go(10)
+  expect rickshaw.shows(20.0)
+}
+
+test "one above it is only reported" {
+  var rickshaw = after_break(600, :parked, 95.0)
+  rickshaw.run(3600, 0, 0)
+  now = rickshaw.gauge.estimate()
+  expect rickshaw.shows(58.4) and now.low < 53 * percent and now.agreement == :voltage_says_more
+}
+
+test "the needle stays unless the voltage rules it out" {
+  var rickshaw = after_break(600, :parked, 56.7)
+  rickshaw.run(10, 0, 0)
+  expect rickshaw.shows(58.4)
+}
+
+test "it only jumps after a break of five minutes in which it wasn't driven" {
+  (seconds, kind, shown) =
+    each<(u32, BreakKind, F64)>((299, :parked, 58.4), (300, :parked, 20.0), (300, :unknown, 57.2))
+
+  var rickshaw = after_break(seconds, kind, 20.0)
+  rickshaw.run(10, 0, 0)
+  expect rickshaw.shows(shown)
+}
+
+test "it doesn't jump once the rickshaw has driven off, or may have" {
+  var rickshaw = after_break(28_800, :maybe_charged, 95.0)
+  match each(0..3) {
+    0 => rickshaw.run(1, 30_000, 0)
+    1 => rickshaw.run(1, 0, 5000)
+    else => rickshaw.switch_off(1, :unknown)
+  }
+
+  for _ in 0..3600 {
+    before = rickshaw.gauge.estimate().charge
+    rickshaw.run(1, 0, 0)
+    expect rickshaw.gauge.estimate().charge - before <= percent / 60
+  }
+
+  expect rickshaw.gauge.estimate().charge >= 93 * percent
+}
+
+test "a dropped reading, a flicker in the speed or a second turn of the key doesn't stop it" {
+  var rickshaw = after_break(28_800, :maybe_charged, 95.0)
+  match each(0..3) {
+    0 => { _ = rickshaw.gauge.update(Reading { elapsed_ms: 1000 }) }
+    1 => rickshaw.run(1, 0, 500)
+    else => rickshaw.switch_off(5, :parked)
+  }
+
+  rickshaw.run(9, 0, 0)
+  expect rickshaw.shows(95.0)
+}
+
+test "a pack that has just come off its charger isn't taken for a fuller one" {
+  var rickshaw = Rickshaw { ..after_break(7200, :maybe_charged, 85.0), slow_sag: -300.0 }
+  for _ in 0..900 {
+    rickshaw.run(1, 0, 0)
+    expect rickshaw.holds_the_truth()
+  }
+
+  expect 83 * percent <= rickshaw.gauge.estimate().charge <= 87 * percent
+}
