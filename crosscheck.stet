@@ -6,6 +6,7 @@ part glitch
 
 must not panic
 
+import ./breaks { Break }
 import ./charge { Milliamps, share_rounded_up }
 import ./model { Bounds, Strain }
 import ./pack { ValidPack, current_error }
@@ -44,14 +45,27 @@ pub type CrossCheck {
   stuck: Stuck? = none,
   glitch: Glitch = Glitch {},
   doubt_ms: u32 = 0,
+  // The two sensors haven't answered together since a break.
+  is_waking: Bool = false,
 }
 
-// No reading is compared with one from before a break.
-pub CrossCheck is Saved { skip anchor, previous }
+pub CrossCheck is Saved { skip anchor, previous, is_waking }  // `resume` sets these.
 
 pub fn CrossCheck.new(pack: ValidPack) -> CrossCheck { CrossCheck { strain: Strain.worst(pack) } }
 
 pub fn CrossCheck.is_in_doubt(self) -> Bool { @doubt_ms > 0 }
+
+// No voltage is compared with one from before a break, but a sensor that was stuck still is.
+pub fn CrossCheck.resume(edit self, pack: ValidPack, off: Break) {
+  @strain.resume(pack, off)
+  @fade_doubt(off.ms())
+  (@anchor, @previous, @is_waking) = (none, none, true)
+  if off.kind is not :parked { @glitch.skip(off.ms()) }
+}
+
+fn CrossCheck.fade_doubt(edit self, ms: u32) {
+  if @stuck is none or @doubt_ms < heavy_doubt_ms { @doubt_ms = @doubt_ms.saturating_sub(ms) }
+}
 
 pub fn CrossCheck.add(
   edit self,
@@ -65,7 +79,8 @@ pub fn CrossCheck.add(
   @strain.follow(pack, current, ms)
   if not is_unused { @glitch.warming_ms = 0 }
   if not @is_still_stuck(current, voltage) { @stuck = none }
-  if @stuck is none or @doubt_ms < heavy_doubt_ms { @doubt_ms = @doubt_ms.saturating_sub(ms) }
+  if current is not none and voltage is not none { @is_waking = false }
+  @fade_doubt(ms)
 
   milliamps = current else {
     (@anchor, @previous) = (none, none)
@@ -121,8 +136,8 @@ fn find_stuck(before: Sample, now: Sample) -> Stuck? {
 fn CrossCheck.is_still_stuck(self, current: Int?, voltage: Int?) -> Bool {
   stuck = @stuck else return false
   match stuck {
-    :current(milliamps) => current == milliamps
-    :voltage(millivolts) => voltage == millivolts
+    :current(milliamps) => current == milliamps or (@is_waking and current is none)
+    :voltage(millivolts) => voltage == millivolts or (@is_waking and voltage is none)
   }
 }
 

@@ -53,9 +53,11 @@ pub type Screen {
   // The latest temperature in range, even if it wasn't believed.
   reported_decicelsius: Decicelsius? = none,
   doubted_temperatures: u8 = 0,
+  // No temperature in range has come since a break.
+  is_thermometer_waking: Bool = false,
 }
 
-pub Screen is Saved
+pub Screen is Saved { skip is_thermometer_waking }  // `resume` sets that.
 
 pub fn Screen.new(pack: ValidPack) -> Screen {
   Screen { cross_check: CrossCheck.new(pack), freeze: Freeze.new(), speedometer: Speedometer.new() }
@@ -118,7 +120,11 @@ pub fn Screen.check(edit self, pack: ValidPack, reading: Reading) -> Believed {
 }
 
 pub fn Screen.resume(edit self, pack: ValidPack, off: Break) {
-  _ = @check(pack, Reading { elapsed_ms: off.ms() })
+  @cross_check.resume(pack, off)
+  @freeze.add(pack, off.ms(), none, none, none)
+  _ = @speedometer.add(pack, off.ms(), none, none)
+  @temperature_age_ms = @temperature_age_ms.saturating_add(off.ms())
+  @is_thermometer_waking = true
 }
 
 fn Screen.doubts_pack(self) -> Bool { @cross_check.is_in_doubt() or @freeze.is_frozen() }
@@ -194,7 +200,13 @@ fn Screen.check_temperature(edit self, reading: Reading) -> Decicelsius? {
   @temperature_age_ms = @temperature_age_ms.saturating_add(reading.elapsed_ms)
   decicelsius = try Decicelsius.of(try reading.decicelsius)
   previous = replace(edit @reported_decicelsius, decicelsius)
-  has_jumped = is_jump(previous, decicelsius, reading.elapsed_ms)
+  var has_jumped = is_jump(previous, decicelsius, reading.elapsed_ms)
+
+  // Over a break it may change by any amount, and the last good one is then too old to go by.
+  if replace(edit @is_thermometer_waking, false) and has_jumped {
+    (has_jumped, @temperature_age_ms) = (false, u32.max_value())
+  }
+
   @doubted_temperatures = if has_jumped { 5 } else { @doubted_temperatures.saturating_sub(1) }
   if @doubted_temperatures > 0 { return none }
   if is_jump(@last_decicelsius, decicelsius, @temperature_age_ms) { return none }
