@@ -324,3 +324,27 @@ test "a sunken needle comes back at rest, though the speed flickers or a reading
 
   expect gauge.estimate().percents().1 == 59
 }
+
+// The claims about a break are on `Estimator.resume`. This ties the bytes to them.
+test "a record loses nothing of any state" (state: State, off: Break, has_clock: Bool) {
+  State { screen, voltmeter, tracker, consumption } = state
+  estimator = Estimator { pack: lead_acid(), screen, voltmeter, tracker, consumption }
+  var direct = copy estimator
+  direct.resume(if has_clock { off } else { none })
+
+  seconds: u32? = if has_clock { off.seconds } else { none }
+  bytes = Gauge { estimator }.save()
+  resumed = Gauge.resume(estimator.pack, bytes, seconds, off.off_milliamps, off.kind)
+  expected = Gauge { estimator: direct }
+  has_nan = expected != Gauge { estimator: direct }
+  expect if has_nan { resumed.save() == expected.save() } else { resumed == expected }
+}
+
+// If this fails because a saved type's fields have changed, raise `layout` in record.stet.
+test "a record's bytes stay as they are" {
+  var gauge = Gauge.new(lead_acid())
+  _ = gauge.hold(reading(100, 49_000), 10)
+  _ = gauge.hold(Reading { ..reading(30_000, 48_100), meters_per_hour: 20_000 }, 20)
+  _ = gauge.hold(Reading { ..reading(300, 48_950), meters_per_hour: 0 }, 7)
+  expect gauge.save().bytes.load_le64(504) == 0xc82f_a5ae_d2a5_6cb2
+}

@@ -4,8 +4,8 @@ import ../breaks { BreakKind }
 import ../charge { full, percent }
 import ../gauge { Gauge }
 import ../samples { lead_acid }
-import ../sensors { Sensors }
-import ./rickshaw { after_a_fare, after_a_hill }
+import ../sensors { Reading, Sensors }
+import ./rickshaw { Rickshaw, after_a_fare, after_a_hill }
 
 // To the nearest hundredth of a percent.
 fn hundredths(level: Int) -> Int { (level * 100 + percent / 2) / percent }
@@ -98,4 +98,47 @@ test "with no clock, a new gauge keeps only the plan" {
   gauge = Gauge.resume(lead_acid(), after_a_fare().gauge.save(), none, 90, each(BreakKind.all))
   expect gauge.estimate() == Gauge.new(lead_acid()).estimate()
   expect gauge.advise(0, 0).wh_per_km == 74
+}
+
+type Seconds = Int where 1 <= it <= 400
+type Amps = Int where -15 <= it <= 40
+type KmPerHour = Int where 0 <= it <= 25
+type GapSeconds = u32 where it <= 4_000_000
+
+data Leg { seconds: Seconds, amps: Amps?, km_per_hour: KmPerHour? }
+type Legs = List<Leg> where it.size <= 6
+
+fn Rickshaw.travel(edit self, leg: Leg) {
+  @run(leg.seconds, (leg.amps else 0) * 1000, (leg.km_per_hour else 0) * 1000)
+}
+
+test "with healthy sensors, an unknown break is just like a gap in the readings" (
+  before: Legs,
+  seconds: GapSeconds,
+  after: Legs,
+) {
+  var resumed = Rickshaw.new(lead_acid(), 70)
+  for leg in before { resumed.travel(leg) }
+
+  var gauge = copy resumed.gauge
+  _ = gauge.update(Reading { elapsed_ms: seconds * 1000 })
+  resumed.switch_off(seconds, :unknown)
+
+  // Both packs have had the same rest.
+  var left_on = Rickshaw { ..resumed, gauge }
+  expect resumed.gauge.estimate() == left_on.gauge.estimate()
+  for leg in after {
+    resumed.travel(leg)
+    left_on.travel(leg)
+    expect resumed.gauge.estimate() == left_on.gauge.estimate()
+    expect resumed.gauge.advise(0, 0) == left_on.gauge.advise(0, 0)
+  }
+}
+
+test "a low start is still replaced after a break, until the pack is used" {
+  var rickshaw = Rickshaw.new(lead_acid(), 60)
+  rickshaw.run(900, 0, 0, off_millivolts: -2000)
+  rickshaw.switch_off(600, :parked)
+  rickshaw.run(600, 0, 0)
+  expect rickshaw.holds_the_truth() and rickshaw.may_go(20)
 }

@@ -1,5 +1,6 @@
 // Drives a plain pack whose charge is known through generated stretches, at any reading interval.
 
+import ../breaks { BreakKind }
 import ../charge { full }
 import ../gauge { Estimate, Gauge }
 import ../pack { Pack }
@@ -11,7 +12,7 @@ type Percent = Int where 0 <= it <= 100
 type Amps = Int where -19 <= it <= 89
 type Celsius = Int where -20 <= it <= 50
 type Count = Int where 1 <= it <= 200
-type Outage = nothing | current | voltage | temperature | every_reading
+type Outage = nothing | current | voltage | temperature | every_reading | key_off(BreakKind)
 
 data Stretch { amps: Amps?, readings: Count, outage: Outage }
 type Stretches = List<Stretch> where it.size <= 20
@@ -97,6 +98,12 @@ fn is_needless_doubt(pack: Pack, reading: Reading, estimate: Estimate) -> Bool {
   estimate.sensors.voltage is :wild and (reading.millivolts else 0) >= pack.rest_millivolts[0] / 2
 }
 
+// Draws a current while the gauge is off. The firmware admits to no more than it has to.
+fn Truth.draw_unseen(edit self, edit gauge: Gauge, amps: Amps, seconds: u32, kind: BreakKind) {
+  @draw(F64(if kind is :parked { max(amps, 0) } else { amps }), F64(seconds))
+  gauge = Gauge.resume(@pack, gauge.save(), seconds, u32(max(amps, 0) * 1000), kind)
+}
+
 fn keeps_the_truth(setup: Setup, stretches: [Stretch]) -> Bool {
   ms = setup.interval.ms
   pack = Pack {
@@ -118,6 +125,17 @@ fn keeps_the_truth(setup: Setup, stretches: [Stretch]) -> Bool {
 
   for stretch in stretches {
     amps = F64(stretch.amps else 0)
+    if stretch.outage is :key_off(kind) {
+      truth.draw_unseen(
+        edit gauge,
+        stretch.amps else 0,
+        u32(stretch.readings * stretch.readings),
+        kind,
+      )
+      if not truth.is_within(gauge.estimate()) { return false }
+      continue
+    }
+
     for _ in 0..stretch.readings {
       truth.draw(amps, F64(ms) / 1000.0)
       if stretch.outage is :every_reading { continue }
@@ -180,6 +198,12 @@ test "the same holds at the limits of the description" {
     (-4, 200),
     (0, 200),
   ]
-  stretches = drive.map(((amps, readings)) => Stretch { amps, readings, outage: :nothing })
+  var stretches = drive.map(((amps, readings)) => Stretch { amps, readings, outage: :nothing })
+  breaks: List<(Amps, BreakKind)> = [(4, :parked), (89, :unknown), (-19, :maybe_charged)]
+  for (amps, kind) in breaks {
+    stretches.push(Stretch { amps, readings: 30, outage: :key_off(kind) })
+    stretches.push(Stretch { amps: 0, readings: 40, outage: :nothing })
+  }
+
   expect keeps_the_truth(setup, stretches)
 }
