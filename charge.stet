@@ -52,6 +52,11 @@ pub fn Range.after_break(self, pack: ValidPack, off: Break) -> Range {
 
 // The share of the smallest pack that a current can move, which is at most all of it.
 fn most_moved(pack: ValidPack, milliamps: u32, seconds: u32) -> Level {
+  spec exact = Int(milliamps) * Int(seconds) * full
+
+  claim result == full or result * pack.min_capacity_mah * 3600 >= exact
+  claim (result - 1) * pack.min_capacity_mah * 3600 < exact
+
   whole = pack.min_capacity_mah * 3600
   (min(Int(milliamps).saturating_mul(seconds), whole) * full).ceil_div(whole)
 }

@@ -23,6 +23,11 @@ export fn Gauge.resume(
   off_milliamps: u32,
   kind: BreakKind,
 ) -> Gauge fails Refusal {
+  claim if pack.problem() is not none { fails }
+  claim if succeeds {
+    result.estimator is not none and result.estimate().sensors == no_sensors
+  }
+
   if pack.problem() is some(problem) { fail :bad_pack(problem) }
 
   State { screen, voltmeter, tracker, consumption } = record.open<State>(pack)
@@ -33,6 +38,30 @@ export fn Gauge.resume(
 
 // Allows for a break, or for one whose length isn't known.
 fn Estimator.resume(edit self, timed: Break?) {
+  spec before = (old self).estimate()
+
+  // **No gain.** The low end and the range on offer are no higher, and the plan is the same.
+  claim @estimate().low <= before.low
+  claim @advise(0, 0).wh_per_km == (old self).advise(0, 0).wh_per_km
+  claim @advise(0, 0).range_meters <= (old self).advise(0, 0).range_meters
+
+  // **Keeps the truth.** Wherever the break could have taken a charge in the range is in it too.
+  claim every from: Level, to: Level {
+    if before.low <= from <= before.high and could_move(@pack, timed, from, to) {
+      @estimate().low <= to <= @estimate().high
+    }
+  }
+
+  // And neither end moves further than the break could have taken it, but for rounding.
+  claim could_move(@pack, timed, before.low, min(@estimate().low + 1, before.low))
+  claim could_move(@pack, timed, before.high, max(@estimate().high - 1, before.high))
+
+  claim if timed is some(known) and known.kind is not :unknown {
+    @estimate().charge == before.charge and @estimate().phase == before.phase
+  }
+
+  claim @estimate().sensors == no_sensors and identical(@pack, old @pack)
+
   off = timed else {
     self = Estimator { ..Estimator.new(@pack), consumption: @consumption.plan_only() }
     return
@@ -43,4 +72,16 @@ fn Estimator.resume(edit self, timed: Break?) {
   @tracker.resume(@pack, off)
   @consumption.resume(off.ms())
   @sensors = no_sensors
+}
+
+// Whether a break that was as the firmware said could move the charge this far. It moves furthest
+// in the smallest pack, with no charging losses.
+spec fn could_move(pack: ValidPack, timed: Break?, from: Int, to: Int) -> Bool {
+  off = timed else return true
+  drawn = if off.kind is :unknown { pack.max_discharge_milliamps } else { Int(off.off_milliamps) }
+  charged = if off.kind is :parked { 0 } else { pack.max_charge_milliamps }
+
+  -charged * off.seconds * full
+    <= (from - to) * pack.min_capacity_mah * 3600
+    <= drawn * off.seconds * full
 }
