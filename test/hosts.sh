@@ -19,6 +19,9 @@ grep -F "that prints \`$(dist/readme)\`" README.md
 build zeroed
 dist/zeroed
 
+build records
+dist/records
+
 build demo
 dist/demo | grep 'Times left short: 0'
 
