@@ -79,7 +79,7 @@
   five minutes that make a stop a wait. What's drawn while off isn't in the plan.
 - After those two kinds the needle stays where it was. If the break lasted five minutes, the needle jumps to
   any voltage that rules it out, within the range. One that's above the whole range is only reported.
-- That lasts, through further such breaks of any length, until a believed load, a good speed of 5 km/h or an
+- That lasts, through further such breaks of any length, until a believed load, a good speed above zero or an
   unknown break.
 - A voltage or temperature that changed over a break isn't wild for that. A thermometer that had jumped, and
   still reads about the same, is doubted for as long as if the gauge had stayed on.

@@ -297,8 +297,7 @@ fn Estimator.update(edit self, reading: Reading) -> Estimate {
     @tracker.hold_steady()
   }
 
-  if good_speed >= walking_meters_per_hour { @tracker.drive_off() }
-  if good_speed > 0 { @tracker.finish_settling() }
+  if good_speed > 0 { @tracker.drive_off() }
   if @voltmeter.add(@pack, believed) is some(fix) {
     // Until the pack has been used, the range comes from earlier voltages alone.
     if @screen.is_unused and @voltmeter.has_risen() and @tracker.ms_at_rest >= rest_ms {

@@ -95,13 +95,17 @@ pub fn Tracker.count(edit self, pack: ValidPack, milliamps: Milliamps, ms: u32, 
   is_load = pack.is_load(milliamps)
   @ms_at_rest = if is_load { 0 } else { @ms_at_rest.saturating_add(ms) }
   @steady_ms = @steady_ms.saturating_sub(ms)
-  if is_load or @ms_at_rest >= rest_ms { @finish_settling() }
+  if @ms_at_rest >= rest_ms { @finish_settling() }
   if is_load { @drive_off() }
 }
 
-pub fn Tracker.drive_off(edit self) { @is_stale = false }
+// From here on, no fix sets the needle unless the gauge is lost.
+pub fn Tracker.drive_off(edit self) {
+  @finish_settling()
+  @is_stale = false
+}
 
-pub fn Tracker.finish_settling(edit self) {
+fn Tracker.finish_settling(edit self) {
   if @phase is :settling { @phase = :tracking }
 }
 
@@ -120,7 +124,7 @@ pub fn Tracker.count_blind(edit self, pack: ValidPack, ms: u32) {
 pub fn Tracker.resume(edit self, pack: ValidPack, off: Break) {
   @range = @range.after_break(pack, off)
   if off.kind is :unknown {
-    @drive_off()
+    @is_stale = false
     @lose_track(off.ms())
   } else {
     @ms_at_rest = @ms_at_rest.saturating_add(off.ms())

@@ -70,7 +70,7 @@ test "it doesn't jump once the rickshaw has driven off, or may have" {
   var rickshaw = after_break(28_800, :maybe_charged, 95.0)
   match each(0..3) {
     0 => rickshaw.run(1, 30_000, 0)
-    1 => rickshaw.run(1, 0, 5000)
+    1 => rickshaw.run(1, 0, each(500, 5000))
     else => rickshaw.switch_off(1, :unknown)
   }
 
@@ -83,12 +83,18 @@ test "it doesn't jump once the rickshaw has driven off, or may have" {
   expect rickshaw.gauge.estimate().charge >= 93 * percent
 }
 
-test "a dropped reading, a flicker in the speed or a second turn of the key doesn't stop it" {
+test "creeping off with a current that's stuck doesn't make it plunge" {
+  var rickshaw = Rickshaw { ..after_break(600, :parked, 56.7), stuck_milliamps: 0 }
+  rickshaw.run(8, 15_000, 3000)
+  expect rickshaw.shows(58.4)
+}
+
+test "a dropped reading or a second turn of the key doesn't stop it" {
   var rickshaw = after_break(28_800, :maybe_charged, 95.0)
-  match each(0..3) {
-    0 => { _ = rickshaw.gauge.update(Reading { elapsed_ms: 1000 }) }
-    1 => rickshaw.run(1, 0, 500)
-    else => rickshaw.switch_off(5, :parked)
+  if each(true, false) {
+    _ = rickshaw.gauge.update(Reading { elapsed_ms: 1000 })
+  } else {
+    rickshaw.switch_off(5, :parked)
   }
 
   rickshaw.run(9, 0, 0)
