@@ -24,6 +24,7 @@ dist/records
 
 build demo
 dist/demo | grep 'Times left short: 0'
+dist/demo lfp 7 healthy switches-off | grep 'Times left short: 0'
 
 build check
 checks=

@@ -93,17 +93,18 @@ static void add(Outcome *total, Outcome day, int days) {
   total->mean_width += day.mean_width / days;
 }
 
-static void check_days(const Kind *kind, Fault fault, int days) {
+static Outcome check_days(const Kind *kind, Fault fault, Habit habit, int days) {
   Outcome total = {0};
   int seed = 0;
   while (seed < days) {
-    Outcome day = simulate_day(kind, fault, ++seed, false);
+    Outcome day = simulate_day(kind, fault, habit, ++seed, false);
     check_day(kind, fault, seed, day);
     add(&total, day, days);
   }
 
   printf("%-10s %-16s %6d %7d %8d %5d %5.1f%% %5.1f%% %8.1f%% %5.1f%%\n", kind->name,
-         fault_names[fault], total.fares, total.charging_stops, total.needless_refusals,
+         habit == SWITCHES_OFF ? "switches-off" : fault_names[fault],
+         total.fares, total.charging_stops, total.needless_refusals,
          total.times_short, total.mean_error, total.mean_width, total.worst_overclaim,
          total.worst_plunge);
 
@@ -118,6 +119,25 @@ static void check_days(const Kind *kind, Fault fault, int days) {
 
   EXPECT(0.8 < total.mean_use && total.mean_use < 1);
   if (can_pass_for_healthy(fault)) EXPECT(total.seconds_flagged > days * 1800);
+  return total;
+}
+
+// A driver who switches off is held to the same checks, and is refused about as often.
+static void check_healthy_days(const Kind *kind, int days) {
+  Fault fault = HEALTHY;
+  int seed = days;
+  Outcome on = check_days(kind, fault, STAYS_ON, days), off = check_days(kind, fault, SWITCHES_OFF, days);
+  EXPECT(off.charging_stops <= 1.05 * on.charging_stops && off.fares >= 0.98 * on.fares);
+}
+
+// These can begin while the gauge is off, and then fool it by more than `max_overclaim`.
+static void check_faults_over_breaks(const Kind *kind, int days) {
+  for (Fault fault = HEALTHY; fault < FAULT_COUNT; fault++) {
+    if (!can_pass_for_healthy(fault)) continue;
+    for (int seed = 1; seed <= days; seed++) {
+      EXPECT(simulate_day(kind, fault, SWITCHES_OFF, seed, false).times_short == 0);
+    }
+  }
 }
 
 int main(int count, char **arguments) {
@@ -129,11 +149,11 @@ int main(int count, char **arguments) {
   }
 
   puts("pack       sensors           fares refused needless short  error  width overclaim plunge");
-  for (Fault fault = HEALTHY; fault < FAULT_COUNT; fault++) {
-    check_days(kind, fault, fault == HEALTHY ? 4 * days : days);
-  }
+  check_healthy_days(kind, 4 * days);
+  for (Fault fault = HEALTHY + 1; fault < FAULT_COUNT; fault++) check_days(kind, fault, STAYS_ON, days);
+  check_faults_over_breaks(kind, days);
 
   // On lead-acid, this day's spikes put the current in doubt for the whole of a hill.
-  check_day(kind, SPIKES, 54, simulate_day(kind, SPIKES, 54, false));
+  check_day(kind, SPIKES, 54, simulate_day(kind, SPIKES, STAYS_ON, 54, false));
   return failures > 0;
 }

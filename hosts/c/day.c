@@ -6,12 +6,16 @@
 
 enum { HOUR = 3600, START_HOUR = 7, SHIFT_HOURS = 12 };
 
+// A driver who has switched off turns the key this long before a wait or a charge ends.
+enum { WAKING_SECONDS = 10 };
+
 // The last 5 km are remembered in legs of 100 m.
 enum { LEGS = 50, LEG_METERS = 100 };
 
 typedef struct {
   uint64_t seed;
-  int seconds;
+  int seconds, seconds_on;
+  Habit habit;
   Battery battery;
   double amps_offset, amps_gain, volts_offset;  // The sensors' own errors.
   Fault fault;
@@ -103,7 +107,7 @@ static void time_coast(Day *day, double speed) {
 static void tick(Day *day, double speed) {
   gauge_Reading reading = read_sensors(day, speed);
   day->estimate = gauge_Gauge_update(&day->gauge, &reading);
-  day->seconds++;
+  day->seconds++, day->seconds_on++;
   judge_plan(day, speed);
   time_coast(day, speed);
 
@@ -113,8 +117,8 @@ static void tick(Day *day, double speed) {
   outcome->worst_overclaim = fmax(outcome->worst_overclaim, low - truth);
   outcome->worst_underclaim = fmax(outcome->worst_underclaim, truth - high);
   double error = fabs(percent(day->estimate.charge) - truth);
-  outcome->mean_error += (error - outcome->mean_error) / day->seconds;
-  outcome->mean_width += (high - low - outcome->mean_width) / day->seconds;
+  outcome->mean_error += (error - outcome->mean_error) / day->seconds_on;
+  outcome->mean_width += (high - low - outcome->mean_width) / day->seconds_on;
   outcome->seconds_flagged += is_flagged(day->estimate);
   outcome->seconds_speed_wild += day->estimate.sensors.speed == gauge_Health_wild;
   if (day->seconds == day->fault_start) outcome->width_before_fault = high - low;
@@ -134,20 +138,47 @@ static void start_gauge(Day *day) {
   day->estimate = gauge_Gauge_estimate(&day->gauge);
 }
 
-static void park(Day *day, int seconds) {
+static void resume_gauge(Day *day, const gauge_Record *record, int seconds, gauge_BreakKind kind) {
+  gauge_GaugeOrRefusal resumed = gauge_Gauge_resume(
+    &day->battery.kind->description, record, (gauge_U32OrNone){true, seconds}, ceil(1000 * STANDBY_AMPS), kind);
+  if (resumed.kind != gauge_GaugeOrRefusal_ok) {
+    fprintf(stderr, "A record was refused, with problem %d.\n", resumed.failed.kind);
+    exit(1);
+  }
+
+  day->gauge = resumed.ok;
+}
+
+static void draw_standing(Battery *battery, bool is_charging) {
+  double taper = fmin((1 - battery->charge) / 0.05, 1);
+  battery_draw(battery, is_charging ? -battery->kind->charger_amps * taper : STANDBY_AMPS);
+}
+
+// The pack and the random numbers go on just as if the gauge were on, so that the days compare.
+static void switch_off(Day *day, int seconds, bool is_charging) {
+  gauge_Record record = gauge_Gauge_save(&day->gauge);
   for (int i = 0; i < seconds; i++) {
-    battery_draw(&day->battery, STANDBY_AMPS);
+    draw_standing(&day->battery, is_charging);
+    read_sensors(day, 0);
+    sum_energy(day, 0);
+    day->seconds++;
+  }
+
+  resume_gauge(day, &record, seconds, is_charging ? gauge_BreakKind_maybe_charged : gauge_BreakKind_parked);
+}
+
+static void stand(Day *day, int seconds, bool is_charging) {
+  int seconds_off = day->habit == SWITCHES_OFF ? seconds - WAKING_SECONDS : 0;
+  if (seconds_off > 0) switch_off(day, seconds_off, is_charging);
+  for (int i = seconds_off; i < seconds; i++) {
+    draw_standing(&day->battery, is_charging);
     tick(day, 0);
   }
 }
 
-static void charge(Day *day, int seconds) {
-  for (int i = 0; i < seconds; i++) {
-    double taper = fmin((1 - day->battery.charge) / 0.05, 1);
-    battery_draw(&day->battery, -day->battery.kind->charger_amps * taper);
-    tick(day, 0);
-  }
-}
+static void park(Day *day, int seconds) { stand(day, seconds, false); }
+
+static void charge(Day *day, int seconds) { stand(day, seconds, true); }
 
 static void drive(Day *day, Ride ride) {
   Outcome *outcome = &day->outcome;
@@ -192,8 +223,8 @@ static void write_diary(const Day *day, Ride fare, Ride home, gauge_Advice advic
          is_flagged(day->estimate) ? " (doubts its sensors)" : "");
 }
 
-static Day begin_day(const Kind *kind, Fault fault, uint64_t seed) {
-  Day day = {.seed = seed, .fault = fault};
+static Day begin_day(const Kind *kind, Fault fault, Habit habit, uint64_t seed) {
+  Day day = {.seed = seed, .fault = fault, .habit = habit};
   double charge = fmin(uniform(&day.seed, 0.4, 1.4), 1), celsius = uniform(&day.seed, 0, 42);
   day.battery = battery_new(kind, charge, celsius, &day.seed);
   day.amps_offset = uniform(&day.seed, -0.15, 0.15);
@@ -205,8 +236,8 @@ static Day begin_day(const Kind *kind, Fault fault, uint64_t seed) {
   return day;
 }
 
-Outcome simulate_day(const Kind *kind, Fault fault, uint64_t seed, bool has_diary) {
-  Day day = begin_day(kind, fault, seed);
+Outcome simulate_day(const Kind *kind, Fault fault, Habit habit, uint64_t seed, bool has_diary) {
+  Day day = begin_day(kind, fault, habit, seed);
   if (has_diary) {
     printf("A %s pack of %.0f Ah, at %.0f C.\n", kind->name, day.battery.capacity_ah, day.battery.celsius);
     puts("time   true  gauge (low to high) Wh/km    range  fare + home   advice");

@@ -3,6 +3,9 @@
 #define DAY_H
 #include "fault.h"
 
+// Whether the driver turns the key off at every wait, and for charging.
+typedef enum { STAYS_ON, SWITCHES_OFF } Habit;
+
 // Charges are in percent of a full pack.
 typedef struct {
   int fares, charging_stops;
@@ -25,7 +28,7 @@ typedef struct {
 } Outcome;
 
 // The seed chooses the pack's quirks, the weather, the fares and when the fault strikes. It lasts
-// for an hour, except that a missing speedometer is missing all day.
-Outcome simulate_day(const Kind *kind, Fault fault, uint64_t seed, bool has_diary);
+// for an hour, except that a missing speedometer is missing all day. The habit changes none of those.
+Outcome simulate_day(const Kind *kind, Fault fault, Habit habit, uint64_t seed, bool has_diary);
 
 #endif
