@@ -56,18 +56,70 @@ every sensor missing and no range, whatever it's given.
 Never pass an old value again in place of one that didn't arrive. A whole reading that repeats itself,
 speed and all, can look just like a parked rickshaw.
 
+## Saving and resuming
+A record is 512 plain bytes. Save one at any time, and always as the key is turned off.
+
+```c
+// Store this with the time. Power can fail during a write, so keep the one before it too.
+gauge_Record key_off(const gauge_Gauge *gauge) { return gauge_Gauge_save(gauge); }
+
+// `seconds` is the time since the save, or {false, 0} with no clock.
+bool key_on(gauge_Gauge *gauge, const gauge_Pack *pack, const gauge_Record *record,
+            gauge_U32OrNone seconds, gauge_BreakKind kind) {
+  uint32_t off_milliamps = 90;  // The most that's drawn while off, with the pack's self-discharge.
+  gauge_GaugeOrRefusal resumed = gauge_Gauge_resume(pack, record, seconds, off_milliamps, kind);
+  if (resumed.kind == gauge_GaugeOrRefusal_ok) {
+    *gauge = resumed.ok;
+    return true;
+  }
+
+  // resumed.failed.kind is gauge_Refusal_damaged, gauge_Refusal_other_pack or gauge_Refusal_bad_pack.
+  gauge_GaugeOrBadPack made = gauge_Gauge_new(pack);
+  if (made.kind == gauge_GaugeOrBadPack_ok) *gauge = made.ok;
+  return made.kind == gauge_GaugeOrBadPack_ok;
+}
+```
+The kind of break covers all the time since the record was saved. Give the first one that you're sure of:
+
+| `gauge_BreakKind_` | When | The low end falls by | The high end rises by |
+|-|-|-|-|
+| `parked` | It was saved at key-off, and you know that no charger has been on | the current while off | nothing |
+| `maybe_charged` | It was saved at key-off | the current while off | the charging limit |
+| `unknown` | It may have been driven since, as after a reset, or if the record isn't the latest | the discharge limit | the charging limit |
+
+Each is what that current could move in the smallest pack. Any other value for the kind stops the program.
+With no seconds you get a new gauge that keeps only the planned Wh/km. A swapped pack needs a new gauge.
+
+The plan and the phase carry over, so the driver can pull away at once. An unknown break is a gap in the
+readings, and half an hour of it leaves the gauge `lost`. After five minutes of either other kind, the needle
+jumps if the voltage rules it out before the rickshaw moves, so a night's charge shows within ten seconds.
+
+Count the first reading's `elapsed_ms` from the resume. Until then every sensor is missing, so advice plans
+for 0 C or colder. Saving and resuming each take about 6 KB of stack.
+
 ## The simulated days
 hosts/c/ drives made-up lead-acid, LFP and NMC packs, whose true charge is known, through twelve-hour
-days with hills, traffic and charging stops. The script builds the caller and checks 1,875 days, with
-healthy sensors, with faults in each of the four, and with a restart on the move.
+days with hills, traffic and charging stops. The script builds the caller and checks 2,550 days, with
+healthy sensors, with faults in each of the four, with a restart on the move, and with the key turned off.
 
     test/hosts.sh
     dist/demo lfp 7            # One day's diary, for a pack and a seed.
     dist/demo nmc 3 silence    # The same, with an hour of faulty sensors. `dist/demo help` lists faults.
+    dist/demo lfp 7 healthy switches-off
     dist/check lfp 400         # A longer check of one pack, with 400 days for each fault.
     slow/days.sh               # The same for all three, which takes about ten minutes.
 
 With healthy sensors the needle is about 1% from the truth on average, and the band is about 7 to 11% wide.
+
+A driver who switches off at every wait and for charging, and turns the key ten seconds before each ends, is
+refused about as often as one whose gauge stays on. These are the same 100 days for each pack. Nobody was left
+short, or refused with over 40% to spare.
+
+| Pack | Refused, staying on | Refused, switching off | Taken, staying on | Taken, switching off |
+|-|-:|-:|-:|-:|
+| Lead-acid | 146 | 146 | 1,732 | 1,730 |
+| LFP | 121 | 120 | 1,836 | 1,828 |
+| NMC | 163 | 163 | 1,707 | 1,705 |
 
 ## How it works
 The filter keeps bounds, and not a mean and a variance, so an error in the voltage curve can't average
@@ -77,15 +129,16 @@ tracker.stet). Readings that are impossible (sensors.stet) or can't be true toge
 freeze.stet) are treated as missing until that has passed (glitch.stet), and a guessed speed stands in for
 one that jumps or sticks (speedometer.stet). Advice plans on the low end, less a 5% reserve and more in the
 cold, at the recent consumption plus 30% (consumption.stet, advice.stet). That includes what's drawn at
-stops of under five minutes (stop.stet).
+stops of under five minutes (stop.stet). A record holds that state with a checksum (record.stet, saved.stet),
+and each part allows for the break in its own way (resume.stet, breaks.stet).
 
 **A load** is a current that's taken for the motor's, in every rule. It's one above the least of 4.5 A, half
 of what usual driving draws, and what would empty the smallest pack in 20 hours. The first two are never
 taken as less than the current sensor's tolerance plus 1 A, so that a parked rickshaw isn't under load.
 
 ## What's proved
-The claims are on `update` and `advise` in gauge.stet, in promises.stet for those that span several
-readings, and on each step of the filter.
+The claims are on `update` and `advise` in gauge.stet, on `resume` in resume.stet, in promises.stet for those
+that span several readings, and on each step of the filter.
 - **`go` is never short.** It means that the low end, less 5% and a further 0.6% for each degree below
   20 C, holds 30% more energy than the fare and the ride home take at the planned Wh/km. Without a good
   temperature, that's for 0 C or the last good one if it was colder. A fare that fits with a milliamp-hour
@@ -99,7 +152,8 @@ readings, and on each step of the filter.
   last pulled with a good speed. With no believed load, the plan doesn't fall whatever the speed reads.
 - **No plunge.** Under load, the needle falls by no more than the measured current took from the smallest
   pack described, whatever the voltage does. With no believable current, it falls by at most 0.25% a
-  minute. While `tracking`, and for five minutes after a load, corrections add at most 1% a minute.
+  minute. While `tracking`, and for five minutes after a load, corrections add at most 1% a minute. The one
+  exception is the jump after a long break, which never comes within five minutes of a load.
 - **No bounce.** For five minutes after any reading that shows a load, the needle rises by no more than the
   measured current put into the smallest pack. That holds in every phase, but not for a load that the gauge
   never saw.
@@ -115,19 +169,27 @@ readings, and on each step of the filter.
 - **The step that applies a fix from the voltage keeps it there,** if the bounds that it's given hold the
   pack's rested voltage. Working those out from sag, cold and sensor error, and averaging them over a few
   readings, is only tested.
+- **A break keeps the true charge in the range,** if it was as the firmware said, and moves neither end further
+  than that takes. A parked or maybe charged one leaves the needle and the phase as they were.
+- **A break gains no range.** Until the first reading, the low end and the range on offer are no higher, and
+  the plan is the same. This and the last start from the saved state. That always fits in a record, but that
+  it's read back unchanged is only tested.
 - Once it has believed a load, or an inflow of over 1 A more than the sensor's tolerance, no voltage lifts the
   high end of the counted range. That a higher voltage replaces a low start before then is only tested.
 - A description is refused if its current sensor's zero could make a resting pack look loaded or wild. In any
   that's accepted, usual driving is a load, if it draws over 1 A more than that sensor's tolerance.
-- The needle is always between the two ends, and no description, reading or distance causes a panic. That
-  goes for a gauge with no description too. That zeroed memory reads as one is only tested, from C.
+- The needle is always between the two ends, and no description, reading, distance, record, time or current
+  causes a panic. That goes for a gauge with no description too. That zeroed memory reads as one is only
+  tested, from C.
 
 ## What's only tested
 That the whole filter keeps the true charge in the range, on generated drives, on packs at the limits of
 their description and on the simulated days. That it's accurate, that it refuses few fares needlessly, and
 that no simulated driver is left short. That sensors within their described error and noise are believed,
 that a frozen current is found out, and that the gauge recovers from a spike, a glitch, a silence or skipped
-readings. None of it has met a real battery.
+readings. That a damaged record or another description's is refused, each by a 64-bit checksum. That the needle
+does jump after a break, that a break counts as rest or as a gap, and what's made of the sensors after one.
+None of it has met a real battery.
 
 ## Known limits
 None of the days that the script simulates leaves a driver short, but they do show most of these.
@@ -151,9 +213,16 @@ None of the days that the script simulates leaves a driver short, but they do sh
 - A glitch is only forgiven if the voltage comes back to where it was seen at that stop. Otherwise, with a
   current that reads exactly the same, both are doubted until it changes. A glitch of over six seconds in the
   current, with a voltage that reads exactly the same, is doubted until the voltage changes.
-- The gauge supposes that it runs while the rickshaw is off. After a gap or a restart, anything may have
-  flowed, so it starts from the voltage. On a flat curve such as LFP's, that leaves it very unsure until the
-  pack nears either end. A restart also takes the plan back to the usual figure.
+- After a long gap or unknown break, or a restart with no record or no clock, anything may have flowed, so the
+  gauge starts from the voltage. On a flat curve such as LFP's, that leaves it very unsure until the pack nears
+  either end. A restart with no record also takes the plan back to the usual figure.
+- **A voltage that goes wrong while the gauge is off is believed,** since nothing can be compared across a break.
+  With one that was stuck or 1.5 V high for an hour, the low end was up to 28% above the truth on the days with
+  the key turned off. One that reads low at key-on can leave the needle and the low end too low until the next
+  charge.
+- A charge only shows at once if the voltage rules out the needle, which a small one or a flat curve may not.
+  Then, or if the rickshaw moves within four readings, the needle and the low end climb by 1% a minute at rest.
+  A parked speedometer that flickers above zero has the same effect.
 - A speedometer that always reads high, as with a wrong wheel size, looks like an easy road.
 - Lights and fans that come to a load look like driving if there's no speedometer, or if they draw over half
   of what usual driving does. **The plan is then too low in a jam.** The description has no field for them.
@@ -163,7 +232,7 @@ None of the days that the script simulates leaves a driver short, but they do sh
   more after a restart or a spell with no believed current. The 30% margin and the reserves covered that on
   the simulated days.
 - A new gauge that starts on the move refuses fares until it has stood for five minutes.
-- A gauge that's switched on at a stop just after a hill shows too little at first, and climbs while it's
+- A new gauge that's made at a stop just after a hill shows too little at first, and climbs while it's
   `settling`.
 
 The range is only as honest as the description. A pack that has worn below `min_capacity_mah` can leave a
