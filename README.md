@@ -92,7 +92,8 @@ With no seconds you get a new gauge that keeps only the planned Wh/km. A swapped
 
 The plan and the phase carry over, so the driver can pull away at once. An unknown break is a gap in the
 readings, and half an hour of it leaves the gauge `lost`. After five minutes of either other kind, the needle
-jumps if the voltage rules it out before the rickshaw moves, so a night's charge shows within ten seconds.
+jumps if the voltage rules it out before the rickshaw moves. So with a reading each second, a night's charge
+shows within ten seconds.
 
 Count the first reading's `elapsed_ms` from the resume. Until then every sensor is missing, so advice plans
 for 0 C or colder. Saving and resuming each take about 6 KB of stack.

@@ -60,6 +60,14 @@ fn Estimator.resume(edit self, timed: Break?) {
     @estimate().charge == before.charge and @estimate().phase == before.phase
   }
 
+  // **No bounce.** A break takes no more than its length off the five minutes after a load, and a
+  // short one doesn't let the needle jump.
+  claim if timed is some(known) {
+    @tracker.steady_ms >= min(old @tracker.steady_ms, 300_000) - known.seconds * 1000
+      and @tracker.ms_at_rest <= old @tracker.ms_at_rest + known.seconds * 1000
+      and (not @tracker.is_stale or old @tracker.is_stale or known.seconds >= 300)
+  }
+
   claim @estimate().sensors == no_sensors and identical(@pack, old @pack)
 
   off = timed else {
