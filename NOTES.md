@@ -1,9 +1,11 @@
 # Notes
 
 ## Open questions
-- **Can a higher voltage still replace a low start after a break?** The ticket says that one outside the range
-  is "treated as today", and also "only reported". Those differ for a gauge that has never seen a load or a
-  charger. It keeps its rule below, or a bad start would outlast every turn of the key.
+- **Should a charged break be an exception to rule 9?** The ticket raises the low end, and doesn't name that rule.
+  So the rule stands: the needle, the high end and the phase change at once, and the low end and the range on
+  offer only rise at the first reading.
+- **Should it be one to rule 4?** A nearly full pack could be reported as charged seconds after a hill, and the
+  needle would bounce up. That rule stands too, so such a break counts as maybe charged.
 
 ## Rules that must always hold
 1. I'm never told to go when the low end of the estimate wouldn't cover the trip and the ride home.
@@ -55,7 +57,8 @@
 - A voltage that says less than the count drops the low end at once. One that says more, or is above the
   curve, only makes the high end 100%. So a swapped pack needs a new gauge.
 - But until a gauge has seen a load or a charger, a voltage that has been higher than an earlier one for five
-  minutes at rest, by more than the described noise, replaces it. The needle jumps up to it.
+  minutes at rest, by more than the described noise, replaces it. The needle jumps up to it. That goes for
+  after a break too.
 - A doubted load or charger ends that too, unless it's beyond the pack's limits. A charger here is any inflow
   of over 1 A more than the current's tolerance, or enough to fill the smallest pack in under 20 hours.
 - Below 20 C, a further 0.6% is held back for each degree. With no temperature, it plans for 0 C, or for
@@ -74,7 +77,7 @@
 
 ### After a break
 - The plan and the phase carry over, and every sensor is missing until the first reading. But an unknown break
-  is a gap, so half an hour of it leaves the gauge lost.
+  is a gap, so half an hour of it leaves the gauge lost, and a charged one leaves it tracking.
 - A parked or maybe charged break counts toward the five minutes after a load, the pack's recovery, and the
   five minutes that make a stop a wait. What's drawn while off isn't in the plan.
 - After those two kinds the needle stays where it was. If the break lasted five minutes, the needle jumps to
@@ -90,3 +93,15 @@
   a stop that hadn't yet counted toward the plan.
 - A bad description is reported before a damaged record, and that before another description's, with or
   without the seconds.
+
+### After a charged break
+- The high end is 100%, and the low end is 100% less what the current while off could take in the whole break.
+  The needle is halfway. The low end that's shown has the usual further 0.05% off, for noise.
+- Until the first reading, the low end is no higher than at the save. Any reading ends that, even one in which
+  no sensor answered. A save and another timed break before then don't lose the charge.
+- It counts as maybe charged if the charging limit couldn't have brought the saved high end to 100%. That's the
+  high end that was shown, which is 100% if the voltage last said more than the count.
+- It also counts as maybe charged if it ends within the five minutes after a load in which the needle never jumps.
+- The half hour without a believable current that leaves the gauge lost starts again.
+- In all else it's like a maybe charged break. So after one of under five minutes, a lower voltage drops the low
+  end at once, but only moves the needle by 1% a minute.
