@@ -12,6 +12,8 @@ pub type BreakKind =
   | parked
   // It wasn't driven.
   | maybe_charged
+  // It wasn't driven, and the charger filled the pack at some time during the break.
+  | charged
 
 pub data Break { kind: BreakKind, seconds: u32, off_milliamps: u32 }
 

@@ -41,6 +41,8 @@ type Estimator {
   tracker: Tracker,
   consumption: Consumption,
   sensors: Sensors = no_sensors,
+  // What a charged break has added to the low end, which isn't offered until the first reading.
+  withheld: Level = 0,
 }
 
 const no_sensors = Sensors {
@@ -143,7 +145,7 @@ fn Estimator.estimate(self) -> Estimate {
 
   Estimate {
     charge: @tracker.needle,
-    low: max(@tracker.range.low - noise_allowance, 0),
+    low: max(@tracker.range.low - noise_allowance - @withheld, 0),
     high: if is_capped { min(@tracker.range.high + noise_allowance, full) } else { full },
     phase: @tracker.phase,
     agreement: @tracker.agreement,
@@ -266,6 +268,7 @@ fn Estimator.update(edit self, reading: Reading) -> Estimate {
 
   believed = @screen.check(@pack, reading)
   @sensors = believed.sensors
+  @withheld = 0
   ms = reading.elapsed_ms
 
   if believed.milliamps is some(milliamps) {

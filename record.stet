@@ -24,6 +24,7 @@ pub type Refusal =
   | bad_pack(BadPack)
 
 // Raise this when a saved type's fields change, so that older records are refused and not misread.
+// A new last field doesn't need that, if zero is the right value for them.
 const layout: u8 = 1
 
 // A whole description wouldn't fit beside the state, so its checksum stands for it.

@@ -6,12 +6,20 @@ import ./breaks { Break, BreakKind }
 import ./record { Record, Refusal, blank }
 
 // What a record keeps of an `Estimator`.
-data State { screen: Screen, voltmeter: Voltmeter, tracker: Tracker, consumption: Consumption }
+data State {
+  screen: Screen,
+  voltmeter: Voltmeter,
+  tracker: Tracker,
+  consumption: Consumption,
+  // This comes last, where a record from before it was added has zeros.
+  withheld: Level,
+}
 
 // Returns a record to store until the next start. Call it at any time.
 export fn Gauge.save(self) -> Record {
-  Estimator { pack, screen, voltmeter, tracker, consumption, .. } = @estimator else return blank
-  Record.of(pack, State { screen, voltmeter, tracker, consumption })
+  Estimator { pack, screen, voltmeter, tracker, consumption, withheld, .. } =
+    @estimator else return blank
+  Record.of(pack, State { screen, voltmeter, tracker, consumption, withheld })
 }
 
 // Carries on from a record that was saved `seconds` ago. `off_milliamps` is the most that the
@@ -30,8 +38,8 @@ export fn Gauge.resume(
 
   if pack.problem() is some(problem) { fail :bad_pack(problem) }
 
-  State { screen, voltmeter, tracker, consumption } = record.open<State>(pack)
-  var estimator = Estimator { pack, screen, voltmeter, tracker, consumption }
+  State { screen, voltmeter, tracker, consumption, withheld } = record.open<State>(pack)
+  var estimator = Estimator { pack, screen, voltmeter, tracker, consumption, withheld }
   estimator.resume(seconds.map(known => Break { kind, seconds: known, off_milliamps }))
   Gauge { estimator }
 }
@@ -75,11 +83,19 @@ fn Estimator.resume(edit self, timed: Break?) {
     return
   }
 
+  saved_low = @estimate().low
   @screen.resume(@pack, off)
   @voltmeter.resume(@pack, off)
   @tracker.resume(@pack, off)
   @consumption.resume(off.ms())
   @sensors = no_sensors
+
+  // So far a charged break has counted as maybe charged. It stays that way if there wasn't time to
+  // fill the pack, or if the needle would bounce just after a drive.
+  if off.kind is :charged and @estimate().high == full and @tracker.steady_ms == 0 {
+    @tracker.fill(@pack, off)
+    @withheld = max(@tracker.range.low - noise_allowance - saved_low, 0)
+  }
 }
 
 // Whether a break that was as the firmware said could move the charge this far. It moves furthest

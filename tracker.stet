@@ -7,7 +7,7 @@
 must not panic
 
 import ./breaks { Break }
-import ./charge { Level, Milliamps, Range, percent, share_rounded_up }
+import ./charge { Level, Milliamps, Range, full, percent, share_rounded_up }
 import ./pack { ValidPack, current_error }
 import ./saved { Saved }
 import ./voltmeter { Fix }
@@ -131,6 +131,14 @@ pub fn Tracker.resume(edit self, pack: ValidPack, off: Break) {
     @steady_ms = @steady_ms.saturating_sub(off.ms())
     if off.ms() >= rest_ms { @is_stale = true }
   }
+}
+
+// Goes on from a pack that was full at some time in a break, which may have been as it began.
+pub fn Tracker.fill(edit self, pack: ValidPack, off: Break) {
+  @range = Range { low: full, high: full }.after_break(pack, off)
+  @needle = (@range.low + @range.high) / 2
+  @phase = :tracking
+  @blind_ms_since_fix = 0
 }
 
 // What time without a current does, apart from widening the range.

@@ -3,14 +3,7 @@
 import ../breaks { BreakKind }
 import ../charge { full, percent }
 import ../sensors { Reading }
-import ./rickshaw { Rickshaw, after_a_fare }
-
-// The gauge was saved at 58.4%, and the pack now holds `charge` percent.
-fn after_break(seconds: u32, kind: BreakKind, charge: F64) -> Rickshaw {
-  var rickshaw = after_a_fare()
-  rickshaw.switch_off(seconds, kind)
-  Rickshaw { ..rickshaw, share: charge / 100.0, slow_sag: 0.0 }
-}
+import ./rickshaw { Rickshaw, after_a_fare, after_break }
 
 fn Rickshaw.shows(self, charge: F64) -> Bool {
   (F64(@gauge.estimate().charge) / F64(percent) - charge).abs() <= 0.3

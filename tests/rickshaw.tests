@@ -47,6 +47,13 @@ pub fn after_a_hill() -> Rickshaw {
   rickshaw
 }
 
+// The gauge was saved at 58.4%, and the pack now holds `charge` percent.
+pub fn after_break(seconds: u32, kind: BreakKind, charge: F64) -> Rickshaw {
+  var rickshaw = after_a_fare()
+  rickshaw.switch_off(seconds, kind)
+  Rickshaw { ..rickshaw, share: charge / 100.0, slow_sag: 0.0 }
+}
+
 // The readings are true, except that the voltage flickers by 1 mV and a moving speed by 0.1 km/h.
 // `off_millivolts` is added to the voltage, as a fault.
 pub fn Rickshaw.run(

@@ -100,8 +100,21 @@ fn is_needless_doubt(pack: Pack, reading: Reading, estimate: Estimate) -> Bool {
 
 // Draws a current while the gauge is off. The firmware admits to no more than it has to.
 fn Truth.draw_unseen(edit self, edit gauge: Gauge, amps: Amps, seconds: u32, kind: BreakKind) {
+  filling_seconds: u32 = if kind is :charged { @fill() } else { 0 }
   @draw(F64(if kind is :parked { max(amps, 0) } else { amps }), F64(seconds))
-  gauge = Gauge.resume(@pack, gauge.save(), seconds, u32(max(amps, 0) * 1000), kind)
+  off_milliamps = u32(max(amps, 0) * 1000)
+  gauge = Gauge.resume(@pack, gauge.save(), filling_seconds + seconds, off_milliamps, kind)
+}
+
+// Charges at the limit until the pack is full, and returns how many seconds that took.
+fn Truth.fill(edit self) -> u32 {
+  var seconds: u32 = 0
+  while @share < 1.0 {
+    @draw(-F64(@pack.max_charge_milliamps) / 1000.0, 1.0)
+    seconds += 1
+  }
+
+  seconds
 }
 
 fn keeps_the_truth(setup: Setup, stretches: [Stretch]) -> Bool {
@@ -199,7 +212,12 @@ test "the same holds at the limits of the description" {
     (0, 200),
   ]
   var stretches = drive.map(((amps, readings)) => Stretch { amps, readings, outage: :nothing })
-  breaks: List<(Amps, BreakKind)> = [(4, :parked), (89, :unknown), (-19, :maybe_charged)]
+  breaks: List<(Amps, BreakKind)> = [
+    (4, :parked),
+    (89, :unknown),
+    (-19, :maybe_charged),
+    (4, :charged),
+  ]
   for (amps, kind) in breaks {
     stretches.push(Stretch { amps, readings: 30, outage: :key_off(kind) })
     stretches.push(Stretch { amps: 0, readings: 40, outage: :nothing })
