@@ -153,8 +153,12 @@ fn Estimator.estimate(self) -> Estimate {
   }
 }
 
+// The low end with nothing withheld, which is where the next reading starts from.
+spec fn Estimator.counted_low(self) -> Int { max(@tracker.range.low - noise_allowance, 0) }
+
 fn Estimator.update(edit self, reading: Reading) -> Estimate {
   spec before = (old self).estimate()
+  spec low_before = (old self).counted_low()
   spec elapsed = Int(reading.elapsed_ms)
   spec is_counted = result.sensors.current is :good
   spec drawn = reading.milliamps else 0
@@ -163,6 +167,7 @@ fn Estimator.update(edit self, reading: Reading) -> Estimate {
   spec was_steady = before.phase is :tracking and not old @tracker.is_stale
 
   claim result == @estimate() and identical(@pack, old @pack)
+  claim @withheld == 0 and result.low == @counted_low()
 
   // **No plunge.** Under load, the needle falls by no more than the share of the smallest pack that
   // was drawn, whatever the voltage does. With no current to go by, it falls by at most 0.25% a
@@ -208,12 +213,12 @@ fn Estimator.update(edit self, reading: Reading) -> Estimate {
   claim sensors.is_fair_report(@pack, reading, result.sensors)
 
   claim if not is_counted and elapsed > 0 {
-    (result.low < before.low or result.low == 0)
+    (result.low < low_before or result.low == 0)
       and (result.high > before.high or result.high == full)
   }
 
   claim if result.sensors.voltage is not :good and elapsed > 0 {
-    result.high - result.low > before.high - before.low or result.low == 0 or result.high == full
+    result.high - result.low > before.high - low_before or result.low == 0 or result.high == full
   }
 
   // In place of a current that isn't believed, it counts anything within the pack's limits.

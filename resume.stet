@@ -47,6 +47,7 @@ export fn Gauge.resume(
 // Allows for a break, or for one whose length isn't known.
 fn Estimator.resume(edit self, timed: Break?) {
   spec before = (old self).estimate()
+  spec is_filled = timed is some(known) and (old self).believes_charger(known)
 
   // **No gain.** The low end and the range on offer are no higher, and the plan is the same.
   claim @estimate().low <= before.low
@@ -55,8 +56,15 @@ fn Estimator.resume(edit self, timed: Break?) {
 
   // **Keeps the truth.** Wherever the break could have taken a charge in the range is in it too.
   claim every from: Level, to: Level {
-    if before.low <= from <= before.high and could_move(@pack, timed, from, to) {
+    if before.low <= from <= before.high and could_end_at(@pack, timed, from, to) {
       @estimate().low <= to <= @estimate().high
+    }
+  }
+
+  // That goes for the low end that the first reading starts from as well.
+  claim every from: Level, to: Level {
+    if (is_filled or (old self).counted_low() <= from) and could_end_at(@pack, timed, from, to) {
+      @counted_low() <= to
     }
   }
 
@@ -64,8 +72,20 @@ fn Estimator.resume(edit self, timed: Break?) {
   claim could_move(@pack, timed, before.low, min(@estimate().low + 1, before.low))
   claim could_move(@pack, timed, before.high, max(@estimate().high - 1, before.high))
 
-  claim if timed is some(known) and known.kind is not :unknown {
+  claim if timed is some(known) and known.kind is not :unknown and not is_filled {
     @estimate().charge == before.charge and @estimate().phase == before.phase
+  }
+
+  // **Goes on from full.** The low end is no further down than the break could have taken a full
+  // pack. No other break leaves a gain for the first reading.
+  claim if is_filled {
+    @estimate().high == full
+      and could_move(@pack, timed, full, min(@tracker.range.low + 1, full))
+      and @estimate().charge == (@tracker.range.low + full) / 2
+      and @estimate().low == min(@counted_low(), before.low)
+      and @estimate().phase is :tracking
+  } else {
+    @counted_low() <= (old self).counted_low() and @withheld <= old @withheld
   }
 
   // **No bounce.** A break takes no more than its length off the five minutes after a load, and a
@@ -74,6 +94,10 @@ fn Estimator.resume(edit self, timed: Break?) {
     @tracker.steady_ms >= min(old @tracker.steady_ms, 300_000) - known.seconds * 1000
       and @tracker.ms_at_rest <= old @tracker.ms_at_rest + known.seconds * 1000
       and (not @tracker.is_stale or old @tracker.is_stale or known.seconds >= 300)
+  }
+
+  claim if timed is some(known) and known.seconds * 1000 < old @tracker.steady_ms {
+    @estimate().charge <= before.charge
   }
 
   claim @estimate().sensors == no_sensors and identical(@pack, old @pack)
@@ -89,17 +113,49 @@ fn Estimator.resume(edit self, timed: Break?) {
   @tracker.resume(@pack, off)
   @consumption.resume(off.ms())
   @sensors = no_sensors
+  spec widened = @estimate()
+  prove could_move(@pack, timed, before.low, min(widened.low + 1, before.low))
+  prove could_move(@pack, timed, before.high, max(widened.high - 1, before.high))
+  prove if off.kind is :charged {
+    (widened.high == full) == could_fill(@pack, off.seconds, before.high)
+  }
 
   // So far a charged break has counted as maybe charged. It stays that way if there wasn't time to
   // fill the pack, or if the needle would bounce just after a drive.
   if off.kind is :charged and @estimate().high == full and @tracker.steady_ms == 0 {
     @tracker.fill(@pack, off)
     @withheld = max(@tracker.range.low - noise_allowance - saved_low, 0)
+    prove @estimate().low >= widened.low and @estimate().high == widened.high
+    prove every to: Level {
+      if could_move(@pack, timed, full, to) { @tracker.range.low <= to }
+    }
+
+    prove could_move(@pack, timed, full, min(@tracker.range.low + 1, full))
   }
 }
 
-// Whether a break that was as the firmware said could move the charge this far. It moves furthest
-// in the smallest pack, with no charging losses.
+// Whether the break is a charged one that outlasts the five minutes after a load, and was long
+// enough to bring the high end to full.
+spec fn Estimator.believes_charger(self, off: Break) -> Bool {
+  off.kind is :charged
+    and off.seconds * 1000 >= @tracker.steady_ms
+    and could_fill(@pack, off.seconds, @estimate().high)
+}
+
+// Whether the charging limit could fill the smallest pack from this level, but for rounding.
+spec fn could_fill(pack: ValidPack, seconds: Int, from: Int) -> Bool {
+  (full - from - 1) * pack.min_capacity_mah * 3600 < pack.max_charge_milliamps * seconds * full
+}
+
+// Whether a break that was as the firmware said could end at `to`. A charged one passes through a
+// full pack.
+spec fn could_end_at(pack: ValidPack, timed: Break?, from: Int, to: Int) -> Bool {
+  was_full = timed is some(off) and off.kind is :charged
+  could_move(pack, timed, from, to) and (not was_full or could_move(pack, timed, full, to))
+}
+
+// Whether a break's currents could move the charge this far. It moves furthest in the smallest
+// pack, with no charging losses.
 spec fn could_move(pack: ValidPack, timed: Break?, from: Int, to: Int) -> Bool {
   off = timed else return true
   drawn = if off.kind is :unknown { pack.max_discharge_milliamps } else { Int(off.off_milliamps) }
