@@ -4,6 +4,8 @@
 #include <string.h>
 
 _Static_assert(sizeof(gauge_Record) == gauge_record_size && gauge_record_size <= 512, "a record's size");
+_Static_assert(gauge_BreakKind_unknown == 0 && gauge_BreakKind_parked == 1 &&
+               gauge_BreakKind_maybe_charged == 2 && gauge_BreakKind_charged == 3, "the kinds' numbers");
 
 enum { CHECKED_BYTES = gauge_record_size - 8 };
 
@@ -49,7 +51,8 @@ static void check_forgeries(const gauge_Pack *pack, const gauge_Record *whole) {
 
     mend_checksum(&record);
     gauge_U32OrNone seconds = {i % 7 != 0, extremes[i % 5]};
-    gauge_GaugeOrRefusal resumed = gauge_Gauge_resume(pack, &record, seconds, extremes[i / 5 % 5], i % 3);
+    gauge_BreakKind kind = i / 25 % 4;
+    gauge_GaugeOrRefusal resumed = gauge_Gauge_resume(pack, &record, seconds, extremes[i / 5 % 5], kind);
     if (resumed.kind != gauge_GaugeOrRefusal_ok) {
       refused++;
       continue;
@@ -61,6 +64,18 @@ static void check_forgeries(const gauge_Pack *pack, const gauge_Record *whole) {
   }
 
   EXPECT(accepted > 10000 && refused > 10000);
+}
+
+// The driver pulls away with the very first reading after a night's charge.
+static void check_charged(const gauge_Pack *pack, const gauge_Record *record) {
+  gauge_U32OrNone night = {true, 28800};
+  gauge_GaugeOrRefusal resumed = gauge_Gauge_resume(pack, record, night, 90, gauge_BreakKind_charged);
+  EXPECT(resumed.kind == gauge_GaugeOrRefusal_ok);
+  if (resumed.kind != gauge_GaugeOrRefusal_ok) return;
+
+  feed(&resumed.ok, 1, 30000, 5000);
+  gauge_Estimate now = gauge_Gauge_estimate(&resumed.ok);
+  EXPECT(now.phase == gauge_Phase_tracking && now.low > 99 * gauge_percent);
 }
 
 int main(void) {
@@ -87,6 +102,7 @@ int main(void) {
   resumed = gauge_Gauge_resume(pack, &of_zeroed, seconds, 90, gauge_BreakKind_parked);
   EXPECT(resumed.kind == gauge_GaugeOrRefusal_failed && resumed.failed.kind == gauge_Refusal_damaged);
 
+  check_charged(pack, &record);
   check_forgeries(pack, &record);
   return failures > 0;
 }
