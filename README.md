@@ -84,6 +84,7 @@ The kind of break covers all the time since the record was saved. Give the first
 | `gauge_BreakKind_` | When | The low end falls by | The high end rises by |
 |-|-|-|-|
 | `parked` | It was saved at key-off, and you know that no charger has been on | the current while off | nothing |
+| `charged` | It was saved at key-off, and the charger has since reported that it finished | the current while off, from 100% | all the way to 100% |
 | `maybe_charged` | It was saved at key-off | the current while off | the charging limit |
 | `unknown` | It may have been driven since, as after a reset, or if the record isn't the latest | the discharge limit | the charging limit |
 
@@ -91,9 +92,16 @@ Each is what that current could move in the smallest pack. Any other value for t
 With no seconds you get a new gauge that keeps only the planned Wh/km. A swapped pack needs a new gauge.
 
 The plan and the phase carry over, so the driver can pull away at once. An unknown break is a gap in the
-readings, and half an hour of it leaves the gauge `lost`. After five minutes of either other kind, the needle
+readings, and half an hour of it leaves the gauge `lost`. After five minutes of any other kind, the needle
 jumps if the voltage rules it out before the rickshaw moves. So with a reading each second, a night's charge
 shows within ten seconds.
+
+Give `charged` only on the charger's own report that it filled the pack during this break, and not because it
+was plugged in or its current stopped. The gauge then doesn't wait for the voltage. It's `tracking` whatever its
+phase was, with the needle halfway between the new ends. The low end and the range on offer only rise at the
+first reading, so update once before you ask for advice. **A false report can be believed until the voltage
+contradicts it.** The break counts as `maybe_charged` if the charging limit couldn't have brought the saved high
+end to 100% in that time, or if it ends within five minutes of a load.
 
 Count the first reading's `elapsed_ms` from the resume. Until then every sensor is missing, so advice plans
 for 0 C or colder. Saving and resuming each take about 6 KB of stack.
@@ -162,6 +170,7 @@ that span several readings, and on each step of the filter.
   reported as missing. A current, voltage, temperature or speed that's out of range is reported as wild,
   and the filter isn't given it. While the current is missing or wild, both ends move outward until they
   reach empty and full. While the voltage is, the range widens unless an end is at empty or full.
+  The first reading after a charged break starts from the new low end.
   Spotting a wild reading that's within range is only tested.
 - **The step that counts current keeps the true charge in the range,** for any pack that fits the
   description and any current within the sensor's tolerance plus 2%, or within the pack's limits if it
@@ -172,8 +181,10 @@ that span several readings, and on each step of the filter.
   readings, is only tested.
 - **A break keeps the true charge in the range,** if it was as the firmware said, and moves neither end further
   than that takes. A parked or maybe charged one leaves the needle and the phase as they were.
+- **A charged break goes on from a full pack,** with the ends, the needle and the phase given above, unless it
+  counts as maybe charged. The needle and the phase then stay, and the low end doesn't rise.
 - **A break gains no range.** Until the first reading, the low end and the range on offer are no higher, and
-  the plan is the same. This and the last start from the saved state. That always fits in a record, but that
+  the plan is the same. This and the last two start from the saved state. That always fits in a record, but that
   it's read back unchanged is only tested.
 - Once it has believed a load, or an inflow of over 1 A more than the sensor's tolerance, no voltage lifts the
   high end of the counted range. That a higher voltage replaces a low start before then is only tested.
@@ -189,7 +200,8 @@ their description and on the simulated days. That it's accurate, that it refuses
 that no simulated driver is left short. That sensors within their described error and noise are believed,
 that a frozen current is found out, and that the gauge recovers from a spike, a glitch, a silence or skipped
 readings. That a damaged record or another description's is refused, each by a 64-bit checksum. That the needle
-does jump after a break, that a break counts as rest or as a gap, and what's made of the sensors after one.
+jumps to the voltage after a break, that a break counts as rest or as a gap, and what's made of the sensors after
+one. That a record's bytes are as they were before `charged` was added, so that older ones still resume.
 None of it has met a real battery.
 
 ## Known limits
@@ -221,9 +233,13 @@ None of the days that the script simulates leaves a driver short, but they do sh
   With one that was stuck or 1.5 V high for an hour, the low end was up to 28% above the truth on the days with
   the key turned off. One that reads low at key-on can leave the needle and the low end too low until the next
   charge.
-- A charge only shows at once if the voltage rules out the needle, which a small one or a flat curve may not.
-  Then, or if the rickshaw moves within four readings, the needle and the low end climb by 1% a minute at rest.
-  A parked speedometer that flickers above zero has the same effect.
+- **A false report of a finished charge can leave a driver short,** as after a power cut in a long break. It's
+  believed until the voltage contradicts it, which takes four idle readings. If the rickshaw has driven off by
+  then, or the break was under five minutes, the low end still drops at once, but the needle only by 1% a minute.
+  A gauge whose saved high end was already 100% can't tell that a break was too short.
+- A charge that isn't reported only shows at once if the voltage rules out the needle, which a small one or a flat
+  curve may not. Then, or if the rickshaw moves within four readings, the needle and the low end climb by 1% a
+  minute at rest. Creeping counts as driving off, and so does a parked speedometer that flickers above zero.
 - A speedometer that always reads high, as with a wrong wheel size, looks like an easy road.
 - Lights and fans that come to a load look like driving if there's no speedometer, or if they draw over half
   of what usual driving does. **The plan is then too low in a jam.** The description has no field for them.

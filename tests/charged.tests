@@ -70,6 +70,17 @@ test "the voltage corrects a false report" {
   expect not rickshaw.may_go(25)
 }
 
+test "if the driver has pulled away on one, the next stop drops the low end and eases the needle" {
+  var rickshaw = after_break(28_800, :charged, 60.0)
+  rickshaw.run(60, 30_000, 20_000)
+  before = rickshaw.gauge.estimate().charge
+  rickshaw.run(4, 0, 0)
+  expect rickshaw.holds_the_truth() and not rickshaw.may_go(25)
+
+  rickshaw.run(56, 0, 0)
+  expect percent / 2 <= before - rickshaw.gauge.estimate().charge <= percent
+}
+
 test "a gauge that has had no reading goes on from a full pack too" {
   var rickshaw = Rickshaw { ..Rickshaw.new(lead_acid(), 0), share: 0.995 }
   rickshaw.switch_off(28_800, :charged)
