@@ -125,6 +125,9 @@ fn Estimator.resume(edit self, timed: Break?) {
   if off.kind is :charged and @estimate().high == full and @tracker.steady_ms == 0 {
     @tracker.fill(@pack, off)
     @withheld = max(@tracker.range.low - noise_allowance - saved_low, 0)
+
+    // The charger's word only narrows the range, and only by what a full pack couldn't have
+    // reached.
     prove @estimate().low >= widened.low and @estimate().high == widened.high
     prove every to: Level {
       if could_move(@pack, timed, full, to) { @tracker.range.low <= to }
