@@ -4,6 +4,9 @@
 - **Should a charged break be an exception to rule 9?** The ticket raises the low end, and doesn't name that rule.
   So the rule stands: the needle, the high end and the phase change at once, and the low end and the range on
   offer only rise at the first reading.
+- **Should it be one to rule 5?** If that reading has no believable current, the range would narrow just as the
+  readings fail. That rule stands, so the rise waits for a believed current. It doesn't wait for a good voltage,
+  as the ticket says not to.
 - **Should it be one to rule 4?** A nearly full pack could be reported as charged seconds after a hill, and the
   needle would bounce up. That rule stands too, so such a break counts as maybe charged.
 
@@ -97,8 +100,8 @@
 ### After a charged break
 - The high end is 100%, and the low end is 100% less what the current while off could take in the whole break.
   The needle is halfway. The low end that's shown has the usual further 0.05% off, for noise.
-- Until the first reading, the low end is no higher than at the save. Any reading ends that, even one in which
-  no sensor answered. A save and another timed break before then don't lose the charge.
+- Until the first reading with a believed current, the low end is no higher than at the save, and falls as in any
+  gap. A save and another timed break before then don't lose the charge.
 - It counts as maybe charged if the charging limit couldn't have brought the saved high end to 100%. That's the
   high end that was shown, which is 100% if the voltage last said more than the count.
 - It also counts as maybe charged if it ends within the five minutes after a load in which the needle never jumps.
