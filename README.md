@@ -99,9 +99,10 @@ shows within ten seconds.
 Give `charged` only on the charger's own report that it filled the pack during this break, and not because it
 was plugged in or its current stopped. The gauge then doesn't wait for the voltage. It's `tracking` whatever its
 phase was, with the needle halfway between the new ends. The low end and the range on offer only rise at the
-first reading, so update once before you ask for advice. **A false report can be believed until the voltage
-contradicts it.** The break counts as `maybe_charged` if the charging limit couldn't have brought the saved high
-end to 100% in that time, or if it ends within five minutes of a load.
+first reading with a believed current, so update before you ask for advice. **A false report can be believed until
+the voltage contradicts it.** The break counts as `maybe_charged` if the charging limit couldn't have brought the
+saved high end to 100% in that time. So does one that ends within five minutes of driving, or of a gap that could
+have hidden some.
 
 Count the first reading's `elapsed_ms` from the resume. Until then every sensor is missing, so advice plans
 for 0 C or colder. Saving and resuming each take about 6 KB of stack.
@@ -169,8 +170,8 @@ that span several readings, and on each step of the filter.
 - **It admits knowing less.** A sensor that's left out, or a current that's over two intervals late, is
   reported as missing. A current, voltage, temperature or speed that's out of range is reported as wild,
   and the filter isn't given it. While the current is missing or wild, both ends move outward until they
-  reach empty and full. While the voltage is, the range widens unless an end is at empty or full.
-  The first reading after a charged break starts from the new low end.
+  reach empty and full. While the voltage is, the range widens unless an end is at empty or full. The one
+  exception is the first believed current after a charged break, which starts from the new low end.
   Spotting a wild reading that's within range is only tested.
 - **The step that counts current keeps the true charge in the range,** for any pack that fits the
   description and any current within the sensor's tolerance plus 2%, or within the pack's limits if it

@@ -41,7 +41,7 @@ type Estimator {
   tracker: Tracker,
   consumption: Consumption,
   sensors: Sensors = no_sensors,
-  // What a charged break has added to the low end, which isn't offered until the first reading.
+  // What a charged break has added to the low end, which isn't offered until a current is believed.
   withheld: Level = 0,
 }
 
@@ -153,12 +153,11 @@ fn Estimator.estimate(self) -> Estimate {
   }
 }
 
-// The low end with nothing withheld, which is where the next reading starts from.
+// The low end with nothing withheld, which is where a believed current is counted from.
 spec fn Estimator.counted_low(self) -> Int { max(@tracker.range.low - noise_allowance, 0) }
 
 fn Estimator.update(edit self, reading: Reading) -> Estimate {
   spec before = (old self).estimate()
-  spec low_before = (old self).counted_low()
   spec elapsed = Int(reading.elapsed_ms)
   spec is_counted = result.sensors.current is :good
   spec drawn = reading.milliamps else 0
@@ -167,7 +166,7 @@ fn Estimator.update(edit self, reading: Reading) -> Estimate {
   spec was_steady = before.phase is :tracking and not old @tracker.is_stale
 
   claim result == @estimate() and identical(@pack, old @pack)
-  claim @withheld == 0 and result.low == @counted_low()
+  claim if is_counted { @withheld == 0 and result.low == @counted_low() }
 
   // **No plunge.** Under load, the needle falls by no more than the share of the smallest pack that
   // was drawn, whatever the voltage does. With no current to go by, it falls by at most 0.25% a
@@ -213,9 +212,12 @@ fn Estimator.update(edit self, reading: Reading) -> Estimate {
   claim sensors.is_fair_report(@pack, reading, result.sensors)
 
   claim if not is_counted and elapsed > 0 {
-    (result.low < low_before or result.low == 0)
+    (result.low < before.low or result.low == 0)
       and (result.high > before.high or result.high == full)
   }
+
+  // A charged break doesn't wait for the voltage, so there it widens from the charger's low end.
+  spec low_before = if is_counted { (old self).counted_low() } else { before.low }
 
   claim if result.sensors.voltage is not :good and elapsed > 0 {
     result.high - result.low > before.high - low_before or result.low == 0 or result.high == full
@@ -273,10 +275,10 @@ fn Estimator.update(edit self, reading: Reading) -> Estimate {
 
   believed = @screen.check(@pack, reading)
   @sensors = believed.sensors
-  @withheld = 0
   ms = reading.elapsed_ms
 
   if believed.milliamps is some(milliamps) {
+    @withheld = 0
     has_others = believed.millivolts is not none and believed.decicelsius is not none
     @tracker.count(@pack, milliamps, ms, has_others)
     spec counted = @tracker.needle

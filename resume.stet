@@ -61,7 +61,7 @@ fn Estimator.resume(edit self, timed: Break?) {
     }
   }
 
-  // That goes for the low end that the first reading starts from as well.
+  // That goes for the low end that the first believed current is counted from as well.
   claim every from: Level, to: Level {
     if (is_filled or (old self).counted_low() <= from) and could_end_at(@pack, timed, from, to) {
       @counted_low() <= to
@@ -77,7 +77,7 @@ fn Estimator.resume(edit self, timed: Break?) {
   }
 
   // **Goes on from full.** The low end is no further down than the break could have taken a full
-  // pack. No other break leaves a gain for the first reading.
+  // pack. No other break leaves a gain for later.
   claim if is_filled {
     @estimate().high == full
       and could_move(@pack, timed, full, min(@tracker.range.low + 1, full))

@@ -3,7 +3,7 @@
 import ../breaks { BreakKind }
 import ../charge { percent }
 import ../gauge { Gauge }
-import ../samples { lead_acid }
+import ../samples { lead_acid, reading }
 import ../sensors { Reading }
 import ./rickshaw { Rickshaw, after_a_fare, after_break, parked }
 
@@ -104,11 +104,30 @@ test "a gauge that was lost isn't lost again by one dropped reading" {
   expect rickshaw.gauge.update(Reading { elapsed_ms: 1000 }).phase == :tracking
 }
 
-test "the low end only rises at the first reading, whatever that holds" {
+test "the low end only rises at the first reading, which needs no voltage" {
   var rickshaw = after_break(28_800, :charged, 99.5)
   expect rickshaw.shows(99.6, 52.3, 100.0) and not rickshaw.may_go(21)
-  _ = rickshaw.gauge.update(Reading { elapsed_ms: 1000 })
+  _ = rickshaw.gauge.update(Reading { elapsed_ms: 1000, milliamps: 0 })
   expect rickshaw.shows(99.6, 99.2, 100.0)
+}
+
+test "a missing, late or wild current doesn't raise it, and doesn't lose the charge" {
+  var rickshaw = after_break(28_800, :charged, 99.5)
+  good = reading(0, 50_975)
+  bad = each(
+    Reading { elapsed_ms: 1000 },
+    Reading { ..good, milliamps: none },
+    Reading { ..good, elapsed_ms: 3000 },
+    Reading { ..good, milliamps: 400_000 },
+  )
+
+  for _ in 0..3 {
+    before = rickshaw.gauge.estimate()
+    expect rickshaw.gauge.update(bad).low < before.low and not rickshaw.may_go(21)
+  }
+
+  rickshaw.run(1, 0, 0)
+  expect rickshaw.holds_the_truth() and rickshaw.may_go(39)
 }
 
 test "a second turn of the key before then neither gains range nor loses the charge" {
