@@ -147,53 +147,69 @@ of what usual driving draws, and what would empty the smallest pack in 20 hours.
 taken as less than the current sensor's tolerance plus 1 A, so that a parked rickshaw isn't under load.
 
 ## What's proved
-The claims are on `update` and `advise` in gauge.stet, on `resume` in resume.stet, in promises.stet for those
-that span several readings, and on each step of the filter.
-- **`go` is never short.** It means that the low end, less 5% and a further 0.6% for each degree below
-  20 C, holds 30% more energy than the fare and the ride home take at the planned Wh/km. Without a good
-  temperature, that's for 0 C or the last good one if it was colder. A fare that fits with a milliamp-hour
+The claims are in gauge.stet, resume.stet and promises.stet, and on each step of the filter. Three gaps run
+through these rules:
+- They take the gauge's word for which readings are good. Spotting a false reading that's within range, and
+  believing a true one, are only tested. A sensor that fools the gauge can still leave a driver short.
+- The rules on breaks start from the saved state, which always fits in a record. That `resume` reads it back
+  unchanged, and passes on the seconds, current and kind that it was given, is only tested.
+- A resume with no seconds makes a new gauge. Its needle drops to 0% and then jumps, even just after a hill.
+
+### Advice
+- **`go` means that the low end covers the trip.** Less a reserve, it holds 30% more energy than the fare and the
+  ride home take at the planned Wh/km. The reserve is 5%, and a further 0.6% for each degree below 20 C. Without
+  a good temperature, that's for 0 C or the last good one if it was colder. A fare that fits with a milliamp-hour
   to spare always gets `go`.
-- **The planned Wh/km follows what was used.** It's at least three quarters of the usual figure, and at
-  least each of two averages, over 5 and 25 km, that take in every believed load. After d km of good
-  readings that all show a load of some Wh/km or more, it's at least d / (d + 5) of that, whatever bad
-  readings came between. That it isn't needlessly high, and that it takes in the small current of a short
-  stop and not of a wait, are only tested.
+- **The planned Wh/km follows what was used.** It's at least three quarters of the usual figure, and at least
+  each of two averages, over 5 and 25 km, that take in every believed load. After d km with the motor pulling all
+  the way at some Wh/km or more, it's at least d / (d + 5) of that. Bad readings between don't undo this, but
+  their distance doesn't count. That the plan keeps up with traffic that stops, leaves out waits and isn't
+  needlessly high is only tested.
 - **A missing or wild speed can't undercut the plan,** which stays at or above its value when the motor
   last pulled with a good speed. With no believed load, the plan doesn't fall whatever the speed reads.
+
+### The needle
+The needle is always between the two ends. These rules hold it steady, but not the low end or the range on offer,
+which can drop at once.
 - **No plunge.** Under load, the needle falls by no more than the measured current took from the smallest
-  pack described, whatever the voltage does. With no believable current, it falls by at most 0.25% a
-  minute. While `tracking`, and for five minutes after a load, corrections add at most 1% a minute. The one
-  exception is the jump after a long break, which never comes within five minutes of a load.
+  pack described, whatever the voltage does. With no believable current, it falls by at most 0.25% a minute.
+  While `tracking`, and for five minutes after a load, it falls at most 1% a minute faster than the current
+  explains. The one exception is the jump after a long break, which never comes within five minutes of a load.
 - **No bounce.** For five minutes after any reading that shows a load, the needle rises by no more than the
   measured current put into the smallest pack. That holds in every phase, but not for a load that the gauge
   never saw.
-- **It admits knowing less.** A sensor that's left out, or a current that's over two intervals late, is
-  reported as missing. A current, voltage, temperature or speed that's out of range is reported as wild,
-  and the filter isn't given it. While the current is missing or wild, both ends move outward until they
-  reach empty and full. While the voltage is, the range widens unless an end is at empty or full. The one
-  exception is the first believed current after a charged break, which starts from the new low end.
-  Spotting a wild reading that's within range is only tested.
-- **The step that counts current keeps the true charge in the range,** for any pack that fits the
-  description and any current within the sensor's tolerance plus 2%, or within the pack's limits if it
-  wasn't believed. Under load, with no good voltage, or on a charger that would fill the smallest pack in
-  under 20 hours, that's all that moves the range.
-- **The step that applies a fix from the voltage keeps it there,** if the bounds that it's given hold the
-  pack's rested voltage. Working those out from sag, cold and sensor error, and averaging them over a few
-  readings, is only tested.
-- **A break keeps the true charge in the range,** if it was as the firmware said, and moves neither end further
-  than that takes. A parked or maybe charged one leaves the needle and the phase as they were.
-- **A charged break goes on from a full pack,** with the ends, the needle and the phase given above, unless it
-  counts as maybe charged. The needle and the phase then stay, and the low end doesn't rise.
+
+### The range
+The first two rules are about one step each. That the whole filter keeps the true charge in the range is only tested.
+- **Counting the current keeps the true charge in the range,** for any pack that fits the description. A believed
+  current has to be within the sensor's tolerance plus 2%, and any other within the pack's limits. Nothing else
+  moves the range under load, with no good voltage, or on a charger that would fill the smallest pack in under
+  20 hours.
+- **Narrowing the range by the voltage keeps it there,** if the pack's rested voltage is within the bounds that
+  the gauge worked out for it. Working those out from sag, cold and sensor error, over a few readings, is only
+  tested.
+- **It admits knowing less.** A sensor that's left out, or a current that's over two intervals late, is reported
+  as missing. A reading that's out of range is reported as wild. While the current is missing or wild, both ends
+  move outward until they reach empty and full. While the voltage is, the range widens unless an end is at empty
+  or full. The one exception is when the low end rises after a charged break.
+- **A high voltage can't outbid the current,** once the gauge has believed a load, or an inflow of over 1 A more
+  than the sensor's tolerance. The needle and the low end then stay at or below the most that counting allows,
+  though the high end may show 100%. That a higher voltage replaces a low start before then is only tested.
+
+### Breaks
+- **A break keeps the true charge in the range,** if it was as the firmware said, and moves neither end outward by
+  more than that takes. A parked or maybe charged one leaves the needle and the phase as they were.
+- **A charged break goes on from a full pack.** The gauge is `tracking`, and the high end is 100%. From the first
+  believed current, the low end goes on from 100% less what could be drawn while off. The needle is halfway between
+  those two at once. If the break counts as maybe charged, the needle and the phase stay, and the low end doesn't rise.
 - **A break gains no range.** Until the first reading, the low end and the range on offer are no higher, and
-  the plan is the same. This and the last two start from the saved state. That always fits in a record, but that
-  it's read back unchanged is only tested.
-- Once it has believed a load, or an inflow of over 1 A more than the sensor's tolerance, no voltage lifts the
-  high end of the counted range. That a higher voltage replaces a low start before then is only tested.
+  the plan is the same.
+
+### Descriptions and crashes
 - A description is refused if its current sensor's zero could make a resting pack look loaded or wild. In any
   that's accepted, usual driving is a load, if it draws over 1 A more than that sensor's tolerance.
-- The needle is always between the two ends, and no description, reading, distance, record, time or current
-  causes a panic. That goes for a gauge with no description too. That zeroed memory reads as one is only
-  tested, from C.
+- No description, reading, distance, record, time or current crashes the gauge, even one that has no description.
+  That zeroed memory reads as such a gauge is only tested, from C.
 
 ## What's only tested
 That the whole filter keeps the true charge in the range, on generated drives, on packs at the limits of
