@@ -1,14 +1,7 @@
 # Notes
 
 ## Open questions
-- **Should a charged break be an exception to rule 9?** The ticket raises the low end, and doesn't name that rule.
-  So the rule stands: the needle, the high end and the phase change at once, and the low end and the range on
-  offer only rise at the first reading.
-- **Should it be one to rule 5?** If that reading has no believable current, the range would narrow just as the
-  readings fail. That rule stands, so the rise waits for a believed current. It doesn't wait for a good voltage,
-  as the ticket says not to.
-- **Should it be one to rule 4?** A nearly full pack could be reported as charged seconds after a hill, and the
-  needle would bounce up. That rule stands too, so such a break counts as maybe charged.
+None.
 
 ## Rules that must always hold
 1. I'm never told to go when the low end of the estimate wouldn't cover the trip and the ride home.
@@ -98,6 +91,7 @@
   without the seconds.
 
 ### After a charged break
+- It's no exception to rules 4, 5 or 9.
 - The high end is 100%, and the low end is 100% less what the current while off could take in the whole break.
   The needle is halfway. The low end that's shown has the usual further 0.05% off, for noise.
 - Until the first reading with a believed current, the low end is no higher than at the save, and falls as in any
