@@ -5,7 +5,7 @@ import ../charge { full }
 import ../gauge { Estimate, Gauge }
 import ../pack { Pack }
 import ../samples { lead_acid, reading }
-import ../sensors { Reading }
+import ../sensors { Health, Reading }
 
 pub data Rickshaw {
   pack: Pack,
@@ -14,8 +14,10 @@ pub data Rickshaw {
   share: F64,
   decicelsius: Int = 250,
   has_speedometer: Bool = true,
-  // What the current sensor reads, if it's stuck.
+  // What each sensor reads, if it's stuck.
   stuck_milliamps: Int? = none,
+  stuck_millivolts: Int? = none,
+  stuck_meters_per_hour: Int? = none,
   slow_sag: F64 = 0.0,
   seconds: Int = 0,
 }
@@ -54,7 +56,6 @@ pub fn after_break(seconds: u32, kind: BreakKind, charge: F64) -> Rickshaw {
   Rickshaw { ..rickshaw, share: charge / 100.0, slow_sag: 0.0 }
 }
 
-// The readings are true, except that the voltage flickers by 1 mV and a moving speed by 0.1 km/h.
 // `off_millivolts` is added to the voltage, as a fault.
 pub fn Rickshaw.run(
   edit self,
@@ -63,23 +64,38 @@ pub fn Rickshaw.run(
   meters_per_hour: Int,
   off_millivolts: Int = 0,
 ) {
-  amps = F64(milliamps) / 1000.0
   for _ in 0..seconds {
-    @share -= F64(milliamps) / 3600.0 / F64(@pack.min_capacity_mah)
-    @slow_sag += (amps * F64(@pack.slow_micro_ohms) / 1000.0 - @slow_sag)
-      / F64(@pack.recovery_seconds)
+    next = @step(milliamps, meters_per_hour, off_millivolts)
+    _ = @gauge.update(next)
+  }
+}
 
-    sag = amps * F64(@pack.instant_micro_ohms) / 1000.0 + @slow_sag
-    millivolts = (rest_millivolts(@pack, @share) - sag).round().to_int_clamped()
-    flicker = @seconds % 2
-    speed = meters_per_hour + if meters_per_hour > 0 { flicker * 100 } else { 0 }
-    _ = @gauge.update(Reading {
-      ..reading(@stuck_milliamps else milliamps, millivolts + flicker + off_millivolts),
-      decicelsius: @decicelsius,
-      meters_per_hour: if @has_speedometer { speed } else { none },
-    })
+// Lets a second pass, and returns its reading without giving that to the gauge. It's true, except
+// that the voltage flickers by 1 mV and a moving speed by 0.1 km/h.
+pub fn Rickshaw.step(
+  edit self,
+  milliamps: Int,
+  meters_per_hour: Int,
+  off_millivolts: Int = 0,
+) -> Reading {
+  amps = F64(milliamps) / 1000.0
+  @share -= F64(milliamps) / 3600.0 / F64(@pack.min_capacity_mah)
+  @slow_sag += (amps * F64(@pack.slow_micro_ohms) / 1000.0 - @slow_sag)
+    / F64(@pack.recovery_seconds)
 
-    @seconds += 1
+  sag = amps * F64(@pack.instant_micro_ohms) / 1000.0 + @slow_sag
+  flicker = @seconds % 2
+  @seconds += 1
+  millivolts = (rest_millivolts(@pack, @share) - sag).round().to_int_clamped() + flicker
+  speed = meters_per_hour + if meters_per_hour > 0 { flicker * 100 } else { 0 }
+
+  Reading {
+    ..reading(
+      @stuck_milliamps else milliamps,
+      @stuck_millivolts else (millivolts + off_millivolts),
+    ),
+    decicelsius: @decicelsius,
+    meters_per_hour: if @has_speedometer { @stuck_meters_per_hour else speed } else { none },
   }
 }
 
@@ -91,6 +107,12 @@ pub fn Rickshaw.switch_off(edit self, seconds: u32, kind: BreakKind) {
 
 pub fn Rickshaw.holds_the_truth(self) -> Bool {
   F64(@gauge.estimate().low) <= @share * F64(full) <= F64(@gauge.estimate().high)
+}
+
+// Whether the current and the voltage both have this health.
+pub fn Rickshaw.has_pair(self, health: Health) -> Bool {
+  sensors = @gauge.estimate().sensors
+  sensors.current == health and sensors.voltage == health
 }
 
 pub fn Rickshaw.may_go(self, km: u32) -> Bool { @gauge.advise(km * 1000, 0).verdict is :go }
