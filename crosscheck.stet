@@ -76,6 +76,13 @@ pub fn CrossCheck.add(
   decicelsius: Int?,
   is_unused: Bool = false,
 ) {
+  // Serious doubt of a stuck sensor outlasts any reading that has no possible value from it.
+  spec is_silent = if old @stuck is some(:current(_)) { current is none } else { voltage is none }
+
+  claim if old @stuck is not none and old @doubt_ms >= heavy_doubt_ms and is_silent {
+    @stuck == old @stuck and @doubt_ms == old @doubt_ms
+  }
+
   @strain.follow(pack, current, ms)
   if not is_unused { @glitch.warming_ms = 0 }
   if not @is_still_stuck(current, voltage) { @stuck = none }

@@ -1,5 +1,6 @@
 // A sensor that was found to be stuck stays in doubt until it shows a sign of life.
 
+import ../breaks { BreakKind }
 import ../charge { percent }
 import ../samples { lead_acid }
 import ../sensors { Reading }
@@ -64,4 +65,73 @@ test "a stuck current outlasts one that's missing on a charger" {
   _ = rickshaw.gauge.update(dropped)
   rickshaw.run(899, -20_000, 0)
   expect rickshaw.has_pair(:wild) and not rickshaw.may_go(1)
+}
+
+type Stuck = current | voltage | both | speed
+type Sensor = current | voltage | speed
+type Seconds = Int where 1 <= it <= 400
+type Spike = Int where 0 <= it <= 10_000
+
+type Upset =
+  | missing(Sensor, Seconds)
+  | out_of_range(Sensor, Seconds)
+  // One value that's within range, but far from the one before it.
+  | spike(Sensor, Spike)
+  | gap(u32)
+  | key_off(u32, BreakKind)
+
+type Upsets = List<Upset> where it.size <= 5
+
+fn Reading.set(edit self, sensor: Sensor, value: Int?) {
+  match sensor {
+    :current => @milliamps = value
+    :voltage => @millivolts = value
+    :speed => @meters_per_hour = value
+  }
+}
+
+table spike_from(sensor: Sensor) -> Int {
+  :current => 50_000
+  :voltage => 40_000
+  :speed   => 55_000
+}
+
+fn Rickshaw.misread(edit self, seconds: Int, sensor: Sensor, value: Int?) {
+  for _ in 0..seconds {
+    var next = @step(0, 0)
+    next.set(sensor, value)
+    _ = @gauge.update(next)
+  }
+}
+
+fn Rickshaw.suffer(edit self, upset: Upset) {
+  match upset {
+    :missing(sensor, seconds) => @misread(seconds, sensor, none)
+    :out_of_range(sensor, seconds) => @misread(seconds, sensor, 999_000)
+    :spike(sensor, size) => @misread(1, sensor, spike_from(sensor) + size / 2)
+    :gap(elapsed_ms) => _ = @gauge.update(Reading { elapsed_ms })
+    :key_off(seconds, kind) => @switch_off(seconds, kind)
+  }
+}
+
+test "nothing but a sign of life clears the doubt about a stuck sensor" (upsets: Upsets) {
+  stuck = each(Stuck.all)
+  var rickshaw = Rickshaw {
+    ..parked(lead_acid(), 90),
+    stuck_milliamps: if stuck is :current | :both { 0 } else { none },
+    stuck_millivolts: if stuck is :voltage | :both { 50_500 } else { none },
+    stuck_meters_per_hour: if stuck is :speed { 0 } else { none },
+  }
+
+  rickshaw.drive_hard(20)
+  for upset in upsets {
+    rickshaw.run(2, 0, 0)
+    rickshaw.suffer(upset)
+  }
+
+  for _ in 0..600 {
+    rickshaw.run(1, 0, 0)
+    is_speed_wild = rickshaw.gauge.estimate().sensors.speed == :wild
+    expect if stuck is :speed { is_speed_wild } else { rickshaw.has_pair(:wild) }
+  }
 }
