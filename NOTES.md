@@ -15,6 +15,9 @@ None.
 9. Switching off and on never gains me range. Until the first reading, the low end is no higher than at the
    save, and the plan is no lower.
 10. No bytes, time or current that the firmware passes in can crash the gauge.
+11. A reading that's missing or wild never clears the doubt about a stuck sensor.
+12. If my pack and sensors are as described, they're believed.
+13. Records that are already saved still resume.
 
 ## Other rules that a user would notice
 - The voltage is only used with no load, and never on a charger that would fill the smallest pack in under
@@ -36,9 +39,12 @@ None.
 - When voltage and current don't move together, both are wild for ten times as long as that lasted, up to
   five minutes. After a serious mismatch, that goes on for as long as one of them stays exactly unchanged.
   One bad reading is never serious.
+- A value that's missing, late or out of range is no change in a stuck or frozen sensor. Nor is a spike: a current
+  and voltage that don't follow from the reading before, or a speed that rises too fast and doesn't stay there.
 - If it's an idle current that stays unchanged, the doubt also fades once the voltage has been back where it
   was, and calm, for half an hour. That allows for recovery from a drive, and for what the current has used.
-  A higher voltage that an unused gauge saw in its first ten minutes counts as where it was.
+  A higher voltage that an unused gauge saw in its first ten minutes counts as where it was. One voltage
+  counts for at most 20 seconds of the half hour.
 - Both are wild too once they've stayed exactly the same through five minutes of driving at a changing
   speed of 5 km/h or more, or one minute if the current shows a load. That ends when either changes.
 - A temperature is wild if it has changed by more than 3 C plus 0.1 for each second since the last good

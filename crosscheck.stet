@@ -45,11 +45,9 @@ pub type CrossCheck {
   stuck: Stuck? = none,
   glitch: Glitch = Glitch {},
   doubt_ms: u32 = 0,
-  // The two sensors haven't answered together since a break.
-  is_waking: Bool = false,
 }
 
-pub CrossCheck is Saved { skip anchor, previous, is_waking }  // `resume` sets these.
+pub CrossCheck is Saved { skip anchor, previous }  // `resume` sets these.
 
 pub fn CrossCheck.new(pack: ValidPack) -> CrossCheck { CrossCheck { strain: Strain.worst(pack) } }
 
@@ -59,7 +57,7 @@ pub fn CrossCheck.is_in_doubt(self) -> Bool { @doubt_ms > 0 }
 pub fn CrossCheck.resume(edit self, pack: ValidPack, off: Break) {
   @strain.resume(pack, off)
   @fade_doubt(off.ms())
-  (@anchor, @previous, @is_waking) = (none, none, true)
+  (@anchor, @previous) = (none, none)
   if off.kind is not :parked { @glitch.skip(off.ms()) }
 }
 
@@ -67,6 +65,7 @@ fn CrossCheck.fade_doubt(edit self, ms: u32) {
   if @stuck is none or @doubt_ms < heavy_doubt_ms { @doubt_ms = @doubt_ms.saturating_sub(ms) }
 }
 
+// Returns whether the reading is a jump, which the one before it can't explain.
 pub fn CrossCheck.add(
   edit self,
   pack: ValidPack,
@@ -75,7 +74,7 @@ pub fn CrossCheck.add(
   voltage: Int?,
   decicelsius: Int?,
   is_unused: Bool = false,
-) {
+) -> Bool {
   // Serious doubt of a stuck sensor outlasts any reading that has no possible value from it.
   spec is_silent = if old @stuck is some(:current(_)) { current is none } else { voltage is none }
 
@@ -85,24 +84,38 @@ pub fn CrossCheck.add(
 
   @strain.follow(pack, current, ms)
   if not is_unused { @glitch.warming_ms = 0 }
-  if not @is_still_stuck(current, voltage) { @stuck = none }
-  if current is not none and voltage is not none { @is_waking = false }
-  @fade_doubt(ms)
 
-  milliamps = current else {
+  if current is some(milliamps) {
+    if edit @anchor is some(anchor) { anchor.age(pack, milliamps, ms) }
+    if edit @previous is some(previous) { previous.age(pack, milliamps, ms) }
+  } else {
     (@anchor, @previous) = (none, none)
     @glitch.skip(ms)
-    return
   }
 
-  if edit @anchor is some(anchor) { anchor.age(pack, milliamps, ms) }
-  if edit @previous is some(previous) { previous.age(pack, milliamps, ms) }
-  sample = Sample { milliamps, millivolts: voltage else return }
-  previous = replace(edit @previous, Anchor { sample, strain: @strain }) else return
-
   // A lone spike doesn't follow from the reading before it, and the next doesn't follow from it. So
-  // it never becomes the anchor, and never makes a sensor seem stuck.
-  follows = previous.explains(pack, sample, decicelsius)
+  // it never becomes the anchor, and never makes a sensor seem stuck, or seem to have come unstuck.
+  now = Sample.of(current, voltage)
+  is_jump = now is some(sample) and @previous?.explains(pack, sample, decicelsius) == false
+  if not is_jump and @stuck?.has_moved(current, voltage) == true { @stuck = none }
+  @fade_doubt(ms)
+
+  if now is some(sample) { @compare(pack, sample, not is_jump, decicelsius) }
+  is_jump
+}
+
+fn Sample.of(current: Milliamps?, voltage: Int?) -> Sample? {
+  Sample { milliamps: try current, millivolts: try voltage }
+}
+
+fn CrossCheck.compare(
+  edit self,
+  pack: ValidPack,
+  sample: Sample,
+  follows: Bool,
+  decicelsius: Int?,
+) {
+  previous = replace(edit @previous, Anchor { sample, strain: @strain }) else return
   is_match = @anchor?.explains(pack, sample, decicelsius) else follows
 
   // The way back from a spike isn't held against it a second time.
@@ -140,11 +153,11 @@ fn find_stuck(before: Sample, now: Sample) -> Stuck? {
   if now.milliamps == before.milliamps { :current(now.milliamps) } else { none }
 }
 
-fn CrossCheck.is_still_stuck(self, current: Int?, voltage: Int?) -> Bool {
-  stuck = @stuck else return false
-  match stuck {
-    :current(milliamps) => current == milliamps or (@is_waking and current is none)
-    :voltage(millivolts) => voltage == millivolts or (@is_waking and voltage is none)
+// A value that's missing or out of range is no change.
+fn Stuck.has_moved(self, current: Int?, voltage: Int?) -> Bool {
+  match self {
+    :current(milliamps) => (current else milliamps) != milliamps
+    :voltage(millivolts) => (voltage else millivolts) != millivolts
   }
 }
 

@@ -5,7 +5,7 @@ import ./samples { lead_acid }
 fn CrossCheck.hold(edit self, amps: Int, millivolts: Int, seconds: Int) -> Int {
   var doubted = 0
   for _ in 0..seconds {
-    @add(lead_acid(), 1000, amps * 1000, millivolts, 250)
+    _ = @add(lead_acid(), 1000, amps * 1000, millivolts, 250)
     if @is_in_doubt() { doubted += 1 }
   }
 
@@ -40,9 +40,9 @@ test "a current that stays at zero on a charger or a hill is doubted until it mo
 test "so is one whose readings are ten seconds apart" {
   pack = Pack { ..lead_acid(), reading_interval_ms: 10_000 }
   var check = CrossCheck.new(pack)
-  for _ in 0..180 { check.add(pack, 10_000, 0, 49_000, 250) }
+  for _ in 0..180 { _ = check.add(pack, 10_000, 0, 49_000, 250) }
   for _ in 0..360 {
-    check.add(pack, 10_000, 0, 49_800, 250)
+    _ = check.add(pack, 10_000, 0, 49_800, 250)
     expect check.is_in_doubt()
   }
 }
@@ -63,6 +63,14 @@ test "a glitch is forgiven once the voltage has been back for half an hour, spik
   expect check.hold(0, 49_000, 330) < 330 and check.hold(0, 49_000, 3600) == 0
 }
 
+test "half an hour with no voltage isn't half an hour of calm" {
+  var check = rested()
+  _ = check.hold(0, 48_000, 60)
+  _ = check.hold(0, 49_000, 60)
+  for _ in 0..1800 { _ = check.add(lead_acid(), 1000, 0, none, 250) }
+  expect check.hold(0, 49_000, 1700) == 1700 and check.hold(0, 49_000, 600) < 600
+}
+
 test "a stuck current isn't forgiven for coming back between hills, nor a stuck voltage at all" {
   var current = rested(), voltage = rested()
   for _ in 0..10 {
@@ -74,13 +82,13 @@ test "a stuck current isn't forgiven for coming back between hills, nor a stuck 
 
 test "nothing is compared across an unknown current" {
   var check = rested()
-  check.add(lead_acid(), 1000, none, 49_000, 250)
+  _ = check.add(lead_acid(), 1000, none, 49_000, 250)
   expect check.hold(0, 48_000, 60) == 0
 }
 
 test "a spike costs ten seconds too if the voltage is only read in every tenth reading" {
   var check = rested()
-  for _ in 0..9 { check.add(lead_acid(), 100, 0, none, 250) }
-  check.add(lead_acid(), 100, 0, 48_000, 250)
+  for _ in 0..9 { _ = check.add(lead_acid(), 100, 0, none, 250) }
+  _ = check.add(lead_acid(), 100, 0, 48_000, 250)
   expect check.is_in_doubt() and check.hold(0, 49_000, 60) == 9
 }

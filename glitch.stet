@@ -67,7 +67,9 @@ fn Glitch.doubt(
   edit rest = @rest else return
   rest.age_ms = rest.age_ms.saturating_add(ms)
   is_calm = is_match and pack.is_idle(sample.milliamps) and rest.has(pack, sample, decicelsius)
-  @calm_ms = if is_calm { @calm_ms.saturating_add(ms) } else { 0 }
+
+  // One voltage can't vouch for a long time in which none came.
+  @calm_ms = if is_calm { @calm_ms.saturating_add(min(ms, 2 * anchor_ms)) } else { 0 }
 }
 
 // Whether a voltage is back among these, allowing for recovery and for what the current has moved.

@@ -95,11 +95,15 @@ pub fn Screen.check(edit self, pack: ValidPack, reading: Reading) -> Believed {
   var millivolts = possible_voltage(pack, reading.millivolts)
   decicelsius = @check_temperature(reading)
 
-  @cross_check.add(pack, reading.elapsed_ms, milliamps, millivolts, decicelsius, @is_unused)
-  @freeze.add(pack, reading.elapsed_ms, milliamps, millivolts, reading.meters_per_hour)
+  ms = reading.elapsed_ms
+  has_jumped = @cross_check.add(pack, ms, milliamps, millivolts, decicelsius, @is_unused)
+
+  // A spike doesn't show that a frozen sensor has thawed.
+  (current, voltage) = if has_jumped { (none, none) } else { (milliamps, millivolts) }
+  @freeze.add(pack, ms, current, voltage, reading.meters_per_hour)
   if @doubts_pack() { (milliamps, millivolts) = (none, none) }
 
-  meters_per_hour = @speedometer.add(pack, reading.elapsed_ms, reading.meters_per_hour, milliamps)
+  meters_per_hour = @speedometer.add(pack, ms, reading.meters_per_hour, milliamps)
   has_speed = reading.meters_per_hour is not none
 
   sensors = Sensors {

@@ -91,7 +91,10 @@ pub fn Speedometer.add(
   is_light = (milliamps else 0) <= pack.usual_milliamps() / 2
   may_be_fans = is_pulling == true and is_light and speed == 0 and @standing_ms < wait_ms
   @compare_with_motor(speed, is_pulling, if may_be_fans { 0 } else { ms })
-  if speed > @fastest_likely(usual, is_pulling) or @contradicts_motor(speed) {
+  if speed > @fastest_likely(usual, is_pulling) {
+    // A spike doesn't let off a speed that's stuck. It only becomes the suspect if it stays.
+    (@doubt_ms, @suspect) = (full_doubt_ms, @suspect else speed)
+  } else if @contradicts_motor(speed) or (@suspect is not none and @last == speed) {
     (@doubt_ms, @suspect) = (full_doubt_ms, speed)
   } else if @suspect != speed {
     @suspect = none

@@ -36,6 +36,12 @@ test "a speed that jumps and then sticks stays in doubt" {
   expect speedometer.hold(30, [50], 3600) == 3600
 }
 
+test "so does one that jumps twice, or that has a spike after it has stuck" {
+  var twice = cruising(20), spiked = cruising(20)
+  expect twice.hold(30, [40, 60], 2) + twice.hold(30, [60], 600) == 602
+  expect spiked.hold(30, [50, 50, 100], 3) + spiked.hold(30, [50], 600) == 603
+}
+
 test "over three times the usual speed is doubted, however gently it's reached" {
   var speedometer = cruising(60)
   expect speedometer.hold(30, [61, 62], 600) == 600
