@@ -1,0 +1,39 @@
+// A current that sticks on a charger mustn't fill the gauge, and a true one must.
+
+import ../charge { percent }
+import ../pack { Pack }
+import ../samples { lead_acid }
+import ./rickshaw { Rickshaw, parked }
+
+// Its voltage steps too little for the cross-check to be sure that a charger has stopped.
+fn low_resistance() -> Pack {
+  Pack { ..lead_acid(), instant_micro_ohms: 16_000, slow_micro_ohms: 8000, recovery_seconds: 45 }
+}
+
+// How many percent the low end is above the truth.
+fn Rickshaw.overclaim(self) -> F64 { F64(@gauge.estimate().low) / F64(percent) - @share * 100.0 }
+
+test "a current that sticks on a charger doesn't fill the gauge after a power cut" {
+  (pack, milliamps, seconds) = each((low_resistance(), -20_000, 600), (lead_acid(), -6000, 1800))
+  var rickshaw = Rickshaw { ..parked(pack, 30), stuck_milliamps: milliamps }
+  rickshaw.run(seconds, milliamps, 0)
+  for _ in 0..8 * 3600 {
+    rickshaw.run(1, 0, 0)
+    expect rickshaw.overclaim() <= 6.0
+  }
+
+  expect rickshaw.gauge.estimate().sensors.current == :wild and not rickshaw.may_go(23)
+}
+
+test "a true charge is believed, however steady its current" {
+  (pack, milliamps, hours, km) =
+    each<(Pack, Int, Int, u32)>((low_resistance(), -20_000, 2, 33), (lead_acid(), -6000, 8, 37))
+
+  var rickshaw = parked(pack, 30)
+  for _ in 0..hours * 3600 {
+    rickshaw.run(1, milliamps, 0)
+    expect rickshaw.has_pair(:good)
+  }
+
+  expect rickshaw.holds_the_truth() and rickshaw.may_go(km)
+}
