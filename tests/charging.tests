@@ -1,5 +1,6 @@
 // A current that sticks on a charger mustn't fill the gauge, and a true one must.
 
+import ../breaks { BreakKind }
 import ../charge { percent }
 import ../pack { Pack }
 import ../samples { lead_acid }
@@ -36,4 +37,44 @@ test "a true charge is believed, however steady its current" {
   }
 
   expect rickshaw.holds_the_truth() and rickshaw.may_go(km)
+}
+
+type Percent = Int where 0 <= it <= 75
+type Inflow = Int where 500 <= it <= 20_000
+type MicroOhms = Int where 2000 <= it <= 40_000
+type Seconds = Int where 1 <= it <= 1800
+type Period = Int where 1 <= it <= 10
+
+// The charger fades away and the current sensor misses that.
+data PowerCut {
+  start: Percent,
+  inflow: Inflow,
+  micro_ohms: MicroOhms,
+  charging_seconds: Seconds,
+  fading_seconds: Seconds,
+  // Whether the false current changes by 1 mA at each reading.
+  flickers: Bool,
+  seconds_between_voltages: Period,
+  // The key is turned off for a minute in each hour.
+  key_off: BreakKind?,
+}
+
+test "whatever inflow the current shows, the low end stays near what the voltage allows" (
+  cut: PowerCut,
+) {
+  ohms = cut.micro_ohms
+  pack = Pack { ..lead_acid(), instant_micro_ohms: ohms, slow_micro_ohms: ohms / 2 }
+  var rickshaw = parked(pack, cut.start)
+  for second in 0..4 * 3600 {
+    left = (cut.charging_seconds + cut.fading_seconds - second).clamp(0, cut.fading_seconds)
+    var next = rickshaw.step(-cut.inflow * left / cut.fading_seconds, 0)
+    next.milliamps = -cut.inflow + if cut.flickers { second % 2 } else { 0 }
+    if second % cut.seconds_between_voltages != 0 { next.millivolts = none }
+    _ = rickshaw.gauge.update(next)
+    expect rickshaw.overclaim() <= 6.0
+
+    if second % 3600 == 3000 and cut.key_off is some(kind) and kind is not :charged {
+      rickshaw.switch_off(60, kind)
+    }
+  }
 }

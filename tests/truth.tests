@@ -225,3 +225,31 @@ test "the same holds at the limits of the description" {
 
   expect keeps_the_truth(setup, stretches)
 }
+
+// This pack gains the least that it may, so the low end follows it closely.
+test "and through a long, steady charge" {
+  quirks = Quirks {
+    capacity: 100,
+    efficiency: 0,
+    resistance: each(0, 100),
+    recovery: each(0, 100),
+    voltage_offset: each(0, 100),
+    current_offset: 0,
+    current_gain: 0,
+  }
+
+  setup = Setup {
+    is_flat: each(false, true),
+    has_coarse_ammeter: false,
+    is_noisy: each(false, true),
+    interval: :slow,
+    celsius: each(-20, 50),
+    start: 10,
+    earlier_amps: none,
+    quirks,
+  }
+
+  rest = Stretch { amps: 0, readings: 200, outage: :nothing }
+  charge = Stretch { ..rest, amps: each(-5, -19), outage: each(:nothing, :temperature) }
+  expect keeps_the_truth(setup, [rest] + List.filled(12, charge))
+}
