@@ -20,8 +20,10 @@ None.
 13. Records that are already saved still resume.
 
 ## Other rules that a user would notice
-- The voltage is only used with no load, and never on a charger that would fill the smallest pack in under
-  20 hours.
+- The voltage only narrows the range with no load, and never on a charger that would fill the smallest pack in
+  under 20 hours.
+- On such a charger, the current and the voltage are wild once the low end has been above all that the voltage
+  allows for 30 seconds. That lasts until five minutes after the current changes. A break starts the 30 seconds again.
 - A new gauge shows 0% and refuses every fare until it has had four idle readings over at least three
   seconds, or five minutes' rest if it started on the move. Its range stays wide for some minutes, as the
   pack may just have been worked or charged.

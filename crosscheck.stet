@@ -2,12 +2,12 @@
 // voltage has to mirror the current, whatever the charge is. If it doesn't, a sensor is spiking,
 // drifting or stuck, and there's no telling which, so both are doubted for a while.
 
-part glitch
+part glitch, inflow
 
 must not panic
 
 import ./breaks { Break }
-import ./charge { Milliamps, share_rounded_up }
+import ./charge { Level, Milliamps, share_rounded_up }
 import ./model { Bounds, Strain }
 import ./pack { ValidPack, current_error }
 import ./saved { Saved }
@@ -45,9 +45,11 @@ pub type CrossCheck {
   stuck: Stuck? = none,
   glitch: Glitch = Glitch {},
   doubt_ms: u32 = 0,
+  // The time since a charging pack's voltage began to rule out the count.
+  overcounted_ms: u32? = none,
 }
 
-pub CrossCheck is Saved { skip anchor, previous }  // `resume` sets these.
+pub CrossCheck is Saved { skip anchor, previous, overcounted_ms }  // `resume` sets these.
 
 pub fn CrossCheck.new(pack: ValidPack) -> CrossCheck { CrossCheck { strain: Strain.worst(pack) } }
 
@@ -57,7 +59,7 @@ pub fn CrossCheck.is_in_doubt(self) -> Bool { @doubt_ms > 0 }
 pub fn CrossCheck.resume(edit self, pack: ValidPack, off: Break) {
   @strain.resume(pack, off)
   @fade_doubt(off.ms())
-  (@anchor, @previous) = (none, none)
+  (@anchor, @previous, @overcounted_ms) = (none, none, none)
   if off.kind is not :parked { @glitch.skip(off.ms()) }
 }
 
@@ -74,6 +76,7 @@ pub fn CrossCheck.add(
   voltage: Int?,
   decicelsius: Int?,
   is_unused: Bool = false,
+  low: Level = 0,
 ) -> Bool {
   // Serious doubt of a stuck sensor outlasts any reading that has no possible value from it.
   spec is_silent = if old @stuck is some(:current(_)) { current is none } else { voltage is none }
@@ -84,6 +87,7 @@ pub fn CrossCheck.add(
 
   @strain.follow(pack, current, ms)
   if not is_unused { @glitch.warming_ms = 0 }
+  @overcounted_ms = @overcounted_ms.map(earlier => earlier.saturating_add(ms))
 
   if current is some(milliamps) {
     if edit @anchor is some(anchor) { anchor.age(pack, milliamps, ms) }
@@ -100,7 +104,11 @@ pub fn CrossCheck.add(
   if not is_jump and @stuck?.has_moved(current, voltage) == true { @stuck = none }
   @fade_doubt(ms)
 
-  if now is some(sample) { @compare(pack, sample, not is_jump, decicelsius) }
+  if now is some(sample) {
+    @compare(pack, sample, not is_jump, decicelsius)
+    if not @is_in_doubt() { @check_inflow(pack, sample, decicelsius, low) }
+  }
+
   is_jump
 }
 

@@ -273,7 +273,7 @@ fn Estimator.update(edit self, reading: Reading) -> Estimate {
     result.sensors.speed,
   )
 
-  believed = @screen.check(@pack, reading)
+  believed = @screen.check(@pack, reading, @estimate().low)
   @sensors = believed.sensors
   ms = reading.elapsed_ms
 

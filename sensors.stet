@@ -3,7 +3,7 @@
 must not panic
 
 import ./breaks { Break }
-import ./charge { Milliamps }
+import ./charge { Level, Milliamps }
 import ./crosscheck { CrossCheck }
 import ./freeze { Freeze }
 import ./pack { ValidPack, curve_points }
@@ -63,7 +63,8 @@ pub fn Screen.new(pack: ValidPack) -> Screen {
   Screen { cross_check: CrossCheck.new(pack), freeze: Freeze.new(), speedometer: Speedometer.new() }
 }
 
-pub fn Screen.check(edit self, pack: ValidPack, reading: Reading) -> Believed {
+// `low` is the low end of the estimate so far.
+pub fn Screen.check(edit self, pack: ValidPack, reading: Reading, low: Level = 0) -> Believed {
   claim is_fair_report(pack, reading, result.sensors)
 
   // What's reported as good is passed on unchanged, and nothing else is.
@@ -78,8 +79,8 @@ pub fn Screen.check(edit self, pack: ValidPack, reading: Reading) -> Believed {
     (result.meters_per_hour else 0) <= pack.usual_km_per_hour * 1000
   }
 
-  // A possible current or voltage is only refused if the two haven't been moving together, or have
-  // frozen.
+  // A possible current or voltage is only refused if the two haven't been moving together, have
+  // frozen, or disagree on what a charger has put in.
   claim if not @doubts_pack() {
     (result.sensors.current is :good) == has_possible_current(pack, reading)
       and (result.sensors.voltage is :good) == has_possible_voltage(pack, reading)
@@ -96,7 +97,7 @@ pub fn Screen.check(edit self, pack: ValidPack, reading: Reading) -> Believed {
   decicelsius = @check_temperature(reading)
 
   ms = reading.elapsed_ms
-  has_jumped = @cross_check.add(pack, ms, milliamps, millivolts, decicelsius, @is_unused)
+  has_jumped = @cross_check.add(pack, ms, milliamps, millivolts, decicelsius, @is_unused, low)
 
   // A spike doesn't show that a frozen sensor has thawed.
   (current, voltage) = if has_jumped { (none, none) } else { (milliamps, millivolts) }

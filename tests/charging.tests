@@ -3,7 +3,7 @@
 import ../breaks { BreakKind }
 import ../charge { percent }
 import ../pack { Pack }
-import ../samples { lead_acid }
+import ../samples { flat_curve, lead_acid }
 import ./rickshaw { Rickshaw, parked }
 
 // Its voltage steps too little for the cross-check to be sure that a charger has stopped.
@@ -39,6 +39,44 @@ test "a true charge is believed, however steady its current" {
   expect rickshaw.holds_the_truth() and rickshaw.may_go(km)
 }
 
+test "one low voltage doesn't cost a steady charge" {
+  var rickshaw = parked(lead_acid(), 30)
+  for _ in 0..12 {
+    rickshaw.run(599, -20_000, 0)
+    rickshaw.run(1, -20_000, 0, off_millivolts: -3000)
+  }
+
+  rickshaw.run(60, -20_000, 0)
+  expect rickshaw.has_pair(:good) and rickshaw.may_go(30)
+}
+
+test "the doubt lasts over a break, and ends once the current moves" {
+  var rickshaw = Rickshaw { ..parked(low_resistance(), 30), stuck_milliamps: -20_000 }
+  rickshaw.run(600, -20_000, 0)
+  rickshaw.run(3600, 0, 0)
+  rickshaw.switch_off(600, :parked)
+  rickshaw.run(600, 0, 0)
+  expect rickshaw.has_pair(:wild)
+
+  rickshaw.stuck_milliamps = none
+  rickshaw.run(1800, 0, 0)
+  expect rickshaw.has_pair(:good) and rickshaw.holds_the_truth() and rickshaw.may_go(15)
+}
+
+// README.md gives this as a limit.
+test "on a flat curve, a false charge only shows at the end of the flat" {
+  pack = Pack { ..low_resistance(), rest_millivolts: flat_curve().rest_millivolts }
+  var rickshaw = Rickshaw { ..parked(pack, 30), stuck_milliamps: -20_000 }
+  rickshaw.run(600, -20_000, 0)
+  var highest = 0
+  for _ in 0..8 * 3600 {
+    rickshaw.run(1, 0, 0)
+    highest = max(highest, rickshaw.gauge.estimate().low)
+  }
+
+  expect 80 * percent <= highest <= 81 * percent and rickshaw.has_pair(:wild)
+}
+
 type Percent = Int where 0 <= it <= 75
 type Inflow = Int where 500 <= it <= 20_000
 type MicroOhms = Int where 2000 <= it <= 40_000
@@ -59,9 +97,7 @@ data PowerCut {
   key_off: BreakKind?,
 }
 
-test "whatever inflow the current shows, the low end stays near what the voltage allows" (
-  cut: PowerCut,
-) {
+fn expect_no_false_charge(cut: PowerCut) {
   ohms = cut.micro_ohms
   pack = Pack { ..lead_acid(), instant_micro_ohms: ohms, slow_micro_ohms: ohms / 2 }
   var rickshaw = parked(pack, cut.start)
@@ -77,4 +113,23 @@ test "whatever inflow the current shows, the low end stays near what the voltage
       rickshaw.switch_off(60, kind)
     }
   }
+}
+
+test "whatever inflow the current shows, the low end stays near what the voltage allows" (
+  cut: PowerCut,
+) {
+  expect_no_false_charge(cut)
+}
+
+test "so it does if that inflow counts as idle at every other reading" {
+  expect_no_false_charge(PowerCut {
+    start: 0,
+    inflow: 4501,
+    micro_ohms: 2000,
+    charging_seconds: 1,
+    fading_seconds: 1,
+    flickers: true,
+    seconds_between_voltages: 1,
+    key_off: none,
+  })
 }
