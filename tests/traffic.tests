@@ -35,3 +35,27 @@ test "a dead one doesn't cost the next day's fares" {
   rickshaw.run(10, 0, 0)
   expect rickshaw.may_go(50)
 }
+
+type Speed = Int where 0 <= it <= 60_000
+type Seconds = Int where 1 <= it <= 40
+
+data Turn { pulling_seconds: Seconds, standing_seconds: Seconds }
+type Turns = List<Turn> where 1 <= it.size <= 6
+
+test "in any traffic, a stuck speed is wild once the motor has contradicted it for 30 seconds" (
+  stuck: Speed?,
+  turns: Turns,
+) {
+  speed = stuck else 0
+  var rickshaw = Rickshaw { ..parked(lead_acid(), 90), stuck_meters_per_hour: speed }
+  rickshaw.run(1, 30_000, 20_000)
+
+  var seconds_at_odds = 0
+  for count in 0..40 {
+    turn = turns[count % turns.size]
+    rickshaw.run(turn.pulling_seconds, 30_000, 20_000)
+    rickshaw.run(turn.standing_seconds, 0, 0)
+    seconds_at_odds += if speed == 0 { turn.pulling_seconds } else { turn.standing_seconds }
+    if seconds_at_odds >= 30 { expect rickshaw.gauge.estimate().sensors.speed == :wild }
+  }
+}
