@@ -52,8 +52,8 @@ None.
 - A temperature is wild if it has changed by more than 3 C plus 0.1 for each second since the last good
   one. After such a jump from one reading to the next, five readings are wild.
 - A speed is wild if it's over three times the usual one, or rises by more than 6 km/h plus 6 for each
-  second. So is one that stays exactly the same for 30 seconds while at odds with the motor, or that shows
-  five minutes of rolling with no load. It stays wild until a minute after it has changed.
+  second. So is one that has been at odds with the motor for 30 seconds in all while it stayed exactly the same,
+  or that shows five minutes of rolling with no load. It stays wild until a minute after it has changed.
 - For five minutes after moving, a zero isn't at odds with a load of up to half the usual driving current,
   which may be lights and fans.
 - The slowest of the last two speeds and the usual one stands in for a wild speed, and the usual one for

@@ -21,7 +21,7 @@ const max_times_usual = 3
 const max_step = 6000
 const max_gain_per_ms = 6
 
-// A speed is stuck if it stays exactly the same for this long while it's at odds with the motor.
+// A speed is stuck once it has been at odds with the motor for this long in all, without changing.
 const stuck_ms = 30_000
 
 // A rickshaw that seems to roll for this long without its motor is more likely parked.
@@ -125,8 +125,12 @@ fn Speedometer.fastest_likely(self, usual: MetersPerHour, is_pulling: Bool?) -> 
 fn Speedometer.compare_with_motor(edit self, speed: MetersPerHour, is_pulling: Bool?, ms: u32) {
   is_coasting = speed > 0 and is_pulling == false
   is_stalled = speed == 0 and is_pulling == true
-  is_at_odds = @last == speed and (is_coasting or is_stalled)
-  @at_odds_ms = if is_at_odds { @at_odds_ms.saturating_add(ms) } else { 0 }
+  if @last != speed {
+    @at_odds_ms = 0
+  } else if is_coasting or is_stalled {
+    @at_odds_ms = @at_odds_ms.saturating_add(ms)
+  }
+
   if is_coasting { @coasting_ms = @coasting_ms.saturating_add(ms) }
   if is_pulling == true { @coasting_ms = 0 }
 }

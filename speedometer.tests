@@ -56,6 +56,13 @@ test "a speed that's stuck at odds with the motor is doubted until it moves" {
   expect speedometer.hold(30, [20], 600) == 59
 }
 
+test "the time at odds adds up until the speed changes" {
+  var same = cruising(20), changed = cruising(20)
+  expect same.hold(0, [20], 29) + same.hold(each<Int?>(30, none), [20], 600) == 0
+  expect same.hold(0, [20], 1) == 1
+  expect changed.hold(0, [20], 29) + changed.hold(30, [21, 20], 2) + changed.hold(0, [20], 29) == 0
+}
+
 test "a zero with only a light load is believed for five minutes after moving" {
   var light = cruising(20), heavy = cruising(20)
   expect light.hold(10, [0], 328) == 0 and light.hold(10, [0], 1) == 1
