@@ -1,0 +1,63 @@
+// A current beyond the pack's limits may be a faulty reading, or a real overload.
+
+import ../charge { percent }
+import ../samples { lead_acid }
+import ../sensors { Reading }
+import ./rickshaw { Rickshaw, parked }
+
+// It was saved after a short drive, and holds `share` the next morning.
+fn after_a_night(start: Int, share: F64) -> Rickshaw {
+  var rickshaw = parked(lead_acid(), start)
+  rickshaw.run(10, 10_000, 10_000)
+  rickshaw.run(10, 0, 0)
+  rickshaw.switch_off(28_800, :maybe_charged)
+  Rickshaw { ..rickshaw, share }
+}
+
+// Stands for a second, with a false current.
+fn Rickshaw.misread(edit self, milliamps: Int) {
+  next = Reading { ..@step(0, 0), milliamps }
+  _ = @gauge.update(next)
+}
+
+test "one impossible current at key-on doesn't hide a night's charge" {
+  var rickshaw = after_a_night(15, 0.995)
+  rickshaw.misread(999_000)
+  rickshaw.run(119, 0, 0)
+  expect (rickshaw.gauge.estimate().charge - 976 * percent / 10).abs() <= percent
+  expect rickshaw.may_go(53)
+
+  rickshaw.run(600, 20_000, 20_000)
+  rickshaw.run(600, 0, 0)
+  expect rickshaw.may_go(53)
+}
+
+test "one every four minutes doesn't keep a new gauge lost" {
+  var rickshaw = Rickshaw.new(lead_acid(), 80)
+  for _ in 0..120 {
+    rickshaw.misread(999_000)
+    rickshaw.run(239, 0, 0)
+  }
+
+  expect rickshaw.may_go(45)
+}
+
+fn Rickshaw.expect_no_bounce(edit self, seconds: Int) {
+  for _ in 0..seconds {
+    before = @gauge.estimate().charge
+    @run(1, 0, 0)
+    expect @gauge.estimate().charge <= before
+  }
+}
+
+test "the needle doesn't bounce after a real overload" {
+  var rickshaw = if each(true, false) {
+    after_a_night(60, 0.6)
+  } else {
+    Rickshaw.new(lead_acid(), 60)
+  }
+
+  rickshaw.has_speedometer = false
+  rickshaw.run(60, 95_000, 0)
+  rickshaw.expect_no_bounce(240)
+}
