@@ -61,3 +61,28 @@ test "the needle doesn't bounce after a real overload" {
   rickshaw.run(60, 95_000, 0)
   rickshaw.expect_no_bounce(240)
 }
+
+type Impossible = Int where it > 90_000
+type Seconds = Int where 1 <= it <= 300
+
+data Blunder { milliamps: Impossible, seconds_until_next: Seconds }
+type Blunders = List<Blunder> where it.size <= 5
+
+// A current that flows in is plainly no load.
+test "a lone impossible current is wild, and does the same whatever its sign" (
+  is_new: Bool,
+  blunders: Blunders,
+) {
+  var out = if is_new { Rickshaw.new(lead_acid(), 80) } else { after_a_night(15, 0.995) }
+  var back = copy out
+  for Blunder { milliamps, seconds_until_next } in blunders {
+    out.misread(milliamps)
+    back.misread(-milliamps)
+    expect out.gauge.estimate().sensors.current == :wild
+    for _ in 0..seconds_until_next {
+      out.run(1, 0, 0)
+      back.run(1, 0, 0)
+      expect out.gauge.estimate() == back.gauge.estimate()
+    }
+  }
+}
