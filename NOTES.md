@@ -34,7 +34,9 @@ None.
 - It never jumps within five minutes of a load, or of moving with a good speed of 5 km/h or more.
   Time without a believable current adds to that wait, up to five minutes. One gap of
   five minutes or more ends the wait.
-- After that, the needle is only corrected while the pack is idle and the speed is under 5 km/h, or missing,
+- A lone current beyond the pack's limits isn't a load for that. It's lone unless the reading just before or after it
+  shows a load or is beyond the limits too. A missing current or a break of five minutes parts two readings.
+- Once it has stopped jumping, the needle is only corrected while the pack is idle and the speed is under 5 km/h, or missing,
   or has shown half an hour of rolling with no load. It's only corrected upward after five minutes of
   that, and each second without a believable current takes back ten.
 - A reading that's more than two intervals late has no current, so the pack's limits are supposed.

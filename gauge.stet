@@ -7,6 +7,7 @@ must not panic
 import ./advice { Advice, Verdict }
 import ./charge { Level, full, percent }
 import ./consumption { Consumption }
+import ./flow { Flow }
 import ./pack { BadPack, Pack, ValidPack }
 import ./sensors { Decicelsius, Reading, Screen, Sensors }
 import ./speedometer { walking_meters_per_hour }
@@ -43,6 +44,7 @@ type Estimator {
   sensors: Sensors = no_sensors,
   // What a charged break has added to the low end, which isn't offered until a current is believed.
   withheld: Level = 0,
+  last_flow: Flow = :no_load,
 }
 
 const no_sensors = Sensors {
@@ -198,9 +200,21 @@ fn Estimator.update(edit self, reading: Reading) -> Estimate {
       <= max(-drawn, 0) * elapsed * full
   }
 
+  claim if is_load or not is_counted { result.charge <= before.charge }
   claim @tracker.ms_at_rest <= old @tracker.ms_at_rest + elapsed
   claim @tracker.steady_ms >= min(old @tracker.steady_ms, 300_000) - elapsed
-  claim if is_load or is_moving { @tracker.ms_at_rest == 0 and @tracker.steady_ms == 300_000 }
+
+  // A load that's beyond the pack's limit only starts the five minutes if it isn't alone.
+  spec is_alone = drawn > (old @pack).max_discharge_milliamps and old @last_flow is :no_load
+  spec flow_now = Flow.of(old @pack, drawn)
+
+  claim @last_flow == flow_now
+  claim if is_alone and not is_moving { @tracker.steady_ms <= old @tracker.steady_ms + elapsed }
+  claim if (is_load and not is_alone)
+      or (old @last_flow is :overload and flow_now is :impossible)
+      or is_moving {
+    @tracker.ms_at_rest == 0 and @tracker.steady_ms == 300_000
+  }
 
   claim if before.phase is :tracking and is_counted { result.phase is :tracking }
 
@@ -303,7 +317,8 @@ fn Estimator.update(edit self, reading: Reading) -> Estimate {
 
   // Even a doubted load counts. A doubted speed doesn't, or a stuck one would keep the gauge lost.
   good_speed = if @sensors.speed is :good { reading.meters_per_hour else 0 } else { 0 }
-  if @pack.is_load(reading.milliamps else 0) or good_speed >= walking_meters_per_hour {
+  earlier_flow = replace(edit @last_flow, Flow.of(@pack, reading.milliamps else 0))
+  if flow.was_worked(earlier_flow, @last_flow) or good_speed >= walking_meters_per_hour {
     @tracker.hold_steady()
   }
 

@@ -327,8 +327,17 @@ test "a sunken needle comes back at rest, though the speed flickers or a reading
 
 // The claims about a break are on `Estimator.resume`. This ties the bytes to them.
 test "a record loses nothing of any state" (state: State, off: Break, has_clock: Bool) {
-  State { screen, voltmeter, tracker, consumption, withheld } = state
-  estimator = Estimator { pack: lead_acid(), screen, voltmeter, tracker, consumption, withheld }
+  State { screen, voltmeter, tracker, consumption, withheld, last_flow } = state
+  estimator = Estimator {
+    pack: lead_acid(),
+    screen,
+    voltmeter,
+    tracker,
+    consumption,
+    withheld,
+    last_flow,
+  }
+
   var direct = copy estimator
   direct.resume(if has_clock { off } else { none })
 

@@ -4,20 +4,34 @@
 part of gauge
 
 // **No bounce.** For five minutes after any reading that shows a load, the needle rises by no more
-// than the current shows flowing in. The gauge may be new, lost or anything else.
-pub fn never_bounces(edit gauge: Estimator, load: Reading, later: [Reading]) -> ProofOnly<Bool> {
+// than the current shows flowing in. The gauge may be new, lost or anything else. The one exception
+// is a load that's beyond the pack's limit, with an ordinary current or none on each side of it.
+pub fn never_bounces(
+  edit gauge: Estimator,
+  earlier: Reading?,
+  load: Reading,
+  later: [Reading],
+) -> ProofOnly<Bool> {
   claim result
 
-  if not gauge.pack.is_load(load.milliamps else 0) { return proof_only(true) }
+  is_alone = (load.milliamps else 0) > gauge.pack.max_discharge_milliamps
+    and is_ordinary(gauge.pack, earlier?.milliamps else 0)
+    and is_ordinary(gauge.pack, later.first()?.milliamps else 0)
+
+  if not gauge.pack.is_load(load.milliamps else 0) or is_alone { return proof_only(true) }
+  if earlier is some(reading) { _ = gauge.update(reading) }
   _ = gauge.update(load)
 
   var ms_left = 300_000
   spec var is_steady = true
-  for reading in later {
-    // Every reading so far has kept the rule, and the five minutes are still running.
-    invariant is_steady
-    invariant 0 < ms_left <= gauge.tracker.steady_ms
-    invariant gauge.tracker.ms_at_rest + ms_left <= 300_000
+  for at, reading in later {
+    // Every reading so far has kept the rule. The five minutes are still running, or else this
+    // reading backs up an overload, and starts them.
+    invariant is_steady and 0 < ms_left <= 300_000
+    invariant (ms_left <= gauge.tracker.steady_ms and gauge.tracker.ms_at_rest + ms_left <= 300_000)
+      or (at == 0
+        and gauge.last_flow is :overload
+        and not is_ordinary(gauge.pack, later.first()?.milliamps else 0))
 
     ms_left -= Int(reading.elapsed_ms)
     if ms_left <= 0 { break }
@@ -29,6 +43,12 @@ pub fn never_bounces(edit gauge: Estimator, load: Reading, later: [Reading]) -> 
   }
 
   proof_only(is_steady)
+}
+
+// Whether a current is no load, and is within the pack's limits.
+fn is_ordinary(pack: ValidPack, milliamps: Int) -> Bool {
+  not pack.is_load(milliamps)
+    and -pack.max_charge_milliamps <= milliamps <= pack.max_discharge_milliamps
 }
 
 // **Only driving makes the road look easier.** Whatever the speed reads, the planned Wh/km doesn't

@@ -11,15 +11,16 @@ data State {
   voltmeter: Voltmeter,
   tracker: Tracker,
   consumption: Consumption,
-  // This comes last, where a record from before it was added has zeros.
+  // These come last, where a record from before they were added has zeros.
   withheld: Level,
+  last_flow: Flow,
 }
 
 // Returns a record to store until the next start. Call it at any time.
 export fn Gauge.save(self) -> Record {
-  Estimator { pack, screen, voltmeter, tracker, consumption, withheld, .. } =
+  Estimator { pack, screen, voltmeter, tracker, consumption, withheld, last_flow, .. } =
     @estimator else return blank
-  Record.of(pack, State { screen, voltmeter, tracker, consumption, withheld })
+  Record.of(pack, State { screen, voltmeter, tracker, consumption, withheld, last_flow })
 }
 
 // Carries on from a record that was saved `seconds` ago. `off_milliamps` is the most that the
@@ -38,8 +39,8 @@ export fn Gauge.resume(
 
   if pack.problem() is some(problem) { fail :bad_pack(problem) }
 
-  State { screen, voltmeter, tracker, consumption, withheld } = record.open<State>(pack)
-  var estimator = Estimator { pack, screen, voltmeter, tracker, consumption, withheld }
+  State { screen, voltmeter, tracker, consumption, withheld, last_flow } = record.open<State>(pack)
+  var estimator = Estimator { pack, screen, voltmeter, tracker, consumption, withheld, last_flow }
   estimator.resume(seconds.map(known => Break { kind, seconds: known, off_milliamps }))
   Gauge { estimator }
 }
@@ -94,6 +95,7 @@ fn Estimator.resume(edit self, timed: Break?) {
     @tracker.steady_ms >= min(old @tracker.steady_ms, 300_000) - known.seconds * 1000
       and @tracker.ms_at_rest <= old @tracker.ms_at_rest + known.seconds * 1000
       and (not @tracker.is_stale or old @tracker.is_stale or known.seconds >= 300)
+      and (@last_flow == old @last_flow or known.seconds >= 300)
   }
 
   claim if timed is some(known) and known.seconds * 1000 < old @tracker.steady_ms {
@@ -113,6 +115,7 @@ fn Estimator.resume(edit self, timed: Break?) {
   @tracker.resume(@pack, off)
   @consumption.resume(off.ms())
   @sensors = no_sensors
+  if off.ms() >= rest_ms { @last_flow = :no_load }
   spec widened = @estimate()
   prove could_move(@pack, timed, before.low, min(widened.low + 1, before.low))
   prove could_move(@pack, timed, before.high, max(widened.high - 1, before.high))

@@ -1,5 +1,6 @@
 // A current beyond the pack's limits may be a faulty reading, or a real overload.
 
+import ../breaks { BreakKind }
 import ../charge { percent }
 import ../samples { lead_acid }
 import ../sensors { Reading }
@@ -60,6 +61,31 @@ test "the needle doesn't bounce after a real overload" {
   rickshaw.has_speedometer = false
   rickshaw.run(60, 95_000, 0)
   rickshaw.expect_no_bounce(240)
+}
+
+test "two in a row hold it, even across a short break, unless both flow in" {
+  (first, second, is_held) = each(
+    (95_000, 95_000, true),
+    (95_000, -25_000, true),
+    (-25_000, 95_000, true),
+    (-25_000, -25_000, false),
+  )
+
+  var rickshaw = Rickshaw.new(lead_acid(), 60)
+  rickshaw.misread(first)
+  if each(false, true) { rickshaw.switch_off(2, each(BreakKind.unknown, :parked)) }
+  rickshaw.misread(second)
+  rickshaw.run(290, 0, 0)
+  expect (rickshaw.gauge.estimate().phase == :lost) == is_held
+}
+
+test "one at key-off and one after a night aren't in a row" {
+  var rickshaw = after_a_night(15, 0.995)
+  rickshaw.misread(each(999_000, 10_000))
+  rickshaw.switch_off(28_800, :maybe_charged)
+  rickshaw.misread(999_000)
+  rickshaw.run(119, 0, 0)
+  expect rickshaw.may_go(53)
 }
 
 type Impossible = Int where it > 90_000
