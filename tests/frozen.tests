@@ -42,3 +42,64 @@ test "six minutes of real driving show a freeze" {
   rickshaw.run(360, 20_000, 20_000)
   expect rickshaw.has_pair(:wild)
 }
+
+type Speed = Int where 0 <= it <= 130_000
+type TooFast = Int where 60_000 < it <= 1_000_000
+type Seconds = Int where 1 <= it <= 90
+type Seed = Int where 0 <= it <= 1000
+
+type FalseSpeed =
+  // One reading, which may be followed by some with no speed.
+  | blip(Speed, Seconds?)
+  // Over three times the usual speed, and changing.
+  | too_fast(TooFast, Seconds)
+  // A speed that the rickshaw could have, but never for two readings in a row.
+  | erratic(Seed, Seconds)
+
+data Episode { speed: FalseSpeed, standing_seconds: Seconds }
+type Episodes = List<Episode> where 1 <= it.size <= 4
+
+test "no number of wild speeds and blips makes steady sensors look frozen" (episodes: Episodes) {
+  var rickshaw = parked_steadily()
+  for count in 0..400 {
+    Episode { speed, standing_seconds } = episodes[count % episodes.size]
+    match speed {
+      :blip(value, silent_seconds) => {
+        rickshaw.stand(1, value)
+        rickshaw.stand(silent_seconds else 0, none)
+      }
+      :too_fast(value, seconds) => for second in 0..seconds { rickshaw.stand(1, value + second) }
+      :erratic(seed, seconds) => for second in 0..seconds {
+        rickshaw.stand(1, [45_000, 30_000, 15_000][second % 3] + seed)
+      }
+    }
+
+    rickshaw.stand(standing_seconds, 0)
+  }
+}
+
+type Cruise = Int where 5000 <= it <= 30_000
+type PullSeconds = Int where 5 <= it <= 30
+type Period = Int where 1 <= it <= 2
+
+// Forgiving too much is the worse fault.
+test "a freeze shows within ten minutes of pulling in any traffic, even at one exact speed" (
+  cruise: Cruise,
+  is_exact: Bool,
+  pulling_seconds: PullSeconds,
+  standing_seconds: Seconds,
+  seconds_between_speeds: Period,
+) {
+  var rickshaw = parked_steadily()
+  for _ in 0..600 / pulling_seconds {
+    for second in 0..pulling_seconds + standing_seconds + 1 {
+      is_moving = second < pulling_seconds
+      var next = if is_moving { rickshaw.step(10_000, cruise) } else { rickshaw.step(0, 0) }
+      if is_moving and is_exact { next.meters_per_hour = cruise }
+      if second % seconds_between_speeds != 0 { next.meters_per_hour = none }
+      _ = rickshaw.gauge.update(next)
+    }
+  }
+
+  expect rickshaw.has_pair(:wild)
+}
