@@ -1,7 +1,10 @@
 # Notes
 
 ## Open questions
-None.
+- **Should a speed that's wild only because it's at odds with the motor count toward a freeze?** The ticket says
+  that a wild speed mustn't. But a current that's frozen at zero makes true speeds wild, for all but four minutes
+  of the ticket's own six-minute drive. So those count. A parked speedometer that shows five minutes of likely,
+  changing speeds beside a perfectly steady pack is then taken for a freeze.
 
 ## Rules that must always hold
 1. I'm never told to go when the low end of the estimate wouldn't cover the trip and the ride home.
@@ -51,6 +54,8 @@ None.
   counts for at most 20 seconds of the half hour.
 - Both are wild too once they've stayed exactly the same through five minutes of driving at a changing
   speed of 5 km/h or more, or one minute if the current shows a load. That ends when either changes.
+- That driving is the time between two such speeds that are at most 30 seconds apart, so a blip adds none. A speed
+  that would be wild whatever the current showed adds none either, and nor does the minute after it.
 - A temperature is wild if it has changed by more than 3 C plus 0.1 for each second since the last good
   one. After such a jump from one reading to the next, five readings are wild.
 - A speed is wild if it's over three times the usual one, or rises by more than 6 km/h plus 6 for each

@@ -32,3 +32,14 @@ test "steady sensors are believed while the speed is zero, flickering or stuck" 
   speeds = each<List<Int>>([0], [0, 1, 4], [25])
   expect freeze.hold(0, 49_000, [0], 3600) + freeze.hold(0, 49_000, speeds, 36_000) == 0
 }
+
+test "speeds that come over 30 seconds apart are blips, and closer ones are a drive" {
+  (seconds, is_frozen) = each((30, true), (31, false))
+  var freeze = Freeze.new()
+  for second in 0..3600 {
+    speed: Int? = if second % seconds == 0 { 8000 + second } else { none }
+    freeze.add(lead_acid(), 1000, 0, 49_000, speed)
+  }
+
+  expect freeze.is_frozen() == is_frozen
+}

@@ -126,7 +126,7 @@ pub fn Screen.check(edit self, pack: ValidPack, reading: Reading, low: Level = 0
 
 pub fn Screen.resume(edit self, pack: ValidPack, off: Break) {
   @cross_check.resume(pack, off)
-  @freeze.add(pack, off.ms(), none, none, none)
+  @freeze.resume()
   _ = @speedometer.add(pack, off.ms(), none, none)
   @temperature_age_ms = @temperature_age_ms.saturating_add(off.ms())
   @is_thermometer_waking = true

@@ -38,7 +38,7 @@ const fresh_ms = 20_000
 
 pub type Speedometer {
   last: MetersPerHour? = none,
-  last_age_ms: u32 = 0,
+  pub readonly last_age_ms: u32 = 0,
   // The time since it last showed any movement.
   standing_ms: u32 = wait_ms,
   at_odds_ms: u32 = 0,
