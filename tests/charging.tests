@@ -63,6 +63,18 @@ test "the doubt lasts over a break, and ends once the current moves" {
   expect rickshaw.has_pair(:good) and rickshaw.holds_the_truth() and rickshaw.may_go(15)
 }
 
+test "a false inflow that counts as idle is at odds with the voltage, and is given up" {
+  var rickshaw = Rickshaw { ..parked(lead_acid(), 30), stuck_milliamps: -4000 }
+  var was_reported = false
+  for _ in 0..8 * 3600 {
+    rickshaw.run(1, 0, 0)
+    if rickshaw.gauge.estimate().agreement is :voltage_says_less { was_reported = true }
+    expect rickshaw.overclaim() <= 6.0
+  }
+
+  expect was_reported
+}
+
 // README.md gives this as a limit.
 test "on a flat curve, a false charge only shows at the end of the flat" {
   pack = Pack { ..low_resistance(), rest_millivolts: flat_curve().rest_millivolts }
