@@ -19,14 +19,15 @@
    save, and the plan is no lower.
 10. No bytes, time or current that the firmware passes in can crash the gauge.
 11. A reading that's missing or wild never clears the doubt about a stuck sensor.
-12. If my pack and sensors are as described, they're believed.
+12. If my pack and sensors are as described, they're believed, except as the rules below say.
 13. Records that are already saved still resume.
 
 ## Other rules that a user would notice
 - The voltage only narrows the range with no load, and never on a charger that would fill the smallest pack in
   under 20 hours.
 - On such a charger, the current and the voltage are wild once the low end has been above all that the voltage
-  allows for 30 seconds. That lasts until five minutes after the current changes. A break starts the 30 seconds again.
+  allows for 30 seconds. That lasts until five minutes after the current changes. A break starts the 30 seconds
+  again. On a gentler charger, the voltage is reported as saying less, and the low end drops.
 - A new gauge shows 0% and refuses every fare until it has had four idle readings over at least three
   seconds, or five minutes' rest if it started on the move. Its range stays wide for some minutes, as the
   pack may just have been worked or charged.
@@ -37,11 +38,12 @@
 - It never jumps within five minutes of a load, or of moving with a good speed of 5 km/h or more.
   Time without a believable current adds to that wait, up to five minutes. One gap of
   five minutes or more ends the wait.
-- A lone current beyond the pack's limits isn't a load for that. It's lone unless the reading just before or after it
-  shows a load or is beyond the limits too. A missing current or a break of five minutes parts two readings.
-- Once it has stopped jumping, the needle is only corrected while the pack is idle and the speed is under 5 km/h, or missing,
+- After that, the needle is only corrected while the pack is idle and the speed is under 5 km/h, or missing,
   or has shown half an hour of rolling with no load. It's only corrected upward after five minutes of
   that, and each second without a believable current takes back ten.
+- A lone current beyond the pack's limits is wild, but it's no load. It's lone unless the reading just before or
+  after it shows a load or is beyond the limits too. A missing current or a break of five minutes separates two
+  readings. An inflow is never a load, however many come in a row.
 - A reading that's more than two intervals late has no current, so the pack's limits are supposed.
 - When voltage and current don't move together, both are wild for ten times as long as that lasted, up to
   five minutes. After a serious mismatch, that goes on for as long as one of them stays exactly unchanged.

@@ -135,16 +135,19 @@ short, or refused with over 40% to spare.
 The filter keeps bounds, and not a mean and a variance, so an error in the voltage curve can't average
 into false confidence. Counting the current moves the range and slowly widens it (charge.stet). While
 the pack is idle, its voltage narrows the range again, allowing for sag and cold (model.stet,
-tracker.stet). Readings that are impossible (sensors.stet) or can't be true together (crosscheck.stet,
-freeze.stet) are treated as missing until that has passed (glitch.stet), and a guessed speed stands in for
-one that jumps or sticks (speedometer.stet). Advice plans on the low end, less a 5% reserve and more in the
-cold, at the recent consumption plus 30% (consumption.stet, advice.stet). That includes what's drawn at
-stops of under five minutes (stop.stet). A record holds that state with a checksum (record.stet, saved.stet),
-and each part allows for the break in its own way (resume.stet, breaks.stet).
+tracker.stet). Readings that are impossible (sensors.stet, flow.stet) or can't be true together (crosscheck.stet,
+freeze.stet) are treated as missing until that has passed (glitch.stet). So is a charging current that the voltage
+doesn't bear out (inflow.stet), and a guessed speed stands in for one that jumps or sticks (speedometer.stet).
+Advice plans on the low end, less a 5% reserve and more in the cold, at the recent consumption plus 30%
+(consumption.stet, advice.stet). That includes what's drawn at stops of under five minutes (stop.stet). A record
+holds that state with a checksum (record.stet, saved.stet), and each part allows for the break in its own way
+(resume.stet, breaks.stet).
 
 **A load** is a current that's taken for the motor's, in every rule. It's one above the least of 4.5 A, half
 of what usual driving draws, and what would empty the smallest pack in 20 hours. The first two are never
 taken as less than the current sensor's tolerance plus 1 A, so that a parked rickshaw isn't under load.
+A lone current beyond the pack's limits is no load. It's lone if the readings on each side of it show neither a
+load nor another such current.
 
 ## What's proved
 The claims are in gauge.stet, resume.stet and promises.stet, and on each step of the filter. Three gaps run
@@ -176,8 +179,8 @@ which can drop at once.
   While `tracking`, and for five minutes after a load, it falls at most 1% a minute faster than the current
   explains. The one exception is the jump after a long break, which never comes within five minutes of a load.
 - **No bounce.** For five minutes after any reading that shows a load, the needle rises by no more than the
-  measured current put into the smallest pack. That holds in every phase, but not for a load that the gauge
-  never saw.
+  measured current put into the smallest pack. That holds in every phase, and for an overload of two readings
+  or more. It doesn't hold for a load that the gauge never saw, or for a lone current beyond the pack's limits.
 
 ### The range
 The first two rules are about one step each. That the whole filter keeps the true charge in the range is only tested.
@@ -192,6 +195,9 @@ The first two rules are about one step each. That the whole filter keeps the tru
   as missing. A reading that's out of range is reported as wild. While the current is missing or wild, both ends
   move outward until they reach empty and full. While the voltage is, the range widens unless an end is at empty
   or full. The one exception is when the low end rises after a charged break.
+- **A dropped reading doesn't clear a stuck sensor.** Once the current or the voltage is seriously doubted as stuck,
+  a reading with no possible value from that sensor leaves the doubt as it was. That the doubt outlasts a spike or a
+  break, and the same for a frozen pair or a stuck speed, is only tested.
 - **A high voltage can't outbid the current,** once the gauge has believed a load, or an inflow of over 1 A more
   than the sensor's tolerance. The needle and the low end then stay at or below the most that counting allows,
   though the high end may show 100%. That a higher voltage replaces a low start before then is only tested.
@@ -215,11 +221,14 @@ The first two rules are about one step each. That the whole filter keeps the tru
 That the whole filter keeps the true charge in the range, on generated drives, on packs at the limits of
 their description and on the simulated days. That it's accurate, that it refuses few fares needlessly, and
 that no simulated driver is left short. That sensors within their described error and noise are believed,
-that a frozen current is found out, and that the gauge recovers from a spike, a glitch, a silence or skipped
-readings. That a damaged record or another description's is refused, each by a 64-bit checksum. That the needle
-jumps to the voltage after a break, that a break counts as rest or as a gap, and what's made of the sensors after
-one. That a record's bytes are as they were before `charged` was added, so that older ones still resume.
-None of it has met a real battery.
+that a frozen current, one that sticks on a charger and a speed that sticks in traffic are found out, and that false
+speeds don't pass for a freeze. That the gauge recovers from a spike, a glitch, a silence or skipped readings, and
+that a lone impossible current doesn't hide a charge.
+
+That a damaged record or another description's is refused, each by a 64-bit checksum. That the needle jumps to
+the voltage after a break, that a break counts as rest or as a gap, and what's made of the sensors after one.
+That a record's layout has only grown at its end, so that older ones still resume. None of it has met a real
+battery.
 
 ## Known limits
 None of the days that the script simulates leaves a driver short, but they do show most of these.
@@ -232,8 +241,18 @@ None of the days that the script simulates leaves a driver short, but they do sh
   described, the harder it is to spot a fault. **A voltage that stays 1.5 V high all day can leave a driver
   short,** as it did on 6 days in 120.
 - A freeze only shows once the rickshaw is driven, and only with a working speedometer. **Without one, a
-  frozen current and voltage can leave a driver short,** as they did on 62 days in 120. If they froze on a
-  charger, the range goes on rising for as long as the rickshaw stands.
+  frozen current and voltage can leave a driver short,** as they did on 40 days in 120. Speeds that are wild, or
+  over 30 seconds apart, show nothing. If the two froze on a charger, the range goes on rising until the low end
+  passes what the frozen voltage allows, which may be never.
+- A current that sticks on a charger is believed until the low end passes all that the voltage allows. On the
+  curve above, that's under 6% too high. **Where the curve is flat, the voltage hides the difference, and a false
+  charge can leave a driver short.** With one that's flat from 20% to 80%, the low end reached 80% on a true 34%
+  before it was found out, and on the simulated LFP packs it was up to 24% too high. With no voltage it's never found
+  out, and with no thermometer or many dropped currents it takes longer.
+- If that false current flickers, or is gentle enough to count as idle, it's only reported for a while each time that
+  the low end passes the voltage. The low end is still held down, but a flickering one takes the needle up.
+- A sensor that sticks and then goes silent leaves both the current and the voltage in doubt until it gives another
+  value. One spike can clear that doubt if there's nothing to compare it with, as straight after a break.
 - A new gauge believes any higher voltage that lasts, until it has seen a load or a charger. After that, a true
   voltage above the count is only reported, so a low fault at the start stays if the rickshaw drives off on it.
 - A jump in a new gauge's voltage after its first ten minutes, with a current that reads exactly the same, may
@@ -257,6 +276,10 @@ None of the days that the script simulates leaves a driver short, but they do sh
 - A charge that isn't reported only shows at once if the voltage rules out the needle, which a small one or a flat
   curve may not. Then, or if the rickshaw moves within four readings, the needle and the low end climb by 1% a
   minute at rest. Creeping counts as driving off, and so does a parked speedometer that flickers above zero.
+- A speed that stays exactly the same is called wild after 30 seconds in all at odds with the motor, even if it's
+  true. Short loads in a long wait can do that, and so can short coasts with a coarse speedometer.
+- If the speed is left out of most readings, it takes that many times longer to be found stuck, or to be believed
+  again after a spike.
 - A speedometer that always reads high, as with a wrong wheel size, looks like an easy road.
 - Lights and fans that come to a load look like driving if there's no speedometer, or if they draw over half
   of what usual driving does. **The plan is then too low in a jam.** The description has no field for them.
