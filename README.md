@@ -150,7 +150,7 @@ A lone current beyond the pack's limits is no load. It's lone if the readings on
 load nor another such current.
 
 ## What's proved
-The claims are in gauge.stet, resume.stet and promises.stet, and on each step of the filter. Three gaps run
+The claims are in gauge.stet, resume.stet, promises.stet and sensors.stet, and on each step of the filter. Three gaps run
 through these rules:
 - They take the gauge's word for which readings are good. Spotting a false reading that's within range, and
   believing a true one, are only tested. A sensor that fools the gauge can still leave a driver short.
@@ -196,8 +196,8 @@ The first two rules are about one step each. That the whole filter keeps the tru
   move outward until they reach empty and full. While the voltage is, the range widens unless an end is at empty
   or full. The one exception is when the low end rises after a charged break.
 - **A dropped reading doesn't clear a stuck sensor.** Once the current or the voltage is seriously doubted as stuck,
-  a reading with no possible value from that sensor leaves the doubt as it was. That the doubt outlasts a spike or a
-  break, and the same for a frozen pair or a stuck speed, is only tested.
+  a reading in which it's missing or out of range leaves it so, and neither of the two is believed. That the doubt
+  outlasts a spike or a break, and the same for a frozen pair or a stuck speed, is only tested.
 - **A high voltage can't outbid the current,** once the gauge has believed a load, or an inflow of over 1 A more
   than the sensor's tolerance. The needle and the low end then stay at or below the most that counting allows,
   though the high end may show 100%. That a higher voltage replaces a low start before then is only tested.

@@ -55,6 +55,12 @@ pub fn CrossCheck.new(pack: ValidPack) -> CrossCheck { CrossCheck { strain: Stra
 
 pub fn CrossCheck.is_in_doubt(self) -> Bool { @doubt_ms > 0 }
 
+// Whether a sensor is seriously doubted as stuck, and a reading with these values has none from it.
+pub spec fn CrossCheck.awaits_stuck_sensor(self, has_current: Bool, has_voltage: Bool) -> Bool {
+  has_value = if @stuck is some(:current(_)) { has_current } else { has_voltage }
+  @stuck is not none and @doubt_ms >= heavy_doubt_ms and not has_value
+}
+
 // No voltage is compared with one from before a break, but a sensor that was stuck still is.
 pub fn CrossCheck.resume(edit self, pack: ValidPack, off: Break) {
   @strain.resume(pack, off)
@@ -79,9 +85,7 @@ pub fn CrossCheck.add(
   low: Level = 0,
 ) -> Bool {
   // Serious doubt of a stuck sensor outlasts any reading that has no possible value from it.
-  spec is_silent = if old @stuck is some(:current(_)) { current is none } else { voltage is none }
-
-  claim if old @stuck is not none and old @doubt_ms >= heavy_doubt_ms and is_silent {
+  claim if (old self).awaits_stuck_sensor(current is not none, voltage is not none) {
     @stuck == old @stuck and @doubt_ms == old @doubt_ms
   }
 

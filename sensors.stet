@@ -86,6 +86,16 @@ pub fn Screen.check(edit self, pack: ValidPack, reading: Reading, low: Level = 0
       and (result.sensors.voltage is :good) == has_possible_voltage(pack, reading)
   }
 
+  // A value that's missing, late or out of range doesn't let off a sensor that's stuck.
+  spec has_current = has_possible_current(pack, reading)
+  spec has_voltage = has_possible_voltage(pack, reading)
+
+  claim if (old @cross_check).awaits_stuck_sensor(has_current, has_voltage) {
+    @cross_check.awaits_stuck_sensor(has_current, has_voltage)
+      and result.sensors.current is not :good
+      and result.sensors.voltage is not :good
+  }
+
   claim @is_unused == (old @is_unused and not shows_use(pack, reading))
 
   if shows_use(pack, reading) { @is_unused = false }
