@@ -117,6 +117,8 @@ pub fn Consumption.add(edit self, pack: ValidPack, reading: Believed, level: Lev
 
   if is_load {
     coasted_microns = replace(edit @coasted_microns, 0)
+
+    // A guessed speed fades the averages by no more than the usual one would.
     spec furthest = if is_measured {
       microns
     } else {

@@ -101,6 +101,7 @@ pub fn hard_going_is_learned(
   spec span = 5_000_000_000
   spec var microns = 0
   for reading in readings {
+    // The recent average has reached its share of the hard going so far, and so the plan has too.
     invariant microns >= 0 and (microns == 0 or gauge.consumption.coasted_microns == 0)
     invariant gauge.consumption.measured.recent_nano_wh * (microns + span)
       >= wh_per_km * span * microns
