@@ -245,10 +245,10 @@ None of the days that the script simulates leaves a driver short, but they do sh
   over 30 seconds apart, show nothing. If the two froze on a charger, the range goes on rising until the low end
   passes what the frozen voltage allows, which may be never.
 - A current that sticks on a charger is believed until the low end passes all that the voltage allows. On the
-  curve above, that's under 6% too high. **Where the curve is flat, the voltage hides the difference, and a false
-  charge can leave a driver short.** With one that's flat from 20% to 80%, the low end reached 80% on a true 34%
-  before it was found out, and on the simulated LFP packs it was up to 24% too high. With no voltage it's never found
-  out, and with no thermometer or many dropped currents it takes longer.
+  example's curve, with an accurate voltage, that's under 6% too high. **Where the curve is flat, the voltage hides
+  the difference, and a false charge can leave a driver short.** With one that's flat from 20% to 80%, the low end
+  reached 80% on a true 34% before it was found out, and on the simulated LFP packs it was up to 24% too high. With
+  no voltage it's never found out, and with no thermometer or many dropped currents it takes longer.
 - If that false current flickers, or is gentle enough to count as idle, it's only reported for a while each time that
   the low end passes the voltage. The low end is still held down, but a flickering one takes the needle up.
 - A sensor that sticks and then goes silent leaves both the current and the voltage in doubt until it gives another
