@@ -48,6 +48,8 @@ The speed is optional. The firmware gives the ride home, from the drop-off to wh
 
 Show the driver `charge` (the needle) with the band from `low` to `high`. If `phase` is `lost`, the needle
 means nothing yet. A gauge that starts on the move stays `lost` until it has stood for five minutes.
+Once found it's `settling`, and the needle jumps with the voltage until the rickshaw drives off or has rested for
+five minutes. Half an hour without a believable current makes it `lost` again.
 `sensors` and `agreement` say when readings are missing, wild or at odds with the count.
 
 A static gauge stays zeroed if its description was refused. It's then `lost` at 0%, with a band of 0 to 100%,
@@ -244,6 +246,8 @@ None of the days that the script simulates leaves a driver short, but they do sh
   frozen current and voltage can leave a driver short,** as they did on 40 days in 120. Speeds that are wild, or
   over 30 seconds apart, show nothing. If the two froze on a charger, the range goes on rising until the low end
   passes what the frozen voltage allows, which may be never.
+- A parked speedometer that shows five minutes of likely, changing speeds of 5 km/h or more, beside a current and
+  a voltage that stay exactly the same, is taken for a freeze. Both are then wild until either changes.
 - A current that sticks on a charger is believed until the low end passes all that the voltage allows. On the
   example's curve, with an accurate voltage, that's under 6% too high. **Where the curve is flat, the voltage hides
   the difference, and a false charge can leave a driver short.** With one that's flat from 20% to 80%, the low end
