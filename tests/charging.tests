@@ -115,10 +115,11 @@ fn expect_no_false_charge(cut: PowerCut) {
   var rickshaw = parked(pack, cut.start)
   for second in 0..4 * 3600 {
     left = (cut.charging_seconds + cut.fading_seconds - second).clamp(0, cut.fading_seconds)
-    var next = rickshaw.step(-cut.inflow * left / cut.fading_seconds, 0)
-    next.milliamps = -cut.inflow + if cut.flickers { second % 2 } else { 0 }
-    if second % cut.seconds_between_voltages != 0 { next.millivolts = none }
-    _ = rickshaw.gauge.update(next)
+    rickshaw.misread(1, -cut.inflow * left / cut.fading_seconds, 0, next => {
+      next.milliamps = -cut.inflow + if cut.flickers { second % 2 } else { 0 }
+      if second % cut.seconds_between_voltages != 0 { next.millivolts = none }
+    })
+
     expect rickshaw.overclaim() <= 6.0
 
     if second % 3600 == 3000 and cut.key_off is some(kind) and kind is not :charged {

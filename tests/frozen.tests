@@ -1,7 +1,6 @@
 // Steady sensors are only frozen if the rickshaw has really been driven.
 
 import ../samples { lead_acid }
-import ../sensors { Reading }
 import ./rickshaw { Rickshaw }
 
 // Its current and voltage are true, and never flicker.
@@ -19,8 +18,7 @@ fn parked_steadily() -> Rickshaw {
 // Stands with this speed reported, and expects the current and the voltage to be believed.
 fn Rickshaw.stand(edit self, seconds: Int, meters_per_hour: Int?) {
   for _ in 0..seconds {
-    next = Reading { ..@step(0, 0), meters_per_hour }
-    _ = @gauge.update(next)
+    @misread(1, 0, 0, next => next.meters_per_hour = meters_per_hour)
     expect @has_pair(:good)
   }
 }
@@ -94,10 +92,11 @@ test "a freeze shows within ten minutes of pulling in any traffic, even at one e
   for _ in 0..600 / pulling_seconds {
     for second in 0..pulling_seconds + standing_seconds + 1 {
       is_moving = second < pulling_seconds
-      var next = if is_moving { rickshaw.step(10_000, cruise) } else { rickshaw.step(0, 0) }
-      if is_moving and is_exact { next.meters_per_hour = cruise }
-      if second % seconds_between_speeds != 0 { next.meters_per_hour = none }
-      _ = rickshaw.gauge.update(next)
+      (milliamps, speed) = if is_moving { (10_000, cruise) } else { (0, 0) }
+      rickshaw.misread(1, milliamps, speed, next => {
+        if is_exact { next.meters_per_hour = speed }
+        if second % seconds_between_speeds != 0 { next.meters_per_hour = none }
+      })
     }
   }
 

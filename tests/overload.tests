@@ -3,7 +3,6 @@
 import ../breaks { BreakKind }
 import ../charge { percent }
 import ../samples { lead_acid }
-import ../sensors { Reading }
 import ./rickshaw { Rickshaw, parked }
 
 // It was saved after a short drive, and holds `share` the next morning.
@@ -15,15 +14,9 @@ fn after_a_night(start: Int, share: F64) -> Rickshaw {
   Rickshaw { ..rickshaw, share }
 }
 
-// Stands for a second, with a false current.
-fn Rickshaw.misread(edit self, milliamps: Int) {
-  next = Reading { ..@step(0, 0), milliamps }
-  _ = @gauge.update(next)
-}
-
 test "one impossible current at key-on doesn't hide a night's charge" {
   var rickshaw = after_a_night(15, 0.995)
-  rickshaw.misread(999_000)
+  rickshaw.misread(1, 0, 0, next => next.milliamps = 999_000)
   rickshaw.run(119, 0, 0)
   expect (rickshaw.gauge.estimate().charge - 976 * percent / 10).abs() <= percent
   expect rickshaw.may_go(53)
@@ -36,7 +29,7 @@ test "one impossible current at key-on doesn't hide a night's charge" {
 test "one every four minutes doesn't keep a new gauge lost" {
   var rickshaw = Rickshaw.new(lead_acid(), 80)
   for _ in 0..120 {
-    rickshaw.misread(999_000)
+    rickshaw.misread(1, 0, 0, next => next.milliamps = 999_000)
     rickshaw.run(239, 0, 0)
   }
 
@@ -72,18 +65,19 @@ test "two in a row hold it, even across a short break, unless both flow in" {
   )
 
   var rickshaw = Rickshaw.new(lead_acid(), 60)
-  rickshaw.misread(first)
+  rickshaw.misread(1, 0, 0, next => next.milliamps = first)
   if each(false, true) { rickshaw.switch_off(2, each(BreakKind.unknown, :parked)) }
-  rickshaw.misread(second)
+  rickshaw.misread(1, 0, 0, next => next.milliamps = second)
   rickshaw.run(290, 0, 0)
   expect (rickshaw.gauge.estimate().phase == :lost) == is_held
 }
 
 test "one at key-off and one after a night aren't in a row" {
   var rickshaw = after_a_night(15, 0.995)
-  rickshaw.misread(each(999_000, 10_000))
+  at_key_off = each(999_000, 10_000)
+  rickshaw.misread(1, 0, 0, next => next.milliamps = at_key_off)
   rickshaw.switch_off(28_800, :maybe_charged)
-  rickshaw.misread(999_000)
+  rickshaw.misread(1, 0, 0, next => next.milliamps = 999_000)
   rickshaw.run(119, 0, 0)
   expect rickshaw.may_go(53)
 }
@@ -102,8 +96,8 @@ test "a lone impossible current is wild, and does the same whatever its sign" (
   var out = if is_new { Rickshaw.new(lead_acid(), 80) } else { after_a_night(15, 0.995) }
   var back = copy out
   for Blunder { milliamps, seconds_until_next } in blunders {
-    out.misread(milliamps)
-    back.misread(-milliamps)
+    out.misread(1, 0, 0, next => next.milliamps = milliamps)
+    back.misread(1, 0, 0, next => next.milliamps = -milliamps)
     expect out.gauge.estimate().sensors.current == :wild
     for _ in 0..seconds_until_next {
       out.run(1, 0, 0)

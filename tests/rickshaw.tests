@@ -70,9 +70,24 @@ pub fn Rickshaw.run(
   }
 }
 
+// Runs like that, but has `alter` change each reading before the gauge gets it.
+pub fn Rickshaw.misread(
+  edit self,
+  seconds: Int,
+  milliamps: Int,
+  meters_per_hour: Int,
+  alter: fn(edit Reading),
+) {
+  for _ in 0..seconds {
+    var next = @step(milliamps, meters_per_hour)
+    alter(edit next)
+    _ = @gauge.update(next)
+  }
+}
+
 // Lets a second pass, and returns its reading without giving that to the gauge. It's true, except
 // that the voltage flickers by 1 mV and a moving speed by 0.1 km/h.
-pub fn Rickshaw.step(
+fn Rickshaw.step(
   edit self,
   milliamps: Int,
   meters_per_hour: Int,

@@ -28,8 +28,8 @@ test "a stuck voltage outlasts one that's missing or out of range, and is believ
     rickshaw.run(10, 0, 0)
   }
 
-  dropped = Reading { ..rickshaw.step(0, 0), millivolts: each<Int?>(none, 999_000) }
-  _ = rickshaw.gauge.update(dropped)
+  dropped = each<Int?>(none, 999_000)
+  rickshaw.misread(1, 0, 0, next => next.millivolts = dropped)
   rickshaw.run(900, 0, 0)
   expect rickshaw.has_pair(:wild) and not rickshaw.may_go(1)
 
@@ -43,14 +43,8 @@ test "a stuck voltage outlasts one that's missing or out of range, and is believ
 test "it's found out and stays so if it's only in every second reading" {
   var rickshaw = with_stuck_voltage()
   for second in 0..=9960 {
-    var next = if second < 9000 {
-      rickshaw.step(hard_milliamps(second), 20_000)
-    } else {
-      rickshaw.step(0, 0)
-    }
-
-    if second % 2 == 1 { next.millivolts = none }
-    _ = rickshaw.gauge.update(next)
+    (milliamps, speed) = if second < 9000 { (hard_milliamps(second), 20_000) } else { (0, 0) }
+    rickshaw.misread(1, milliamps, speed, next => if second % 2 == 1 { next.millivolts = none })
   }
 
   expect rickshaw.has_pair(:wild) and not rickshaw.may_go(1)
@@ -61,8 +55,7 @@ test "a stuck current outlasts one that's missing on a charger" {
   rickshaw.drive_hard(30)
   rickshaw.run(600, 0, 0)
   rickshaw.run(60, -20_000, 0)
-  dropped = Reading { ..rickshaw.step(-20_000, 0), milliamps: none }
-  _ = rickshaw.gauge.update(dropped)
+  rickshaw.misread(1, -20_000, 0, next => next.milliamps = none)
   rickshaw.run(899, -20_000, 0)
   expect rickshaw.has_pair(:wild) and not rickshaw.may_go(1)
 }
@@ -96,19 +89,12 @@ table spike_from(sensor: Sensor) -> Int {
   :speed   => 55_000
 }
 
-fn Rickshaw.misread(edit self, seconds: Int, sensor: Sensor, value: Int?) {
-  for _ in 0..seconds {
-    var next = @step(0, 0)
-    next.set(sensor, value)
-    _ = @gauge.update(next)
-  }
-}
-
 fn Rickshaw.suffer(edit self, upset: Upset) {
   match upset {
-    :missing(sensor, seconds) => @misread(seconds, sensor, none)
-    :out_of_range(sensor, seconds) => @misread(seconds, sensor, 999_000)
-    :spike(sensor, size) => @misread(1, sensor, spike_from(sensor) + size / 2)
+    :missing(sensor, seconds) => @misread(seconds, 0, 0, next => next.set(sensor, none))
+    :out_of_range(sensor, seconds) => @misread(seconds, 0, 0, next => next.set(sensor, 999_000))
+    :spike(sensor, size) =>
+      @misread(1, 0, 0, next => next.set(sensor, spike_from(sensor) + size / 2))
     :gap(elapsed_ms) => _ = @gauge.update(Reading { elapsed_ms })
     :key_off(seconds, kind) => @switch_off(seconds, kind)
   }
