@@ -1,8 +1,6 @@
-import ./samples { lead_acid }
+import ./samples { lead_acid, percents }
 
 const hour: u32 = 3_600_000
-
-fn percents(low: Int, high: Int) -> Range { Range { low: low * percent, high: high * percent } }
 
 test "the low end supposes the smallest pack while driving, and the high end the largest" {
   expect percents(50, 60).after(lead_acid(), 18_000, 18_000, hour) == percents(30, 42)

@@ -1,4 +1,4 @@
-import ./samples { flat_curve, lead_acid, reading }
+import ./samples { flat_curve, lead_acid, nearest_percent, reading }
 
 fn Gauge.hold(edit self, steady: Reading, seconds: Int) -> Estimate {
   for _ in 0..seconds { _ = @update(steady) }
@@ -23,8 +23,6 @@ fn parked(pack: Pack, millivolts: Int) -> Gauge {
 fn Estimate.percents(self) -> (Int, Int, Int) {
   (nearest_percent(@low), nearest_percent(@charge), nearest_percent(@high))
 }
-
-fn nearest_percent(level: Level) -> Int { (level + percent / 2) / percent }
 
 test "a bad description makes no gauge" {
   expect Gauge.new(Pack { ..lead_acid(), min_capacity_mah: 0 }) fails :capacity

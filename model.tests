@@ -1,12 +1,12 @@
 import ./charge { percent }
-import ./samples { flat_curve, lead_acid }
+import ./samples { flat_curve, lead_acid, nearest_percent }
 
 const rested = Strain { out_milliamps: 0.0, in_milliamps: 0.0 }
 
 // The ends of the range, to the nearest percent.
 fn percents_at(pack: ValidPack, millivolts: Bounds) -> (Int, Int)? {
   range = try levels_at(pack, millivolts)
-  ((range.low + percent / 2) / percent, (range.high + percent / 2) / percent)
+  (nearest_percent(range.low), nearest_percent(range.high))
 }
 
 test "the curve is read between its points, and ends at empty and full" {

@@ -1,5 +1,6 @@
-// Made-up packs and readings that the tests share.
+// Made-up packs, readings and levels that the tests share.
 
+import ./charge { Level, Range, percent }
 import ./pack { Pack, ValidPack }
 import ./sensors { Reading }
 
@@ -42,3 +43,7 @@ pub fn flat_curve() -> ValidPack {
 pub fn reading(milliamps: Int, millivolts: Int) -> Reading {
   Reading { elapsed_ms: 1000, milliamps, millivolts, decicelsius: 250 }
 }
+
+pub fn percents(low: Int, high: Int) -> Range { Range { low: low * percent, high: high * percent } }
+
+pub fn nearest_percent(level: Level) -> Int { (level + percent / 2) / percent }

@@ -1,8 +1,6 @@
-import ./samples { lead_acid }
+import ./samples { lead_acid, percents }
 
 const minute: u32 = 60_000
-
-fn percents(low: Int, high: Int) -> Range { Range { low: low * percent, high: high * percent } }
 
 fn fix(low: Int, likely: Int, high: Int) -> Fix { :within(percents(low, high), likely * percent) }
 

@@ -1,5 +1,5 @@
 import ./pack { Pack }
-import ./samples { lead_acid, reading }
+import ./samples { lead_acid, nearest_percent, reading }
 import ./sensors { Reading, Screen }
 
 fn Voltmeter.read(edit self, next: Reading) -> Fix? {
@@ -12,12 +12,10 @@ fn rested() -> Voltmeter {
 }
 
 // The ends of the range and the likely level, to the nearest percent.
-fn percents(fix: Fix?) -> (Int, Int, Int)? {
+fn percents_of(fix: Fix?) -> (Int, Int, Int)? {
   :within(range, likely) = try fix else return none
   (nearest_percent(range.low), nearest_percent(likely), nearest_percent(range.high))
 }
-
-fn nearest_percent(level: Level) -> Int { (level + percent / 2) / percent }
 
 test "a fix is the average of four idle readings" {
   var voltmeter = rested()
@@ -25,7 +23,7 @@ test "a fix is the average of four idle readings" {
     expect voltmeter.read(reading(0, millivolts)) is none
   }
 
-  expect percents(voltmeter.read(reading(0, 48_400))) == (47, 50, 53)
+  expect percents_of(voltmeter.read(reading(0, 48_400))) == (47, 50, 53)
 }
 
 test "a load, a charger, a wild reading or a long gap starts the average again" {
@@ -68,7 +66,7 @@ test "a fix is vague at first and after a gap, since the pack may have just been
   }
 
   for _ in 0..3 { _ = voltmeter.read(reading(0, 48_500)) }
-  expect percents(voltmeter.read(reading(0, 48_500))) == (35, 50, 100)
+  expect percents_of(voltmeter.read(reading(0, 48_500))) == (35, 50, 100)
 }
 
 test "a charger's float voltage isn't taken for a charge" {

@@ -7,25 +7,17 @@ import ../samples { lead_acid, reading }
 import ../sensors { Reading }
 import ./rickshaw { Rickshaw, after_a_fare, after_break, parked }
 
-// Whether the needle and the two ends are each within 0.1% of these.
-fn Rickshaw.shows(self, charge: F64, low: F64, high: F64) -> Bool {
-  now = @gauge.estimate()
-  [(now.charge, charge), (now.low, low), (now.high, high)].all(
-    ((level, wanted)) => (F64(level) / F64(percent) - wanted).abs() <= 0.1
-  )
-}
-
 test "a night's charge is on offer after one reading" {
   var rickshaw = after_break(28_800, :charged, 99.5)
   rickshaw.run(1, 0, 0)
-  expect rickshaw.shows(99.6, 99.2, 100.0) and rickshaw.gauge.estimate().phase == :tracking
+  expect rickshaw.estimates(99.6, 99.2, 100.0) and rickshaw.gauge.estimate().phase == :tracking
   expect rickshaw.plan() == 74 and rickshaw.may_go(40) and not rickshaw.may_go(41)
 }
 
 test "without the charger's word it isn't" {
   var rickshaw = after_break(28_800, :maybe_charged, 99.5)
   rickshaw.run(1, 0, 0)
-  expect rickshaw.shows(58.4, 51.5, 100.0) and not rickshaw.may_go(21)
+  expect rickshaw.estimates(58.4, 51.5, 100.0) and not rickshaw.may_go(21)
 }
 
 test "a driver who pulls away at once keeps the charge" {
@@ -34,39 +26,38 @@ test "a driver who pulls away at once keeps the charge" {
   rickshaw.run(600, 30_000, 20_000)
   rickshaw.run(60, 0, 0)
   expect rickshaw.holds_the_truth() and rickshaw.may_go(35)
-  expect (rickshaw.gauge.estimate().charge - 939 * percent / 10).abs() <= percent
+  expect rickshaw.shows(93.9, within: 1.0)
 }
 
 test "a pack may have been draining since the break began" {
   var rickshaw = after_break(604_800, :charged, 90.0)
   rickshaw.run(1, 0, 0)
-  expect rickshaw.shows(91.6, 83.2, 100.0) and rickshaw.may_go(33) and not rickshaw.may_go(34)
+  expect rickshaw.estimates(91.6, 83.2, 100.0) and rickshaw.may_go(33) and not rickshaw.may_go(34)
 }
 
 test "after the longest break it may be empty" {
   var rickshaw = after_break(u32.max_value(), :charged, 0.0)
   rickshaw.run(1, 0, 0)
-  expect rickshaw.shows(50.0, 0.0, 100.0) and not rickshaw.may_go(1)
+  expect rickshaw.estimates(50.0, 0.0, 100.0) and not rickshaw.may_go(1)
 }
 
 test "a break that's too short to have filled the pack counts as maybe charged" {
   var rickshaw = after_break(5700, :charged, 75.0)
   expect rickshaw.gauge == after_break(5700, :maybe_charged, 75.0).gauge
   rickshaw.run(1, 0, 0)
-  expect rickshaw.shows(58.4, 52.2, 99.5) and not rickshaw.may_go(21)
+  expect rickshaw.estimates(58.4, 52.2, 99.5) and not rickshaw.may_go(21)
 }
 
 test "two hours are enough" {
   var rickshaw = after_break(7200, :charged, 100.0)
   rickshaw.run(1, 0, 0)
-  expect rickshaw.shows(99.9, 99.8, 100.0)
+  expect rickshaw.estimates(99.9, 99.8, 100.0)
 }
 
 test "the voltage corrects a false report" {
   var rickshaw = after_break(28_800, :charged, 60.0)
   rickshaw.run(10, 0, 0)
-  now = rickshaw.gauge.estimate()
-  expect now.low <= 60 * percent and (now.charge - 60 * percent).abs() <= 2 * percent
+  expect rickshaw.gauge.estimate().low <= 60 * percent and rickshaw.shows(60.0, within: 2.0)
   expect not rickshaw.may_go(25)
 }
 
@@ -85,7 +76,7 @@ test "a gauge that has had no reading goes on from a full pack too" {
   var rickshaw = Rickshaw { ..Rickshaw.new(lead_acid(), 0), share: 0.995 }
   rickshaw.switch_off(28_800, :charged)
   rickshaw.run(1, 0, 0)
-  expect rickshaw.shows(99.6, 99.2, 100.0) and rickshaw.gauge.estimate().phase == :tracking
+  expect rickshaw.estimates(99.6, 99.2, 100.0) and rickshaw.gauge.estimate().phase == :tracking
   expect rickshaw.plan() == 50 and rickshaw.may_go(60) and not rickshaw.may_go(61)
 }
 
@@ -93,7 +84,7 @@ test "with no clock, the report makes no difference" {
   var rickshaw = after_a_fare()
   rickshaw.gauge = Gauge.resume(lead_acid(), rickshaw.gauge.save(), none, 90, :charged)
   rickshaw.run(1, 0, 0)
-  expect rickshaw.shows(0.0, 0.0, 100.0) and rickshaw.gauge.estimate().phase == :lost
+  expect rickshaw.estimates(0.0, 0.0, 100.0) and rickshaw.gauge.estimate().phase == :lost
   expect rickshaw.plan() == 74
 }
 
@@ -106,9 +97,9 @@ test "a gauge that was lost isn't lost again by one dropped reading" {
 
 test "the low end only rises at the first reading, which needs no voltage" {
   var rickshaw = after_break(28_800, :charged, 99.5)
-  expect rickshaw.shows(99.6, 52.3, 100.0) and not rickshaw.may_go(21)
+  expect rickshaw.estimates(99.6, 52.3, 100.0) and not rickshaw.may_go(21)
   _ = rickshaw.gauge.update(Reading { elapsed_ms: 1000, milliamps: 0 })
-  expect rickshaw.shows(99.6, 99.2, 100.0)
+  expect rickshaw.estimates(99.6, 99.2, 100.0)
 }
 
 test "a missing, late or wild current doesn't raise it, and doesn't lose the charge" {

@@ -11,9 +11,6 @@ fn low_resistance() -> Pack {
   Pack { ..lead_acid(), instant_micro_ohms: 16_000, slow_micro_ohms: 8000, recovery_seconds: 45 }
 }
 
-// How many percent the low end is above the truth.
-fn Rickshaw.overclaim(self) -> F64 { F64(@gauge.estimate().low) / F64(percent) - @share * 100.0 }
-
 test "a current that sticks on a charger doesn't fill the gauge after a power cut" {
   (pack, milliamps, seconds) = each((low_resistance(), -20_000, 600), (lead_acid(), -6000, 1800))
   var rickshaw = Rickshaw { ..parked(pack, 30), stuck_milliamps: milliamps }

@@ -16,7 +16,7 @@ fn parked_steadily() -> Rickshaw {
 }
 
 // Stands with this speed reported, and expects the current and the voltage to be believed.
-fn Rickshaw.stand(edit self, seconds: Int, meters_per_hour: Int?) {
+fn Rickshaw.report_speed(edit self, seconds: Int, meters_per_hour: Int?) {
   for _ in 0..seconds {
     @misread(1, 0, 0, next => next.meters_per_hour = meters_per_hour)
     expect @has_pair(:good)
@@ -27,11 +27,11 @@ test "ten false speeds at a stand don't cost a fare" {
   var rickshaw = parked_steadily()
   speed = each(999_000, 8000)
   for _ in 0..10 {
-    rickshaw.stand(59, 0)
-    rickshaw.stand(1, speed)
+    rickshaw.report_speed(59, 0)
+    rickshaw.report_speed(1, speed)
   }
 
-  rickshaw.stand(3600, 0)
+  rickshaw.report_speed(3600, 0)
   expect rickshaw.may_go(45)
 }
 
@@ -63,16 +63,18 @@ test "no number of wild speeds and blips makes steady sensors look frozen" (epis
     Episode { speed, standing_seconds } = episodes[count % episodes.size]
     match speed {
       :blip(value, silent_seconds) => {
-        rickshaw.stand(1, value)
-        rickshaw.stand(silent_seconds else 0, none)
+        rickshaw.report_speed(1, value)
+        rickshaw.report_speed(silent_seconds else 0, none)
       }
-      :too_fast(value, seconds) => for second in 0..seconds { rickshaw.stand(1, value + second) }
+      :too_fast(value, seconds) => for second in 0..seconds {
+        rickshaw.report_speed(1, value + second)
+      }
       :erratic(seed, seconds) => for second in 0..seconds {
-        rickshaw.stand(1, [45_000, 30_000, 15_000][second % 3] + seed)
+        rickshaw.report_speed(1, [45_000, 30_000, 15_000][second % 3] + seed)
       }
     }
 
-    rickshaw.stand(standing_seconds, 0)
+    rickshaw.report_speed(standing_seconds, 0)
   }
 }
 

@@ -1,17 +1,11 @@
 // A parked pack's voltage may go wrong for a while, and that mustn't cost the day's fares.
 
-import ../charge { percent }
 import ../samples { lead_acid }
 import ../sensors { Reading }
 import ./rickshaw { Rickshaw, parked }
 
 // Whether the gauge believes its sensors, holds the truth and will take a fare of 20 km.
-fn Rickshaw.has_recovered(self) -> Bool {
-  estimate = @gauge.estimate()
-  (estimate.sensors.current, estimate.sensors.voltage) == (:good, :good)
-    and F64(estimate.low) <= @share * F64(100 * percent) <= F64(estimate.high)
-    and @gauge.advise(20_000, 0).verdict == :go
-}
+fn Rickshaw.has_recovered(self) -> Bool { @has_pair(:good) and @holds_the_truth() and @may_go(20) }
 
 test "a ten-second dip is forgiven within an hour, though the current never changes" {
   var rickshaw = parked(lead_acid(), 60)
@@ -34,7 +28,7 @@ test "a charger isn't taken for a sensor warming up, when the current was stuck 
   rickshaw.run(each(0, 300), 30_000, 20_000)
   for _ in 0..7200 {
     rickshaw.run(1, -15_000, 0)
-    expect F64(rickshaw.gauge.estimate().low) <= rickshaw.share * F64(100 * percent)
+    expect rickshaw.overclaim() <= 0.0
   }
 }
 
@@ -66,8 +60,7 @@ test "any glitch in a parked pack's voltage is forgiven within an hour of its en
 
   rickshaw.run(glitch.seconds, milliamps, 0, glitch.off_millivolts)
   rickshaw.run(3600, milliamps, 0)
-  sensors = rickshaw.gauge.estimate().sensors
-  expect sensors.current == :good and sensors.voltage == :good
+  expect rickshaw.has_pair(:good)
 }
 
 type StuckStretch = waits(Seconds) | drives(Seconds) | charges(Seconds)
@@ -88,7 +81,7 @@ test "a current that's stuck at zero never lifts the low end above the truth" (
 
     for _ in 0..seconds {
       rickshaw.run(1, milliamps, meters_per_hour)
-      expect F64(rickshaw.gauge.estimate().low) <= rickshaw.share * F64(100 * percent)
+      expect rickshaw.overclaim() <= 0.0
     }
   }
 }

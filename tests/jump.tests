@@ -5,10 +5,6 @@ import ../charge { full, percent }
 import ../sensors { Reading }
 import ./rickshaw { Rickshaw, after_a_fare, after_break }
 
-fn Rickshaw.shows(self, charge: F64) -> Bool {
-  (F64(@gauge.estimate().charge) / F64(percent) - charge).abs() <= 0.3
-}
-
 test "a week's drain shows within ten seconds" {
   var rickshaw = Rickshaw { ..after_break(604_800, :parked, 39.9), decicelsius: 100 }
   rickshaw.run(10, 0, 0)
@@ -16,7 +12,7 @@ test "a week's drain shows within ten seconds" {
   expect [sensors.current, sensors.voltage, sensors.temperature, sensors.speed].all(
     health => health is :good
   )
-  expect rickshaw.shows(39.9) and rickshaw.holds_the_truth()
+  expect rickshaw.shows(39.9, within: 0.3) and rickshaw.holds_the_truth()
 }
 
 test "so does a night's charge" {
@@ -25,7 +21,7 @@ test "so does a night's charge" {
   expect (saved.low - now.low, now.charge, now.high) == (percent * 8 / 10, saved.charge, full)
 
   rickshaw.run(10, 0, 0)
-  expect rickshaw.shows(95.0) and rickshaw.gauge.estimate().low >= 75 * percent
+  expect rickshaw.shows(95.0, within: 0.3) and rickshaw.gauge.estimate().low >= 75 * percent
   expect rickshaw.gauge.estimate().phase == :tracking
   expect rickshaw.plan() == 74 and rickshaw.may_go(30)
 }
@@ -34,20 +30,22 @@ test "a voltage below the range drops the low end" {
   var rickshaw = after_break(600, :parked, 20.0)
   rickshaw.run(10, 0, 0)
   expect rickshaw.gauge.estimate().low <= 20 * percent and not rickshaw.may_go(10)
-  expect rickshaw.shows(20.0)
+  expect rickshaw.shows(20.0, within: 0.3)
 }
 
 test "one above it is only reported" {
   var rickshaw = after_break(600, :parked, 95.0)
   rickshaw.run(3600, 0, 0)
   now = rickshaw.gauge.estimate()
-  expect rickshaw.shows(58.4) and now.low < 53 * percent and now.agreement == :voltage_says_more
+  expect rickshaw.shows(58.4, within: 0.3)
+    and now.low < 53 * percent
+    and now.agreement == :voltage_says_more
 }
 
 test "the needle stays unless the voltage rules it out" {
   var rickshaw = after_break(600, :parked, 56.7)
   rickshaw.run(10, 0, 0)
-  expect rickshaw.shows(58.4)
+  expect rickshaw.shows(58.4, within: 0.3)
 }
 
 test "it only jumps after a break of five minutes in which it wasn't driven" {
@@ -56,7 +54,7 @@ test "it only jumps after a break of five minutes in which it wasn't driven" {
 
   var rickshaw = after_break(seconds, kind, 20.0)
   rickshaw.run(10, 0, 0)
-  expect rickshaw.shows(shown)
+  expect rickshaw.shows(shown, within: 0.3)
 }
 
 test "it doesn't jump once the rickshaw has driven off, or may have" {
@@ -79,7 +77,7 @@ test "it doesn't jump once the rickshaw has driven off, or may have" {
 test "creeping off with a current that's stuck doesn't make it plunge" {
   var rickshaw = Rickshaw { ..after_break(600, :parked, 56.7), stuck_milliamps: 0 }
   rickshaw.run(8, 15_000, 3000)
-  expect rickshaw.shows(58.4)
+  expect rickshaw.shows(58.4, within: 0.3)
 }
 
 test "a dropped reading or a second turn of the key doesn't stop it" {
@@ -91,7 +89,7 @@ test "a dropped reading or a second turn of the key doesn't stop it" {
   }
 
   rickshaw.run(9, 0, 0)
-  expect rickshaw.shows(95.0)
+  expect rickshaw.shows(95.0, within: 0.3)
 }
 
 test "a pack that has just come off its charger isn't taken for a fuller one" {

@@ -1,7 +1,6 @@
 // A current beyond the pack's limits may be a faulty reading, or a real overload.
 
 import ../breaks { BreakKind }
-import ../charge { percent }
 import ../samples { lead_acid }
 import ./rickshaw { Rickshaw, parked }
 
@@ -18,7 +17,7 @@ test "one impossible current at key-on doesn't hide a night's charge" {
   var rickshaw = after_a_night(15, 0.995)
   rickshaw.misread(1, 0, 0, next => next.milliamps = 999_000)
   rickshaw.run(119, 0, 0)
-  expect (rickshaw.gauge.estimate().charge - 976 * percent / 10).abs() <= percent
+  expect rickshaw.shows(97.6, within: 1.0)
   expect rickshaw.may_go(53)
 
   rickshaw.run(600, 20_000, 20_000)

@@ -1,7 +1,7 @@
 // A rickshaw that's just as described, with a gauge that reads it each second.
 
 import ../breaks { BreakKind }
-import ../charge { full }
+import ../charge { full, percent }
 import ../gauge { Estimate, Gauge }
 import ../pack { Pack }
 import ../samples { lead_acid, reading }
@@ -22,13 +22,13 @@ pub data Rickshaw {
   seconds: Int = 0,
 }
 
-pub fn Rickshaw.new(pack: Pack, percent: Int) -> Rickshaw {
-  Rickshaw { pack, gauge: Gauge.new(pack), share: F64(percent) / 100.0 }
+pub fn Rickshaw.new(pack: Pack, charge: Int) -> Rickshaw {
+  Rickshaw { pack, gauge: Gauge.new(pack), share: F64(charge) / 100.0 }
 }
 
 // One whose gauge has had twenty minutes to settle.
-pub fn parked(pack: Pack, percent: Int) -> Rickshaw {
-  var rickshaw = Rickshaw.new(pack, percent)
+pub fn parked(pack: Pack, charge: Int) -> Rickshaw {
+  var rickshaw = Rickshaw.new(pack, charge)
   rickshaw.run(1200, 0, 0)
   rickshaw
 }
@@ -123,6 +123,24 @@ pub fn Rickshaw.switch_off(edit self, seconds: u32, kind: BreakKind) {
 pub fn Rickshaw.holds_the_truth(self) -> Bool {
   F64(@gauge.estimate().low) <= @share * F64(full) <= F64(@gauge.estimate().high)
 }
+
+// How many percent the low end is above the truth.
+pub fn Rickshaw.overclaim(self) -> F64 { in_percent(@gauge.estimate().low) - @share * 100.0 }
+
+// Whether the needle is near this charge. Both numbers are in percent.
+pub fn Rickshaw.shows(self, charge: F64, within: F64) -> Bool {
+  (in_percent(@gauge.estimate().charge) - charge).abs() <= within
+}
+
+// Whether the needle and the two ends are each within 0.1% of these.
+pub fn Rickshaw.estimates(self, charge: F64, low: F64, high: F64) -> Bool {
+  now = @gauge.estimate()
+  @shows(charge, within: 0.1)
+    and (in_percent(now.low) - low).abs() <= 0.1
+    and (in_percent(now.high) - high).abs() <= 0.1
+}
+
+fn in_percent(level: Int) -> F64 { F64(level) / F64(percent) }
 
 // Whether the current and the voltage both have this health.
 pub fn Rickshaw.has_pair(self, health: Health) -> Bool {

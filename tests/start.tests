@@ -5,7 +5,7 @@ import ../samples { flat_curve, lead_acid }
 import ./rickshaw { Rickshaw }
 
 // Stands with a current that goes from `flicker` to minus that and back.
-fn Rickshaw.stand(edit self, seconds: Int, flicker: Int, off_millivolts: Int = 0) {
+fn Rickshaw.idle(edit self, seconds: Int, flicker: Int, off_millivolts: Int = 0) {
   for _ in 0..seconds {
     @run(1, if @seconds % 2 == 0 { flicker } else { -flicker }, 0, off_millivolts)
   }
@@ -14,20 +14,20 @@ fn Rickshaw.stand(edit self, seconds: Int, flicker: Int, off_millivolts: Int = 0
 test "four low voltages at the start are replaced by the true one" {
   var rickshaw = Rickshaw.new(lead_acid(), 60)
   flicker = each(10, 0)
-  rickshaw.stand(4, flicker, off_millivolts: -4000)
-  rickshaw.stand(3600, flicker)
+  rickshaw.idle(4, flicker, off_millivolts: -4000)
+  rickshaw.idle(3600, flicker)
 
   estimate = rickshaw.gauge.estimate()
   expect 58 * percent <= estimate.charge <= 62 * percent
   expect estimate.low <= 60 * percent <= estimate.high
-  expect rickshaw.gauge.advise(20_000, 0).verdict == :go
+  expect rickshaw.may_go(20)
 }
 
 test "a higher voltage that doesn't last is only reported" {
   var rickshaw = Rickshaw.new(lead_acid(), 30)
-  rickshaw.stand(1200, 10)
-  for step in 0..100 { rickshaw.stand(1, 10, step * 10) }
-  rickshaw.stand(200, 10, 1000)
+  rickshaw.idle(1200, 10)
+  for step in 0..100 { rickshaw.idle(1, 10, step * 10) }
+  rickshaw.idle(200, 10, 1000)
 
   estimate = rickshaw.gauge.estimate()
   expect estimate.low <= 30 * percent and estimate.agreement == :voltage_says_more
@@ -35,8 +35,8 @@ test "a higher voltage that doesn't last is only reported" {
 
 test "a late jump with a current that never changes is still taken for a stuck current" {
   var rickshaw = Rickshaw.new(lead_acid(), 30)
-  rickshaw.stand(610, 0)
-  rickshaw.stand(7200, 0, 1000)
+  rickshaw.idle(610, 0)
+  rickshaw.idle(7200, 0, 1000)
   expect rickshaw.gauge.estimate().sensors.current == :wild
 }
 
@@ -60,11 +60,11 @@ test "an hour after any low start, the gauge shows what one with a good start do
   flicker = if has_steady_current and start.seconds < 600 { 0 } else { 10 }
   for second in 0..start.seconds {
     left = if start.creeps { start.seconds - second } else { start.seconds }
-    bad.stand(1, flicker, -start.millivolts * left / start.seconds)
+    bad.idle(1, flicker, -start.millivolts * left / start.seconds)
   }
 
-  bad.stand(3600, flicker)
-  good.stand(bad.seconds, flicker)
+  bad.idle(3600, flicker)
+  good.idle(bad.seconds, flicker)
   (shown, expected) = (bad.gauge.estimate(), good.gauge.estimate())
   expect shown.low <= charge * percent <= shown.high
   expect shown.low >= expected.low - 2 * percent
@@ -81,9 +81,9 @@ test "after any load or charger, a higher voltage is only reported" (
   off_millivolts: HighMillivolts,
 ) {
   var rickshaw = Rickshaw.new(lead_acid(), 30)
-  rickshaw.stand(1200, 10)
+  rickshaw.idle(1200, 10)
   rickshaw.run(1, milliamps, 0)
-  rickshaw.stand(3600, 10, off_millivolts)
+  rickshaw.idle(3600, 10, off_millivolts)
 
   estimate = rickshaw.gauge.estimate()
   expect estimate.low <= 30 * percent and estimate.agreement == :voltage_says_more

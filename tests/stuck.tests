@@ -1,7 +1,6 @@
 // A sensor that was found to be stuck stays in doubt until it shows a sign of life.
 
 import ../breaks { BreakKind }
-import ../charge { percent }
 import ../samples { lead_acid }
 import ../sensors { Reading }
 import ./rickshaw { Rickshaw, parked }
@@ -37,7 +36,7 @@ test "a stuck voltage outlasts one that's missing or out of range, and is believ
   rickshaw.run(60, 10_000, 10_000)
   rickshaw.run(3600, 0, 0)
   expect rickshaw.has_pair(:good) and rickshaw.holds_the_truth()
-  expect (rickshaw.gauge.estimate().charge - 204 * percent / 10).abs() <= 3 * percent
+  expect rickshaw.shows(20.4, within: 3.0)
 }
 
 test "it's found out and stays so if it's only in every second reading" {
