@@ -1,9 +1,9 @@
 // A break makes no healthy sensor look faulty, and no faulty one look healthy.
 
-import ../breaks { BreakKind }
-import ../samples { lead_acid, reading }
-import ../sensors { Reading, Sensors }
-import ./rickshaw { Rickshaw, after_a_fare, parked }
+import ../../breaks { BreakKind }
+import ../../samples { lead_acid, reading }
+import ../../sensors { Reading, Sensors }
+import ../rickshaw { Rickshaw, after_a_fare, parked }
 
 const all_good = Sensors { current: :good, voltage: :good, temperature: :good, speed: :good }
 

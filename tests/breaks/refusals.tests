@@ -1,10 +1,10 @@
 // Power can fail during a write, and the firmware's description can change.
 
-import ../gauge { Gauge }
-import ../pack { Pack }
-import ../record { Record, Refusal, record_size }
-import ../samples { lead_acid }
-import ./rickshaw { after_a_fare, after_a_hill }
+import ../../gauge { Gauge }
+import ../../pack { Pack }
+import ../../record { Record, Refusal, record_size }
+import ../../samples { lead_acid }
+import ../rickshaw { after_a_fare, after_a_hill }
 
 fn refusal(record: Record, pack: Pack = lead_acid()) -> Refusal? {
   _ = Gauge.resume(pack, record, 600, 90, :parked) catch why { return why }

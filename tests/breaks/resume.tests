@@ -1,11 +1,11 @@
 // The driver turns the key off and on again.
 
-import ../breaks { BreakKind }
-import ../charge { full, percent }
-import ../gauge { Gauge }
-import ../samples { lead_acid }
-import ../sensors { Reading, Sensors }
-import ./rickshaw { Rickshaw, after_a_fare, after_a_hill }
+import ../../breaks { BreakKind }
+import ../../charge { full, percent }
+import ../../gauge { Gauge }
+import ../../samples { lead_acid }
+import ../../sensors { Reading, Sensors }
+import ../rickshaw { Rickshaw, after_a_fare, after_a_hill }
 
 // To the nearest hundredth of a percent.
 fn hundredths(level: Int) -> Int { (level * 100 + percent / 2) / percent }

@@ -1,9 +1,9 @@
 // After a long break, the voltage may show that the needle is out of date.
 
-import ../breaks { BreakKind }
-import ../charge { full, percent }
-import ../sensors { Reading }
-import ./rickshaw { Rickshaw, after_a_fare, after_break }
+import ../../breaks { BreakKind }
+import ../../charge { full, percent }
+import ../../sensors { Reading }
+import ../rickshaw { Rickshaw, after_a_fare, after_break }
 
 test "a week's drain shows within ten seconds" {
   var rickshaw = Rickshaw { ..after_break(604_800, :parked, 39.9), decicelsius: 100 }

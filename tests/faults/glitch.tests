@@ -1,8 +1,8 @@
 // A parked pack's voltage may go wrong for a while, and that mustn't cost the day's fares.
 
-import ../samples { lead_acid }
-import ../sensors { Reading }
-import ./rickshaw { Rickshaw, parked }
+import ../../samples { lead_acid }
+import ../../sensors { Reading }
+import ../rickshaw { Rickshaw, parked }
 
 // Whether the gauge believes its sensors, holds the truth and will take a fare of 20 km.
 fn Rickshaw.has_recovered(self) -> Bool { @has_pair(:good) and @holds_the_truth() and @may_go(20) }

@@ -1,10 +1,10 @@
 // A current that sticks on a charger mustn't fill the gauge, and a true one must.
 
-import ../breaks { BreakKind }
-import ../charge { percent }
-import ../pack { Pack }
-import ../samples { flat_curve, lead_acid }
-import ./rickshaw { Rickshaw, parked }
+import ../../breaks { BreakKind }
+import ../../charge { percent }
+import ../../pack { Pack }
+import ../../samples { flat_curve, lead_acid }
+import ../rickshaw { Rickshaw, parked }
 
 // Its voltage steps too little for the cross-check to be sure that a charger has stopped.
 fn low_resistance() -> Pack {

@@ -1,11 +1,11 @@
 // The charger says that it filled the pack while the gauge was off.
 
-import ../breaks { BreakKind }
-import ../charge { percent }
-import ../gauge { Gauge }
-import ../samples { lead_acid, reading }
-import ../sensors { Reading }
-import ./rickshaw { Rickshaw, after_a_fare, after_break, parked }
+import ../../breaks { BreakKind }
+import ../../charge { percent }
+import ../../gauge { Gauge }
+import ../../samples { lead_acid, reading }
+import ../../sensors { Reading }
+import ../rickshaw { Rickshaw, after_a_fare, after_break, parked }
 
 test "a night's charge is on offer after one reading" {
   var rickshaw = after_break(28_800, :charged, 99.5)

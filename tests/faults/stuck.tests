@@ -1,9 +1,9 @@
 // A sensor that was found to be stuck stays in doubt until it shows a sign of life.
 
-import ../breaks { BreakKind }
-import ../samples { lead_acid }
-import ../sensors { Reading }
-import ./rickshaw { Rickshaw, parked }
+import ../../breaks { BreakKind }
+import ../../samples { lead_acid }
+import ../../sensors { Reading }
+import ../rickshaw { Rickshaw, parked }
 
 // The road takes 40 A and 10 A by turns.
 fn hard_milliamps(second: Int) -> Int {

@@ -1,10 +1,10 @@
 // Whatever a sensor does, the gauge mustn't be fooled for long, or doubt for longer than it has to.
 
-import ../charge { percent }
-import ../gauge { Gauge }
-import ../pack { Pack }
-import ../samples { lead_acid, reading }
-import ../sensors { Reading }
+import ../../charge { percent }
+import ../../gauge { Gauge }
+import ../../pack { Pack }
+import ../../samples { lead_acid, reading }
+import ../../sensors { Reading }
 
 type Milliamps = Int where -20_000 <= it <= 90_000
 type TopSpeed = Int where 10_000 <= it <= 40_000

@@ -1,7 +1,7 @@
 // In stop-and-go traffic, a stuck speedometer is never at odds with the motor for long at a time.
 
-import ../samples { lead_acid }
-import ./rickshaw { Rickshaw, parked }
+import ../../samples { lead_acid }
+import ../rickshaw { Rickshaw, parked }
 
 // Drives at 30 A and 20 km/h and stands, by turns, for two hours. That takes 74 Wh/km.
 fn after_traffic(turn_seconds: Int, stuck_meters_per_hour: Int?) -> Rickshaw {

@@ -1,7 +1,7 @@
 // Steady sensors are only frozen if the rickshaw has really been driven.
 
-import ../samples { lead_acid }
-import ./rickshaw { Rickshaw }
+import ../../samples { lead_acid }
+import ../rickshaw { Rickshaw }
 
 // Its current and voltage are true, and never flicker.
 fn parked_steadily() -> Rickshaw {

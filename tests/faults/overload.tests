@@ -1,8 +1,8 @@
 // A current beyond the pack's limits may be a faulty reading, or a real overload.
 
-import ../breaks { BreakKind }
-import ../samples { lead_acid }
-import ./rickshaw { Rickshaw, parked }
+import ../../breaks { BreakKind }
+import ../../samples { lead_acid }
+import ../rickshaw { Rickshaw, parked }
 
 // It was saved after a short drive, and holds `share` the next morning.
 fn after_a_night(start: Int, share: F64) -> Rickshaw {
