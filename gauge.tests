@@ -1,9 +1,5 @@
-import ./samples { flat_curve, lead_acid, nearest_percent, reading }
-
-fn Gauge.hold(edit self, steady: Reading, seconds: Int) -> Estimate {
-  for _ in 0..seconds { _ = @update(steady) }
-  @estimate()
-}
+import ./samples { flat_curve, lead_acid, reading }
+import ./tests/steady { driven, hold, in_percents, rested_at }
 
 // Moves an idle pack's voltage too slowly for the cross-check to object.
 fn Gauge.drift(edit self, idle: Reading, from: Int, to: Int) {
@@ -13,43 +9,32 @@ fn Gauge.drift(edit self, idle: Reading, from: Int, to: Int) {
   }
 }
 
-fn parked(pack: Pack, millivolts: Int) -> Gauge {
-  var gauge = Gauge.new(pack)
-  _ = gauge.hold(reading(0, millivolts), 1800)
-  gauge
-}
-
-// The low end, the needle and the high end, to the nearest percent.
-fn Estimate.percents(self) -> (Int, Int, Int) {
-  (nearest_percent(@low), nearest_percent(@charge), nearest_percent(@high))
-}
-
 test "a bad description makes no gauge" {
   expect Gauge.new(Pack { ..lead_acid(), min_capacity_mah: 0 }) fails :capacity
 }
 
 test "a new gauge knows nothing" {
   estimate = Gauge.new(lead_acid()).estimate()
-  expect estimate.percents() == (0, 0, 100) and estimate.phase == :lost
+  expect in_percents(estimate) == (0, 0, 100) and estimate.phase == :lost
 }
 
 test "a parked pack is found in seconds, and pinned down as it rests" {
   var gauge = Gauge.new(lead_acid())
-  expect gauge.hold(reading(0, 49_000), 4).percents() == (45, 60, 100)
-  expect gauge.hold(reading(0, 49_000), 1800).percents() == (57, 60, 63)
+  expect in_percents(hold(edit gauge, reading(0, 49_000), 4)) == (45, 60, 100)
+  expect in_percents(hold(edit gauge, reading(0, 49_000), 1800)) == (57, 60, 63)
 }
 
 test "a flat curve leaves the gauge unsure, however long it rests" {
-  (low, _, high) = parked(flat_curve(), 52_000).estimate().percents()
+  (low, _, high) = in_percents(rested_at(flat_curve(), 52_000).estimate())
   expect (low, high) == (19, 82)
 }
 
 test "a hill takes only what it used, and the next stop gives nothing back" {
-  var gauge = parked(lead_acid(), 49_000)
+  var gauge = rested_at(lead_acid(), 49_000)
 
   // Two minutes at 80 A is 2.8% of the pack, but the voltage alone would read empty.
-  top = gauge.hold(reading(80_000, 45_500), 120)
-  expect top.percents() == (54, 57, 61)
+  top = hold(edit gauge, reading(80_000, 45_500), 120)
+  expect in_percents(top) == (54, 57, 61)
   for second in 0..240 {
     recovering = 48_860 - (900.0 * (-F64(second) / 90.0).exp()).to_int_clamped()
     expect gauge.update(reading(0, recovering)).charge == top.charge
@@ -57,53 +42,53 @@ test "a hill takes only what it used, and the next stop gives nothing back" {
 }
 
 test "the needle isn't corrected while coasting" {
-  var gauge = parked(lead_acid(), 49_000)
+  var gauge = rested_at(lead_acid(), 49_000)
   before = gauge.estimate().charge
   gauge.drift(Reading { ..reading(0, 0), meters_per_hour: 20_000 }, 49_000, 48_500)
   expect gauge.estimate().charge == before
-  expect gauge.hold(Reading { ..reading(0, 48_500), meters_per_hour: 0 }, 120).charge < before
+  expect hold(edit gauge, Reading { ..reading(0, 48_500), meters_per_hour: 0 }, 120).charge < before
 }
 
 test "a stop after a long coast isn't a rest" {
-  var gauge = parked(lead_acid(), 49_000)
-  sunk = gauge.hold(Reading { elapsed_ms: 1000 }, 1200).charge
-  _ = gauge.hold(Reading { ..reading(0, 49_000), meters_per_hour: 20_000 }, 900)
+  var gauge = rested_at(lead_acid(), 49_000)
+  sunk = hold(edit gauge, Reading { elapsed_ms: 1000 }, 1200).charge
+  _ = hold(edit gauge, Reading { ..reading(0, 49_000), meters_per_hour: 20_000 }, 900)
   stopped = Reading { ..reading(0, 49_000), meters_per_hour: 0 }
-  expect gauge.hold(stopped, 299).charge == sunk
-  expect gauge.hold(stopped, 60).charge > sunk
+  expect hold(edit gauge, stopped, 299).charge == sunk
+  expect hold(edit gauge, stopped, 60).charge > sunk
 }
 
 test "noise in the current doesn't rule out a full pack" {
-  var gauge = parked(lead_acid(), 51_000)
+  var gauge = rested_at(lead_acid(), 51_000)
   _ = gauge.update(reading(-600, 51_000))
   expect gauge.update(reading(600, 51_000)).high == full
 }
 
 test "silent sensors widen the range, and it closes when they return" {
-  var gauge = parked(lead_acid(), 49_000)
-  silent = gauge.hold(Reading { elapsed_ms: 1000 }, 600)
-  expect silent.percents() == (40, 58, 67) and silent.sensors.current == :missing
-  expect gauge.hold(reading(0, 49_000), 1800).percents() == (57, 60, 63)
+  var gauge = rested_at(lead_acid(), 49_000)
+  silent = hold(edit gauge, Reading { elapsed_ms: 1000 }, 600)
+  expect in_percents(silent) == (40, 58, 67) and silent.sensors.current == :missing
+  expect in_percents(hold(edit gauge, reading(0, 49_000), 1800)) == (57, 60, 63)
 }
 
 test "after a night switched off, the gauge starts over" {
-  var gauge = parked(lead_acid(), 47_000)
+  var gauge = rested_at(lead_acid(), 47_000)
   morning = gauge.update(Reading { ..reading(0, 50_900), elapsed_ms: 8 * 3_600_000 })
-  expect morning.percents() == (0, 0, 100) and morning.phase == :lost
-  expect gauge.hold(reading(0, 50_900), 1800).percents() == (95, 98, 100)
+  expect in_percents(morning) == (0, 0, 100) and morning.phase == :lost
+  expect in_percents(hold(edit gauge, reading(0, 50_900), 1800)) == (95, 98, 100)
 }
 
 test "a voltage that creeps too high leaves the low end under the truth" {
-  var gauge = parked(lead_acid(), 47_000)
+  var gauge = rested_at(lead_acid(), 47_000)
   _ = gauge.update(reading(10_000, 46_700))
   gauge.drift(reading(0, 0), 47_000, 50_000)
-  disputed = gauge.hold(reading(0, 50_000), 3600)
+  disputed = hold(edit gauge, reading(0, 50_000), 3600)
   expect disputed.low < 20 * percent and disputed.charge < 23 * percent and disputed.high == full
   expect disputed.agreement == :voltage_says_more
 }
 
 test "the ride home counts" {
-  gauge = parked(lead_acid(), 49_000)
+  gauge = rested_at(lead_acid(), 49_000)
   expect gauge.advise(20_000, 10_000).verdict == :go
   expect gauge.advise(20_000, 20_000).verdict == :charge_first
   expect gauge.advise(u32.max_value(), 1).verdict == :charge_first
@@ -114,44 +99,24 @@ test "a gauge that knows nothing says to charge" {
 }
 
 test "the same charge goes less far after hard driving" {
-  var easy = parked(lead_acid(), 50_500), hard = parked(lead_acid(), 50_500)
-  _ = easy.hold(Reading { ..reading(30_000, 49_500), meters_per_hour: 30_000 }, 1200)
-  _ = hard.hold(Reading { ..reading(30_000, 49_500), meters_per_hour: 12_000 }, 1200)
+  var easy = rested_at(lead_acid(), 50_500), hard = rested_at(lead_acid(), 50_500)
+  _ = hold(edit easy, Reading { ..reading(30_000, 49_500), meters_per_hour: 30_000 }, 1200)
+  _ = hold(edit hard, Reading { ..reading(30_000, 49_500), meters_per_hour: 12_000 }, 1200)
   expect easy.estimate() == hard.estimate()
   expect easy.advise(30_000, 0).verdict == :go and hard.advise(30_000, 0).verdict == :charge_first
 }
 
 test "silent sensors turn a go into a charge first" {
-  var gauge = parked(lead_acid(), 49_000)
-  _ = gauge.hold(Reading { elapsed_ms: 1000 }, 600)
+  var gauge = rested_at(lead_acid(), 49_000)
+  _ = hold(edit gauge, Reading { elapsed_ms: 1000 }, 600)
   expect gauge.advise(20_000, 10_000).verdict == :charge_first
 }
 
 test "without a temperature it plans for freezing" {
-  var gauge = parked(lead_acid(), 49_000)
+  var gauge = rested_at(lead_acid(), 49_000)
   expect gauge.advise(0, 0).range_meters / 1000 == 33
   _ = gauge.update(Reading { ..reading(0, 49_000), decicelsius: none })
   expect gauge.advise(0, 0).range_meters / 1000 == 25
-}
-
-test "a voltage that jumps with no current is wild, and widens the range" {
-  var gauge = parked(lead_acid(), 49_000)
-  estimate = gauge.hold(reading(0, 50_000), 600)
-  expect estimate.sensors
-    == Sensors { current: :wild, voltage: :wild, temperature: :good, speed: :missing }
-  expect estimate.percents() == (40, 58, 67)
-}
-
-// Rests at 80% and then draws 30 A for forty minutes, with speeds that take turns.
-fn driven(even_speed: Int?, odd_speed: Int?) -> Gauge {
-  var gauge = Gauge.new(lead_acid())
-  _ = gauge.hold(Reading { ..reading(0, 50_000), meters_per_hour: 0 }, 1200)
-  for second in 0..2400 {
-    meters_per_hour = if second % 2 == 0 { even_speed } else { odd_speed }
-    _ = gauge.update(Reading { ..reading(30_000, 49_100 - second * 4 / 9), meters_per_hour })
-  }
-
-  gauge
 }
 
 test "a speed that's wild on every other reading is reported, and adds no range" {
@@ -163,25 +128,10 @@ test "a speed that's wild on every other reading is reported, and adds no range"
   expect wild.estimate().sensors.speed == :wild and wild.advise(0, 0) == healthy.advise(0, 0)
 }
 
-test "a speed that's stuck or wandering while parked adds no range, then or on driving off" {
-  var gauge = driven(20_000, 20_000)
-  wander = each(0, 500)
-  for second in 0..3600 {
-    meters_per_hour = 25_000 + second % 2 * wander
-    _ = gauge.update(Reading { ..reading(0, 48_930), meters_per_hour })
-    expect gauge.advise(0, 0).wh_per_km == 73
-  }
-
-  expect gauge.estimate().sensors.speed == :wild
-  _ = gauge.hold(Reading { ..reading(0, 48_930), meters_per_hour: 0 }, 60)
-  off = gauge.hold(Reading { ..reading(30_000, 48_030), meters_per_hour: 20_000 }, 10)
-  expect off.sensors.speed == :good and gauge.advise(0, 0).wh_per_km == 73
-}
-
 test "losing the speed doesn't make slow going look easier" {
   var gauge = driven(10_000, 10_000)
   meters_per_hour = each<Int?>(none, -1, 100_000)
-  _ = gauge.hold(Reading { ..reading(30_000, 48_030), meters_per_hour }, 1800)
+  _ = hold(edit gauge, Reading { ..reading(30_000, 48_030), meters_per_hour }, 1800)
   expect gauge.advise(0, 0).wh_per_km == 123
 }
 
@@ -194,46 +144,40 @@ fn stop_after_hill(second: Int) -> Reading {
 test "a gauge that starts on the move stays lost through a stop, and is found after a rest" {
   var gauge = Gauge.new(lead_acid())
   coasting = Reading { ..stop_after_hill(0), meters_per_hour: 20_000 }
-  _ = gauge.hold(each(reading(80_000, 45_600), coasting), 20)
+  _ = hold(edit gauge, each(reading(80_000, 45_600), coasting), 20)
   for second in 1..300 {
     estimate = gauge.update(stop_after_hill(second))
     expect estimate.charge == 0 and estimate.phase == :lost
   }
 
-  rested = gauge.hold(stop_after_hill(300), 10)
-  expect rested.percents().1 == 63 and rested.phase == :tracking
+  rested = hold(edit gauge, stop_after_hill(300), 10)
+  expect in_percents(rested).1 == 63 and rested.phase == :tracking
   expect rested.low < 64 * percent < rested.high
   expect gauge.advise(20_000, 10_000).verdict == :go
 }
 
 test "sensors that come back at a stop after a long silence don't make the needle jump" {
-  var gauge = parked(lead_acid(), 50_000)
-  before = gauge.hold(Reading { elapsed_ms: 1000 }, 1800)
+  var gauge = rested_at(lead_acid(), 50_000)
+  before = hold(edit gauge, Reading { elapsed_ms: 1000 }, 1800)
   expect before.phase == :lost
   for second in 1..300 {
     last = gauge.estimate().charge
     expect last - percent / 60 <= gauge.update(stop_after_hill(second)).charge <= last
   }
 
-  expect gauge.hold(stop_after_hill(300), 5).percents().1 == 63
+  expect in_percents(hold(edit gauge, stop_after_hill(300), 5)).1 == 63
 }
 
 test "a gauge that was switched off straight after a drive is found in seconds the next day" {
   var gauge = driven(20_000, 20_000)
   _ = gauge.update(Reading { elapsed_ms: 8 * 3_600_000 })
-  expect gauge.hold(reading(0, 50_500), 4).percents().1 == 90
-}
-
-test "a speed that's stuck doesn't keep a parked gauge lost" {
-  var gauge = Gauge.new(lead_acid())
-  (meters_per_hour, seconds) = each((2000, 4), (25_000, 335))
-  expect gauge.hold(Reading { ..reading(0, 49_000), meters_per_hour }, seconds).percents().1 == 60
+  expect in_percents(hold(edit gauge, reading(0, 50_500), 4)).1 == 90
 }
 
 test "a pack that's below freezing is still planned for as such when its thermometer fails" {
   var gauge = Gauge.new(lead_acid())
   frozen = Reading { ..reading(0, 49_000), decicelsius: -150 }
-  _ = gauge.hold(frozen, 1800)
+  _ = hold(edit gauge, frozen, 1800)
 
   // The low end is 56%, and 26% is held back. Each percent goes 640 m.
   expect gauge.advise(0, 0).range_meters / 1000 == 19
@@ -243,41 +187,23 @@ test "a pack that's below freezing is still planned for as such when its thermom
 
 test "creeping off or switching on the lights doesn't drop a needle that's still settling" {
   var gauge = Gauge.new(lead_acid())
-  before = gauge.hold(reading(0, 49_000), 20)
-  after = gauge.hold(reading(4000, 48_880), 20)
+  before = hold(edit gauge, reading(0, 49_000), 20)
+  after = hold(edit gauge, reading(4000, 48_880), 20)
   expect after.phase == :settling and after.charge == before.charge
 }
 
 test "a settling needle holds still once the rickshaw creeps off, however much the pack sags" {
   var gauge = Gauge.new(lead_acid())
-  before = gauge.hold(reading(0, 49_000), 20).charge
-  after = gauge.hold(Reading { ..reading(4000, 48_760), meters_per_hour: 2000 }, 20).charge
+  before = hold(edit gauge, reading(0, 49_000), 20).charge
+  after = hold(edit gauge, Reading { ..reading(4000, 48_760), meters_per_hour: 2000 }, 20).charge
   expect before - percent / 40 < after < before
-}
-
-test "a current and a voltage that freeze together aren't believed through hours of driving" {
-  var gauge = parked(lead_acid(), 49_000)
-  for second in 0..4 * 3600 {
-    // It stops for 20 seconds in every two minutes.
-    meters_per_hour = (second % 120 - 19).clamp(0, 15) * (1400 + second % 3)
-    _ = gauge.update(Reading { ..reading(300, 49_000), meters_per_hour })
-  }
-
-  expect gauge.estimate().sensors.current == :wild and gauge.estimate().sensors.voltage == :wild
-  expect gauge.advise(1000, 0).verdict == :charge_first
 }
 
 test "slow going still looks hard when a lost speed comes back" {
   var gauge = driven(10_000, 10_000)
-  _ = gauge.hold(reading(30_000, 48_030), 1800)
+  _ = hold(edit gauge, reading(30_000, 48_030), 1800)
   _ = gauge.update(Reading { ..reading(30_000, 48_030), meters_per_hour: 10_000 })
   expect gauge.advise(0, 0).wh_per_km == 123
-}
-
-test "a speedometer that has died at zero doesn't make the gauge refuse every fare" {
-  gauge = driven(0, 0)
-  expect gauge.estimate().sensors.speed == :wild
-  expect gauge.advise(0, 0).wh_per_km == 73 and gauge.advise(15_000, 5000).verdict == :go
 }
 
 test "a voltage that flickers by one step of a coarse converter is believed" {
@@ -294,7 +220,7 @@ test "a voltage that flickers by one step of a coarse converter is believed" {
 test "one spike in a new gauge's first reading doesn't cost it the night" {
   var gauge = Gauge.new(lead_acid())
   _ = gauge.update(reading(0, 47_000))
-  expect gauge.hold(reading(0, 49_000), 1800).percents() == (57, 60, 63)
+  expect in_percents(hold(edit gauge, reading(0, 49_000), 1800)) == (57, 60, 63)
 }
 
 test "a voltage that's read once for every ten currents still finds the pack" {
@@ -304,12 +230,12 @@ test "a voltage that's read once for every ten currents still finds the pack" {
     _ = gauge.update(Reading { ..reading(0, 0), elapsed_ms: 100, millivolts })
   }
 
-  expect gauge.estimate().percents() == (57, 60, 63)
+  expect in_percents(gauge.estimate()) == (57, 60, 63)
 }
 
 test "a sunken needle comes back at rest, though the speed flickers or a reading is dropped" {
-  var gauge = parked(lead_acid(), 49_000)
-  expect gauge.hold(Reading { elapsed_ms: 1000 }, 1200).percents().1 == 55
+  var gauge = rested_at(lead_acid(), 49_000)
+  expect in_percents(hold(edit gauge, Reading { elapsed_ms: 1000 }, 1200)).1 == 55
 
   has_flicker = each(true, false)
   for second in 1..=3600 {
@@ -320,7 +246,7 @@ test "a sunken needle comes back at rest, though the speed flickers or a reading
     })
   }
 
-  expect gauge.estimate().percents().1 == 59
+  expect in_percents(gauge.estimate()).1 == 59
 }
 
 // The claims about a break are on `Estimator.resume`. This ties the bytes to them.
@@ -350,8 +276,8 @@ test "a record loses nothing of any state" (state: State, off: Break, has_clock:
 // If this fails because a saved type's fields have changed, raise `layout` in record.stet.
 test "a record's bytes stay as they are" {
   var gauge = Gauge.new(lead_acid())
-  _ = gauge.hold(reading(100, 49_000), 10)
-  _ = gauge.hold(Reading { ..reading(30_000, 48_100), meters_per_hour: 20_000 }, 20)
-  _ = gauge.hold(Reading { ..reading(300, 48_950), meters_per_hour: 0 }, 7)
+  _ = hold(edit gauge, reading(100, 49_000), 10)
+  _ = hold(edit gauge, Reading { ..reading(30_000, 48_100), meters_per_hour: 20_000 }, 20)
+  _ = hold(edit gauge, Reading { ..reading(300, 48_950), meters_per_hour: 0 }, 7)
   expect gauge.save().bytes.load_le64(504) == 0xc82f_a5ae_d2a5_6cb2
 }

@@ -5,7 +5,9 @@ import ../charge { full, percent }
 import ../gauge { Estimate, Gauge }
 import ../pack { Pack }
 import ../samples { lead_acid, reading }
-import ../sensors { Health, Reading }
+import ../sensors { Health, Reading, Sensors }
+
+pub const all_good = Sensors { current: :good, voltage: :good, temperature: :good, speed: :good }
 
 pub data Rickshaw {
   pack: Pack,

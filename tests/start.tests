@@ -33,13 +33,6 @@ test "a higher voltage that doesn't last is only reported" {
   expect estimate.low <= 30 * percent and estimate.agreement == :voltage_says_more
 }
 
-test "a late jump with a current that never changes is still taken for a stuck current" {
-  var rickshaw = Rickshaw.new(lead_acid(), 30)
-  rickshaw.idle(610, 0)
-  rickshaw.idle(7200, 0, 1000)
-  expect rickshaw.gauge.estimate().sensors.current == :wild
-}
-
 type Percent = Int where 5 <= it <= 100
 type LowMillivolts = Int where 1 <= it <= 8000
 type Seconds = Int where 1 <= it <= 3600

@@ -74,12 +74,6 @@ test "it doesn't jump once the rickshaw has driven off, or may have" {
   expect rickshaw.gauge.estimate().charge >= 93 * percent
 }
 
-test "creeping off with a current that's stuck doesn't make it plunge" {
-  var rickshaw = Rickshaw { ..after_break(600, :parked, 56.7), stuck_milliamps: 0 }
-  rickshaw.run(8, 15_000, 3000)
-  expect rickshaw.shows(58.4, within: 0.3)
-}
-
 test "a dropped reading or a second turn of the key doesn't stop it" {
   var rickshaw = after_break(28_800, :maybe_charged, 95.0)
   if each(true, false) {

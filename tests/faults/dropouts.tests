@@ -1,63 +1,11 @@
 // Whatever a sensor does, the gauge mustn't be fooled for long, or doubt for longer than it has to.
 
 import ../../charge { percent }
-import ../../gauge { Gauge }
-import ../../pack { Pack }
-import ../../samples { lead_acid, reading }
+import ../../samples { reading }
 import ../../sensors { Reading }
+import ../steady { IntervalMs, gauge_for }
 
 type Milliamps = Int where -20_000 <= it <= 90_000
-type TopSpeed = Int where 10_000 <= it <= 40_000
-type IntervalMs = Int where 100 <= it <= 10_000
-
-fn gauge_for(reading_interval_ms: IntervalMs) -> Gauge {
-  Gauge.new(Pack { ..lead_acid(), reading_interval_ms })
-}
-
-// Traffic that stops for 20 seconds in every two minutes, as a speedometer in whole km/h shows it.
-fn speed_in_traffic(top: TopSpeed, second: Int) -> Int {
-  speed = (second % 120 - 19).clamp(0, 15) * (top + second / 10 % 2 * 1000) / 15
-  speed / 1000 * 1000
-}
-
-test "a current that's stuck at any value is doubted within ten minutes of driving" (
-  milliamps: Milliamps,
-  top: TopSpeed,
-  interval: IntervalMs,
-  has_voltage: Bool,
-) {
-  var gauge = gauge_for(interval)
-  for count in 0..900_000 / interval {
-    second = count * interval / 1000
-    stuck = Reading {
-      ..reading(milliamps, 0),
-      elapsed_ms: u32(interval),
-      millivolts: if has_voltage { 49_000 } else { none },
-      meters_per_hour: speed_in_traffic(top, second),
-    }
-
-    sensors = gauge.update(stuck).sensors
-    if second >= 600 { expect sensors.current == :wild }
-  }
-}
-
-type Speed = Int where 0 <= it <= 120_000
-
-// Returns the plan after some minutes of drawing 20 A, with a 40-second stop in every two minutes.
-fn plan_after(minutes: Int, meters_per_hour: Speed?) -> Int {
-  var gauge = gauge_for(1000)
-  for second in 0..minutes * 60 {
-    milliamps = if second % 120 < 80 { 20_000 + second % 2 } else { 300 }
-    _ = gauge.update(Reading { elapsed_ms: 1000, milliamps, meters_per_hour })
-  }
-
-  gauge.advise(0, 0).wh_per_km
-}
-
-test "once a speed is found to be stuck, it's no worse than having none" (stuck: Speed) {
-  expect plan_after(120, stuck) <= max(plan_after(120, none), plan_after(2, stuck))
-}
-
 type Millivolts = Int where 20_000 <= it <= 70_000
 type Count = Int where 0 <= it <= 40
 
@@ -105,6 +53,7 @@ test "a parked pack is found within two minutes, though its sensors skip reading
   expect 59 * percent <= gauge.estimate().charge <= 61 * percent
 }
 
+type Speed = Int where 0 <= it <= 120_000
 type Flicker = Int where 0 <= it < 5000
 type Period = Int where 1 <= it <= 300
 type ParkedSpeed = absent | stuck_at(Speed) | flickers(Flicker, Period)

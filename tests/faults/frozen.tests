@@ -1,7 +1,10 @@
-// Steady sensors are only frozen if the rickshaw has really been driven.
+// A current and a voltage that both stay the same are frozen, but only if the rickshaw has really
+// been driven.
 
-import ../../samples { lead_acid }
+import ../../samples { lead_acid, reading }
+import ../../sensors { Reading }
 import ../rickshaw { Rickshaw }
+import ../steady { IntervalMs, gauge_for, rested_at }
 
 // Its current and voltage are true, and never flicker.
 fn parked_steadily() -> Rickshaw {
@@ -103,4 +106,46 @@ test "a freeze shows within ten minutes of pulling in any traffic, even at one e
   }
 
   expect rickshaw.has_pair(:wild)
+}
+
+test "a current and a voltage that freeze together aren't believed through hours of driving" {
+  var gauge = rested_at(lead_acid(), 49_000)
+  for second in 0..4 * 3600 {
+    // It stops for 20 seconds in every two minutes.
+    meters_per_hour = (second % 120 - 19).clamp(0, 15) * (1400 + second % 3)
+    _ = gauge.update(Reading { ..reading(300, 49_000), meters_per_hour })
+  }
+
+  expect gauge.estimate().sensors.current == :wild and gauge.estimate().sensors.voltage == :wild
+  expect gauge.advise(1000, 0).verdict == :charge_first
+}
+
+type Milliamps = Int where -20_000 <= it <= 90_000
+type TopSpeed = Int where 10_000 <= it <= 40_000
+
+// Traffic that stops for 20 seconds in every two minutes, as a speedometer in whole km/h shows it.
+fn speed_in_traffic(top: TopSpeed, second: Int) -> Int {
+  speed = (second % 120 - 19).clamp(0, 15) * (top + second / 10 % 2 * 1000) / 15
+  speed / 1000 * 1000
+}
+
+test "a current that's stuck at any value is doubted within ten minutes of driving" (
+  milliamps: Milliamps,
+  top: TopSpeed,
+  interval: IntervalMs,
+  has_voltage: Bool,
+) {
+  var gauge = gauge_for(interval)
+  for count in 0..900_000 / interval {
+    second = count * interval / 1000
+    stuck = Reading {
+      ..reading(milliamps, 0),
+      elapsed_ms: u32(interval),
+      millivolts: if has_voltage { 49_000 } else { none },
+      meters_per_hour: speed_in_traffic(top, second),
+    }
+
+    sensors = gauge.update(stuck).sensors
+    if second >= 600 { expect sensors.current == :wild }
+  }
 }

@@ -22,16 +22,6 @@ test "so is one that begins with a dropped reading, as from a loose plug" {
   expect rickshaw.has_recovered()
 }
 
-test "a charger isn't taken for a sensor warming up, when the current was stuck from the start" {
-  var rickshaw = Rickshaw { ..Rickshaw.new(lead_acid(), 40), stuck_milliamps: 0 }
-  rickshaw.run(480, 0, 0)
-  rickshaw.run(each(0, 300), 30_000, 20_000)
-  for _ in 0..7200 {
-    rickshaw.run(1, -15_000, 0)
-    expect rickshaw.overclaim() <= 0.0
-  }
-}
-
 type SteadyMilliamps = Int where -1000 <= it <= 4000
 type OffMillivolts = Int where -5000 <= it <= 5000
 type Seconds = Int where 1 <= it <= 1800
@@ -61,27 +51,4 @@ test "any glitch in a parked pack's voltage is forgiven within an hour of its en
   rickshaw.run(glitch.seconds, milliamps, 0, glitch.off_millivolts)
   rickshaw.run(3600, milliamps, 0)
   expect rickshaw.has_pair(:good)
-}
-
-type StuckStretch = waits(Seconds) | drives(Seconds) | charges(Seconds)
-type StuckStretches = List<StuckStretch> where it.size <= 6
-
-// Forgiving too much is the worse fault.
-test "a current that's stuck at zero never lifts the low end above the truth" (
-  stretches: StuckStretches,
-) {
-  var rickshaw = parked(lead_acid(), 60)
-  rickshaw.stuck_milliamps = 0
-  for stretch in stretches {
-    (seconds, milliamps, meters_per_hour) = match stretch {
-      :waits(seconds) => (2 * seconds, 0, 0)
-      :drives(seconds) => (20 + seconds / 4, 30_000, 20_000)
-      :charges(seconds) => (20 + seconds, -10_000, 0)
-    }
-
-    for _ in 0..seconds {
-      rickshaw.run(1, milliamps, meters_per_hour)
-      expect rickshaw.overclaim() <= 0.0
-    }
-  }
 }

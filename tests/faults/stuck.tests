@@ -1,9 +1,10 @@
-// A sensor that was found to be stuck stays in doubt until it shows a sign of life.
+// A stuck sensor mustn't fool the gauge, and stays in doubt until it shows a sign of life.
 
 import ../../breaks { BreakKind }
-import ../../samples { lead_acid }
-import ../../sensors { Reading }
-import ../rickshaw { Rickshaw, parked }
+import ../../samples { lead_acid, reading }
+import ../../sensors { Reading, Sensors }
+import ../rickshaw { Rickshaw, after_break, all_good, parked }
+import ../steady { hold, in_percents, rested_at }
 
 // The road takes 40 A and 10 A by turns.
 fn hard_milliamps(second: Int) -> Int {
@@ -118,5 +119,101 @@ test "nothing but a sign of life clears the doubt about a stuck sensor" (upsets:
     rickshaw.run(1, 0, 0)
     is_speed_wild = rickshaw.gauge.estimate().sensors.speed == :wild
     expect if stuck is :speed { is_speed_wild } else { rickshaw.has_pair(:wild) }
+  }
+}
+
+test "a stuck current stays wild while it reads the same" (
+  seconds: u32,
+  kind: BreakKind,
+  is_slow_to_answer: Bool,
+) {
+  var rickshaw = Rickshaw { ..parked(lead_acid(), 90), stuck_milliamps: 0 }
+  for half_minute in 0..40 { rickshaw.run(30, 5000 + half_minute % 2 * 25_000, 20_000) }
+  rickshaw.run(60, 0, 0)
+  rickshaw.switch_off(seconds, kind)
+  if is_slow_to_answer { _ = rickshaw.gauge.update(Reading { elapsed_ms: 1000 }) }
+  for _ in 0..360 {
+    rickshaw.run(10, 0, 0)
+    expect rickshaw.gauge.estimate().sensors.current == :wild
+  }
+
+  rickshaw.stuck_milliamps = none
+  rickshaw.run(300, 10, 0)
+  expect rickshaw.gauge.estimate().sensors == all_good
+}
+
+test "so do a stuck voltage, a frozen pair and a stuck speed" (seconds: u32, kind: BreakKind) {
+  var voltage = parked(lead_acid(), 60)
+  var pair = parked(lead_acid(), 60)
+  var speed = parked(lead_acid(), 60)
+  steady = reading(0, 49_000)
+  for second in 0..600 {
+    _ = voltage.gauge.update(reading(second / 30 % 2 * 40_000, 49_000))
+    _ = pair.gauge.update(Reading { ..steady, meters_per_hour: 20_000 + second % 2 * 100 })
+    _ = speed.gauge.update(Reading { ..steady, meters_per_hour: 25_000 })
+  }
+
+  voltage.switch_off(seconds, kind)
+  pair.switch_off(seconds, kind)
+  speed.switch_off(seconds, kind)
+  for _ in 0..600 {
+    expect voltage.gauge.update(steady).sensors.voltage == :wild
+    expect pair.gauge.update(steady).sensors.current == :wild
+    expect speed.gauge.update(Reading { ..steady, meters_per_hour: 25_000 }).sensors.speed == :wild
+  }
+}
+
+test "creeping off with a current that's stuck doesn't make it plunge" {
+  var rickshaw = Rickshaw { ..after_break(600, :parked, 56.7), stuck_milliamps: 0 }
+  rickshaw.run(8, 15_000, 3000)
+  expect rickshaw.shows(58.4, within: 0.3)
+}
+
+test "a voltage that jumps with no current is wild, and widens the range" {
+  var gauge = rested_at(lead_acid(), 49_000)
+  estimate = hold(edit gauge, reading(0, 50_000), 600)
+  expect estimate.sensors
+    == Sensors { current: :wild, voltage: :wild, temperature: :good, speed: :missing }
+  expect in_percents(estimate) == (40, 58, 67)
+}
+
+test "a late jump with a current that never changes is still taken for a stuck current" {
+  var rickshaw = Rickshaw.new(lead_acid(), 30)
+  rickshaw.run(610, 0, 0)
+  rickshaw.run(7200, 0, 0, off_millivolts: 1000)
+  expect rickshaw.gauge.estimate().sensors.current == :wild
+}
+
+test "a charger isn't taken for a sensor warming up, when the current was stuck from the start" {
+  var rickshaw = Rickshaw { ..Rickshaw.new(lead_acid(), 40), stuck_milliamps: 0 }
+  rickshaw.run(480, 0, 0)
+  rickshaw.run(each(0, 300), 30_000, 20_000)
+  for _ in 0..7200 {
+    rickshaw.run(1, -15_000, 0)
+    expect rickshaw.overclaim() <= 0.0
+  }
+}
+
+type StretchSeconds = Int where 1 <= it <= 1800
+type StuckStretch = waits(StretchSeconds) | drives(StretchSeconds) | charges(StretchSeconds)
+type StuckStretches = List<StuckStretch> where it.size <= 6
+
+// Forgiving too much is the worse fault.
+test "a current that's stuck at zero never lifts the low end above the truth" (
+  stretches: StuckStretches,
+) {
+  var rickshaw = parked(lead_acid(), 60)
+  rickshaw.stuck_milliamps = 0
+  for stretch in stretches {
+    (seconds, milliamps, meters_per_hour) = match stretch {
+      :waits(seconds) => (2 * seconds, 0, 0)
+      :drives(seconds) => (20 + seconds / 4, 30_000, 20_000)
+      :charges(seconds) => (20 + seconds, -10_000, 0)
+    }
+
+    for _ in 0..seconds {
+      rickshaw.run(1, milliamps, meters_per_hour)
+      expect rickshaw.overclaim() <= 0.0
+    }
   }
 }

@@ -1,7 +1,11 @@
-// In stop-and-go traffic, a stuck speedometer is never at odds with the motor for long at a time.
+// A stuck speedometer has to be found out, even in stop-and-go traffic, where it's never at odds
+// with the motor for long at a time.
 
-import ../../samples { lead_acid }
+import ../../gauge { Gauge }
+import ../../samples { lead_acid, reading }
+import ../../sensors { Reading }
 import ../rickshaw { Rickshaw, parked }
+import ../steady { driven, gauge_for, hold, in_percents }
 
 // Drives at 30 A and 20 km/h and stands, by turns, for two hours. That takes 74 Wh/km.
 fn after_traffic(turn_seconds: Int, stuck_meters_per_hour: Int?) -> Rickshaw {
@@ -58,4 +62,49 @@ test "in any traffic, a stuck speed is wild once the motor has contradicted it f
     seconds_at_odds += if speed == 0 { turn.pulling_seconds } else { turn.standing_seconds }
     if seconds_at_odds >= 30 { expect rickshaw.gauge.estimate().sensors.speed == :wild }
   }
+}
+
+test "a speed that's stuck or wandering while parked adds no range, then or on driving off" {
+  var gauge = driven(20_000, 20_000)
+  wander = each(0, 500)
+  for second in 0..3600 {
+    meters_per_hour = 25_000 + second % 2 * wander
+    _ = gauge.update(Reading { ..reading(0, 48_930), meters_per_hour })
+    expect gauge.advise(0, 0).wh_per_km == 73
+  }
+
+  expect gauge.estimate().sensors.speed == :wild
+  _ = hold(edit gauge, Reading { ..reading(0, 48_930), meters_per_hour: 0 }, 60)
+  off = hold(edit gauge, Reading { ..reading(30_000, 48_030), meters_per_hour: 20_000 }, 10)
+  expect off.sensors.speed == :good and gauge.advise(0, 0).wh_per_km == 73
+}
+
+test "a speed that's stuck doesn't keep a parked gauge lost" {
+  var gauge = Gauge.new(lead_acid())
+  (meters_per_hour, seconds) = each((2000, 4), (25_000, 335))
+  expect in_percents(hold(edit gauge, Reading { ..reading(0, 49_000), meters_per_hour }, seconds)).1
+    == 60
+}
+
+test "a speedometer that has died at zero doesn't make the gauge refuse every fare" {
+  gauge = driven(0, 0)
+  expect gauge.estimate().sensors.speed == :wild
+  expect gauge.advise(0, 0).wh_per_km == 73 and gauge.advise(15_000, 5000).verdict == :go
+}
+
+type PossibleSpeed = Int where 0 <= it <= 120_000
+
+// Returns the plan after some minutes of drawing 20 A, with a 40-second stop in every two minutes.
+fn plan_after(minutes: Int, meters_per_hour: PossibleSpeed?) -> Int {
+  var gauge = gauge_for(1000)
+  for second in 0..minutes * 60 {
+    milliamps = if second % 120 < 80 { 20_000 + second % 2 } else { 300 }
+    _ = gauge.update(Reading { elapsed_ms: 1000, milliamps, meters_per_hour })
+  }
+
+  gauge.advise(0, 0).wh_per_km
+}
+
+test "once a speed is found to be stuck, it's no worse than having none" (stuck: PossibleSpeed) {
+  expect plan_after(120, stuck) <= max(plan_after(120, none), plan_after(2, stuck))
 }
