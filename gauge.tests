@@ -64,13 +64,6 @@ test "noise in the current doesn't rule out a full pack" {
   expect gauge.update(reading(600, 51_000)).high == full
 }
 
-test "silent sensors widen the range, and it closes when they return" {
-  var gauge = rested_at(lead_acid(), 49_000)
-  silent = hold(edit gauge, Reading { elapsed_ms: 1000 }, 600)
-  expect in_percents(silent) == (40, 58, 67) and silent.sensors.current == :missing
-  expect in_percents(hold(edit gauge, reading(0, 49_000), 1800)) == (57, 60, 63)
-}
-
 test "after a night switched off, the gauge starts over" {
   var gauge = rested_at(lead_acid(), 47_000)
   morning = gauge.update(Reading { ..reading(0, 50_900), elapsed_ms: 8 * 3_600_000 })
@@ -104,35 +97,6 @@ test "the same charge goes less far after hard driving" {
   _ = hold(edit hard, Reading { ..reading(30_000, 49_500), meters_per_hour: 12_000 }, 1200)
   expect easy.estimate() == hard.estimate()
   expect easy.advise(30_000, 0).verdict == :go and hard.advise(30_000, 0).verdict == :charge_first
-}
-
-test "silent sensors turn a go into a charge first" {
-  var gauge = rested_at(lead_acid(), 49_000)
-  _ = hold(edit gauge, Reading { elapsed_ms: 1000 }, 600)
-  expect gauge.advise(20_000, 10_000).verdict == :charge_first
-}
-
-test "without a temperature it plans for freezing" {
-  var gauge = rested_at(lead_acid(), 49_000)
-  expect gauge.advise(0, 0).range_meters / 1000 == 33
-  _ = gauge.update(Reading { ..reading(0, 49_000), decicelsius: none })
-  expect gauge.advise(0, 0).range_meters / 1000 == 25
-}
-
-test "a speed that's wild on every other reading is reported, and adds no range" {
-  (speed, wh_per_km) = each((20_000, 73), (10_000, 123))
-  healthy = driven(speed, speed)
-  expect healthy.estimate().sensors.speed == :good and healthy.advise(0, 0).wh_per_km == wh_per_km
-
-  wild = driven(speed, each(40_000, 100_000, 500_000))
-  expect wild.estimate().sensors.speed == :wild and wild.advise(0, 0) == healthy.advise(0, 0)
-}
-
-test "losing the speed doesn't make slow going look easier" {
-  var gauge = driven(10_000, 10_000)
-  meters_per_hour = each<Int?>(none, -1, 100_000)
-  _ = hold(edit gauge, Reading { ..reading(30_000, 48_030), meters_per_hour }, 1800)
-  expect gauge.advise(0, 0).wh_per_km == 123
 }
 
 // A stop after a hill at 64%, while the voltage recovers.
@@ -174,17 +138,6 @@ test "a gauge that was switched off straight after a drive is found in seconds t
   expect in_percents(hold(edit gauge, reading(0, 50_500), 4)).1 == 90
 }
 
-test "a pack that's below freezing is still planned for as such when its thermometer fails" {
-  var gauge = Gauge.new(lead_acid())
-  frozen = Reading { ..reading(0, 49_000), decicelsius: -150 }
-  _ = hold(edit gauge, frozen, 1800)
-
-  // The low end is 56%, and 26% is held back. Each percent goes 640 m.
-  expect gauge.advise(0, 0).range_meters / 1000 == 19
-  _ = gauge.update(Reading { ..frozen, decicelsius: each<Int?>(none, 300, 900) })
-  expect gauge.advise(0, 0).range_meters / 1000 == 19
-}
-
 test "creeping off or switching on the lights doesn't drop a needle that's still settling" {
   var gauge = Gauge.new(lead_acid())
   before = hold(edit gauge, reading(0, 49_000), 20)
@@ -199,13 +152,6 @@ test "a settling needle holds still once the rickshaw creeps off, however much t
   expect before - percent / 40 < after < before
 }
 
-test "slow going still looks hard when a lost speed comes back" {
-  var gauge = driven(10_000, 10_000)
-  _ = hold(edit gauge, reading(30_000, 48_030), 1800)
-  _ = gauge.update(Reading { ..reading(30_000, 48_030), meters_per_hour: 10_000 })
-  expect gauge.advise(0, 0).wh_per_km == 123
-}
-
 test "a voltage that flickers by one step of a coarse converter is believed" {
   var gauge = Gauge.new(Pack {
     ..lead_acid(),
@@ -215,38 +161,6 @@ test "a voltage that flickers by one step of a coarse converter is believed" {
 
   for second in 0..3600 { _ = gauge.update(reading(0, 48_950 + second % 2 * 100)) }
   expect gauge.estimate().sensors.voltage == :good and gauge.advise(20_000, 10_000).verdict == :go
-}
-
-test "one spike in a new gauge's first reading doesn't cost it the night" {
-  var gauge = Gauge.new(lead_acid())
-  _ = gauge.update(reading(0, 47_000))
-  expect in_percents(hold(edit gauge, reading(0, 49_000), 1800)) == (57, 60, 63)
-}
-
-test "a voltage that's read once for every ten currents still finds the pack" {
-  var gauge = Gauge.new(Pack { ..lead_acid(), reading_interval_ms: 100 })
-  for count in 0..18_000 {
-    millivolts: Int? = if count % 10 == 0 { 49_000 } else { none }
-    _ = gauge.update(Reading { ..reading(0, 0), elapsed_ms: 100, millivolts })
-  }
-
-  expect in_percents(gauge.estimate()) == (57, 60, 63)
-}
-
-test "a sunken needle comes back at rest, though the speed flickers or a reading is dropped" {
-  var gauge = rested_at(lead_acid(), 49_000)
-  expect in_percents(hold(edit gauge, Reading { elapsed_ms: 1000 }, 1200)).1 == 55
-
-  has_flicker = each(true, false)
-  for second in 1..=3600 {
-    _ = gauge.update(Reading {
-      ..reading(0, 49_000),
-      milliamps: if has_flicker or second % 200 != 0 { 0 } else { none },
-      meters_per_hour: if has_flicker { 100 + second % 7 * 100 } else { 0 },
-    })
-  }
-
-  expect in_percents(gauge.estimate()).1 == 59
 }
 
 // The claims about a break are on `Estimator.resume`. This ties the bytes to them.

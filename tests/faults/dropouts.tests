@@ -1,34 +1,49 @@
-// Whatever a sensor does, the gauge mustn't be fooled for long, or doubt for longer than it has to.
+// While sensors don't answer the gauge knows less, and it has to recover when they do.
 
 import ../../charge { percent }
-import ../../samples { reading }
+import ../../gauge { Gauge }
+import ../../pack { Pack }
+import ../../samples { lead_acid, reading }
 import ../../sensors { Reading }
-import ../steady { IntervalMs, gauge_for }
+import ../steady { IntervalMs, gauge_for, hold, in_percents, rested_at }
 
-type Milliamps = Int where -20_000 <= it <= 90_000
-type Millivolts = Int where 20_000 <= it <= 70_000
-type Count = Int where 0 <= it <= 40
+test "silent sensors widen the range, and it closes when they return" {
+  var gauge = rested_at(lead_acid(), 49_000)
+  silent = hold(edit gauge, Reading { elapsed_ms: 1000 }, 600)
+  expect in_percents(silent) == (40, 58, 67) and silent.sensors.current == :missing
+  expect in_percents(hold(edit gauge, reading(0, 49_000), 1800)) == (57, 60, 63)
+}
 
-data Spike { milliamps: Milliamps?, millivolts: Millivolts?, is_after_gap: Bool }
+test "silent sensors turn a go into a charge first" {
+  var gauge = rested_at(lead_acid(), 49_000)
+  _ = hold(edit gauge, Reading { elapsed_ms: 1000 }, 600)
+  expect gauge.advise(20_000, 10_000).verdict == :charge_first
+}
 
-test "one bad reading is forgotten within five minutes, whatever it is and whenever it comes" (
-  spike: Spike,
-  earlier: Count,
-  interval: IntervalMs,
-) {
-  var gauge = gauge_for(interval)
-  steady = Reading { ..reading(0, 49_000), elapsed_ms: u32(interval) }
-  for _ in 0..earlier { _ = gauge.update(steady) }
-  if spike.is_after_gap { _ = gauge.update(Reading { elapsed_ms: u32(interval) }) }
+test "a voltage that's read once for every ten currents still finds the pack" {
+  var gauge = Gauge.new(Pack { ..lead_acid(), reading_interval_ms: 100 })
+  for count in 0..18_000 {
+    millivolts: Int? = if count % 10 == 0 { 49_000 } else { none }
+    _ = gauge.update(Reading { ..reading(0, 0), elapsed_ms: 100, millivolts })
+  }
 
-  _ = gauge.update(Reading {
-    ..steady,
-    milliamps: spike.milliamps else 0,
-    millivolts: spike.millivolts else 49_000,
-  })
+  expect in_percents(gauge.estimate()) == (57, 60, 63)
+}
 
-  for _ in 0..300_000 / interval { _ = gauge.update(steady) }
-  expect gauge.estimate().sensors.voltage == :good
+test "a sunken needle comes back at rest, though the speed flickers or a reading is dropped" {
+  var gauge = rested_at(lead_acid(), 49_000)
+  expect in_percents(hold(edit gauge, Reading { elapsed_ms: 1000 }, 1200)).1 == 55
+
+  has_flicker = each(true, false)
+  for second in 1..=3600 {
+    _ = gauge.update(Reading {
+      ..reading(0, 49_000),
+      milliamps: if has_flicker or second % 200 != 0 { 0 } else { none },
+      meters_per_hour: if has_flicker { 100 + second % 7 * 100 } else { 0 },
+    })
+  }
+
+  expect in_percents(gauge.estimate()).1 == 59
 }
 
 type Seconds = Int where 1 <= it <= 10

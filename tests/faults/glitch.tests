@@ -1,8 +1,10 @@
-// A parked pack's voltage may go wrong for a while, and that mustn't cost the day's fares.
+// A parked pack's readings may go wrong for a while, and that mustn't cost the day's fares.
 
-import ../../samples { lead_acid }
+import ../../gauge { Gauge }
+import ../../samples { lead_acid, reading }
 import ../../sensors { Reading }
 import ../rickshaw { Rickshaw, parked }
+import ../steady { IntervalMs, gauge_for, hold, in_percents }
 
 // Whether the gauge believes its sensors, holds the truth and will take a fare of 20 km.
 fn Rickshaw.has_recovered(self) -> Bool { @has_pair(:good) and @holds_the_truth() and @may_go(20) }
@@ -51,4 +53,36 @@ test "any glitch in a parked pack's voltage is forgiven within an hour of its en
   rickshaw.run(glitch.seconds, milliamps, 0, glitch.off_millivolts)
   rickshaw.run(3600, milliamps, 0)
   expect rickshaw.has_pair(:good)
+}
+
+type Milliamps = Int where -20_000 <= it <= 90_000
+type Millivolts = Int where 20_000 <= it <= 70_000
+type Count = Int where 0 <= it <= 40
+
+data Spike { milliamps: Milliamps?, millivolts: Millivolts?, is_after_gap: Bool }
+
+test "one bad reading is forgotten within five minutes, whatever it is and whenever it comes" (
+  spike: Spike,
+  earlier: Count,
+  interval: IntervalMs,
+) {
+  var gauge = gauge_for(interval)
+  steady = Reading { ..reading(0, 49_000), elapsed_ms: u32(interval) }
+  for _ in 0..earlier { _ = gauge.update(steady) }
+  if spike.is_after_gap { _ = gauge.update(Reading { elapsed_ms: u32(interval) }) }
+
+  _ = gauge.update(Reading {
+    ..steady,
+    milliamps: spike.milliamps else 0,
+    millivolts: spike.millivolts else 49_000,
+  })
+
+  for _ in 0..300_000 / interval { _ = gauge.update(steady) }
+  expect gauge.estimate().sensors.voltage == :good
+}
+
+test "one spike in a new gauge's first reading doesn't cost it the night" {
+  var gauge = Gauge.new(lead_acid())
+  _ = gauge.update(reading(0, 47_000))
+  expect in_percents(hold(edit gauge, reading(0, 49_000), 1800)) == (57, 60, 63)
 }
