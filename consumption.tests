@@ -14,30 +14,30 @@ fn Consumption.drive(edit self, amps: Int, km_per_hour: Int?, minutes: Int) -> I
   @wh_per_km(lead_acid())
 }
 
-test "it starts at the usual figure, and learns harder going within a few kilometers" {
+test "the plan starts at the usual figure, and learns harder going within a few kilometers" {
   var consumption = Consumption.new(lead_acid())
   expect consumption.wh_per_km(lead_acid()) == 50
   expect consumption.drive(40, 20, 15) == 82
   expect consumption.drive(40, 20, 120) == 100
 }
 
-test "a long descent barely lowers it, and only once the motor pulls again" {
+test "a long descent barely lowers the plan, and only once the motor pulls again" {
   var consumption = Consumption.new(lead_acid())
   expect consumption.drive(-10, 30, 4) == 50
   expect consumption.drive(19, 20, 1) == 47
 }
 
-test "it never falls below three quarters of the usual figure" {
+test "the plan never falls below three quarters of the usual figure" {
   var consumption = Consumption.new(lead_acid())
   expect consumption.drive(10, 100, 120) == 38
 }
 
-test "parking, charging and wild currents teach it nothing" {
+test "parking, charging and wild currents don't change the plan" {
   var consumption = Consumption.new(lead_acid())
   expect consumption.drive(each(2, -15, 500), each<Int?>(0, none), 120) == 50
 }
 
-test "without a speed, it supposes the usual one" {
+test "without a speed, the plan supposes the usual one" {
   var consumption = Consumption.new(lead_acid())
   expect consumption.drive(40, none, 15) == 82
 }

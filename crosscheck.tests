@@ -37,7 +37,7 @@ test "a current that stays at zero on a charger or a hill is doubted until it mo
   expect check.hold(1, millivolts, 600) < 300 and not check.is_in_doubt()
 }
 
-test "so is one whose readings are ten seconds apart" {
+test "a current that stays at zero on a charger is doubted with readings ten seconds apart" {
   pack = Pack { ..lead_acid(), reading_interval_ms: 10_000 }
   var check = CrossCheck.new(pack)
   for _ in 0..180 { _ = check.add(pack, 10_000, 0, 49_000, 250) }
@@ -86,7 +86,7 @@ test "nothing is compared across an unknown current" {
   expect check.hold(0, 48_000, 60) == 0
 }
 
-test "a spike costs ten seconds too if the voltage is only read in every tenth reading" {
+test "a spike costs ten seconds of doubt when the voltage is only in every tenth reading" {
   var check = rested()
   for _ in 0..9 { _ = check.add(lead_acid(), 100, 0, none, 250) }
   _ = check.add(lead_acid(), 100, 0, 48_000, 250)

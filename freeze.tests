@@ -21,7 +21,7 @@ test "five minutes of driving with no change is a freeze, until either sensor mo
   expect freeze.hold(milliamps, millivolts, [0], 1) == 0
 }
 
-test "under load, one minute is enough" {
+test "one minute of driving under a load that never changes is a freeze" {
   var freeze = Freeze.new()
   expect freeze.hold(30_000, 48_000, [20, 21], 60) == 0
   expect freeze.hold(30_000, 48_000, [20, 21], 1) == 1

@@ -18,7 +18,7 @@ test "a rested voltage gives the charge to within the tolerance" {
   expect percents_at(lead_acid(), rest_voltage(lead_acid(), rested, 48_500, 0, 250)) == (47, 53)
 }
 
-test "it gives less without a temperature" {
+test "without a temperature, a rested voltage gives a wider range" {
   expect percents_at(lead_acid(), rest_voltage(lead_acid(), rested, 48_500, 0, none)) == (43, 57)
 }
 

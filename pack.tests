@@ -36,7 +36,7 @@ test "a load is more than a twentieth of the capacity in an hour" {
   expect not lead_acid().is_load(4500) and not lead_acid().is_load(-20_000)
 }
 
-test "on a large pack, it's more than 4.5 A or half of usual driving, clear of the sensor's zero" {
+test "a large pack's load is over 4.5 A or half of usual driving, and clear of the sensor's zero" {
   large = Pack { ..lead_acid(), min_capacity_mah: 300_000, max_capacity_mah: 330_000 }
   (pack, most) = each(
     (large, 4500),

@@ -20,7 +20,7 @@ test "a record with a good checksum is still refused if its state can't be true"
   expect Record.of(lead_acid(), -1).open<Level>(lead_acid()) fails :damaged
 }
 
-test "so is one with another layout" {
+test "a record with another layout is refused as damaged" {
   var record = Record.of(lead_acid(), 1)
   record.bytes[0] = layout + 1
   record.bytes.store_le64(saved.capacity, crc.crc64(0, record.bytes[..saved.capacity]))

@@ -36,7 +36,7 @@ test "a speed that jumps and then sticks stays in doubt" {
   expect speedometer.hold(30, [50], 3600) == 3600
 }
 
-test "so does one that jumps twice, or that has a spike after it has stuck" {
+test "a speed that jumps twice and sticks, or has a spike after it has stuck, stays in doubt" {
   var twice = cruising(20), spiked = cruising(20)
   expect twice.hold(30, [40, 60], 2) + twice.hold(30, [60], 600) == 602
   expect spiked.hold(30, [50, 50, 100], 3) + spiked.hold(30, [50], 600) == 603
@@ -56,7 +56,7 @@ test "a speed that's stuck at odds with the motor is doubted until it moves" {
   expect speedometer.hold(30, [20], 600) == 59
 }
 
-test "the time at odds adds up until the speed changes" {
+test "a speed's time at odds with the motor adds up until it changes" {
   var same = cruising(20), changed = cruising(20)
   expect same.hold(0, [20], 29) + same.hold(each<Int?>(30, none), [20], 600) == 0
   expect same.hold(0, [20], 1) == 1

@@ -19,14 +19,14 @@ test "what a jam's stops draw is in the plan" {
   expect rickshaw.plan() >= 135 and rickshaw.gauge.advise(15_000, 5000).verdict == :charge_first
 }
 
-test "so it is with no speedometer" {
+test "what a jam's stops draw is in the plan even with no speedometer" {
   var rickshaw = Rickshaw { ..Rickshaw.new(lead_acid(), 90), has_speedometer: false }
   rickshaw.run(1200, 0, 0)
   rickshaw.jam(4000)
   expect rickshaw.plan() >= 90
 }
 
-test "so it is when the lights and fans come to a load" {
+test "what a jam's stops draw is in the plan even when the lights and fans come to a load" {
   var rickshaw = parked(Pack { ..lead_acid(), min_capacity_mah: 70_000 }, 90)
   rickshaw.jam(4000)
   expect rickshaw.plan() >= 135 and rickshaw.gauge.advise(10_000, 5000).verdict == :charge_first
@@ -36,7 +36,7 @@ test "so it is when the lights and fans come to a load" {
   expect 135 <= rickshaw.plan() <= 150
 }
 
-test "what an hour's wait draws isn't" {
+test "what an hour's wait draws isn't in the plan" {
   var rickshaw = parked(lead_acid(), 90)
   rickshaw.run(600, 20_000, 20_000)
   rickshaw.run(3600, 4000, 0)
@@ -198,7 +198,7 @@ test "the plan is what any traffic took, with its short stops and without its wa
 // of zero has to be taken for a dead speedometer.
 type FanMilliamps = Int where 0 <= it <= 5800
 
-test "with a speedometer, the plan is never under that, though its stops draw a load" (
+test "with a speedometer, the plan is never under what traffic took, though its stops draw a load" (
   spells: Spells,
   more_milliamps: FanMilliamps,
 ) {

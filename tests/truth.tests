@@ -179,7 +179,7 @@ test "the truth stays in the range, and healthy sensors are believed" (
 }
 
 // Generated packs are seldom at every limit at once, which is where a missing allowance shows.
-test "the same holds at the limits of the description" {
+test "at the limits of the description, the truth stays in the range and sensors are believed" {
   size = each(0, 100)
   quirks = Quirks {
     capacity: size,
@@ -227,7 +227,7 @@ test "the same holds at the limits of the description" {
 }
 
 // This pack gains the least that it may, so the low end follows it closely.
-test "and through a long, steady charge" {
+test "through a long, steady charge, the truth stays in the range and sensors are believed" {
   quirks = Quirks {
     capacity: 100,
     efficiency: 0,

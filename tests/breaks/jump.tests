@@ -15,7 +15,7 @@ test "a week's drain shows within ten seconds" {
   expect rickshaw.shows(39.9, within: 0.3) and rickshaw.holds_the_truth()
 }
 
-test "so does a night's charge" {
+test "a night's charge that isn't reported shows within ten seconds" {
   var rickshaw = after_break(28_800, :maybe_charged, 95.0)
   (saved, now) = (after_a_fare().gauge.estimate(), rickshaw.gauge.estimate())
   expect (saved.low - now.low, now.charge, now.high) == (percent * 8 / 10, saved.charge, full)
@@ -26,14 +26,14 @@ test "so does a night's charge" {
   expect rickshaw.plan() == 74 and rickshaw.may_go(30)
 }
 
-test "a voltage below the range drops the low end" {
+test "after a break, a voltage below the range drops the low end" {
   var rickshaw = after_break(600, :parked, 20.0)
   rickshaw.run(10, 0, 0)
   expect rickshaw.gauge.estimate().low <= 20 * percent and not rickshaw.may_go(10)
   expect rickshaw.shows(20.0, within: 0.3)
 }
 
-test "one above it is only reported" {
+test "after a parked break, a voltage above the range is only reported" {
   var rickshaw = after_break(600, :parked, 95.0)
   rickshaw.run(3600, 0, 0)
   now = rickshaw.gauge.estimate()
@@ -42,13 +42,13 @@ test "one above it is only reported" {
     and now.agreement == :voltage_says_more
 }
 
-test "the needle stays unless the voltage rules it out" {
+test "after a break, the needle stays unless the voltage rules it out" {
   var rickshaw = after_break(600, :parked, 56.7)
   rickshaw.run(10, 0, 0)
   expect rickshaw.shows(58.4, within: 0.3)
 }
 
-test "it only jumps after a break of five minutes in which it wasn't driven" {
+test "the needle only jumps after a break of five minutes in which the rickshaw wasn't driven" {
   (seconds, kind, shown) =
     each<(u32, BreakKind, F64)>((299, :parked, 58.4), (300, :parked, 20.0), (300, :unknown, 57.2))
 
@@ -57,7 +57,7 @@ test "it only jumps after a break of five minutes in which it wasn't driven" {
   expect rickshaw.shows(shown, within: 0.3)
 }
 
-test "it doesn't jump once the rickshaw has driven off, or may have" {
+test "the needle doesn't jump once the rickshaw has driven off from a break, or may have" {
   var rickshaw = after_break(28_800, :maybe_charged, 95.0)
   match each(0..3) {
     0 => rickshaw.run(1, 30_000, 0)
@@ -74,7 +74,7 @@ test "it doesn't jump once the rickshaw has driven off, or may have" {
   expect rickshaw.gauge.estimate().charge >= 93 * percent
 }
 
-test "a dropped reading or a second turn of the key doesn't stop it" {
+test "a dropped reading or a second turn of the key doesn't stop the needle's jump after a break" {
   var rickshaw = after_break(28_800, :maybe_charged, 95.0)
   if each(true, false) {
     _ = rickshaw.gauge.update(Reading { elapsed_ms: 1000 })

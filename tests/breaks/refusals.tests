@@ -21,11 +21,11 @@ test "a record with any one bit changed is damaged" {
   }
 }
 
-test "so is a blank one" {
+test "a blank record is damaged" {
   expect refusal(Record { bytes: [each<u8>(0, 255); record_size] }) == :damaged
 }
 
-test "so is one that was only partly written over another" {
+test "a record that was only partly written over another is damaged" {
   (first, second) = (after_a_fare().gauge.save(), after_a_hill().gauge.save())
   for size in 0..=record_size {
     var torn = copy second
@@ -39,12 +39,12 @@ test "a record that was saved under another description is refused as that" {
   expect refusal(after_a_fare().gauge.save(), smaller) == :other_pack
 }
 
-test "a bad description is refused as it is for a new gauge" {
+test "a resume refuses a bad description, as a new gauge does" {
   bad = Pack { ..lead_acid(), min_capacity_mah: 0 }
   expect refusal(after_a_fare().gauge.save(), bad) == :bad_pack(:capacity)
 }
 
-test "records are refused with no clock too" {
+test "a damaged record is refused even with no clock" {
   blank = Record { bytes: [0; record_size] }
   expect Gauge.resume(lead_acid(), blank, none, 90, :parked) fails :damaged
 }

@@ -27,7 +27,7 @@ test "after ten minutes parked, the gauge offers what it did before" {
   expect not rickshaw.may_go(25)
 }
 
-test "a driver can pull away at once" {
+test "a driver can pull away at once after a parked break" {
   var rickshaw = after_a_fare()
   rickshaw.switch_off(600, :parked)
   rickshaw.run(1, 0, 0)
@@ -83,7 +83,7 @@ test "a break counts toward a wait, and what's drawn while off isn't in the plan
   expect rickshaw.plan() == wh_per_km
 }
 
-test "it counts toward the five minutes that a gauge which started on the move has to stand" {
+test "a break counts toward the five minutes that a gauge which started on the move has to stand" {
   (seconds, is_found) = each<(u32, Bool)>((180, false), (200, true))
   var rickshaw = after_a_fare()
   rickshaw.gauge = Gauge.new(lead_acid())

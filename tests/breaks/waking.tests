@@ -22,7 +22,7 @@ test "a voltage or a temperature that changed over the break is believed" (
   }
 }
 
-test "one that jumps afterward isn't" {
+test "a voltage or a temperature that jumps just after a break is wild" {
   var rickshaw = after_a_fare()
   rickshaw.switch_off(600, :parked)
   rickshaw.run(1, 0, 0)

@@ -16,7 +16,7 @@ test "a ten-second dip is forgiven within an hour, though the current never chan
   expect rickshaw.has_recovered()
 }
 
-test "so is one that begins with a dropped reading, as from a loose plug" {
+test "a dip that begins with a dropped reading, as from a loose plug, is forgiven within an hour" {
   var rickshaw = parked(lead_acid(), 60)
   _ = rickshaw.gauge.update(Reading { elapsed_ms: 1000 })
   rickshaw.run(10, 0, 0, off_millivolts: -1000)

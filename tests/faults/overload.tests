@@ -25,7 +25,7 @@ test "one impossible current at key-on doesn't hide a night's charge" {
   expect rickshaw.may_go(53)
 }
 
-test "one every four minutes doesn't keep a new gauge lost" {
+test "one impossible current every four minutes doesn't keep a new gauge lost" {
   var rickshaw = Rickshaw.new(lead_acid(), 80)
   for _ in 0..120 {
     rickshaw.misread(1, 0, 0, next => next.milliamps = 999_000)
@@ -55,7 +55,7 @@ test "the needle doesn't bounce after a real overload" {
   rickshaw.expect_no_bounce(240)
 }
 
-test "two in a row hold it, even across a short break, unless both flow in" {
+test "two impossible currents hold the needle, even over a short break, unless both flow in" {
   (first, second, is_held) = each(
     (95_000, 95_000, true),
     (95_000, -25_000, true),
@@ -71,7 +71,7 @@ test "two in a row hold it, even across a short break, unless both flow in" {
   expect (rickshaw.gauge.estimate().phase == :lost) == is_held
 }
 
-test "one at key-off and one after a night aren't in a row" {
+test "an impossible current after a night is lone, whatever flowed at key-off" {
   var rickshaw = after_a_night(15, 0.995)
   at_key_off = each(999_000, 10_000)
   rickshaw.misread(1, 0, 0, next => next.milliamps = at_key_off)

@@ -40,7 +40,7 @@ test "a stuck voltage outlasts one that's missing or out of range, and is believ
   expect rickshaw.shows(20.4, within: 3.0)
 }
 
-test "it's found out and stays so if it's only in every second reading" {
+test "a stuck voltage that's only in every second reading is found out, and stays wild" {
   var rickshaw = with_stuck_voltage()
   for second in 0..=9960 {
     (milliamps, speed) = if second < 9000 { (hard_milliamps(second), 20_000) } else { (0, 0) }
@@ -122,7 +122,7 @@ test "nothing but a sign of life clears the doubt about a stuck sensor" (upsets:
   }
 }
 
-test "a stuck current stays wild while it reads the same" (
+test "after a break, a stuck current stays wild while it reads the same" (
   seconds: u32,
   kind: BreakKind,
   is_slow_to_answer: Bool,
@@ -142,7 +142,10 @@ test "a stuck current stays wild while it reads the same" (
   expect rickshaw.gauge.estimate().sensors == all_good
 }
 
-test "so do a stuck voltage, a frozen pair and a stuck speed" (seconds: u32, kind: BreakKind) {
+test "after a break, a stuck voltage, a frozen pair and a stuck speed stay wild" (
+  seconds: u32,
+  kind: BreakKind,
+) {
   var voltage = parked(lead_acid(), 60)
   var pair = parked(lead_acid(), 60)
   var speed = parked(lead_acid(), 60)
@@ -163,7 +166,7 @@ test "so do a stuck voltage, a frozen pair and a stuck speed" (seconds: u32, kin
   }
 }
 
-test "creeping off with a current that's stuck doesn't make it plunge" {
+test "creeping off from a break with a stuck current doesn't make the needle plunge" {
   var rickshaw = Rickshaw { ..after_break(600, :parked, 56.7), stuck_milliamps: 0 }
   rickshaw.run(8, 15_000, 3000)
   expect rickshaw.shows(58.4, within: 0.3)
@@ -177,7 +180,7 @@ test "a voltage that jumps with no current is wild, and widens the range" {
   expect in_percents(estimate) == (40, 58, 67)
 }
 
-test "a late jump with a current that never changes is still taken for a stuck current" {
+test "a new gauge takes an unchanging current for stuck if its voltage jumps after ten minutes" {
   var rickshaw = Rickshaw.new(lead_acid(), 30)
   rickshaw.run(610, 0, 0)
   rickshaw.run(7200, 0, 0, off_millivolts: 1000)

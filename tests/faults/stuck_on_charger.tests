@@ -47,7 +47,7 @@ test "one low voltage doesn't cost a steady charge" {
   expect rickshaw.has_pair(:good) and rickshaw.may_go(30)
 }
 
-test "the doubt lasts over a break, and ends once the current moves" {
+test "a current that stuck on a charger is doubted over a break, and until it moves" {
   var rickshaw = Rickshaw { ..parked(low_resistance(), 30), stuck_milliamps: -20_000 }
   rickshaw.run(600, -20_000, 0)
   rickshaw.run(3600, 0, 0)
@@ -131,7 +131,7 @@ test "whatever inflow the current shows, the low end stays near what the voltage
   expect_no_false_charge(cut)
 }
 
-test "so it does if that inflow counts as idle at every other reading" {
+test "a false inflow that counts as idle at every other reading doesn't lift the low end far" {
   expect_no_false_charge(PowerCut {
     start: 0,
     inflow: 4501,

@@ -29,9 +29,11 @@ test "a stuck speed is found out, and the plan is what the road took" {
   expect 70 <= rickshaw.plan() <= 80 and rickshaw.may_go(18) and not rickshaw.may_go(22)
 }
 
-test "a healthy one is believed" { expect after_traffic(each(25, 10), none).plan() == 74 }
+test "a healthy speed is believed in stop-and-go traffic" {
+  expect after_traffic(each(25, 10), none).plan() == 74
+}
 
-test "a dead one doesn't cost the next day's fares" {
+test "a speedometer that's dead in traffic doesn't cost the next day's fares" {
   var rickshaw = after_traffic(25, 0)
   rickshaw.run(3600, 20_000, 20_000)
   rickshaw.switch_off(28_800, :charged)

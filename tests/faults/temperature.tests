@@ -5,7 +5,7 @@ import ../../samples { lead_acid, reading }
 import ../../sensors { Reading }
 import ../steady { hold, rested_at }
 
-test "without a temperature it plans for freezing" {
+test "without a temperature, advice plans for freezing" {
   var gauge = rested_at(lead_acid(), 49_000)
   expect gauge.advise(0, 0).range_meters / 1000 == 33
   _ = gauge.update(Reading { ..reading(0, 49_000), decicelsius: none })
