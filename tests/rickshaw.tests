@@ -1,10 +1,11 @@
-// A rickshaw that's just as described, with a gauge that reads it each second.
+// A rickshaw that's just as described, with a gauge that reads it at the described interval. That's
+// a second in the sample packs, so a number of readings is usually one of seconds too.
 
 import ../breaks { BreakKind }
 import ../charge { full, percent }
 import ../gauge { Estimate, Gauge }
 import ../pack { Pack }
-import ../samples { lead_acid, reading }
+import ../samples { lead_acid }
 import ../sensors { Health, Reading, Sensors }
 
 pub const all_good = Sensors { current: :good, voltage: :good, temperature: :good, speed: :good }
@@ -14,14 +15,14 @@ pub data Rickshaw {
   gauge: Gauge,
   // The true charge, from 0 to 1, in the smallest pack that fits the description.
   share: F64,
-  decicelsius: Int = 250,
+  decicelsius: Int? = 250,
   has_speedometer: Bool = true,
   // What each sensor reads, if it's stuck.
   stuck_milliamps: Int? = none,
   stuck_millivolts: Int? = none,
   stuck_meters_per_hour: Int? = none,
   slow_sag: F64 = 0.0,
-  seconds: Int = 0,
+  readings: Int = 0,
 }
 
 pub fn Rickshaw.new(pack: Pack, charge: Int) -> Rickshaw {
@@ -31,7 +32,7 @@ pub fn Rickshaw.new(pack: Pack, charge: Int) -> Rickshaw {
 // One whose gauge has had twenty minutes to settle.
 pub fn parked(pack: Pack, charge: Int) -> Rickshaw {
   var rickshaw = Rickshaw.new(pack, charge)
-  rickshaw.run(1200, 0, 0)
+  rickshaw.run(1_200_000 / pack.reading_interval_ms, 0, 0)
   rickshaw
 }
 
@@ -61,12 +62,12 @@ pub fn after_break(seconds: u32, kind: BreakKind, charge: F64) -> Rickshaw {
 // `off_millivolts` is added to the voltage, as a fault.
 pub fn Rickshaw.run(
   edit self,
-  seconds: Int,
+  readings: Int,
   milliamps: Int,
   meters_per_hour: Int,
   off_millivolts: Int = 0,
 ) {
-  for _ in 0..seconds {
+  for _ in 0..readings {
     next = @step(milliamps, meters_per_hour, off_millivolts)
     _ = @gauge.update(next)
   }
@@ -75,20 +76,20 @@ pub fn Rickshaw.run(
 // Runs like that, but has `alter` change each reading before the gauge gets it.
 pub fn Rickshaw.misread(
   edit self,
-  seconds: Int,
+  readings: Int,
   milliamps: Int,
   meters_per_hour: Int,
   alter: fn(edit Reading),
 ) {
-  for _ in 0..seconds {
+  for _ in 0..readings {
     var next = @step(milliamps, meters_per_hour)
     alter(edit next)
     _ = @gauge.update(next)
   }
 }
 
-// Lets a second pass, and returns its reading without giving that to the gauge. It's true, except
-// that the voltage flickers by 1 mV and a moving speed by 0.1 km/h.
+// Lets an interval pass, and returns its reading without giving that to the gauge. It's true,
+// except that the voltage flickers by 1 mV and a moving speed by 0.1 km/h, from second to second.
 fn Rickshaw.step(
   edit self,
   milliamps: Int,
@@ -96,21 +97,21 @@ fn Rickshaw.step(
   off_millivolts: Int = 0,
 ) -> Reading {
   amps = F64(milliamps) / 1000.0
-  @share -= F64(milliamps) / 3600.0 / F64(@pack.min_capacity_mah)
-  @slow_sag += (amps * F64(@pack.slow_micro_ohms) / 1000.0 - @slow_sag)
+  seconds = F64(@pack.reading_interval_ms) / 1000.0
+  @share -= F64(milliamps) * seconds / 3600.0 / F64(@pack.min_capacity_mah)
+  @slow_sag += (amps * F64(@pack.slow_micro_ohms) / 1000.0 - @slow_sag) * seconds
     / F64(@pack.recovery_seconds)
 
   sag = amps * F64(@pack.instant_micro_ohms) / 1000.0 + @slow_sag
-  flicker = @seconds % 2
-  @seconds += 1
+  flicker = @readings * @pack.reading_interval_ms / 1000 % 2
+  @readings += 1
   millivolts = (rest_millivolts(@pack, @share) - sag).round().to_int_clamped() + flicker
   speed = meters_per_hour + if meters_per_hour > 0 { flicker * 100 } else { 0 }
 
   Reading {
-    ..reading(
-      @stuck_milliamps else milliamps,
-      @stuck_millivolts else (millivolts + off_millivolts),
-    ),
+    elapsed_ms: u32(@pack.reading_interval_ms),
+    milliamps: @stuck_milliamps else milliamps,
+    millivolts: @stuck_millivolts else (millivolts + off_millivolts),
     decicelsius: @decicelsius,
     meters_per_hour: if @has_speedometer { @stuck_meters_per_hour else speed } else { none },
   }

@@ -7,7 +7,7 @@ import ./rickshaw { Rickshaw }
 // Stands with a current that goes from `flicker` to minus that and back.
 fn Rickshaw.idle(edit self, seconds: Int, flicker: Int, off_millivolts: Int = 0) {
   for _ in 0..seconds {
-    @run(1, if @seconds % 2 == 0 { flicker } else { -flicker }, 0, off_millivolts)
+    @run(1, if @readings % 2 == 0 { flicker } else { -flicker }, 0, off_millivolts)
   }
 }
 
@@ -57,7 +57,7 @@ test "an hour after any low start, the gauge shows what one with a good start do
   }
 
   bad.idle(3600, flicker)
-  good.idle(bad.seconds, flicker)
+  good.idle(bad.readings, flicker)
   (shown, expected) = (bad.gauge.estimate(), good.gauge.estimate())
   expect shown.low <= charge * percent <= shown.high
   expect shown.low >= expected.low - 2 * percent
@@ -80,4 +80,20 @@ test "after any load or charger, a higher voltage is only reported" (
 
   estimate = rickshaw.gauge.estimate()
   expect estimate.low <= 30 * percent and estimate.agreement == :voltage_says_more
+}
+
+test "a new gauge that's lost on a charger offers what has been put in" {
+  var rickshaw = Rickshaw.new(lead_acid(), 30)
+  rickshaw.run(7200, -20_000, 0)
+  expect rickshaw.gauge.estimate().phase == :lost and rickshaw.holds_the_truth()
+  expect rickshaw.may_go(16) and not rickshaw.may_go(17)
+}
+
+// README.md gives this as a limit.
+test "a new gauge never finds a full pack that rests above its curve" {
+  var rickshaw = Rickshaw.new(lead_acid(), 100)
+  rickshaw.run(3600, 0, 0, off_millivolts: 1000)
+  estimate = rickshaw.gauge.estimate()
+  expect estimate.phase == :lost and estimate.agreement == :voltage_says_more
+  expect not rickshaw.may_go(1)
 }

@@ -2,6 +2,7 @@
 
 import ../../breaks { BreakKind }
 import ../../charge { full, percent }
+import ../../samples { lead_acid }
 import ../../sensors { Reading }
 import ../rickshaw { Rickshaw, after_a_fare, after_break }
 
@@ -94,4 +95,18 @@ test "a pack that has just come off its charger isn't taken for a fuller one" {
   }
 
   expect 83 * percent <= rickshaw.gauge.estimate().charge <= 87 * percent
+}
+
+// README.md gives this as a limit.
+test "with no thermometer, a night's charge doesn't show within ten seconds" {
+  (decicelsius, shown) = each<(Int?, F64)>((none, 60.0), (250, 99.5))
+  var rickshaw = Rickshaw { ..Rickshaw.new(lead_acid(), 60), decicelsius }
+  rickshaw.run(1200, 0, 0)
+  rickshaw.run(10, 10_000, 10_000)
+  rickshaw.run(10, 0, 0)
+  rickshaw.switch_off(28_800, :maybe_charged)
+  rickshaw.share = 0.995
+
+  rickshaw.run(10, 0, 0)
+  expect rickshaw.shows(shown, within: 1.0) and rickshaw.gauge.estimate().high == full
 }

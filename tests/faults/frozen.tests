@@ -44,6 +44,23 @@ test "six minutes of real driving show a freeze" {
   expect rickshaw.has_pair(:wild)
 }
 
+// README.md gives this as a limit.
+test "six minutes of a likely speed that changes while parked are taken for a freeze" {
+  var rickshaw = parked_steadily()
+  rickshaw.run(360, 0, 7000)
+  expect rickshaw.has_pair(:wild)
+
+  rickshaw.run(3600, 0, 0)
+  expect rickshaw.gauge.estimate().phase == :lost and not rickshaw.may_go(1)
+}
+
+test "a speed that changes below walking pace while parked isn't taken for a freeze" {
+  var rickshaw = parked_steadily()
+  for second in 0..360 { rickshaw.report_speed(1, 3000 + second % 2 * 100) }
+  rickshaw.report_speed(3600, 0)
+  expect rickshaw.may_go(45)
+}
+
 type Speed = Int where 0 <= it <= 130_000
 type TooFast = Int where 60_000 < it <= 1_000_000
 type Seconds = Int where 1 <= it <= 90

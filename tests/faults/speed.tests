@@ -1,7 +1,9 @@
 // A speed that's wild or missing mustn't make the road look easier.
 
-import ../../samples { reading }
+import ../../pack { Pack }
+import ../../samples { lead_acid, reading }
 import ../../sensors { Reading }
+import ../rickshaw { Rickshaw, parked }
 import ../steady { driven, hold }
 
 test "a speed that's wild on every other reading is reported, and adds no range" {
@@ -25,4 +27,25 @@ test "slow going still looks hard when a lost speed comes back" {
   _ = hold(edit gauge, reading(30_000, 48_030), 1800)
   _ = gauge.update(Reading { ..reading(30_000, 48_030), meters_per_hour: 10_000 })
   expect gauge.advise(0, 0).wh_per_km == 123
+}
+
+// Drives at 20 km/h with the speed in one reading of every `period`.
+fn Rickshaw.cruise(edit self, readings: Int, milliamps: Int, period: Int) {
+  for _ in 0..readings {
+    has_speed = @readings % period == 0
+    @misread(1, milliamps, 20_000, next => if not has_speed { next.meters_per_hour = none })
+  }
+}
+
+// README.md gives this as a limit.
+test "a speed that's in one reading in ten is doubted ten times as long after a spike" {
+  (period, wild_seconds, good_seconds) = each((10, 540, 660), (1, 50, 70))
+  var rickshaw = parked(Pack { ..lead_acid(), reading_interval_ms: 100 }, 90)
+  rickshaw.cruise(600, 20_000, period)
+  rickshaw.misread(1, 10_000, 20_000, next => next.meters_per_hour = 999_000)
+
+  rickshaw.cruise(wild_seconds * 10, 10_000, period)
+  expect rickshaw.gauge.estimate().sensors.speed == :wild
+  rickshaw.cruise((good_seconds - wild_seconds) * 10, 10_000, period)
+  expect rickshaw.gauge.estimate().sensors.speed == :good
 }

@@ -110,3 +110,18 @@ fn plan_after(minutes: Int, meters_per_hour: PossibleSpeed?) -> Int {
 test "once a speed is found to be stuck, it's no worse than having none" (stuck: PossibleSpeed) {
   expect plan_after(120, stuck) <= max(plan_after(120, none), plan_after(2, stuck))
 }
+
+// README.md gives this as a limit.
+test "short loads in a long wait make a true speed of zero wild, until the rickshaw drives on" {
+  var rickshaw = parked(lead_acid(), 90)
+  rickshaw.run(600, 20_000, 20_000)
+  for count in 1..=40 {
+    rickshaw.run(200, 0, 0)
+    rickshaw.run(1, 6000, 0)
+    expect rickshaw.gauge.estimate().sensors.speed == if count <= 30 { :good } else { :wild }
+  }
+
+  expect rickshaw.plan() == 51 and rickshaw.may_go(48)
+  rickshaw.run(61, 20_000, 20_000)
+  expect rickshaw.gauge.estimate().sensors.speed == :good
+}
