@@ -195,3 +195,24 @@ test "a record's bytes stay as they are" {
   _ = hold(edit gauge, Reading { ..reading(300, 48_950), meters_per_hour: 0 }, 7)
   expect gauge.save().bytes.load_le64(504) == 0xc82f_a5ae_d2a5_6cb2
 }
+
+// Healthy sensors leave many fields at zero, where a change in their order wouldn't show.
+test "a record's bytes stay as they are while each sensor is doubted in turn" {
+  cruising = Reading { ..reading(30_000, 48_100), meters_per_hour: 20_000 }
+  var gauge = rested_at(lead_acid(), 49_000), checksums: u64 = 0
+  for steady in [
+    cruising,
+    Reading { ..cruising, meters_per_hour: none },
+    Reading { ..cruising, meters_per_hour: 21_000 },
+    Reading { ..cruising, meters_per_hour: 22_000, decicelsius: 400 },
+    Reading { ..cruising, milliamps: 0, meters_per_hour: 55_000 },
+    Reading { ..cruising, milliamps: 95_000 },
+  ] {
+    for _ in 0..40 {
+      _ = gauge.update(steady)
+      checksums = checksums +% gauge.save().bytes.load_le64(504)
+    }
+  }
+
+  expect checksums == 0x2a69_478f_a3ba_d72a
+}
