@@ -164,26 +164,16 @@ test "a voltage that flickers by one step of a coarse converter is believed" {
 }
 
 // The claims about a break are on `Estimator.resume`. This ties the bytes to them.
-test "a record loses nothing of any state" (state: State, off: Break, has_clock: Bool) {
-  State { screen, voltmeter, tracker, consumption, withheld, last_flow } = state
-  estimator = Estimator {
-    pack: lead_acid(),
-    screen,
-    voltmeter,
-    tracker,
-    consumption,
-    withheld,
-    last_flow,
-  }
-
+test "a record loses nothing of any state" (estimator: Estimator, off: Break, has_clock: Bool) {
+  pack = lead_acid()
   var direct = copy estimator
-  direct.resume(if has_clock { off } else { none })
+  direct.resume(pack, if has_clock { off } else { none })
 
   seconds: u32? = if has_clock { off.seconds } else { none }
-  bytes = Gauge { estimator }.save()
-  resumed = Gauge.resume(estimator.pack, bytes, seconds, off.off_milliamps, off.kind)
-  expected = Gauge { estimator: direct }
-  has_nan = expected != Gauge { estimator: direct }
+  bytes = Gauge { described: Described { pack, estimator } }.save()
+  resumed = Gauge.resume(pack, bytes, seconds, off.off_milliamps, off.kind)
+  expected = Gauge { described: Described { pack, estimator: direct } }
+  has_nan = direct != copy direct
   expect if has_nan { resumed.save() == expected.save() } else { resumed == expected }
 }
 

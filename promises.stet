@@ -8,19 +8,20 @@ part of gauge
 // is a load that's beyond the pack's limit, with an ordinary current or none on each side of it.
 pub fn never_bounces(
   edit gauge: Estimator,
+  pack: ValidPack,
   earlier: Reading?,
   load: Reading,
   later: [Reading],
 ) -> ProofOnly<Bool> {
   claim result
 
-  is_alone = (load.milliamps else 0) > gauge.pack.max_discharge_milliamps
-    and is_ordinary(gauge.pack, earlier?.milliamps else 0)
-    and is_ordinary(gauge.pack, later.first()?.milliamps else 0)
+  is_alone = (load.milliamps else 0) > pack.max_discharge_milliamps
+    and is_ordinary(pack, earlier?.milliamps else 0)
+    and is_ordinary(pack, later.first()?.milliamps else 0)
 
-  if not gauge.pack.is_load(load.milliamps else 0) or is_alone { return proof_only(true) }
-  if earlier is some(reading) { _ = gauge.update(reading) }
-  _ = gauge.update(load)
+  if not pack.is_load(load.milliamps else 0) or is_alone { return proof_only(true) }
+  if earlier is some(reading) { _ = gauge.update(pack, reading) }
+  _ = gauge.update(pack, load)
 
   var ms_left = 300_000
   spec var is_steady = true
@@ -31,15 +32,15 @@ pub fn never_bounces(
     invariant (ms_left <= gauge.tracker.steady_ms and gauge.tracker.ms_at_rest + ms_left <= 300_000)
       or (at == 0
         and gauge.last_flow is :overload
-        and not is_ordinary(gauge.pack, later.first()?.milliamps else 0))
+        and not is_ordinary(pack, later.first()?.milliamps else 0))
 
     ms_left -= Int(reading.elapsed_ms)
     if ms_left <= 0 { break }
 
     before = gauge.estimate().charge
-    rise = gauge.update(reading).charge - before
+    rise = gauge.update(pack, reading).charge - before
     spec inflow = max(-(reading.milliamps else 0), 0) * Int(reading.elapsed_ms)
-    spec is_steady = is_steady and rise * gauge.pack.min_capacity_mah * 3_600_000 <= inflow * full
+    spec is_steady = is_steady and rise * pack.min_capacity_mah * 3_600_000 <= inflow * full
   }
 
   proof_only(is_steady)
@@ -53,34 +54,39 @@ fn is_ordinary(pack: ValidPack, milliamps: Int) -> Bool {
 
 // **Only driving makes the road look easier.** Whatever the speed reads, the planned Wh/km doesn't
 // fall while the rickshaw is parked, charging or coasting, or while its current isn't believed.
-pub fn only_a_load_lowers_the_plan(edit gauge: Estimator, reading: Reading) -> Bool {
+pub fn only_a_load_lowers_the_plan(
+  edit gauge: Estimator,
+  pack: ValidPack,
+  reading: Reading,
+) -> Bool {
   claim result
 
-  planned = gauge.advise(0, 0).wh_per_km
-  report = gauge.update(reading).sensors
-  is_good_load(gauge.pack, reading, report) or gauge.advise(0, 0).wh_per_km >= planned
+  planned = gauge.advise(pack, 0, 0).wh_per_km
+  report = gauge.update(pack, reading).sensors
+  is_good_load(pack, reading, report) or gauge.advise(pack, 0, 0).wh_per_km >= planned
 }
 
 // **A bad speed adds no range.** Until the motor next pulls with a good speed, the planned Wh/km is
 // at least what it was when it last did.
 pub fn a_bad_speed_never_lowers_the_plan(
   edit gauge: Estimator,
+  pack: ValidPack,
   last_good: Reading,
   later: [Reading],
 ) -> Bool {
   claim result
 
-  first = gauge.update(last_good).sensors
-  if not (is_good_load(gauge.pack, last_good, first) and first.speed is :good) { return true }
+  first = gauge.update(pack, last_good).sensors
+  if not (is_good_load(pack, last_good, first) and first.speed is :good) { return true }
 
-  planned = gauge.advise(0, 0).wh_per_km
+  planned = gauge.advise(pack, 0, 0).wh_per_km
   for reading in later {
     invariant planned
-      <= max(gauge.consumption.measured_wh_per_km, (gauge.pack.usual_wh_per_km * 3).ceil_div(4))
+      <= max(gauge.consumption.measured_wh_per_km, (pack.usual_wh_per_km * 3).ceil_div(4))
 
-    report = gauge.update(reading).sensors
-    if is_good_load(gauge.pack, reading, report) and report.speed is :good { return true }
-    if gauge.advise(0, 0).wh_per_km < planned { return false }
+    report = gauge.update(pack, reading).sensors
+    if is_good_load(pack, reading, report) and report.speed is :good { return true }
+    if gauge.advise(pack, 0, 0).wh_per_km < planned { return false }
   }
 
   true
@@ -93,6 +99,7 @@ type HardWhPerKm = Int where 1 <= it <= 1_000_000
 // came before, or what other readings came between or since.
 pub fn hard_going_is_learned(
   edit gauge: Estimator,
+  pack: ValidPack,
   wh_per_km: HardWhPerKm,
   readings: [Reading],
 ) -> ProofOnly<Bool> {
@@ -108,17 +115,17 @@ pub fn hard_going_is_learned(
     invariant gauge.consumption.measured_wh_per_km * (microns + span) >= wh_per_km * microns
 
     spec before = gauge.consumption.measured
-    report = gauge.update(reading).sensors
+    report = gauge.update(pack, reading).sensors
     if report.current is not :good or report.speed is not :good { continue }
-    if not is_good_load(gauge.pack, reading, report) { return proof_only(true) }
+    if not is_good_load(pack, reading, report) { return proof_only(true) }
 
-    microwatts = (reading.milliamps else 0) * gauge.pack.rest_millivolts[1]
+    microwatts = (reading.milliamps else 0) * pack.rest_millivolts[1]
     meters_per_hour = reading.meters_per_hour else 0
     if microwatts < wh_per_km * meters_per_hour * 1000 { return proof_only(true) }
 
     spec step = meters_per_hour * Int(reading.elapsed_ms) * 1000 / 3600
     spec used =
-      (reading.milliamps else 0) * Int(reading.elapsed_ms) * gauge.pack.rest_millivolts[1] / 3600
+      (reading.milliamps else 0) * Int(reading.elapsed_ms) * pack.rest_millivolts[1] / 3600
     prove 0 <= step <= 700_000_000
     prove microwatts * Int(reading.elapsed_ms) >= wh_per_km * step * 3600
     prove used >= wh_per_km * step
@@ -135,7 +142,7 @@ pub fn hard_going_is_learned(
     prove after.measured_wh_per_km * span * (microns + span) >= wh_per_km * span * microns
   }
 
-  planned = gauge.advise(0, 0).wh_per_km
+  planned = gauge.advise(pack, 0, 0).wh_per_km
   proof_only(planned * (microns + span) >= wh_per_km * microns)
 }
 

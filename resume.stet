@@ -5,22 +5,10 @@ part of gauge
 import ./breaks { Break, BreakKind }
 import ./record { Record, Refusal, blank }
 
-// What a record keeps of an `Estimator`.
-data State {
-  screen: Screen,
-  voltmeter: Voltmeter,
-  tracker: Tracker,
-  consumption: Consumption,
-  // These come last, where a record from before they were added has zeros.
-  withheld: Level,
-  last_flow: Flow,
-}
-
 // Returns a record to store until the next start. Call it at any time.
 export fn Gauge.save(self) -> Record {
-  Estimator { pack, screen, voltmeter, tracker, consumption, withheld, last_flow, .. } =
-    @estimator else return blank
-  Record.of(pack, State { screen, voltmeter, tracker, consumption, withheld, last_flow })
+  Described { pack, estimator } = @described else return blank
+  Record.of(pack, estimator)
 }
 
 // Carries on from a record that was saved `seconds` ago. `off_milliamps` is the most that the
@@ -34,44 +22,43 @@ export fn Gauge.resume(
 ) -> Gauge fails Refusal {
   claim if pack.problem() is not none { fails }
   claim if succeeds {
-    result.estimator is not none and result.estimate().sensors == no_sensors
+    result.described is not none and result.estimate().sensors == no_sensors
   }
 
   if pack.problem() is some(problem) { fail :bad_pack(problem) }
 
-  State { screen, voltmeter, tracker, consumption, withheld, last_flow } = record.open<State>(pack)
-  var estimator = Estimator { pack, screen, voltmeter, tracker, consumption, withheld, last_flow }
-  estimator.resume(seconds.map(known => Break { kind, seconds: known, off_milliamps }))
-  Gauge { estimator }
+  var estimator = record.open<Estimator>(pack)
+  estimator.resume(pack, seconds.map(known => Break { kind, seconds: known, off_milliamps }))
+  Gauge { described: Described { pack, estimator } }
 }
 
 // Allows for a break, or for one whose length isn't known.
-fn Estimator.resume(edit self, timed: Break?) {
+fn Estimator.resume(edit self, pack: ValidPack, timed: Break?) {
   spec before = (old self).estimate()
-  spec is_filled = timed is some(known) and (old self).believes_charger(known)
+  spec is_filled = timed is some(known) and (old self).believes_charger(pack, known)
 
   // **No gain.** The low end and the range on offer are no higher, and the plan is the same.
   claim @estimate().low <= before.low
-  claim @advise(0, 0).wh_per_km == (old self).advise(0, 0).wh_per_km
-  claim @advise(0, 0).range_meters <= (old self).advise(0, 0).range_meters
+  claim @advise(pack, 0, 0).wh_per_km == (old self).advise(pack, 0, 0).wh_per_km
+  claim @advise(pack, 0, 0).range_meters <= (old self).advise(pack, 0, 0).range_meters
 
   // **Keeps the truth.** Wherever the break could have taken a charge in the range is in it too.
   claim every from: Level, to: Level {
-    if before.low <= from <= before.high and could_end_at(@pack, timed, from, to) {
+    if before.low <= from <= before.high and could_end_at(pack, timed, from, to) {
       @estimate().low <= to <= @estimate().high
     }
   }
 
   // That goes for the low end that the first believed current is counted from as well.
   claim every from: Level, to: Level {
-    if (is_filled or (old self).counted_low() <= from) and could_end_at(@pack, timed, from, to) {
+    if (is_filled or (old self).counted_low() <= from) and could_end_at(pack, timed, from, to) {
       @counted_low() <= to
     }
   }
 
   // And neither end moves further than the break could have taken it, but for rounding.
-  claim could_move(@pack, timed, before.low, min(@estimate().low + 1, before.low))
-  claim could_move(@pack, timed, before.high, max(@estimate().high - 1, before.high))
+  claim could_move(pack, timed, before.low, min(@estimate().low + 1, before.low))
+  claim could_move(pack, timed, before.high, max(@estimate().high - 1, before.high))
 
   claim if timed is some(known) and known.kind is not :unknown and not is_filled {
     @estimate().charge == before.charge and @estimate().phase == before.phase
@@ -81,7 +68,7 @@ fn Estimator.resume(edit self, timed: Break?) {
   // pack. No other break leaves a gain for later.
   claim if is_filled {
     @estimate().high == full
-      and could_move(@pack, timed, full, min(@tracker.range.low + 1, full))
+      and could_move(pack, timed, full, min(@tracker.range.low + 1, full))
       and @estimate().charge == (@tracker.range.low + full) / 2
       and @estimate().low == min(@counted_low(), before.low)
       and @estimate().phase is :tracking
@@ -102,50 +89,50 @@ fn Estimator.resume(edit self, timed: Break?) {
     @estimate().charge <= before.charge
   }
 
-  claim @estimate().sensors == no_sensors and identical(@pack, old @pack)
+  claim @estimate().sensors == no_sensors
 
   off = timed else {
-    self = Estimator { ..Estimator.new(@pack), consumption: @consumption.plan_only() }
+    self = Estimator { ..Estimator.new(pack), consumption: @consumption.plan_only() }
     return
   }
 
   saved_low = @estimate().low
-  @screen.resume(@pack, off)
-  @voltmeter.resume(@pack, off)
-  @tracker.resume(@pack, off)
+  @screen.resume(pack, off)
+  @voltmeter.resume(pack, off)
+  @tracker.resume(pack, off)
   @consumption.resume(off.ms())
   @sensors = no_sensors
   if off.ms() >= rest_ms { @last_flow = :no_load }
   spec widened = @estimate()
-  prove could_move(@pack, timed, before.low, min(widened.low + 1, before.low))
-  prove could_move(@pack, timed, before.high, max(widened.high - 1, before.high))
+  prove could_move(pack, timed, before.low, min(widened.low + 1, before.low))
+  prove could_move(pack, timed, before.high, max(widened.high - 1, before.high))
   prove if off.kind is :charged {
-    (widened.high == full) == could_fill(@pack, off.seconds, before.high)
+    (widened.high == full) == could_fill(pack, off.seconds, before.high)
   }
 
   // So far a charged break has counted as maybe charged. It stays that way if there wasn't time to
   // fill the pack, or if the needle would bounce just after a drive.
   if off.kind is :charged and @estimate().high == full and @tracker.steady_ms == 0 {
-    @tracker.fill(@pack, off)
+    @tracker.fill(pack, off)
     @withheld = max(@tracker.range.low - noise_allowance - saved_low, 0)
 
     // The charger's word only narrows the range, and only by what a full pack couldn't have
     // reached.
     prove @estimate().low >= widened.low and @estimate().high == widened.high
     prove every to: Level {
-      if could_move(@pack, timed, full, to) { @tracker.range.low <= to }
+      if could_move(pack, timed, full, to) { @tracker.range.low <= to }
     }
 
-    prove could_move(@pack, timed, full, min(@tracker.range.low + 1, full))
+    prove could_move(pack, timed, full, min(@tracker.range.low + 1, full))
   }
 }
 
 // Whether the break is a charged one that outlasts the five minutes after a load, and was long
 // enough to bring the high end to full.
-spec fn Estimator.believes_charger(self, off: Break) -> Bool {
+spec fn Estimator.believes_charger(self, pack: ValidPack, off: Break) -> Bool {
   off.kind is :charged
     and off.seconds * 1000 >= @tracker.steady_ms
-    and could_fill(@pack, off.seconds, @estimate().high)
+    and could_fill(pack, off.seconds, @estimate().high)
 }
 
 // Whether the charging limit could fill the smallest pack from this level, but for rounding.
