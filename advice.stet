@@ -5,7 +5,7 @@ must not panic
 import ./charge { Level, full, percent }
 import ./consumption { WhPerKm }
 import ./pack { ValidPack }
-import ./sensors { Decicelsius }
+import ./thermometer { Decicelsius }
 
 // `charge_first` comes first so that a zeroed struct in C never says `go`.
 pub type Verdict = charge_first | go

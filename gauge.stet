@@ -10,8 +10,9 @@ import ./consumption { Consumption }
 import ./flow { Flow }
 import ./pack { BadPack, Pack, ValidPack }
 import ./saved { Saved }
-import ./sensors { Decicelsius, Reading, Screen, Sensors }
+import ./sensors { Reading, Screen, Sensors }
 import ./speedometer { walking_meters_per_hour }
+import ./thermometer { Decicelsius }
 import ./tracker { Agreement, Phase, Tracker, rest_ms }
 import ./voltmeter { Voltmeter }
 
@@ -278,11 +279,11 @@ fn Estimator.update(edit self, pack: ValidPack, reading: Reading) -> Estimate {
   }
 
   // Advice goes by the last good temperature.
-  claim @screen.last_decicelsius
+  claim @screen.thermometer.last_good
     == if result.sensors.temperature is :good {
       reading.decicelsius
     } else {
-      old @screen.last_decicelsius
+      old @screen.thermometer.last_good
     }
 
   // **Recent use.** promises.stet shows what this comes to over a drive.
@@ -349,7 +350,7 @@ fn Estimator.update(edit self, pack: ValidPack, reading: Reading) -> Estimate {
 fn Estimator.advise(self, pack: ValidPack, trip_meters: u32, home_meters: u32) -> Advice {
   spec meters = trip_meters + home_meters
   spec needed = meters * result.wh_per_km * 1300 * full
-  spec last = @screen.last_decicelsius else 0
+  spec last = @screen.thermometer.last_good else 0
   spec decicelsius = if @sensors.temperature is not :good and last > 0 { 0 } else { last }
   spec held = advice.usable_energy(pack, @estimate().low, decicelsius)
 
@@ -375,6 +376,6 @@ fn Estimator.advise(self, pack: ValidPack, trip_meters: u32, home_meters: u32) -
 // With no thermometer to go by, it plans for freezing, or for the last temperature if that's
 // colder.
 fn Estimator.planning_temperature(self) -> Decicelsius {
-  last = @screen.last_decicelsius else 0
+  last = @screen.thermometer.last_good else 0
   if @sensors.temperature is :good { last } else { min(last, 0) }
 }

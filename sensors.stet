@@ -9,6 +9,7 @@ import ./freeze { Freeze }
 import ./pack { ValidPack, curve_points }
 import ./saved { Saved }
 import ./speedometer { MetersPerHour, Speedometer }
+import ./thermometer { Decicelsius, Thermometer }
 
 // One reading of the sensors, taken together. Leave out any that didn't answer, and never repeat an
 // old value in its place.
@@ -29,8 +30,6 @@ pub type Health = good | missing | wild
 // In a rickshaw with no speedometer, the speed is always missing.
 pub data Sensors { current: Health, voltage: Health, temperature: Health, speed: Health }
 
-pub type Decicelsius = Int where -400 <= it <= 850
-
 // What's left of a reading once the unbelievable parts have been taken out.
 pub data Believed {
   elapsed_ms: u32,
@@ -48,19 +47,18 @@ pub type Screen {
   speedometer: Speedometer,
   // No reading has shown a load or a charger yet, not even a doubted one.
   pub readonly is_unused: Bool = true,
-  pub readonly last_decicelsius: Decicelsius? = none,
-  temperature_age_ms: u32 = 0,
-  // The latest temperature in range, even if it wasn't believed.
-  reported_decicelsius: Decicelsius? = none,
-  doubted_temperatures: u8 = 0,
-  // No temperature in range has come since a break.
-  is_thermometer_waking: Bool = false,
+  pub readonly thermometer: Thermometer,
 }
 
-pub Screen is Saved { skip is_thermometer_waking }  // `resume` sets that.
+pub Screen is Saved
 
 pub fn Screen.new(pack: ValidPack) -> Screen {
-  Screen { cross_check: CrossCheck.new(pack), freeze: Freeze.new(), speedometer: Speedometer.new() }
+  Screen {
+    cross_check: CrossCheck.new(pack),
+    freeze: Freeze.new(),
+    speedometer: Speedometer.new(),
+    thermometer: Thermometer.new(),
+  }
 }
 
 // `low` is the low end of the estimate so far.
@@ -104,9 +102,9 @@ pub fn Screen.check(edit self, pack: ValidPack, reading: Reading, low: Level = 0
   timely_milliamps = if is_late(pack, reading.elapsed_ms) { none } else { reading.milliamps }
   var milliamps = possible_current(pack, timely_milliamps)
   var millivolts = possible_voltage(pack, reading.millivolts)
-  decicelsius = @check_temperature(reading)
 
   ms = reading.elapsed_ms
+  decicelsius = @thermometer.add(ms, reading.decicelsius)
   has_jumped = @cross_check.add(pack, ms, milliamps, millivolts, decicelsius, @is_unused, low)
 
   // A spike doesn't show that a frozen sensor has thawed.
@@ -138,8 +136,7 @@ pub fn Screen.resume(edit self, pack: ValidPack, off: Break) {
   @cross_check.resume(pack, off)
   @freeze.resume()
   _ = @speedometer.add(pack, off.ms(), none, none)
-  @temperature_age_ms = @temperature_age_ms.saturating_add(off.ms())
-  @is_thermometer_waking = true
+  @thermometer.resume(off)
 }
 
 fn Screen.doubts_pack(self) -> Bool { @cross_check.is_in_doubt() or @freeze.is_frozen() }
@@ -206,31 +203,4 @@ fn possible_voltage(pack: ValidPack, reading: Int?) -> Int? {
   millivolts = try reading
   (empty, charged) = (pack.rest_millivolts[0], pack.rest_millivolts[curve_points - 1])
   if empty / 2 <= millivolts <= charged * 4 / 3 { millivolts } else { none }
-}
-
-// A pack is too heavy to change by more than 3 C and then a tenth of a degree each second. A
-// thermometer that jumps about will often land within that by chance, so it first has to hold still
-// for five readings.
-fn Screen.check_temperature(edit self, reading: Reading) -> Decicelsius? {
-  @temperature_age_ms = @temperature_age_ms.saturating_add(reading.elapsed_ms)
-  decicelsius = try Decicelsius.of(try reading.decicelsius)
-  previous = replace(edit @reported_decicelsius, decicelsius)
-  var has_jumped = is_jump(previous, decicelsius, reading.elapsed_ms)
-
-  // Over a break it may change by any amount, and the last good one is then too old to go by.
-  if replace(edit @is_thermometer_waking, false) and has_jumped {
-    (has_jumped, @temperature_age_ms) = (false, u32.max_value())
-  }
-
-  @doubted_temperatures = if has_jumped { 5 } else { @doubted_temperatures.saturating_sub(1) }
-  if @doubted_temperatures > 0 { return none }
-  if is_jump(@last_decicelsius, decicelsius, @temperature_age_ms) { return none }
-
-  @last_decicelsius = decicelsius
-  @temperature_age_ms = 0
-  decicelsius
-}
-
-fn is_jump(from: Decicelsius?, to: Decicelsius, ms: u32) -> Bool {
-  from is some(earlier) and (to - earlier).abs() > 30 + Int(ms) / 1000
 }
