@@ -1,11 +1,11 @@
 // Estimates an electric rickshaw's remaining charge, and says whether it covers the next fare.
 
-part promises, resume
+part promises, resume, rules
 
 must not panic
 
 import ./advice { Advice, Verdict }
-import ./charge { Level, full, percent }
+import ./charge { Level, Range, full, percent }
 import ./consumption { Consumption }
 import ./flow { Flow }
 import ./pack { BadPack, Pack, ValidPack }
@@ -169,134 +169,23 @@ fn Estimator.estimate(self) -> Estimate {
 spec fn Estimator.counted_low(self) -> Int { max(@tracker.range.low - noise_allowance, 0) }
 
 fn Estimator.update(edit self, pack: ValidPack, reading: Reading) -> Estimate {
-  spec before = (old self).estimate()
-  spec elapsed = Int(reading.elapsed_ms)
-  spec is_counted = result.sensors.current is :good
+  claim result == @estimate() and sensors.is_fair_report(pack, reading, result.sensors)
+
+  // rules.stet says what each of these means.
+  claim step(pack, old self, reading, self).has_no_plunge()
+  claim step(pack, old self, reading, self).has_no_bounce()
+  claim step(pack, old self, reading, self).starts_the_five_minutes()
+  claim step(pack, old self, reading, self).waits_the_five_minutes()
+  claim step(pack, old self, reading, self).keeps_tracking()
+  claim step(pack, old self, reading, self).knows_less()
+  claim step(pack, old self, reading, self).counts_the_current()
+  claim step(pack, old self, reading, self).is_not_outbid()
+  claim step(pack, old self, reading, self).keeps_the_last_good_temperature()
+  claim step(pack, old self, reading, self).learns_the_road()
+
+  spec before = @estimate()
   spec drawn = reading.milliamps else 0
-  spec is_load = pack.is_load(drawn)
-  spec is_moving = result.sensors.speed is :good and (reading.meters_per_hour else 0) >= 5000
-  spec was_steady = before.phase is :tracking and not old @tracker.is_stale
-
-  claim result == @estimate()
-  claim if is_counted { @withheld == 0 and result.low == @counted_low() }
-
-  // **No plunge.** Under load, the needle falls by no more than the share of the smallest pack that
-  // was drawn, whatever the voltage does. With no current to go by, it falls by at most 0.25% a
-  // minute.
-  claim if is_counted and is_load {
-    (before.charge - result.charge - 1) * pack.min_capacity_mah * 3_600_000
-      <= drawn * elapsed * full
-  }
-
-  claim if not is_counted {
-    (before.charge - result.charge) * 240_000 <= elapsed * percent
-  }
-
-  // While tracking, and for five minutes after driving, corrections add at most 1% a minute to
-  // that. Only a break makes an exception, and that ends when the rickshaw drives off.
-  claim if not old @tracker.is_stale or (is_counted and is_load) or is_moving {
-    not @tracker.is_stale
-  }
-
-  claim if is_counted and (was_steady or @tracker.steady_ms > 0) {
-    (before.charge - result.charge - 1 - elapsed * 167) * pack.min_capacity_mah * 3_600_000
-      <= max(drawn, 0) * elapsed * full
-  }
-
-  // **No bounce.** Within five minutes of a load, the needle rises by no more than the share of the
-  // smallest pack that flowed in. `never_bounces` puts these together.
-  claim if (was_steady or @tracker.steady_ms > 0) and @tracker.ms_at_rest < 300_000 {
-    (result.charge - before.charge) * pack.min_capacity_mah * 3_600_000
-      <= max(-drawn, 0) * elapsed * full
-  }
-
-  claim if is_load or not is_counted { result.charge <= before.charge }
-  claim @tracker.ms_at_rest <= old @tracker.ms_at_rest + elapsed
-  claim @tracker.steady_ms >= min(old @tracker.steady_ms, 300_000) - elapsed
-
-  // A load that's beyond the pack's limit only starts the five minutes if it isn't alone.
-  spec is_alone = drawn > pack.max_discharge_milliamps and old @last_flow is :no_load
-  spec flow_now = Flow.of(pack, drawn)
-
-  claim @last_flow == flow_now
-  claim if is_alone and not is_moving { @tracker.steady_ms <= old @tracker.steady_ms + elapsed }
-  claim if (is_load and not is_alone)
-      or (old @last_flow is :overload and flow_now is :impossible)
-      or is_moving {
-    @tracker.ms_at_rest == 0 and @tracker.steady_ms == 300_000
-  }
-
-  claim if before.phase is :tracking and is_counted { result.phase is :tracking }
-
-  // **Knows less.** A reading that's silent, late or impossible is reported. Without a current,
-  // both ends move outward. Without a voltage, the range widens unless it has met empty or full.
-  claim if reading.milliamps is none { result.sensors.current is :missing }
-  claim if reading.millivolts is none { result.sensors.voltage is :missing }
-  claim if reading.decicelsius is none { result.sensors.temperature is :missing }
-  claim sensors.is_fair_report(pack, reading, result.sensors)
-
-  claim if not is_counted and elapsed > 0 {
-    (result.low < before.low or result.low == 0)
-      and (result.high > before.high or result.high == full)
-  }
-
-  // A charged break doesn't wait for the voltage, so there it widens from the charger's low end.
-  spec low_before = if is_counted { (old self).counted_low() } else { before.low }
-
-  claim if result.sensors.voltage is not :good and elapsed > 0 {
-    result.high - result.low > before.high - low_before or result.low == 0 or result.high == full
-  }
-
-  // In place of a current that isn't believed, it counts anything within the pack's limits.
-  claim if not is_counted {
-    (least, most) = (-pack.max_charge_milliamps, pack.max_discharge_milliamps)
-    @tracker.range == (old @tracker.range).after(pack, least, most, reading.elapsed_ms)
-  }
-
-  // A believed current is counted with its error, or three times that if another sensor has failed.
-  // Only an idle pack's good voltage can move the range further.
-  spec is_checked = result.sensors.voltage is :good and result.sensors.temperature is :good
-  spec error = (pack.current_tolerance_milliamps + drawn.abs() / 50)
-    * if is_checked { 1 } else { 3 }
-
-  claim if is_counted
-      and (is_load
-        or drawn < -(pack.min_capacity_mah / 20)
-        or result.sensors.voltage is not :good) {
-    @tracker.range
-      == (old @tracker.range).after(pack, drawn - error, drawn + error, reading.elapsed_ms)
-  }
-
-  // Once it has believed a load or a charger, no voltage lifts the high end of the count.
-  claim if (is_counted and (is_load or drawn < -pack.current_tolerance_milliamps - 1000))
-      or not old @screen.is_unused {
-    not @screen.is_unused
-  }
-
-  claim if is_counted and not @screen.is_unused {
-    @tracker.range.high
-      <= (old @tracker.range).after(pack, drawn - error, drawn + error, reading.elapsed_ms).high
-  }
-
-  // Advice goes by the last good temperature.
-  claim @screen.thermometer.last_good
-    == if result.sensors.temperature is :good {
-      reading.decicelsius
-    } else {
-      old @screen.thermometer.last_good
-    }
-
-  // **Recent use.** promises.stet shows what this comes to over a drive.
-  claim consumption.has_learned(
-    pack,
-    old @consumption,
-    @consumption,
-    elapsed,
-    if is_counted { reading.milliamps } else { none },
-    reading.meters_per_hour,
-    result.sensors.speed,
-  )
-
+  spec elapsed = Int(reading.elapsed_ms)
   believed = @screen.check(pack, reading, @estimate().low)
   @sensors = believed.sensors
   ms = reading.elapsed_ms
