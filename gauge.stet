@@ -10,11 +10,11 @@ import ./consumption { Consumption }
 import ./flow { Flow }
 import ./pack { BadPack, Pack, ValidPack }
 import ./saved { Saved }
-import ./sensors { Reading, Screen, Sensors }
+import ./sensors { Believed, Reading, Screen, Sensors }
 import ./speedometer { walking_meters_per_hour }
 import ./thermometer { Decicelsius }
 import ./tracker { Agreement, Phase, Tracker, rest_ms }
-import ./voltmeter { Voltmeter }
+import ./voltmeter { Fix, Voltmeter }
 
 // Noise in the current mostly cancels out, but not while the range is stopped at empty or full.
 const noise_allowance = percent / 20
@@ -183,38 +183,41 @@ fn Estimator.update(edit self, pack: ValidPack, reading: Reading) -> Estimate {
   claim step(pack, old self, reading, self).keeps_the_last_good_temperature()
   claim step(pack, old self, reading, self).learns_the_road()
 
-  spec before = @estimate()
-  spec drawn = reading.milliamps else 0
-  spec elapsed = Int(reading.elapsed_ms)
   believed = @screen.check(pack, reading, @estimate().low)
   @sensors = believed.sensors
-  ms = reading.elapsed_ms
+  @count(pack, believed)
+  @note_driving(pack, reading)
+  if @voltmeter.add(pack, believed) is some(fix) { @apply(fix) }
+  @consumption.add(pack, believed, @tracker.needle)
+  @estimate()
+}
 
-  if believed.milliamps is some(milliamps) {
-    @withheld = 0
-    has_others = believed.millivolts is not none and believed.decicelsius is not none
-    @tracker.count(pack, milliamps, ms, has_others)
-    spec counted = @tracker.needle
-    prove (before.charge - counted - 1) * 9 * pack.min_capacity_mah
-      <= max(drawn, 0) * elapsed * 2500
-    prove (counted - before.charge) * 9 * pack.min_capacity_mah <= max(-drawn, 0) * elapsed * 2500
-    if believed.meters_per_hour is some(speed) and speed >= walking_meters_per_hour {
-      @tracker.end_rest()
-    } else if pack.is_idle(milliamps) {
-      @tracker.correct_needle(ms)
-    }
+// Moves the range and the needle by what has flowed, and eases the needle if the pack is at rest.
+fn Estimator.count(edit self, pack: ValidPack, believed: Believed) {
+  proved require -pack.max_charge_milliamps
+    <= (believed.milliamps else 0)
+    <= pack.max_discharge_milliamps
 
-    prove (before.charge - @tracker.needle - 1 - elapsed * 167) * pack.min_capacity_mah
-      <= (before.charge - counted - 1) * pack.min_capacity_mah
-    prove if @tracker.ms_at_rest < 300_000 {
-      (@tracker.needle - before.charge) * pack.min_capacity_mah
-        <= (counted - before.charge) * pack.min_capacity_mah
-    }
-  } else {
+  ms = believed.elapsed_ms
+  milliamps = believed.milliamps else {
     @tracker.count_blind(pack, ms)
+    return
   }
 
-  // Even a doubted load counts. A doubted speed doesn't, or a stuck one would keep the gauge lost.
+  @withheld = 0
+  has_others = believed.millivolts is not none and believed.decicelsius is not none
+  @tracker.count(pack, milliamps, ms, has_others)
+  if (believed.meters_per_hour else 0) >= walking_meters_per_hour {
+    @tracker.end_rest()
+  } else if pack.is_idle(milliamps) {
+    @tracker.correct_needle(ms)
+  }
+}
+
+// Keeps the needle from jumping while the voltage may be recovering from a drive. Even a doubted
+// load counts, unless it's a lone overload. A doubted speed doesn't, or a stuck one would keep the
+// gauge lost.
+fn Estimator.note_driving(edit self, pack: ValidPack, reading: Reading) {
   good_speed = if @sensors.speed is :good { reading.meters_per_hour else 0 } else { 0 }
   earlier_flow = replace(edit @last_flow, Flow.of(pack, reading.milliamps else 0))
   if flow.was_worked(earlier_flow, @last_flow) or good_speed >= walking_meters_per_hour {
@@ -222,18 +225,21 @@ fn Estimator.update(edit self, pack: ValidPack, reading: Reading) -> Estimate {
   }
 
   if good_speed > 0 { @tracker.drive_off() }
-  if @voltmeter.add(pack, believed) is some(fix) {
-    // Until the pack has been used, the range comes from earlier voltages alone.
-    if @screen.is_unused and @voltmeter.has_risen() and @tracker.ms_at_rest >= rest_ms {
-      @tracker.make_room(fix)
-      @voltmeter.forget_lower()
-    }
+}
 
-    @tracker.apply(fix)
+fn Estimator.apply(edit self, fix: Fix) {
+  if @had_low_start() {
+    @tracker.make_room(fix)
+    @voltmeter.forget_lower()
   }
 
-  @consumption.add(pack, believed, @tracker.needle)
-  @estimate()
+  @tracker.apply(fix)
+}
+
+// Until the pack has been used, the range comes from earlier voltages alone. So a higher one that
+// lasts at rest replaces them.
+fn Estimator.had_low_start(self) -> Bool {
+  @screen.is_unused and @voltmeter.has_risen() and @tracker.ms_at_rest >= rest_ms
 }
 
 fn Estimator.advise(self, pack: ValidPack, trip_meters: u32, home_meters: u32) -> Advice {
