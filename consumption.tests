@@ -8,7 +8,7 @@ fn Consumption.drive(edit self, amps: Int, km_per_hour: Int?, minutes: Int) -> I
     // The voltage and a moving speed flicker, so that neither is taken for a stuck one.
     meters_per_hour = km_per_hour.map(v => v * 1000 + min(v, second % 2))
     steady = Reading { ..reading(amps * 1000, 49_000 + second % 2), meters_per_hour }
-    @add(lead_acid(), screen.check(lead_acid(), steady), full * 8 / 10)
+    @add(lead_acid(), screen.check(lead_acid(), steady, low: 0), full * 8 / 10)
   }
 
   @wh_per_km(lead_acid())
@@ -52,7 +52,7 @@ test "a needle that's lost at empty doesn't make the going look easier" {
   pack = flat_curve()
   var consumption = Consumption.new(pack), screen = Screen.new(pack)
   for _ in 0..7200 {
-    consumption.add(pack, screen.check(pack, reading(40_000, 51_000)), 0)
+    consumption.add(pack, screen.check(pack, reading(40_000, 51_000), low: 0), 0)
   }
 
   // That's 40 A at 20 km/h and the reserve's 49 V, and not the empty pack's 48 V.

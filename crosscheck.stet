@@ -15,10 +15,16 @@ import ./saved { Saved }
 // Readings are compared with one from up to this long ago, so that a gradual change shows too.
 const anchor_ms = 10_000
 
+// An anchor that they dispute is kept for at least this long.
+const min_disputed_ms = 20_000
+
 // Each second of mismatch earns ten of doubt, up to five minutes. That's enough to bridge the
 // steady stretches in which a stuck sensor looks right.
 const doubt_per_mismatch = 10
 const max_doubt_ms = 300_000
+
+// A mismatch stands for the time since the last voltage, up to this much.
+const max_mismatch_ms = 20_000
 
 // This much doubt doesn't fade while a sensor stays stuck.
 const heavy_doubt_ms = 60_000
@@ -81,8 +87,8 @@ pub fn CrossCheck.add(
   current: Milliamps?,
   voltage: Int?,
   decicelsius: Int?,
-  is_unused: Bool = false,
-  low: Level = 0,
+  is_unused: Bool,
+  low: Level,
 ) -> Bool {
   // Serious doubt of a stuck sensor outlasts any reading that has no possible value from it.
   claim if (old self).awaits_stuck_sensor(current is not none, voltage is not none) {
@@ -133,8 +139,7 @@ fn CrossCheck.compare(
   // The way back from a spike isn't held against it a second time.
   @was_mismatch = not is_match or not (follows or @was_mismatch)
   if @was_mismatch {
-    // It stands for the time since the last voltage, which may be several readings.
-    earned_ms = Int(previous.age_ms).clamp(1, 2 * anchor_ms) * doubt_per_mismatch
+    earned_ms = Int(previous.age_ms).clamp(1, max_mismatch_ms) * doubt_per_mismatch
     @doubt_ms = u32(min(Int(@doubt_ms) + earned_ms, max_doubt_ms))
   }
 
@@ -151,7 +156,7 @@ fn CrossCheck.compare(
     if follows and not is_match { @stuck = find_stuck(anchor.sample, sample) else @stuck }
 
     // A disputed anchor has to go in the end, but not before two readings could dispute it.
-    disputed_ms = max(2 * anchor_ms, 3 * pack.reading_interval_ms)
+    disputed_ms = max(min_disputed_ms, 3 * pack.reading_interval_ms)
     if anchor.age_ms < if is_match and follows { anchor_ms } else { disputed_ms } { return }
   }
 

@@ -1,11 +1,16 @@
 import ./pack { Pack }
 import ./samples { lead_acid }
 
+// Takes a reading at 25 C, for a gauge that has been used. No voltage rules out its low end of 0%.
+fn CrossCheck.read(edit self, pack: ValidPack, ms: u32, milliamps: Milliamps?, millivolts: Int?) {
+  _ = @add(pack, ms, milliamps, millivolts, 250, is_unused: false, low: 0)
+}
+
 // Returns for how many of the seconds it was in doubt.
 fn CrossCheck.hold(edit self, amps: Int, millivolts: Int, seconds: Int) -> Int {
   var doubted = 0
   for _ in 0..seconds {
-    _ = @add(lead_acid(), 1000, amps * 1000, millivolts, 250)
+    @read(lead_acid(), 1000, amps * 1000, millivolts)
     if @is_in_doubt() { doubted += 1 }
   }
 
@@ -40,9 +45,9 @@ test "a current that stays at zero on a charger or a hill is doubted until it mo
 test "a current that stays at zero on a charger is doubted with readings ten seconds apart" {
   pack = Pack { ..lead_acid(), reading_interval_ms: 10_000 }
   var check = CrossCheck.new(pack)
-  for _ in 0..180 { _ = check.add(pack, 10_000, 0, 49_000, 250) }
+  for _ in 0..180 { check.read(pack, 10_000, 0, 49_000) }
   for _ in 0..360 {
-    _ = check.add(pack, 10_000, 0, 49_800, 250)
+    check.read(pack, 10_000, 0, 49_800)
     expect check.is_in_doubt()
   }
 }
@@ -67,7 +72,7 @@ test "half an hour with no voltage isn't half an hour of calm" {
   var check = rested()
   _ = check.hold(0, 48_000, 60)
   _ = check.hold(0, 49_000, 60)
-  for _ in 0..1800 { _ = check.add(lead_acid(), 1000, 0, none, 250) }
+  for _ in 0..1800 { check.read(lead_acid(), 1000, 0, none) }
   expect check.hold(0, 49_000, 1700) == 1700 and check.hold(0, 49_000, 600) < 600
 }
 
@@ -82,13 +87,13 @@ test "a stuck current isn't forgiven for coming back between hills, nor a stuck 
 
 test "nothing is compared across an unknown current" {
   var check = rested()
-  _ = check.add(lead_acid(), 1000, none, 49_000, 250)
+  check.read(lead_acid(), 1000, none, 49_000)
   expect check.hold(0, 48_000, 60) == 0
 }
 
 test "a spike costs ten seconds of doubt when the voltage is only in every tenth reading" {
   var check = rested()
-  for _ in 0..9 { _ = check.add(lead_acid(), 100, 0, none, 250) }
-  _ = check.add(lead_acid(), 100, 0, 48_000, 250)
+  for _ in 0..9 { check.read(lead_acid(), 100, 0, none) }
+  check.read(lead_acid(), 100, 0, 48_000)
   expect check.is_in_doubt() and check.hold(0, 49_000, 60) == 9
 }

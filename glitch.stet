@@ -6,6 +6,9 @@ part of crosscheck
 // No stop in a working day's driving is this long.
 const forgiving_ms = 1_800_000
 
+// One voltage can't vouch for more of that than this, however long it's been since the last.
+const max_vouched_ms = 20_000
+
 // After this long without a current, the pack may be anywhere.
 const max_blind_ms = 300_000
 
@@ -67,9 +70,7 @@ fn Glitch.doubt(
   edit rest = @rest else return
   rest.age_ms = rest.age_ms.saturating_add(ms)
   is_calm = is_match and pack.is_idle(sample.milliamps) and rest.has(pack, sample, decicelsius)
-
-  // One voltage can't vouch for a long time in which none came.
-  @calm_ms = if is_calm { @calm_ms.saturating_add(min(ms, 2 * anchor_ms)) } else { 0 }
+  @calm_ms = if is_calm { @calm_ms.saturating_add(min(ms, max_vouched_ms)) } else { 0 }
 }
 
 // Whether a voltage is back among these, allowing for recovery and for what the current has moved.

@@ -62,7 +62,7 @@ pub fn Screen.new(pack: ValidPack) -> Screen {
 }
 
 // `low` is the low end of the estimate so far.
-pub fn Screen.check(edit self, pack: ValidPack, reading: Reading, low: Level = 0) -> Believed {
+pub fn Screen.check(edit self, pack: ValidPack, reading: Reading, low: Level) -> Believed {
   claim is_fair_report(pack, reading, result.sensors)
 
   // What's reported as good is passed on unchanged, and nothing else is.

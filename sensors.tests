@@ -5,7 +5,7 @@ const all_good = Sensors { current: :good, voltage: :good, temperature: :good, s
 
 fn first_check(first: Reading) -> Believed {
   var screen = Screen.new(lead_acid())
-  screen.check(lead_acid(), first)
+  screen.check(lead_acid(), first, low: 0)
 }
 
 test "an ordinary reading is believed" {
@@ -49,9 +49,9 @@ test "a temperature out of range is wild" {
 
 test "a jump in temperature is wild until the pack could have made it" {
   var screen = Screen.new(lead_acid())
-  _ = screen.check(lead_acid(), reading(0, 48_000))
+  _ = screen.check(lead_acid(), reading(0, 48_000), low: 0)
   for second in 1..=100 {
-    believed = screen.check(lead_acid(), Reading { ..reading(0, 48_000), decicelsius: 350 })
+    believed = screen.check(lead_acid(), Reading { ..reading(0, 48_000), decicelsius: 350 }, low: 0)
     expect believed.sensors.temperature == if second < 70 { :wild } else { :good }
   }
 }
@@ -64,10 +64,10 @@ test "an impossible speed is wild" {
 
 test "a temperature that jumps about stays wild until it has held still" {
   var screen = Screen.new(lead_acid())
-  _ = screen.check(lead_acid(), reading(0, 48_000))
+  _ = screen.check(lead_acid(), reading(0, 48_000), low: 0)
   for second in 1..=620 {
     decicelsius = if second < 600 and second % 2 == 1 { 450 } else { 250 }
-    believed = screen.check(lead_acid(), Reading { ..reading(0, 48_000), decicelsius })
+    believed = screen.check(lead_acid(), Reading { ..reading(0, 48_000), decicelsius }, low: 0)
     expect believed.sensors.temperature == if second < 605 { :wild } else { :good }
   }
 }

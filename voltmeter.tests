@@ -4,7 +4,7 @@ import ./sensors { Reading, Screen }
 
 fn Voltmeter.read(edit self, next: Reading) -> Fix? {
   var screen = Screen.new(lead_acid())
-  @add(lead_acid(), screen.check(lead_acid(), next))
+  @add(lead_acid(), screen.check(lead_acid(), next, low: 0))
 }
 
 fn rested() -> Voltmeter {
@@ -45,12 +45,12 @@ test "a short gap widens the fix by what may have flowed in it" {
   // With no slow sag, the gap leaves nothing else to allow for.
   pack = Pack { ..lead_acid(), slow_micro_ohms: 0 }
   var screen = Screen.new(pack), whole = rested(), broken = rested()
-  idle = screen.check(pack, reading(0, 48_500))
+  idle = screen.check(pack, reading(0, 48_500), low: 0)
   for _ in 0..3 {
     expect whole.add(pack, idle) is none and broken.add(pack, idle) is none
   }
 
-  expect broken.add(pack, screen.check(pack, Reading { elapsed_ms: 9000 })) is none
+  expect broken.add(pack, screen.check(pack, Reading { elapsed_ms: 9000 }, low: 0)) is none
 
   // Nine seconds at 90 A is a quarter of a percent.
   some(:within(range, likely)) = whole.add(pack, idle) else panic("four readings make a fix")
