@@ -35,6 +35,8 @@ fn Glitch.skip(edit self, ms: u32) {
   if @blind_ms >= max_blind_ms { @rest = none }
 }
 
+fn Glitch.end_warming(edit self) { @warming_ms = 0 }
+
 fn Glitch.may_be_warming(self, sample: Sample) -> Bool {
   @warming_ms > 0 and sample.millivolts >= (@rest?.lowest else 0)
 }

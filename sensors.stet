@@ -105,10 +105,10 @@ pub fn Screen.check(edit self, pack: ValidPack, reading: Reading, low: Level) ->
 
   ms = reading.elapsed_ms
   decicelsius = @thermometer.add(ms, reading.decicelsius)
-  has_jumped = @cross_check.add(pack, ms, milliamps, millivolts, decicelsius, @is_unused, low)
+  is_jump = @cross_check.add(pack, ms, milliamps, millivolts, decicelsius, @is_unused, low)
 
   // A spike doesn't show that a frozen sensor has thawed.
-  (current, voltage) = if has_jumped { (none, none) } else { (milliamps, millivolts) }
+  (current, voltage) = if is_jump { (none, none) } else { (milliamps, millivolts) }
   @freeze.add(pack, ms, current, voltage, reading.meters_per_hour)
   if @doubts_pack() { (milliamps, millivolts) = (none, none) }
 
