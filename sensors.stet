@@ -135,7 +135,7 @@ pub fn Screen.check(edit self, pack: ValidPack, reading: Reading, low: Level) ->
 pub fn Screen.resume(edit self, pack: ValidPack, off: Break) {
   @cross_check.resume(pack, off)
   @freeze.resume()
-  _ = @speedometer.add(pack, off.ms(), none, none)
+  @speedometer.resume(off)
   @thermometer.resume(off)
 }
 

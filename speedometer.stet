@@ -4,6 +4,7 @@
 
 must not panic
 
+import ./breaks { Break }
 import ./pack { ValidPack, max_km_per_hour }
 import ./saved { Saved }
 import ./stop { wait_ms }
@@ -35,6 +36,9 @@ const full_doubt_ms = 60_000
 
 // An earlier speed stands in for a missing one for this long.
 const fresh_ms = 20_000
+
+// What the current says of the motor. A light load is up to half of what usual driving draws.
+type Motor = unknown | off | light_load | heavy_load
 
 pub type Speedometer {
   last: MetersPerHour? = none,
@@ -73,25 +77,29 @@ pub fn Speedometer.add(
     @is_in_doubt() or given - last <= 6000 + 6 * (old @last_age_ms + ms)
   }
 
-  usual = pack.usual_km_per_hour * 1000
+  previous = @last
+  @pass_time(ms)
+  @judge(pack, ms, reported, milliamps)
+  @speed_to_go_by(pack, possible_speed(reported), previous)
+}
+
+pub fn Speedometer.resume(edit self, off: Break) { @pass_time(off.ms()) }
+
+pub fn Speedometer.pass_time(edit self, ms: u32) {
   @last_age_ms = @last_age_ms.saturating_add(ms)
   @standing_ms = @standing_ms.saturating_add(ms)
+}
 
+// Decides whether a speed is in doubt. Call `pass_time` with the same `ms` first.
+pub fn Speedometer.judge(edit self, pack: ValidPack, ms: u32, reported: Int?, milliamps: Int?) {
   speed = possible_speed(reported) else {
     if reported is not none { @doubt_ms = full_doubt_ms }
-    if @last_age_ms > fresh_ms { return none }
-    return min(try @last, usual)
+    return
   }
 
-  is_pulling = milliamps.map(current => pack.is_load(current))
-  if speed > 0 { @standing_ms = 0 }
-
-  // At a stop in traffic, a light load is more likely fans than a motor, and says nothing of the
-  // speed.
-  is_light = (milliamps else 0) <= pack.usual_milliamps() / 2
-  may_be_fans = is_pulling == true and is_light and speed == 0 and @standing_ms < wait_ms
-  @compare_with_motor(speed, is_pulling, if may_be_fans { 0 } else { ms })
-  if speed > @fastest_likely(usual, is_pulling) {
+  motor = Motor.of(pack, milliamps)
+  @compare_with_motor(speed, motor, ms)
+  if speed > @fastest_likely(pack, motor) {
     // A spike doesn't let off a speed that's stuck. It only becomes the suspect if it stays.
     (@doubt_ms, @suspect) = (full_doubt_ms, @suspect else speed)
   } else if @contradicts_motor(speed) or (@suspect is not none and @last == speed) {
@@ -101,11 +109,28 @@ pub fn Speedometer.add(
     @doubt_ms = @doubt_ms.saturating_sub(ms)
   }
 
-  previous = replace(edit @last, speed) else speed
-  @last_age_ms = 0
+  (@last, @last_age_ms) = (speed, 0)
+}
+
+// Takes the speed that has just been judged, and the one before it.
+fn Speedometer.speed_to_go_by(
+  self,
+  pack: ValidPack,
+  now: MetersPerHour?,
+  previous: MetersPerHour?,
+) -> MetersPerHour? {
+  usual = pack.usual_km_per_hour * 1000
+  speed = now else {
+    if @last_age_ms > fresh_ms { return none }
+    return min(try previous, usual)
+  }
+
   if not @is_in_doubt() { return speed }
   if @coasting_ms >= parked_ms { return none }
-  if speed != previous or @suspect != speed { return min(min(speed, previous), usual) }
+
+  before = previous else speed
+  is_stuck = speed == before and @suspect == speed
+  if not is_stuck { return min(min(speed, before), usual) }
 
   // A stuck speed says nothing about how fast the rickshaw goes, only that it may be moving.
   if speed >= walking_meters_per_hour { usual } else { none }
@@ -113,26 +138,42 @@ pub fn Speedometer.add(
 
 fn possible_speed(reported: Int?) -> MetersPerHour? { MetersPerHour.of(try reported) }
 
-fn Speedometer.fastest_likely(self, usual: MetersPerHour, is_pulling: Bool?) -> Int {
+fn Motor.of(pack: ValidPack, milliamps: Int?) -> Motor {
+  current = milliamps else return :unknown
+  if not pack.is_load(current) { return :off }
+  if current <= pack.usual_milliamps() / 2 { :light_load } else { :heavy_load }
+}
+
+fn Speedometer.fastest_likely(self, pack: ValidPack, motor: Motor) -> Int {
+  usual = pack.usual_km_per_hour * 1000
   top = usual * max_times_usual
   last = @last else return top
 
   // Many speedometers read zero until the rickshaw is well under way.
-  from = if last == 0 and is_pulling != false { usual } else { last }
+  from = if last == 0 and motor is not :off { usual } else { last }
   min(from + max_step + Int(@last_age_ms) * max_gain_per_ms, top)
 }
 
-fn Speedometer.compare_with_motor(edit self, speed: MetersPerHour, is_pulling: Bool?, ms: u32) {
-  is_coasting = speed > 0 and is_pulling == false
-  is_stalled = speed == 0 and is_pulling == true
+fn Speedometer.compare_with_motor(edit self, speed: MetersPerHour, motor: Motor, ms: u32) {
+  if speed > 0 { @standing_ms = 0 }
   if @last != speed {
     @at_odds_ms = 0
-  } else if is_coasting or is_stalled {
+  } else if @is_at_odds(speed, motor) {
     @at_odds_ms = @at_odds_ms.saturating_add(ms)
   }
 
-  if is_coasting { @coasting_ms = @coasting_ms.saturating_add(ms) }
-  if is_pulling == true { @coasting_ms = 0 }
+  if speed > 0 and motor is :off { @coasting_ms = @coasting_ms.saturating_add(ms) }
+  if motor is :light_load | :heavy_load { @coasting_ms = 0 }
+}
+
+fn Speedometer.is_at_odds(self, speed: MetersPerHour, motor: Motor) -> Bool {
+  match motor {
+    :unknown => false
+    :off => speed > 0
+    // At a stop in traffic, a light load is more likely fans than a motor.
+    :light_load => speed == 0 and @standing_ms >= wait_ms
+    :heavy_load => speed == 0
+  }
 }
 
 fn Speedometer.contradicts_motor(self, speed: MetersPerHour) -> Bool {
