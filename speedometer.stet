@@ -41,7 +41,7 @@ const fresh_ms = 20_000
 type Motor = unknown | off | light_load | heavy_load
 
 pub type Speedometer {
-  last: MetersPerHour? = none,
+  pub readonly last: MetersPerHour? = none,
   pub readonly last_age_ms: u32 = 0,
   // The time since it last showed any movement.
   standing_ms: u32 = wait_ms,
