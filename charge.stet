@@ -88,6 +88,11 @@ pub fn share_rounded_up(milliamps: Milliamps, ms: u32, capacity_mah: Int) -> Int
   (milliamps * Int(ms) * 2500).ceil_div(9 * capacity_mah)
 }
 
+// The share of the smallest pack that a current moves, in whole levels. A negative one moves none.
+pub spec fn share_moved(pack: ValidPack, milliamps: Int, ms: Int) -> Int {
+  max(milliamps, 0) * ms * full / (pack.min_capacity_mah * 3_600_000)
+}
+
 // A pack can't be emptier than empty or fuller than full.
 pub fn within_pack(level: Int) -> Level { level.clamp(0, full) }
 

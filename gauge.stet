@@ -5,7 +5,7 @@ part promises, resume, rules
 must not panic
 
 import ./advice { Advice, Verdict }
-import ./charge { Level, Range, full, percent }
+import ./charge { Level, Range, full, percent, share_moved }
 import ./consumption { Consumption }
 import ./flow { Flow }
 import ./pack { BadPack, Pack, ValidPack }
@@ -193,10 +193,20 @@ fn Estimator.update(edit self, pack: ValidPack, reading: Reading) -> Estimate {
 }
 
 // Moves the range and the needle by what has flowed, and eases the needle if the pack is at rest.
-fn Estimator.count(edit self, pack: ValidPack, believed: Believed) {
+inline fn Estimator.count(edit self, pack: ValidPack, believed: Believed) {
   proved require -pack.max_charge_milliamps
     <= (believed.milliamps else 0)
     <= pack.max_discharge_milliamps
+
+  // This is the count's part in the rules against a plunge and a bounce.
+  spec elapsed = Int(believed.elapsed_ms)
+
+  claim if believed.milliamps is some(drawn) {
+    fall = old @tracker.needle - @tracker.needle
+    eased = if pack.is_load(drawn) { 0 } else { elapsed * 167 }
+    fall <= share_moved(pack, drawn, elapsed) + 1 + eased
+      and (@tracker.ms_at_rest >= 300_000 or -fall <= share_moved(pack, -drawn, elapsed))
+  }
 
   ms = believed.elapsed_ms
   milliamps = believed.milliamps else {

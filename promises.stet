@@ -39,6 +39,7 @@ pub fn never_bounces(
 
     before = gauge.estimate().charge
     rise = gauge.update(pack, reading).charge - before
+    prove rise <= share_moved(pack, -(reading.milliamps else 0), Int(reading.elapsed_ms))
     spec inflow = max(-(reading.milliamps else 0), 0) * Int(reading.elapsed_ms)
     spec is_steady = is_steady and rise * pack.min_capacity_mah * 3_600_000 <= inflow * full
   }

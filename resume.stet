@@ -40,7 +40,9 @@ fn Estimator.resume(edit self, pack: ValidPack, timed: Break?) {
   // **No gain.** The low end and the range on offer are no higher, and the plan is the same.
   claim @estimate().low <= before.low
   claim @advise(pack, 0, 0).wh_per_km == (old self).advise(pack, 0, 0).wh_per_km
-  claim @advise(pack, 0, 0).range_meters <= (old self).advise(pack, 0, 0).range_meters
+  claim @advise(pack, 0, 0).range_meters <= (old self).advise(pack, 0, 0).range_meters by {
+    offers_no_more(pack, self, old self)
+  }
 
   // **Keeps the truth.** Wherever the break could have taken a charge in the range is in it too.
   claim every from: Level, to: Level {
@@ -157,4 +159,13 @@ spec fn could_move(pack: ValidPack, timed: Break?, from: Int, to: Int) -> Bool {
   -charged * off.seconds * full
     <= (from - to) * pack.min_capacity_mah * 3600
     <= drawn * off.seconds * full
+}
+
+// With the same plan, a gauge whose low end is no higher and that's no warmer offers no more.
+proof fn offers_no_more(pack: ValidPack, after: Estimator, before: Estimator) {
+  claim if after.estimate().low <= before.estimate().low
+      and after.planning_temperature() <= before.planning_temperature()
+      and after.consumption.wh_per_km(pack) == before.consumption.wh_per_km(pack) {
+    after.advise(pack, 0, 0).range_meters <= before.advise(pack, 0, 0).range_meters
+  }
 }

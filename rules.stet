@@ -17,8 +17,8 @@ spec fn Step.has_no_plunge(self) -> Bool {
   if not @is_counted() { return @fall() * 240_000 <= @elapsed() * percent }
 
   // While it's steady, corrections add at most 1% a minute to what was drawn.
-  (not @is_load() or @is_within_share(@fall() - 1, @drawn()))
-    and (not @is_steady() or @is_within_share(@fall() - 1 - @elapsed() * 167, max(@drawn(), 0)))
+  (not @is_load() or @fall() <= @taken() + 1)
+    and (not @is_steady() or @fall() <= @taken() + 1 + @elapsed() * 167)
 }
 
 // **No bounce.** Within five minutes of a load, the needle rises by no more than the share of the
@@ -27,7 +27,7 @@ spec fn Step.has_no_bounce(self) -> Bool {
   if (@is_load() or not @is_counted()) and @fall() < 0 { return false }
 
   is_held = @is_steady() and @after.tracker.ms_at_rest < 300_000
-  not is_held or @is_within_share(-@fall(), max(-@drawn(), 0))
+  not is_held or -@fall() <= @put_in()
 }
 
 // A load or a good speed starts those five minutes. A load that's beyond the pack's limit only does
@@ -137,10 +137,8 @@ spec fn Step.counted_range(self) -> Range {
   @before.tracker.range.after(@pack, least, most, @reading.elapsed_ms)
 }
 
-// Whether this many levels are within the share of the smallest pack that a current moved.
-spec fn Step.is_within_share(self, levels: Int, milliamps: Int) -> Bool {
-  levels * @pack.min_capacity_mah * 3_600_000 <= milliamps * @elapsed() * full
-}
+spec fn Step.taken(self) -> Int { share_moved(@pack, @drawn(), @elapsed()) }
+spec fn Step.put_in(self) -> Int { share_moved(@pack, -@drawn(), @elapsed()) }
 
 // Whether the needle may not jump, as while tracking and for five minutes after driving.
 spec fn Step.is_steady(self) -> Bool {

@@ -7,7 +7,7 @@
 must not panic
 
 import ./breaks { Break }
-import ./charge { Level, Milliamps, Range, full, percent, share_rounded_up }
+import ./charge { Level, Milliamps, Range, full, percent, share_moved, share_rounded_up }
 import ./pack { ValidPack, current_error }
 import ./saved { Saved }
 import ./voltmeter { Fix }
@@ -72,6 +72,10 @@ pub fn Tracker.count(edit self, pack: ValidPack, milliamps: Milliamps, ms: u32, 
   }
 
   claim (@needle - old @needle) * 9 * pack.min_capacity_mah <= max(-milliamps, 0) * Int(ms) * 2500
+
+  // Those bounds come to this, in whole levels.
+  claim old @needle - @needle <= share_moved(pack, milliamps, Int(ms)) + 1
+  claim @needle - old @needle <= share_moved(pack, -milliamps, Int(ms))
 
   // The count allows for the described zero error and 2% of the reading, or three times that.
   spec allowed = (pack.current_tolerance_milliamps + milliamps.abs() / 50)
@@ -222,6 +226,7 @@ fn compare(found: Range, counted: Range) -> Agreement {
 // Eases the needle away from the ends of the range. Call it only while the pack is idle.
 pub fn Tracker.correct_needle(edit self, ms: u32) {
   claim @needle >= old @needle - Int(ms) * correction_per_ms
+  claim if @ms_at_rest < rest_ms { @needle <= old @needle }
 
   clearance = min(needle_clearance, @range.width() / 3)
   target = @needle.clamp(@range.low + clearance, @range.high - clearance)
