@@ -105,6 +105,9 @@ fn Estimator.resume(edit self, pack: ValidPack, timed: Break?) {
   @consumption.resume(off.ms())
   @sensors = no_sensors
   if off.ms() >= rest_ms { @last_flow = :no_load }
+
+  // Neither end has moved further than the break could have taken it, and the high end has only
+  // reached full if there was time to fill the pack.
   spec widened = @estimate()
   prove could_move(pack, timed, before.low, min(widened.low + 1, before.low))
   prove could_move(pack, timed, before.high, max(widened.high - 1, before.high))
